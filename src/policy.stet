@@ -1,0 +1,3 @@
+// The numbers that the spec leaves to us.
+
+pub const max_devices = 20

@@ -1,0 +1,9 @@
+// What a client is told when a household refuses a change.
+import error
+import ./household { Refusal }
+
+pub fn to_error(refusal: Refusal) -> error.Error {
+  match refusal {
+    :too_many_devices => error.conflict("Remove a device first.", code: "too_many_devices")
+  }
+}

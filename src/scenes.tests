@@ -1,0 +1,24 @@
+// Helpers for tests that run the real server on a simulated network, disk and clock.
+import json
+import server/scenarios { TestClient, anonymous, as_user }
+import ./main
+
+pub fn with_server(scene: fn()) { scenarios.run(main.main, scene) }
+
+pub fn sign_up(name: Str) -> TestClient {
+  as_user(name).with_login(anonymous().post("/join", "name={name}&password={name}+password", :form))
+}
+
+pub fn log_in(name: Str) -> TestClient {
+  as_user(name)
+    .with_login(anonymous().post("/login", "name={name}&password={name}+password", :form))
+}
+
+pub data Player { id: Text, client: TestClient }
+
+pub fn new_player(owner: TestClient, name: Str) -> Player {
+  body = json.object().put("name", name).put("password", "{owner.name} password").finish()
+  added = owner.post("/devices", body)
+  expect added.status() == 201
+  Player { id: added.text_at("id"), client: as_user(name).with_login(added, token_at: "key") }
+}

@@ -1,0 +1,38 @@
+// The stored data, and the rules that every change to it has to follow.
+import server/api_keys
+import server/private_rows { Private }
+import server/saved_state { Tx }
+import server/store
+import ./household { Household }
+
+pub type State {
+  // By the subscriber's member id. There's no row until the first change.
+  pub households: store.Table<Text, Private<Household>> = store.Table(),
+}
+
+pub State is store.Tables
+
+pub const database = saved_state.Database<State>.new()
+
+// Deletes a removed member's household. The library calls it as that member.
+pub fn State.remove_member(edit self, edit tx: Tx, member_id: Str) {
+  State { households: _ } = self  // A new table won't compile until it's listed here.
+  @households.remove(tx.user_id)
+  api_keys.revoke_team_keys(edit tx, member_id)
+}
+
+pub State is saved_state.Stored {
+  keeps_members = true
+
+  // This runs after every change, whichever route made it. If a rule is broken, nothing is saved.
+  fn rules(before: State, after: State, edit tx: Tx) {
+    State { households } = after  // A new table won't compile until it's listed here.
+
+    true_owner =
+      households.all_changes(before.households, (id, _, row) => { row is none or row?.owner == id })
+    tx.guard_rule("a household belongs to its subscriber", true_owner)
+
+    only_own = households.all_changes(before.households, (id, _, _) => id == tx.user_id)
+    tx.guard_rule("only its subscriber can change a household", only_own)
+  }
+}
