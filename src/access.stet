@@ -1,11 +1,20 @@
 // Who may reach which household. Handlers get at one only through these functions.
+import server/http
 import server/private_rows { Private, Reader }
 import server/saved_state { Tx }
-import ./household { Household }
+import ./household { Household, Refusal }
+import ./refusals
 import ./state { State }
 
 // The right to work with one household.
 pub check Access { reader: Reader }
+
+// The signed-in subscriber's household.
+pub fn for_owner(caller: http.SignedIn<Text>) -> Access {
+  claim result.reader.owner == caller.id
+
+  Access { reader: private_rows.read_as(caller.id) }
+}
 
 // The household of the subscriber that a change is made for.
 pub fn for_owners_change(tx: Tx) -> Access {
@@ -19,6 +28,14 @@ pub fn Access.household(self, state: State) -> Household {
   stored.read(@reader) else panic("a household is stored under its subscriber's id")
 }
 
-pub fn Access.save(self, edit state: State, take household: Household) {
+// Saves what `make_edit` does to the household, and returns its result.
+pub fn Access.change<T: Owned>(
+  self,
+  edit state: State,
+  make_edit: fn(edit Household) -> T fails Refusal,
+) -> T {
+  var household = @household(state)
+  outcome = make_edit(edit household) catch refusal { fail refusals.to_error(refusal) }
   state.households.put(@reader.owner, Private(@reader.owner, household))
+  outcome
 }

@@ -1,4 +1,5 @@
-// Signing up, logging in and leaving.
+// Signing up, logging in, changing a password and leaving.
+import json { Json }
 import server/account
 import server/http { Anyone, NoLimit, Request, Response, SignedIn }
 import server/members
@@ -12,6 +13,7 @@ pub fn add_routes(edit router: http.Router<Text>) {
   router.with(members.slow, group => {
     group.write("POST /join", join)
     group.write("POST /login", log_in)
+    group.write("POST /password", change_password)
     group.write("DELETE /me", leave)
   })
 
@@ -29,6 +31,21 @@ fn log_in(_: Anyone<NoLimit>, request: Request) -> Response {
 
 fn log_out(caller: SignedIn<Text>, request: Request) -> Response {
   members.log_out(request, caller, database)
+}
+
+data PasswordChange is Json { password: account.Password, new_password: account.Password }
+
+// Whoever knows the password can add a device again after it's been removed. This ends their
+// sessions, and leaves the household's devices signed in.
+fn change_password(caller: SignedIn<Text>, request: Request, change: PasswordChange) -> Response {
+  members.new_password(
+    request,
+    caller,
+    change.password,
+    change.new_password,
+    database,
+    (_, member) => member.to_response(),
+  )
 }
 
 // Ten minutes after logging in, a member has to send their password to do this.

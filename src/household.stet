@@ -12,7 +12,7 @@ pub type Household {
 
 pub Household is store.Row, Equal
 
-pub type Refusal = too_many_devices
+pub type Refusal = no_such_device | too_many_devices
 
 pub fn Household.new() -> Household { Household {} }
 
@@ -21,4 +21,10 @@ pub fn Household.add_device(edit self, id: Str, take name: DeviceName) {
 
   if @devices.size >= policy.max_devices { fail Refusal.too_many_devices }
   @devices[id] = Device { name }
+}
+
+pub fn Household.remove_device(edit self, id: Str) {
+  claim not @devices.has(id)
+
+  if @devices.swap_remove(id) is none { fail Refusal.no_such_device }
 }

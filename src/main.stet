@@ -16,7 +16,7 @@ import ./state { database }
 import ./subscriber_routes
 
 // These are the only ways to look inside a stored household.
-claim never uses private_rows.read_as except [access.for_owners_change]
+claim never uses private_rows.read_as except [access.for_owner, access.for_owners_change]
 
 fn add_routes(edit router: http.Router<Text>) {
   accounts.add_routes(edit router)

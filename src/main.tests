@@ -1,13 +1,17 @@
 // Tests of the whole server, which find each route by themselves.
 import server/access_test { Customer }
 import server/request_search
-import server/scenarios { day, wait }
+import server/scenarios { anonymous, day, wait }
+import server/two_worlds
 import ./scenes { new_player, log_in, sign_up, with_server }
 
 with scenarios
 
 fn set_up_customer(name: Str) -> Customer {
-  (owner, spare) = (sign_up(name), log_in(name))
+  changed = sign_up(name)
+    .post("/password", "\{\"password\":\"{name} password\",\"new_password\":\"{name} password\"}")
+  expect changed.status() == 200
+  (owner, spare) = (log_in(name), log_in(name))
   _ = new_player(owner, "{name} TV")
   Customer { people: [owner], leavers: [(spare, spare.new_request("POST", "/logout", ""))] }
 }
@@ -20,6 +24,26 @@ test "each route keeps customers apart" {
 // This fails if a generated request breaks a rule in state.stet, causes a panic or gets a 500.
 test "no sequence of requests breaks a rule" (seed: request_search.Seed) {
   request_search.run(with_server, seed, set_up_customer)
+}
+
+test "nobody else can tell that Ann has added a device" {
+  two_worlds.run(with_server, worlds => {
+    (ann, bo) = (set_up_customer("ann").people[0], set_up_customer("bo").people[0])
+    _ = worlds.secretly(
+      owner: ann,
+      outsiders: [bo, anonymous()],
+      () => ann.post("/devices", `{"name":"Tablet"}`),
+    )
+  })
+}
+
+test "a new password ends the old sessions" {
+  with_server(() => {
+    (ann, stranger) = (sign_up("ann"), log_in("ann"))
+    changed = ann.post("/password", `{"password":"ann password","new_password":"a better one"}`)
+    expect ann.with_login(changed).get("/household").status() == 200
+    expect stranger.get("/household").status() == 401
+  })
 }
 
 test "an old session needs the password to delete the account" {

@@ -4,6 +4,7 @@ import ./household { Refusal }
 
 pub fn to_error(refusal: Refusal) -> error.Error {
   match refusal {
+    :no_such_device => error.not_found("There's no such device.")
     :too_many_devices => error.conflict("Remove a device first.", code: "too_many_devices")
   }
 }

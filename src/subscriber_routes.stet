@@ -7,11 +7,17 @@ import server/members
 import server/verbs { Verbs }
 import ./access
 import ./household { DeviceName }
-import ./refusals
 import ./state { database }
+import ./views { HouseholdView }
 
 pub fn add_routes(edit router: http.Router<Text>) {
+  router.read("GET /household", show_household)
   router.with(members.slow, group => group.write("POST /devices", add_device))
+  router.write("DELETE /devices/:id", remove_device)
+}
+
+fn show_household(caller: SignedIn<Text>, request: Request) -> HouseholdView {
+  database.read(request, state => views.of_household(access.for_owner(caller).household(state)))
 }
 
 data NewDevice is Json { name: DeviceName, password: account.Password? = none }
@@ -29,11 +35,18 @@ fn add_device(caller: SignedIn<Text>, request: Request, new: NewDevice) -> Respo
     password_grace: 10m,
     rights: :team(caller.id),
     (state, tx, key) => {
-      owner = access.for_owners_change(tx)
-      var household = owner.household(state)
-      household.add_device(key.id, new.name) catch e { fail refusals.to_error(e) }
-      owner.save(edit state, household)
+      access.for_owners_change(tx)
+        .change(edit state, household => household.add_device(key.id, new.name))
       Created(AddedDevice { id: key.id, name: new.name }).respond()
     },
   )
+}
+
+fn remove_device(caller: SignedIn<Text>, request: Request, id: Str) -> Response {
+  database.write(request, caller, (state, tx) => {
+    tx.allow_when_full()
+    access.for_owners_change(tx).change(edit state, household => household.remove_device(id))
+    api_keys.revoke(edit tx, :team(tx.user_id), id)
+    http.empty(204)
+  })
 }

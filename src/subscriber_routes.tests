@@ -1,4 +1,5 @@
-import server/scenarios { day, wait }
+import tasks
+import server/scenarios { day, kill, start, wait }
 import ./scenes { new_player, sign_up, with_server }
 
 with scenarios
@@ -19,5 +20,30 @@ test "an old session needs the password to add a device" {
     wait(day)
     expect ann.post("/devices", `{"name":"Phone"}`).status() == 403
     expect ann.post("/devices", `{"name":"Phone","password":"ann password"}`).status() == 201
+  })
+}
+
+test "devices survive a crash, and only their subscriber can remove them" {
+  with_server(() => {
+    (ann, bo) = (sign_up("ann"), sign_up("bo"))
+    (tv, phone) = (new_player(ann, "TV"), new_player(ann, "Phone"))
+    expect bo.delete("/devices/{tv.id}").status() == 404
+    expect phone.client.delete("/devices/{tv.id}").status() == 401
+    expect ann.delete("/devices/{phone.id}").status() == 204
+
+    kill()
+    start([])
+    expect ann.get("/household").int_at("devices.size") == 1
+    expect ann.get("/household").text_at("devices.0.id") == tv.id
+  })
+}
+
+test "when two requests remove the same device, only one succeeds" {
+  with_server(() => {
+    ann = sign_up("ann")
+    tv = new_player(ann, "TV")
+    statuses =
+      simulate(only: [], () => tasks.map_index(2, _ => ann.delete("/devices/{tv.id}").status()))
+    expect statuses.has(204) and statuses.has(404)
   })
 }
