@@ -1,9 +1,13 @@
 // Who may reach which household. Handlers get at one only through these functions.
+import error
+import server/api_keys
 import server/http
+import server/members { Members }
 import server/private_rows { Private, Reader }
 import server/saved_state { Tx }
 import ./household { Household, Refusal }
 import ./refusals
+import ./roles
 import ./state { State }
 
 // The right to work with one household.
@@ -21,6 +25,15 @@ pub fn for_owners_change(tx: Tx) -> Access {
   claim result.reader.owner == tx.user_id
 
   Access { reader: private_rows.read_as(tx.user_id) }
+}
+
+// The household of the device that's calling, and the device's id. A removed subscriber's keys are
+// revoked in the background, so this checks that the subscriber is still there.
+pub fn for_device(all: Members, caller: http.SignedIn<Text>) -> (Access, Text) {
+  subscriber = api_keys.team_of(all, caller) else fail error.new(401, code: "bad_key")
+  if all.get(subscriber) is none { fail error.new(401, code: "bad_key") }
+  id = roles.device_of(caller.id) else panic("only a key has a team")
+  (Access { reader: private_rows.read_as(subscriber) }, id)
 }
 
 pub fn Access.household(self, state: State) -> Household {

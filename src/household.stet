@@ -1,10 +1,8 @@
 // One subscription's household. Nothing here knows about HTTP, the store or the clock.
 import server/store
+import ./device { Device, DeviceName, Report }
+import ./evidence { Network }
 import ./policy
-
-pub type DeviceName = Text where not it.is_blank() and it.size <= 100
-
-pub data Device { name: DeviceName }
 
 pub type Household {
   pub readonly devices: Map<Text, Device> = Map(),  // by id
@@ -27,4 +25,20 @@ pub fn Household.remove_device(edit self, id: Str) {
   claim not @devices.has(id)
 
   if @devices.swap_remove(id) is none { fail Refusal.no_such_device }
+}
+
+pub fn Household.start_watching(edit self, id: Str, network: Network, now: Moment) {
+  if not @devices.has(id) { fail Refusal.no_such_device }
+  @record(id, network, now)
+}
+
+fn Household.record(edit self, id: Str, network: Network, now: Moment) {
+  today = evidence.day_of(now)
+  for _, edit device in @devices {
+    device.trail.forget_before(evidence.first_counted_day(today))
+  }
+
+  edit device = @devices.get(id) else panic("the caller has found the device")
+  device.last_report = Report { network, at: now }
+  if device.trail.has_room_on(today) { device.trail.add(network, today) }
 }

@@ -12,15 +12,22 @@ import server/private_rows
 import server/saved_state
 import ./access
 import ./accounts
+import ./player_routes
 import ./state { database }
 import ./subscriber_routes
 
 // These are the only ways to look inside a stored household.
-claim never uses private_rows.read_as except [access.for_owner, access.for_owners_change]
+claim never uses private_rows.read_as except [
+  access.for_owner,
+  access.for_owners_change,
+  access.for_device,
+  state.State.rules,
+]
 
 fn add_routes(edit router: http.Router<Text>) {
   accounts.add_routes(edit router)
   subscriber_routes.add_routes(edit router)
+  player_routes.add_routes(edit router)
   router.health("/healthz", () => true)
 }
 

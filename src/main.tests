@@ -12,8 +12,16 @@ fn set_up_customer(name: Str) -> Customer {
     .post("/password", "\{\"password\":\"{name} password\",\"new_password\":\"{name} password\"}")
   expect changed.status() == 200
   (owner, spare) = (log_in(name), log_in(name))
-  _ = new_player(owner, "{name} TV")
-  Customer { people: [owner], leavers: [(spare, spare.new_request("POST", "/logout", ""))] }
+  (tv, old_phone) = (new_player(owner, "{name} TV"), new_player(owner, "{name} phone"))
+  _ = tv.watch("{name} house")
+  Customer {
+    people: [owner, tv.client],
+    refused: [(tv.client, "/* except /playback /healthz /join /login")],
+    leavers: [
+      (spare, spare.new_request("POST", "/logout", "")),
+      (old_phone.client, owner.new_request("DELETE", "/devices/{old_phone.id}", "")),
+    ],
+  }
 }
 
 test "each route keeps customers apart" {

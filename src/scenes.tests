@@ -1,6 +1,6 @@
 // Helpers for tests that run the real server on a simulated network, disk and clock.
 import json
-import server/scenarios { TestClient, anonymous, as_user }
+import server/scenarios { Reply, TestClient, anonymous, as_user, day, move_clock }
 import ./main
 
 pub fn with_server(scene: fn()) { scenarios.run(main.main, scene) }
@@ -22,3 +22,10 @@ pub fn new_player(owner: TestClient, name: Str) -> Player {
   expect added.status() == 201
   Player { id: added.text_at("id"), client: as_user(name).with_login(added, token_at: "key") }
 }
+
+pub fn Player.watch(self, network: Str) -> Reply {
+  @client.post("/playback", json.object().put("network", network).finish())
+}
+
+// Moves the date on, without running the background work of the time between.
+pub fn skip_days(count: Int) { move_clock(day * count) }

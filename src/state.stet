@@ -3,7 +3,9 @@ import server/api_keys
 import server/private_rows { Private }
 import server/saved_state { Tx }
 import server/store
+import ./change_rules { Change }
 import ./household { Household }
+import ./roles
 
 pub type State {
   // By the subscriber's member id. There's no row until the first change.
@@ -29,10 +31,28 @@ pub State is saved_state.Stored {
     State { households } = after  // A new table won't compile until it's listed here.
 
     true_owner =
-      households.all_changes(before.households, (id, _, row) => { row is none or row?.owner == id })
+      households.all_changes(before.households, (id, _, row) => row is none or row?.owner == id)
     tx.guard_rule("a household belongs to its subscriber", true_owner)
 
-    only_own = households.all_changes(before.households, (id, _, _) => id == tx.user_id)
-    tx.guard_rule("only its subscriber can change a household", only_own)
+    by_insider = each_change(before, after, tx, change => change.is_by_insider())
+    tx.guard_rule("only its subscriber and its devices can change a household", by_insider)
+
+    by_owner = each_change(before, after, tx, change => change.only_owner_adds_and_removes())
+    tx.guard_rule("only its subscriber can add or remove a device", by_owner)
   }
+}
+
+// Returns whether `rule` holds of every household that changed. A missing row is an empty
+// household.
+fn each_change(before: State, after: State, tx: Tx, rule: fn(Change) -> Bool) -> Bool {
+  empty = Household.new()
+  after.households.all_changes(before.households, (id, old_row, new_row) => {
+    reader = private_rows.read_as(id)
+    rule(Change {
+      before: old_row?.read(reader) else empty,
+      after: new_row?.read(reader) else empty,
+      is_by_owner: tx.user_id == id,
+      device: roles.device_of(tx.user_id),
+    })
+  })
 }

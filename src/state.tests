@@ -1,12 +1,26 @@
 // These tests break each rule in `State.rules` on purpose. The routes never do, so nothing else
 // would notice if a rule were weakened or removed.
 
-// Ann has a TV.
+// Ann has a TV and a phone.
 fn starting_state() -> State {
-  var state = State {}, household = Household.new()
-  household.add_device("tv", "TV")
-  state.households.put("ann", Private("ann", household))
+  var state = State {}
+  change_anns(edit state, household => {
+    household.add_device("tv", "TV")
+    household.add_device("phone", "Phone")
+  })
+
   state
+}
+
+fn change_anns<E>(edit state: State, make_edit: fn(edit Household) fails E) {
+  var household =
+    state.households.get("ann")?.read(private_rows.read_as("ann")) else Household.new()
+  make_edit(edit household) catch _ { panic("the household refused the edit") }
+  state.households.put("ann", Private("ann", household))
+}
+
+fn may_change_anns<E>(user_id: Str, make_edit: fn(edit Household) fails E) -> Bool {
+  is_allowed(user_id, state => change_anns(edit state, make_edit))
 }
 
 // Returns whether the rules let `user_id` make this edit.
@@ -18,9 +32,20 @@ fn is_allowed(user_id: Str, make_edit: fn(edit State)) -> Bool {
   tx.broken_rule is none
 }
 
-test "only its subscriber can change a household" {
-  expect is_allowed("ann", state => state.households.remove("ann"))
-  expect not is_allowed("bo", state => state.households.remove("ann"))
+test "only its subscriber and its devices can change a household" {
+  now = Moment.epoch()
+  expect may_change_anns("key:tv", household => household.start_watching("tv", "house", now))
+  expect not may_change_anns(
+    each("bo", "key:other", ""),
+    household => household.start_watching("tv", "house", now),
+  )
+}
+
+test "only its subscriber can add or remove a device" {
+  user = each("ann", "bo", "key:phone")
+  expect may_change_anns(user, household => household.remove_device("tv")) == (user == "ann")
+  expect may_change_anns(user, household => household.add_device("new", "New")) == (user == "ann")
+  expect is_allowed(user, state => state.households.remove("ann")) == (user == "ann")
 }
 
 test "a household belongs to its subscriber" {

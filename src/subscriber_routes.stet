@@ -6,7 +6,7 @@ import server/http { Created, Reply, Request, Response, SignedIn }
 import server/members
 import server/verbs { Verbs }
 import ./access
-import ./household { DeviceName }
+import ./device { DeviceName }
 import ./state { database }
 import ./views { HouseholdView }
 
@@ -17,7 +17,11 @@ pub fn add_routes(edit router: http.Router<Text>) {
 }
 
 fn show_household(caller: SignedIn<Text>, request: Request) -> HouseholdView {
-  database.read(request, state => views.of_household(access.for_owner(caller).household(state)))
+  now = Clock.now()
+  database.read(
+    request,
+    state => views.of_household(access.for_owner(caller).household(state), now),
+  )
 }
 
 data NewDevice is Json { name: DeviceName, password: account.Password? = none }

@@ -1,0 +1,20 @@
+// What any change to a stored household has to satisfy, whichever route makes it. These compare the
+// household before and after, and don't call the code that made the change.
+import ./household { Household }
+
+pub data Change {
+  before: read Household,
+  after: read Household,
+  is_by_owner: Bool,
+  device: Str?,  // the device that makes the change, if one does
+}
+
+pub fn Change.is_by_insider(self) -> Bool {
+  @is_by_owner or (@device is some(id) and @before.devices.has(id))
+}
+
+pub fn Change.only_owner_adds_and_removes(self) -> Bool {
+  @is_by_owner
+    or (@before.devices.size == @after.devices.size
+      and @before.devices.all((id, _) => @after.devices.has(id)))
+}

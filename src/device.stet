@@ -1,0 +1,9 @@
+// One of a household's devices.
+import ./evidence { Network, Trail }
+
+pub type DeviceName = Text where not it.is_blank() and it.size <= 100
+
+// Where and when a device asked to start watching.
+pub data Report { network: Network, at: Moment }
+
+pub data Device { name: DeviceName, trail: Trail = Trail.new(), last_report: Report? = none }

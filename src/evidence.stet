@@ -1,0 +1,49 @@
+// Which networks a device has watched on, and on which days.
+import time
+import server/store
+import ./policy
+
+// A label is only ever compared with another, byte for byte.
+pub type Network = Text where 1 <= it.size <= 64
+
+// A day in UTC, counted from 1970.
+pub type Day = time.DayNumber
+
+pub fn day_of(moment: Moment) -> Day { time.date(moment).day_number() }
+
+// The oldest day whose evidence still counts.
+pub fn first_counted_day(today: Day) -> Int { today - policy.evidence_days + 1 }
+
+// One device's evidence. It holds days and not reports, so there's nowhere to count a repeat.
+pub type Trail { days: Map<Network, Set<Day>> = Map() }
+pub Trail is store.Row, Equal
+
+pub fn Trail.new() -> Trail { Trail {} }
+
+pub fn Trail.has(self, network: Str, day: Int) -> Bool {
+  @days.get(network) is some(days) and Day.of(day) is some(known) and days.has(known)
+}
+
+pub fn Trail.has_room_on(self, day: Day) -> Bool {
+  @days.count((_, days) => days.has(day)) < policy.max_networks_per_day
+}
+
+// Each network in the trail, with the number of days on which it was used.
+pub fn Trail.day_counts(self) -> List<(Network, Int)> {
+  @days.map((network, days) => (network, days.size))
+}
+
+pub fn Trail.add(edit self, network: Network, day: Day) {
+  claim @has(network, day)
+  claim every other: Text, other_day: Day {
+    (other == network and other_day == day)
+      or @has(other, other_day) == (old self).has(other, other_day)
+  }
+
+  @days.get_or_insert(network, Set<Day>()).add(day)
+}
+
+pub fn Trail.forget_before(edit self, first_day: Int) {
+  for _, edit days in @days { days.retain(day => day >= first_day) }
+  @days.retain((_, days) => not days.is_empty())
+}

@@ -1,0 +1,56 @@
+import tasks
+import server/scenarios
+import ./scenes { log_in, new_player, sign_up, skip_days, with_server }
+
+with scenarios
+
+test "many reports from one device on one day are one day's evidence" {
+  with_server(() => {
+    ann = sign_up("ann")
+    (tv, phone) = (new_player(ann, "TV"), new_player(ann, "Phone"))
+    for _ in 0..10 { _ = tv.watch("house") }
+    expect ann.get("/household").json_at("networks")
+      == `[{"network":"house","days":1,"shared_days":0}]`
+
+    skip_days(1)
+    for _ in 0..10 { _ = (tv.watch("house"), phone.watch("house")) }
+    expect ann.get("/household").json_at("networks")
+      == `[{"network":"house","days":2,"shared_days":1}]`
+  })
+}
+
+test "devices that report at the same time are all counted, once each" {
+  with_server(() => {
+    ann = sign_up("ann")
+    players = [new_player(ann, "TV"), new_player(ann, "Phone")]
+    _ = simulate(only: [], () => tasks.map_index(4, i => players[i % 2].watch("house").status()))
+    expect ann.get("/household").json_at("networks")
+      == `[{"network":"house","days":1,"shared_days":1}]`
+  })
+}
+
+test "evidence counts for 60 days" {
+  with_server(() => {
+    _ = new_player(sign_up("ann"), "TV").watch("house")
+    skip_days(59)
+    expect log_in("ann").get("/household").int_at("networks.size") == 1
+    skip_days(1)
+    expect log_in("ann").get("/household").int_at("networks.size") == 0
+  })
+}
+
+test "a label has 1 to 64 bytes" {
+  with_server(() => {
+    tv = new_player(sign_up("ann"), "TV")
+    expect tv.watch("").status() == 400 and tv.watch("a".repeat(65)).status() == 400
+  })
+}
+
+test "a device's key ends with the account" {
+  with_server(() => {
+    ann = sign_up("ann")
+    tv = new_player(ann, "TV")
+    expect ann.delete("/me").status() == 204
+    expect tv.watch("house").status() == 401
+  })
+}
