@@ -6,4 +6,12 @@ pub type DeviceName = Text where not it.is_blank() and it.size <= 100
 // Where and when a device asked to start watching.
 pub data Report { network: Network, at: Moment }
 
-pub data Device { name: DeviceName, trail: Trail = Trail.new(), last_report: Report? = none }
+// What a device is watching.
+pub data Playback { started_at: Moment }
+
+pub data Device {
+  name: DeviceName,
+  trail: Trail = Trail.new(),
+  last_report: Report? = none,
+  playback: Playback? = none,
+}

@@ -24,6 +24,15 @@ pub fn Trail.has(self, network: Str, day: Int) -> Bool {
   @days.get(network) is some(days) and Day.of(day) is some(known) and days.has(known)
 }
 
+// The latest day that still counts on which the device used `network`.
+pub fn Trail.last_day_on(self, network: Str, today: Day) -> Int? {
+  for day in reverse first_counted_day(today)..today + 1 {
+    if @has(network, day) { return day }
+  }
+
+  none
+}
+
 pub fn Trail.has_room_on(self, day: Day) -> Bool {
   @days.count((_, days) => days.has(day)) < policy.max_networks_per_day
 }

@@ -1,6 +1,9 @@
-// Weighs a household's evidence about a network.
+// Works out from a household's evidence which network is its home.
 import ./device { Device }
-import ./evidence { Day }
+import ./evidence { Day, Network }
+import ./policy
+
+pub data Home { network: Network, since: Moment }
 
 // On how many days the household used a network, and on how many of those two or more of its
 // devices did.
@@ -20,4 +23,9 @@ pub fn tally(devices: Map<Text, Device>, network: Str, first_day: Int, today: Da
   }
 
   Tally { days, shared_days }
+}
+
+pub fn is_first_home(devices: Map<Text, Device>, network: Str, today: Day) -> Bool {
+  use = tally(devices, network, evidence.first_counted_day(today), today)
+  use.shared_days >= policy.shared_days_for_first_home or use.days >= policy.days_for_first_home
 }

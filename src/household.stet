@@ -1,16 +1,22 @@
 // One subscription's household. Nothing here knows about HTTP, the store or the clock.
 import server/store
-import ./device { Device, DeviceName, Report }
+import ./device { Device, DeviceName, Playback, Report }
 import ./evidence { Network }
+import ./home { Home }
 import ./policy
+import ./standing { Facts, Reason, Whereabouts }
 
 pub type Household {
+  pub readonly home: Home? = none,
   pub readonly devices: Map<Text, Device> = Map(),  // by id
 }
 
 pub Household is store.Row, Equal
 
-pub type Refusal = no_such_device | too_many_devices
+pub type Refusal = no_such_device | too_many_devices | not_watching
+
+// Whether a device may watch, and the reason for its status.
+pub data Decision { is_allowed: Bool, reason: Reason }
 
 pub fn Household.new() -> Household { Household {} }
 
@@ -27,9 +33,51 @@ pub fn Household.remove_device(edit self, id: Str) {
   if @devices.swap_remove(id) is none { fail Refusal.no_such_device }
 }
 
-pub fn Household.start_watching(edit self, id: Str, network: Network, now: Moment) {
-  if not @devices.has(id) { fail Refusal.no_such_device }
+fn Household.device(self, id: Str) -> read Device {
+  @devices.get(id) else fail Refusal.no_such_device
+}
+
+// ## Standing
+
+pub fn Household.standing(self, device: Device, now: Moment) -> Reason {
+  standing.classify(Facts { whereabouts: @whereabouts(device, now) })
+}
+
+fn Household.whereabouts(self, device: Device, now: Moment) -> Whereabouts {
+  Home { network, .. } = @home else return :no_home_yet
+  if device.last_report?.network == network { return :at_home }
+
+  today = evidence.day_of(now)
+  last_day = device.trail.last_day_on(network, today) else return :stranger
+  if today - last_day <= policy.short_trip_days { :just_left } else { :stranger }
+}
+
+// ## Watching
+
+// The report is evidence even if the device may not watch.
+pub fn Household.start_watching(edit self, id: Str, network: Network, now: Moment) -> Decision {
   @record(id, network, now)
+  @infer_home(network, now)
+
+  reason = @standing(@device(id), now)
+  is_allowed = reason.status is not :outside
+  if is_allowed { @set_playback(id, Playback { started_at: now }) }
+  Decision { is_allowed, reason }
+}
+
+// Whether a device may go on with what it's watching.
+pub fn Household.check_playback(self, id: Str, now: Moment) -> Decision {
+  device = @device(id)
+  if device.playback is none { fail Refusal.not_watching }
+  reason = @standing(device, now)
+  Decision { is_allowed: reason.status is not :outside, reason }
+}
+
+pub fn Household.stop_watching(edit self, id: Str) { @set_playback(id, none) }
+
+fn Household.set_playback(edit self, id: Str, take playback: Playback?) {
+  edit device = @devices.get(id) else fail Refusal.no_such_device
+  device.playback = playback
 }
 
 fn Household.record(edit self, id: Str, network: Network, now: Moment) {
@@ -38,7 +86,15 @@ fn Household.record(edit self, id: Str, network: Network, now: Moment) {
     device.trail.forget_before(evidence.first_counted_day(today))
   }
 
-  edit device = @devices.get(id) else panic("the caller has found the device")
+  is_home = @home?.network == network
+  edit device = @devices.get(id) else fail Refusal.no_such_device
   device.last_report = Report { network, at: now }
-  if device.trail.has_room_on(today) { device.trail.add(network, today) }
+  if is_home or device.trail.has_room_on(today) { device.trail.add(network, today) }
+}
+
+// Only the network that was just reported has gained evidence, so there's never a tie to break.
+fn Household.infer_home(edit self, network: Network, now: Moment) {
+  if @home is none and home.is_first_home(@devices, network, evidence.day_of(now)) {
+    @home = Home { network, since: now }
+  }
 }

@@ -5,11 +5,15 @@ import server/rate
 import server/verbs { Verbs }
 import ./access
 import ./evidence { Network }
+import ./refusals
 import ./state { database }
+import ./views { DecisionView }
 
 pub fn add_routes(edit router: http.Router<Text>) {
   router.with(http.Options { caller_kinds: ["team_key"] }, group => {
     group.write("POST /playback", start_watching)
+    group.read("GET /playback", check_playback)
+    group.write("DELETE /playback", stop_watching)
   })
 }
 
@@ -18,11 +22,34 @@ const changes_per_device = rate.Rate { name: "playback", n: 120, per: 1m }
 
 data Start is Json { network: Network }
 
+// A device that may not watch gets 200 too, since its report is saved. That's how a move is
+// noticed.
 fn start_watching(caller: SignedIn<Text>, request: Request, start: Start) -> Response {
   rate.enforce(changes_per_device, caller.id)
   database.write(request, caller, (state, tx) => {
     (player, id) = access.for_device(tx.members, caller)
-    player.change(edit state, household => household.start_watching(id, start.network, tx.now))
+    decision =
+      player.change(edit state, household => household.start_watching(id, start.network, tx.now))
+    http.json_of(200, views.of_decision(decision))
+  })
+}
+
+// This saves nothing, so a full disk can't interrupt anyone.
+fn check_playback(caller: SignedIn<Text>) -> DecisionView {
+  (player, id) = access.for_device(database.members(), caller)
+  household = player.household(database.state())
+  decision = household.check_playback(id, Clock.now()) catch refusal {
+    fail refusals.to_error(refusal)
+  }
+
+  views.of_decision(decision)
+}
+
+fn stop_watching(caller: SignedIn<Text>, request: Request) -> Response {
+  rate.enforce(changes_per_device, caller.id)
+  database.write(request, caller, (state, tx) => {
+    (player, id) = access.for_device(tx.members, caller)
+    player.change(edit state, household => household.stop_watching(id))
     http.empty(204)
   })
 }

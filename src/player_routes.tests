@@ -1,6 +1,6 @@
 import tasks
 import server/scenarios
-import ./scenes { log_in, new_player, sign_up, skip_days, with_server }
+import ./scenes { log_in, new_player, settled_family, sign_up, skip_days, with_server }
 
 with scenarios
 
@@ -52,5 +52,31 @@ test "a device's key ends with the account" {
     tv = new_player(ann, "TV")
     expect ann.delete("/me").status() == 204
     expect tv.watch("house").status() == 401
+  })
+}
+
+test "once home is known, a device that has never been there is refused, and told why" {
+  with_server(() => {
+    ann = settled_family("ann")
+    friend = new_player(ann.owner, "Friend's TV")
+    refused = friend.watch("elsewhere")
+    expect refused.json_at("allowed") == "false" and refused.text_at("status") == "outside"
+    expect friend.check().text_at("error") == "not_watching"
+
+    shown = ann.owner.get("/household")
+    expect shown.text_at("home.network") == "house"
+    expect shown.text_at("devices.0.status") == "home"
+    expect shown.text_at("devices.2.reason") == "not_seen_at_home"
+    expect shown.text_at("devices.2.explanation") == refused.text_at("explanation")
+  })
+}
+
+test "a playback goes on until the device stops it" {
+  with_server(() => {
+    tv = new_player(sign_up("ann"), "TV")
+    expect tv.watch("house").text_at("reason") == "learning"
+    expect tv.check().json_at("allowed") == "true"
+    expect tv.client.delete("/playback").status() == 204
+    expect tv.check().status() == 404
   })
 }

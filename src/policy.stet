@@ -7,3 +7,11 @@ pub const evidence_days = 60
 
 // A device's further networks on one day aren't kept as evidence, unless one is the home.
 pub const max_networks_per_day = 8
+
+// The first home is the first network to reach either of these. The second is for people who live
+// alone, and for households whose devices never meet.
+pub const shared_days_for_first_home = 3
+pub const days_for_first_home = 7
+
+// A device needs no pass until this many days after the last day that it watched at home.
+pub const short_trip_days = 2

@@ -29,3 +29,19 @@ pub fn Player.watch(self, network: Str) -> Reply {
 
 // Moves the date on, without running the background work of the time between.
 pub fn skip_days(count: Int) { move_clock(day * count) }
+
+pub fn Player.check(self) -> Reply { @client.get("/playback") }
+
+// A subscriber whose home is "house", where the TV and the phone have just watched.
+pub data Family { owner: TestClient, tv: Player, phone: Player }
+
+pub fn settled_family(name: Str) -> Family {
+  owner = sign_up(name)
+  (tv, phone) = (new_player(owner, "TV"), new_player(owner, "Phone"))
+  for _ in 0..3 {
+    skip_days(1)
+    _ = (tv.watch("house"), phone.watch("house"))
+  }
+
+  Family { owner, tv, phone }
+}

@@ -34,11 +34,13 @@ fn is_allowed(user_id: Str, make_edit: fn(edit State)) -> Bool {
 
 test "only its subscriber and its devices can change a household" {
   now = Moment.epoch()
-  expect may_change_anns("key:tv", household => household.start_watching("tv", "house", now))
-  expect not may_change_anns(
-    each("bo", "key:other", ""),
-    household => household.start_watching("tv", "house", now),
-  )
+  expect may_change_anns("key:tv", household => {
+    _ = household.start_watching("tv", "house", now)
+  })
+
+  expect not may_change_anns(each("bo", "key:other", ""), household => {
+    _ = household.start_watching("tv", "house", now)
+  })
 }
 
 test "only its subscriber can add or remove a device" {

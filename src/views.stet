@@ -1,30 +1,64 @@
 // What clients are sent. These are types of their own, so that a field which is added to a stored
 // row isn't sent by accident.
 import json { Json }
+import ./device { Device }
 import ./evidence { Day, Network }
 import ./home
-import ./household { Household }
+import ./household { Decision, Household }
+import ./standing { Reason, Status }
 
-pub data DeviceView { id: Text, name: Text, last_network: Text?, last_reported_at: Moment? }
-pub data NetworkView is Json { network: Text, days: Int, shared_days: Int }
-pub data HouseholdView { devices: List<DeviceView>, networks: List<NetworkView> }
+pub data DecisionView is Json { allowed: Bool, status: Status, reason: Reason, explanation: Text }
+
+pub fn of_decision(decision: Decision) -> DecisionView {
+  Decision { is_allowed, reason } = decision
+  DecisionView {
+    allowed: is_allowed,
+    status: reason.status,
+    reason,
+    explanation: reason.explanation,
+  }
+}
+
+pub data DeviceView {
+  id: Text,
+  name: Text,
+  status: Status,
+  reason: Reason,
+  explanation: Text,
+  last_network: Text?,
+  last_reported_at: Moment?,
+}
 
 pub DeviceView is Json { writes_null = true }
-pub HouseholdView is Json { writes_null = true }
 
-const max_networks_shown = 50
+fn of_device(household: Household, id: Str, device: Device, now: Moment) -> DeviceView {
+  reason = household.standing(device, now)
+  DeviceView {
+    id,
+    name: device.name,
+    status: reason.status,
+    reason,
+    explanation: reason.explanation,
+    last_network: device.last_report?.network,
+    last_reported_at: device.last_report?.at,
+  }
+}
+
+pub data HomeView { network: Text, since: Moment }
+pub data NetworkView { network: Text, days: Int, shared_days: Int }
+
+pub data HouseholdView { home: HomeView?, devices: List<DeviceView>, networks: List<NetworkView> }
+pub HouseholdView is Json { writes_null = true }
 
 pub fn of_household(household: Household, now: Moment) -> HouseholdView {
   HouseholdView {
-    devices: household.devices.map((id, device) => DeviceView {
-      id,
-      name: device.name,
-      last_network: device.last_report?.network,
-      last_reported_at: device.last_report?.at,
-    }),
+    home: household.home.map(it => HomeView { network: it.network, since: it.since }),
+    devices: household.devices.map((id, device) => of_device(household, id, device, now)),
     networks: busiest_networks(household, evidence.day_of(now)),
   }
 }
+
+const max_networks_shown = 50
 
 // A tally looks at every day, so a cheaper count chooses the networks to show.
 fn busiest_networks(household: Household, today: Day) -> List<NetworkView> {

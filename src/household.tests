@@ -1,0 +1,91 @@
+// Noon on the given day.
+fn on(day: Int) -> Moment { Moment.from_seconds(1_800_014_400) + 24h * day }
+
+fn with_devices(ids: [Str]) -> Household {
+  var household = Household.new()
+  for id in ids { household.add_device(id, "Device") }
+  household
+}
+
+fn Household.watch(edit self, id: Str, network: Str, day: Int) -> Reason {
+  @start_watching(id, network, on(day)).reason
+}
+
+// Each of `ids` watches on every day from `first` through `last`.
+fn Household.stay(edit self, ids: [Str], network: Str, first: Int, last: Int) {
+  for day in first..=last {
+    for id in ids { _ = @watch(id, network, day) }
+  }
+}
+
+// The TV and the phone were last at the house on day 0. The friend's device has never watched.
+fn settled() -> Household {
+  var household = with_devices(["tv", "phone", "friend"])
+  household.stay(["tv", "phone"], "house", -2, 0)
+  household
+}
+
+// ## The first home
+
+test "three days of shared use make a home" {
+  var household = with_devices(["tv", "phone"])
+  household.stay(["tv", "phone"], "house", 0, 1)
+  expect household.watch("tv", "house", 9) == :learning
+  expect household.watch("phone", "house", 9) == :on_home_network
+}
+
+test "one device takes seven days, however often it reports" {
+  var household = with_devices(["tv"])
+  for _ in 0..20 { household.stay(["tv"], "house", 0, 5) }
+  expect household.home is none
+  expect household.watch("tv", "house", 6) == :on_home_network
+}
+
+test "two devices on different days aren't shared use" {
+  var household = with_devices(["tv", "phone"])
+  household.stay(["tv"], "house", 0, 2)
+  household.stay(["phone"], "house", 3, 5)
+  expect household.home is none
+}
+
+test "of two networks that are level, the first to report again is home" {
+  var household = with_devices(["tv", "friend"])
+  for day in 0..7 {
+    _ = (household.watch("tv", "house", day), household.watch("friend", "flat", day))
+  }
+
+  expect household.home?.network == "house"
+  expect household.watch("friend", "flat", 7) == :not_seen_at_home
+}
+
+test "evidence that's over 60 days old doesn't make a home" {
+  last_day = each(59, 60)
+  var household = with_devices(["tv", "phone"])
+  household.stay(["tv", "phone"], "house", 0, 1)
+  household.stay(["tv", "phone"], "house", last_day, last_day)
+  expect (household.home is none) == (last_day == 60)
+}
+
+test "a removed device's evidence goes with it" {
+  var household = with_devices(["tv", "friend"])
+  household.stay(["tv", "friend"], "flat", 0, 1)
+  household.remove_device("friend")
+  household.add_device("phone", "Phone")
+  household.stay(["tv", "phone"], "flat", 2, 2)
+  expect household.home is none
+}
+
+test "the home counts as evidence after any number of other networks" {
+  var household = settled()
+  for i in 0..30 { _ = household.watch("phone", "train {i}", 1) }
+  expect household.watch("phone", "house", 1) == :on_home_network
+  trail = household.device("phone").trail
+  expect trail.day_counts().size == 9 and trail.has("house", evidence.day_of(on(1)))
+}
+
+// ## Travel
+
+test "a weekend away needs no pass" {
+  var household = settled()
+  expect household.watch("phone", "hotel", each(0, 1, 2)) == :short_trip
+}
