@@ -5,6 +5,7 @@ import ./household { Household }
 pub data Change {
   before: read Household,
   after: read Household,
+  is_deletion: Bool,
   is_by_owner: Bool,
   device: Str?,  // the device that makes the change, if one does
 }
@@ -17,4 +18,11 @@ pub fn Change.only_owner_adds_and_removes(self) -> Bool {
   @is_by_owner
     or (@before.devices.size == @after.devices.size
       and @before.devices.all((id, _) => @after.devices.has(id)))
+}
+
+pub fn Change.each_new_pass_is_counted(self) -> Bool {
+  if @is_deletion { return true }
+  new_passes =
+    @after.devices.count((id, device) => device.last_pass != @before.devices.get(id)?.last_pass)
+  @after.passes.uses.size >= @before.passes.uses.size + new_passes
 }

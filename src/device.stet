@@ -9,9 +9,14 @@ pub data Report { network: Network, at: Moment }
 // What a device is watching.
 pub data Playback { started_at: Moment }
 
+pub data Pass { starts: Moment, ends: Moment }
+
 pub data Device {
   name: DeviceName,
   trail: Trail = Trail.new(),
   last_report: Report? = none,
   playback: Playback? = none,
+  last_pass: Pass? = none,
 }
+
+pub fn Device.has_pass(self, now: Moment) -> Bool { @last_pass is some(pass) and now < pass.ends }

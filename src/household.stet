@@ -1,19 +1,21 @@
 // One subscription's household. Nothing here knows about HTTP, the store or the clock.
 import server/store
-import ./device { Device, DeviceName, Playback, Report }
+import ./allowance { Allowance }
+import ./device { Device, DeviceName, Pass, Playback, Report }
 import ./evidence { Network }
 import ./home { Home }
 import ./policy
-import ./standing { Facts, Reason, Whereabouts }
+import ./standing { Reason, Whereabouts }
 
 pub type Household {
   pub readonly home: Home? = none,
   pub readonly devices: Map<Text, Device> = Map(),  // by id
+  pub readonly passes: Allowance = Allowance.new(),
 }
 
 pub Household is store.Row, Equal
 
-pub type Refusal = no_such_device | too_many_devices | not_watching
+pub type Refusal = no_such_device | too_many_devices | not_watching | no_passes_left
 
 // Whether a device may watch, and the reason for its status.
 pub data Decision { is_allowed: Bool, reason: Reason }
@@ -40,7 +42,7 @@ fn Household.device(self, id: Str) -> read Device {
 // ## Standing
 
 pub fn Household.standing(self, device: Device, now: Moment) -> Reason {
-  standing.classify(Facts { whereabouts: @whereabouts(device, now) })
+  standing.classify(@whereabouts(device, now), device.has_pass(now), @passes_left(now) > 0)
 }
 
 fn Household.whereabouts(self, device: Device, now: Moment) -> Whereabouts {
@@ -48,8 +50,23 @@ fn Household.whereabouts(self, device: Device, now: Moment) -> Whereabouts {
   if device.last_report?.network == network { return :at_home }
 
   today = evidence.day_of(now)
-  last_day = device.trail.last_day_on(network, today) else return :stranger
-  if today - last_day <= policy.short_trip_days { :just_left } else { :stranger }
+  last_day_home = device.trail.last_day_on(network, today) else return :stranger
+  if today - last_day_home <= policy.short_trip_days { return :just_left }
+  if device.last_pass is some(pass) and last_day_home < evidence.day_of(pass.starts) {
+    return :not_back
+  }
+
+  :on_new_trip
+}
+
+// ## Passes
+
+pub fn Household.passes_left(self, now: Moment) -> Int { @passes.left(policy.passes_per_year, now) }
+
+fn Household.issue_pass(edit self, id: Str, now: Moment) {
+  edit device = @devices.get(id) else fail Refusal.no_such_device
+  if not @passes.spend(policy.passes_per_year, now) { fail Refusal.no_passes_left }
+  device.last_pass = Pass { starts: now, ends: now + policy.pass_length }
 }
 
 // ## Watching
@@ -58,6 +75,7 @@ fn Household.whereabouts(self, device: Device, now: Moment) -> Whereabouts {
 pub fn Household.start_watching(edit self, id: Str, network: Network, now: Moment) -> Decision {
   @record(id, network, now)
   @infer_home(network, now)
+  if @standing(@device(id), now) is :pass_available { @issue_pass(id, now) }
 
   reason = @standing(@device(id), now)
   is_allowed = reason.status is not :outside

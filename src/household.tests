@@ -89,3 +89,55 @@ test "a weekend away needs no pass" {
   var household = settled()
   expect household.watch("phone", "hotel", each(0, 1, 2)) == :short_trip
 }
+
+test "a longer trip gets one pass, which lasts 21 days" {
+  var household = settled()
+  household.stay(["phone"], "hotel", 3, 10)
+  expect household.watch("phone", "beach", 11) == :travel_pass
+  expect household.passes_left(on(11)) == 9
+  expect household.check_playback("phone", on(24) - 1ms).is_allowed
+  expect household.check_playback("phone", on(24)).reason == :pass_expired
+  expect household.watch("phone", "beach", 24) == :pass_expired
+}
+
+test "a device that has come home can get another pass" {
+  var household = settled()
+  expect household.watch("phone", "hotel", 3) == :travel_pass
+  expect household.watch("phone", "house", 10) == :on_home_network
+  expect household.watch("phone", "hotel", 20) == :travel_pass
+  expect household.passes_left(on(20)) == 9
+  expect household.watch("phone", "hotel", 30) == :travel_pass
+  expect household.passes_left(on(30)) == 8
+}
+
+test "a device gets no pass unless it was at home in the last 60 days" {
+  day = each(59, 60)
+  var household = settled()
+  expect household.watch("phone", "hotel", day)
+    == if day == 59 { :travel_pass } else { :not_seen_at_home }
+  expect household.watch("friend", "hotel", day) == :not_seen_at_home
+}
+
+// Takes ten trips, each with a new device, on days 3, 6 and so on.
+fn Household.use_every_pass(edit self) {
+  for trip in 0..10 {
+    @add_device("spare", "Spare")
+    _ = @watch("spare", "house", trip * 3)
+    expect @watch("spare", "hotel", trip * 3 + 3) == :travel_pass
+    @remove_device("spare")
+  }
+}
+
+test "a household has ten passes a year, whichever devices it removes" {
+  var household = settled()
+  household.use_every_pass()
+  _ = household.watch("phone", "house", 360)
+  expect household.watch("phone", "hotel", 367) == :no_passes_left
+  expect household.watch("phone", "hotel", 368) == :travel_pass
+}
+
+test "setting the clock back gives no passes back" {
+  var household = settled()
+  household.use_every_pass()
+  expect household.passes_left(on(-1000)) == 0
+}

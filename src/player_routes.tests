@@ -80,3 +80,42 @@ test "a playback goes on until the device stops it" {
     expect tv.check().status() == 404
   })
 }
+
+test "two devices that race for the last pass don't both get it" {
+  with_server(() => {
+    ann = settled_family("ann")
+    players = List.filled_by(11, i => new_player(ann.owner, "Tablet {i}"))
+    for player in players { _ = player.watch("house") }
+    skip_days(3)
+    for player in players[..9] {
+      expect player.watch("hotel").text_at("reason") == "travel_pass"
+    }
+
+    reasons = simulate(
+      only: [],
+      () => tasks.map(players[9..], player => player.watch("hotel").text_at("reason")),
+    )
+    expect reasons.sorted() == ["no_passes_left", "travel_pass"]
+    expect ann.owner.get("/household").int_at("passes_left") == 0
+  })
+}
+
+// This runs many times, with a crash, a power loss, a full disk or a failed sync at each write.
+test "whatever fails, a pass that was granted is kept, and a retry doesn't spend another" {
+  with_server(() => {
+    ann = settled_family("ann")
+    skip_days(3)
+    replies = simulate(() => tasks.map([ann.tv, ann.phone], player => player.watch("hotel")))
+
+    shown = ann.owner.get("/household")
+    for i, reply in replies {
+      if reply.end is :status(200) { expect shown.text_at("devices.{i}.reason") == "travel_pass" }
+    }
+
+    for player in [ann.tv, ann.phone] {
+      expect player.watch("hotel").text_at("reason") == "travel_pass"
+    }
+
+    expect ann.owner.get("/household").int_at("passes_left") == 8
+  })
+}

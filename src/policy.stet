@@ -15,3 +15,9 @@ pub const days_for_first_home = 7
 
 // A device needs no pass until this many days after the last day that it watched at home.
 pub const short_trip_days = 2
+
+pub const year = 24h * 365
+pub const pass_length = 24h * 21
+
+// For the whole household, so that removing a device and adding it again gains nothing.
+pub const passes_per_year = 10

@@ -6,6 +6,8 @@ pub fn to_error(refusal: Refusal) -> error.Error {
   match refusal {
     :no_such_device => error.not_found("There's no such device.")
     :not_watching => error.new(404, "This device isn't watching anything.", code: "not_watching")
+    :no_passes_left =>
+      error.conflict("All of the year's travel passes are used.", code: "no_passes_left")
     :too_many_devices => error.conflict("Remove a device first.", code: "too_many_devices")
   }
 }

@@ -7,6 +7,10 @@ pub table Reason   | status: Status | explanation: Str {
   learning         | :home          | "We're still learning where home is, so every device can watch."
   on_home_network  | :home          | "This device last watched on the home network."
   short_trip       | :traveling     | "This device was at home in the last few days, so it needs no pass."
+  travel_pass      | :traveling     | "This device has a travel pass."
+  pass_available   | :traveling     | "This device will get a travel pass when it next starts watching away from home."
+  pass_expired     | :outside       | "This device's travel pass has ended, and it hasn't been home since it began."
+  no_passes_left   | :outside       | "This household has used all of its travel passes for the year."
   not_seen_at_home | :outside       | "This device hasn't watched on the home network lately."
 }
 
@@ -14,16 +18,22 @@ pub Status is Json
 pub Reason is Json
 
 // Where a device stands in relation to the home.
-pub type Whereabouts = no_home_yet | at_home | just_left | stranger
+pub type Whereabouts =
+  | no_home_yet
+  | at_home
+  | just_left
+  | on_new_trip  // It has been at home lately, and has had no pass since.
+  | not_back     // It hasn't been at home since its last pass began.
+  | stranger
 
-// All that a device's standing depends on.
-pub data Facts { whereabouts: Whereabouts }
-
-pub fn classify(facts: Facts) -> Reason {
-  match facts.whereabouts {
-    :no_home_yet => :learning
-    :at_home => :on_home_network
-    :just_left => :short_trip
-    :stranger => :not_seen_at_home
-  }
+// The first row that matches wins.
+pub table classify(whereabouts: Whereabouts, has_pass: Bool, has_passes_left: Bool) -> Reason {
+  :no_home_yet | _    | _     => :learning
+  :at_home     | _    | _     => :on_home_network
+  _            | true | _     => :travel_pass
+  :just_left   | _    | _     => :short_trip
+  :on_new_trip | _    | true  => :pass_available
+  :on_new_trip | _    | false => :no_passes_left
+  :not_back    | _    | _     => :pass_expired
+  :stranger    | _    | _     => :not_seen_at_home
 }

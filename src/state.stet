@@ -39,6 +39,9 @@ pub State is saved_state.Stored {
 
     by_owner = each_change(before, after, tx, change => change.only_owner_adds_and_removes())
     tx.guard_rule("only its subscriber can add or remove a device", by_owner)
+
+    counted = each_change(before, after, tx, change => change.each_new_pass_is_counted())
+    tx.guard_rule("each pass is counted, and none is given back", counted)
   }
 }
 
@@ -51,6 +54,7 @@ fn each_change(before: State, after: State, tx: Tx, rule: fn(Change) -> Bool) ->
     rule(Change {
       before: old_row?.read(reader) else empty,
       after: new_row?.read(reader) else empty,
+      is_deletion: new_row is none,
       is_by_owner: tx.user_id == id,
       device: roles.device_of(tx.user_id),
     })

@@ -25,7 +25,10 @@ fn may_change_anns<E>(user_id: Str, make_edit: fn(edit Household) fails E) -> Bo
 
 // Returns whether the rules let `user_id` make this edit.
 fn is_allowed(user_id: Str, make_edit: fn(edit State)) -> Bool {
-  before = starting_state()
+  is_allowed_from(starting_state(), user_id, make_edit)
+}
+
+fn is_allowed_from(before: State, user_id: Str, make_edit: fn(edit State)) -> Bool {
   var after = copy before, tx = saved_state.fake_tx(user_id, Moment.epoch())
   make_edit(edit after)
   saved_state.run_rules(before, after, edit tx)
@@ -60,4 +63,26 @@ test "a removed member's household is deleted, and nobody else's is" {
   state.households.put("bo", Private("bo", Household.new()))
   state.remove_member(edit tx, "ann")
   expect state.households.all().keys() == ["bo"]
+}
+
+test "each pass is counted, and none is given back" {
+  var before = starting_state()
+  change_anns(edit before, household => {
+    for day in 0..7 {
+      _ = household.start_watching("phone", "house", Moment.epoch() + 24h * day)
+    }
+
+    expect household.start_watching("phone", "hotel", Moment.epoch() + 240h).reason == :travel_pass
+  })
+
+  expect is_allowed_from(
+    before,
+    "ann",
+    state => change_anns(edit state, household => household.remove_device("phone")),
+  )
+  expect not is_allowed_from(
+    before,
+    "ann",
+    state => state.households.put("ann", Private("ann", Household.new())),
+  )
 }

@@ -27,6 +27,7 @@ pub data DeviceView {
   explanation: Text,
   last_network: Text?,
   last_reported_at: Moment?,
+  pass_ends_at: Moment?,
 }
 
 pub DeviceView is Json { writes_null = true }
@@ -41,13 +42,20 @@ fn of_device(household: Household, id: Str, device: Device, now: Moment) -> Devi
     explanation: reason.explanation,
     last_network: device.last_report?.network,
     last_reported_at: device.last_report?.at,
+    pass_ends_at: device.last_pass?.ends,
   }
 }
 
 pub data HomeView { network: Text, since: Moment }
 pub data NetworkView { network: Text, days: Int, shared_days: Int }
 
-pub data HouseholdView { home: HomeView?, devices: List<DeviceView>, networks: List<NetworkView> }
+pub data HouseholdView {
+  home: HomeView?,
+  devices: List<DeviceView>,
+  networks: List<NetworkView>,
+  passes_left: Int,
+}
+
 pub HouseholdView is Json { writes_null = true }
 
 pub fn of_household(household: Household, now: Moment) -> HouseholdView {
@@ -55,6 +63,7 @@ pub fn of_household(household: Household, now: Moment) -> HouseholdView {
     home: household.home.map(it => HomeView { network: it.network, since: it.since }),
     devices: household.devices.map((id, device) => of_device(household, id, device, now)),
     networks: busiest_networks(household, evidence.day_of(now)),
+    passes_left: household.passes_left(now),
   }
 }
 

@@ -1,0 +1,21 @@
+// Something that a household may do only so many times in any year.
+import server/store
+import ./policy
+
+// Every use is kept. They're few, and a clock that jumps ahead and back then can't lose one.
+pub type Allowance { pub readonly uses: List<Moment> = [] }
+pub Allowance is store.Row, Equal
+
+pub fn Allowance.new() -> Allowance { Allowance {} }
+
+// A use that's dated after `now`, because the clock was set back, counts too.
+pub fn Allowance.left(self, limit: Int, now: Moment) -> Int {
+  max(limit - @uses.count(used_at => now - used_at < policy.year), 0)
+}
+
+// Returns false, and changes nothing, if there's none left.
+pub fn Allowance.spend(edit self, limit: Int, now: Moment) -> Bool {
+  if @left(limit, now) == 0 { return false }
+  @uses.push(now)
+  true
+}
