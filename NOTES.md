@@ -9,7 +9,7 @@
 1. A live event that I'm already watching is never cut off because my status changed.
 2. When I remove a device, it stops at once, even during a live event. Nobody else can remove it.
 3. However often a device reports a network in one day, that's one day's evidence.
-4. My household has one home at a time, and a short trip or a stranger's device never moves it.
+4. My household has one home at a time, and it doesn't move because of a short trip, or while we still watch there.
 5. A device on my home network can always watch.
 6. Travel passes run out, and a household never gets more than its yearly share. Only support can make an exception.
 7. No other subscriber can see or change my household.

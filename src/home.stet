@@ -3,7 +3,8 @@ import ./device { Device }
 import ./evidence { Day, Network }
 import ./policy
 
-pub data Home { network: Network, since: Moment }
+pub type Source = learned | moved
+pub data Home { network: Network, since: Moment, source: Source }
 
 // On how many days the household used a network, and on how many of those two or more of its
 // devices did.
@@ -13,10 +14,10 @@ fn users_on(devices: Map<Text, Device>, network: Str, day: Int) -> Int {
   devices.count((_, device) => device.trail.has(network, day))
 }
 
-// Counts the days from `first_day` through `today`.
-pub fn tally(devices: Map<Text, Device>, network: Str, first_day: Int, today: Day) -> Tally {
+// Counts the days from `first_day` through `last_day`.
+pub fn tally(devices: Map<Text, Device>, network: Str, first_day: Int, last_day: Int) -> Tally {
   var days = 0, shared_days = 0
-  for day in first_day..today + 1 {
+  for day in first_day..last_day + 1 {
     users = users_on(devices, network, day)
     if users >= 1 { days += 1 }
     if users >= 2 { shared_days += 1 }
@@ -28,4 +29,43 @@ pub fn tally(devices: Map<Text, Device>, network: Str, first_day: Int, today: Da
 pub fn is_first_home(devices: Map<Text, Device>, network: Str, today: Day) -> Bool {
   use = tally(devices, network, evidence.first_counted_day(today), today)
   use.shared_days >= policy.shared_days_for_first_home or use.days >= policy.days_for_first_home
+}
+
+pub fn Home.has_moved_to(self, devices: Map<Text, Device>, network: Str, today: Day) -> Bool {
+  first_day = @first_unused_day(devices, today)
+  use = tally(devices, network, first_day, today)
+  is_well_used = use.shared_days >= policy.shared_days_for_move or use.days >= policy.days_for_move
+  is_lasting = tally(devices, network, first_day, today - policy.days_to_settle + 1).days > 0
+  is_well_used and is_lasting and @has_resident_at(devices, network, first_day, today)
+}
+
+// Evidence for a move starts the day after the home was last used, or was chosen.
+fn Home.first_unused_day(self, devices: Map<Text, Device>, today: Day) -> Int {
+  var first_day = max(evidence.first_counted_day(today), evidence.day_of(@since) + 1)
+  for _, device in devices {
+    if device.trail.last_day_on(@network, today) is some(day) {
+      first_day = max(first_day, day + 1)
+    }
+  }
+
+  first_day
+}
+
+// A device from the old home has to come along, or a friend's could take the home while the family
+// is away. If no device is known to be from there, as when they've all been replaced, any will do.
+fn Home.has_resident_at(
+  self,
+  devices: Map<Text, Device>,
+  network: Str,
+  first_day: Int,
+  today: Day,
+) -> Bool {
+  var has_residents = false
+  for _, device in devices {
+    if device.trail.last_day_on(@network, today) is none { continue }
+    if device.trail.last_day_on(network, today) is some(day) and day >= first_day { return true }
+    has_residents = true
+  }
+
+  not has_residents
 }

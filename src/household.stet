@@ -112,7 +112,12 @@ fn Household.record(edit self, id: Str, network: Network, now: Moment) {
 
 // Only the network that was just reported has gained evidence, so there's never a tie to break.
 fn Household.infer_home(edit self, network: Network, now: Moment) {
-  if @home is none and home.is_first_home(@devices, network, evidence.day_of(now)) {
-    @home = Home { network, since: now }
+  today = evidence.day_of(now)
+  if @home is some(current) {
+    if network != current.network and current.has_moved_to(@devices, network, today) {
+      @home = Home { network, since: now, source: :moved }
+    }
+  } else if home.is_first_home(@devices, network, today) {
+    @home = Home { network, since: now, source: :learned }
   }
 }

@@ -141,3 +141,64 @@ test "setting the clock back gives no passes back" {
   household.use_every_pass()
   expect household.passes_left(on(-1000)) == 0
 }
+
+// ## Moving
+
+test "a family that moves is never refused, and its new home counts on the 21st day" {
+  var household = settled()
+  for day in 1..=20 {
+    for id in ["tv", "phone"] { expect household.watch(id, "flat", day).status == :traveling }
+  }
+
+  expect household.watch("tv", "flat", 21) == :on_home_network
+  expect household.home == Home { network: "flat", since: on(21), source: :moved }
+}
+
+test "the old home stops being home" {
+  var household = settled()
+  _ = household.watch("friend", "house", 0)
+  household.stay(["tv", "phone"], "flat", 1, 21)
+  expect household.watch("friend", "house", 22) == :not_seen_at_home
+}
+
+test "a move takes 7 shared days, or 14 days of any use" {
+  (ids, days) = each((["tv", "phone"][..], 7), (["tv"][..], 14))
+  var household = settled()
+  household.stay(ids, "flat", 1, days - 2)
+  household.stay(ids, "flat", 30, 30)
+  expect household.home?.network == "house"
+  household.stay(ids, "flat", 31, 31)
+  expect household.home?.network == "flat"
+}
+
+test "a two-week holiday isn't a move, even after weeks without watching" {
+  var household = settled()
+  household.stay(["tv", "phone"], "hotel", 30, 44)
+  expect household.home?.network == "house"
+}
+
+test "the home stays while anyone still watches there" {
+  var household = settled()
+  for day in 1..200 {
+    if day % 20 == 0 { _ = household.watch("tv", "house", day) }
+    household.stay(["phone", "friend"], "campus", day, day)
+    expect household.home?.network == "house"
+  }
+}
+
+test "a friend's device can't take the home while the family is away" {
+  var household = settled()
+  household.stay(["friend"], "flat", 1, 59)
+  expect household.home?.network == "house"
+}
+
+test "a move with all new devices is recognized, from reports that were refused" {
+  var household = settled()
+  for id in ["tv", "phone"] { household.remove_device(id) }
+  household.add_device("new tv", "New TV")
+  for day in 1..=20 {
+    expect household.watch("new tv", "flat", day) == :not_seen_at_home
+  }
+
+  expect household.watch("new tv", "flat", 21) == :on_home_network
+}

@@ -13,6 +13,13 @@ pub const max_networks_per_day = 8
 pub const shared_days_for_first_home = 3
 pub const days_for_first_home = 7
 
+// The home moves to a network that reaches either of these while the old home goes unused, once
+// its use there spans `days_to_settle` days. That's longer than most holidays, and ends before the
+// first pass does.
+pub const shared_days_for_move = 7
+pub const days_for_move = 14
+pub const days_to_settle = 21
+
 // A device needs no pass until this many days after the last day that it watched at home.
 pub const short_trip_days = 2
 

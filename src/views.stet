@@ -46,7 +46,7 @@ fn of_device(household: Household, id: Str, device: Device, now: Moment) -> Devi
   }
 }
 
-pub data HomeView { network: Text, since: Moment }
+pub data HomeView { network: Text, since: Moment, source: home.Source }
 pub data NetworkView { network: Text, days: Int, shared_days: Int }
 
 pub data HouseholdView {
@@ -60,7 +60,11 @@ pub HouseholdView is Json { writes_null = true }
 
 pub fn of_household(household: Household, now: Moment) -> HouseholdView {
   HouseholdView {
-    home: household.home.map(it => HomeView { network: it.network, since: it.since }),
+    home: household.home.map(it => HomeView {
+      network: it.network,
+      since: it.since,
+      source: it.source,
+    }),
     devices: household.devices.map((id, device) => of_device(household, id, device, now)),
     networks: busiest_networks(household, evidence.day_of(now)),
     passes_left: household.passes_left(now),
