@@ -12,7 +12,9 @@ import server/private_rows
 import server/saved_state
 import ./access
 import ./accounts
+import ./event_routes
 import ./player_routes
+import ./roles
 import ./state { database }
 import ./subscriber_routes
 
@@ -28,6 +30,7 @@ fn add_routes(edit router: http.Router<Text>) {
   accounts.add_routes(edit router)
   subscriber_routes.add_routes(edit router)
   player_routes.add_routes(edit router)
+  event_routes.add_routes(edit router)
   router.health("/healthz", () => true)
 }
 
@@ -43,6 +46,7 @@ fn main() {
 
   http_config = http.Config {
     max_body: 65_536,
+    staff_role: roles.support,
     calls_per_tenant: 64,
     logged_params: ["id"],  // The log shows each write's :id, so it mustn't be a secret.
   }
@@ -50,6 +54,8 @@ fn main() {
   // Check the settings first, since opening the data may upgrade it, and that can't be undone.
   http_config.validate(host)
   with saved_state.Store = database.open() {
+    members.add_admin_from_env("ADMIN_NAME", "ADMIN_PASSWORD", database, role: roles.admin)
+
     // Up to four cores serve requests. They share what's provided above, and each has its own
     // copy of anything that's created inside this call.
     cores.each(config.core_count(port), _ => {

@@ -3,7 +3,7 @@ import server/access_test { Customer }
 import server/request_search
 import server/scenarios { anonymous, day, wait }
 import server/two_worlds
-import ./scenes { new_player, log_in, sign_up, with_server }
+import ./scenes { new_player, new_support_agent, log_in, sign_up, with_server }
 
 with scenarios
 
@@ -14,9 +14,13 @@ fn set_up_customer(name: Str) -> Customer {
   (owner, spare) = (log_in(name), log_in(name))
   (tv, old_phone) = (new_player(owner, "{name} TV"), new_player(owner, "{name} phone"))
   _ = tv.watch("{name} house")
+  (admin, agent) = (log_in("admin"), new_support_agent("{name}-agent"))
+  _ = agent.post("/events", `{"title":"The final"}`)
   Customer {
+    staff: [admin, agent],
+    staff_only: ["POST /events", "DELETE /events/:id", "/staff/*"],
     people: [owner, tv.client],
-    refused: [(tv.client, "/* except /playback /healthz /join /login")],
+    refused: [(tv.client, "/* except /playback /events /healthz /join /login")],
     leavers: [
       (spare, spare.new_request("POST", "/logout", "")),
       (old_phone.client, owner.new_request("DELETE", "/devices/{old_phone.id}", "")),
@@ -26,7 +30,7 @@ fn set_up_customer(name: Str) -> Customer {
 
 test "each route keeps customers apart" {
   set_time_limit(5m)
-  access_test.run(with_server, set_up_customer)
+  access_test.run(with_server, set_up_customer, [:shared_reply("GET /events")])  // It's public.
 }
 
 // This fails if a generated request breaks a rule in state.stet, causes a panic or gets a 500.

@@ -3,7 +3,9 @@ import json
 import server/scenarios { Reply, TestClient, anonymous, as_user, day, move_clock }
 import ./main
 
-pub fn with_server(scene: fn()) { scenarios.run(main.main, scene) }
+pub fn with_server(scene: fn()) {
+  scenarios.run(main.main, settings: ["ADMIN_NAME=admin", "ADMIN_PASSWORD=admin password"], scene)
+}
 
 pub fn sign_up(name: Str) -> TestClient {
   as_user(name).with_login(anonymous().post("/join", "name={name}&password={name}+password", :form))
@@ -12,6 +14,12 @@ pub fn sign_up(name: Str) -> TestClient {
 pub fn log_in(name: Str) -> TestClient {
   as_user(name)
     .with_login(anonymous().post("/login", "name={name}&password={name}+password", :form))
+}
+
+pub fn new_support_agent(name: Str) -> TestClient {
+  agent = sign_up(name)
+  expect log_in("admin").put("/staff/{name}", "").status() == 204
+  agent
 }
 
 pub data Player { id: Text, client: TestClient }

@@ -6,10 +6,12 @@ import server/store
 import ./change_rules { Change }
 import ./household { Household }
 import ./roles
+import ./schedule { Schedule }
 
 pub type State {
   // By the subscriber's member id. There's no row until the first change.
   pub households: store.Table<Text, Private<Household>> = store.Table(),
+  pub on_air: Schedule = store.Table(),
 }
 
 pub State is store.Tables
@@ -18,7 +20,7 @@ pub const database = saved_state.Database<State>.new()
 
 // Deletes a removed member's household. The library calls it as that member.
 pub fn State.remove_member(edit self, edit tx: Tx, member_id: Str) {
-  State { households: _ } = self  // A new table won't compile until it's listed here.
+  State { households: _, on_air: _ } = self  // A new table won't compile until it's listed here.
   @households.remove(tx.user_id)
   api_keys.revoke_team_keys(edit tx, member_id)
 }
@@ -28,7 +30,7 @@ pub State is saved_state.Stored {
 
   // This runs after every change, whichever route made it. If a rule is broken, nothing is saved.
   fn rules(before: State, after: State, edit tx: Tx) {
-    State { households } = after  // A new table won't compile until it's listed here.
+    State { households, on_air } = after  // A new table won't compile until it's listed here.
 
     true_owner =
       households.all_changes(before.households, (id, _, row) => row is none or row?.owner == id)
@@ -42,6 +44,9 @@ pub State is saved_state.Stored {
 
     counted = each_change(before, after, tx, change => change.each_new_pass_is_counted())
     tx.guard_rule("each pass is counted, and none is given back", counted)
+
+    by_staff = on_air.all_changes(before.on_air, (_, _, _) => tx.role >= roles.support)
+    tx.guard_rule("only staff can start or end a live event", by_staff)
   }
 }
 

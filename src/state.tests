@@ -23,13 +23,14 @@ fn may_change_anns<E>(user_id: Str, make_edit: fn(edit Household) fails E) -> Bo
   is_allowed(user_id, state => change_anns(edit state, make_edit))
 }
 
-// Returns whether the rules let `user_id` make this edit.
+// Returns whether the rules let `user_id` make this edit. Sam is on the support staff.
 fn is_allowed(user_id: Str, make_edit: fn(edit State)) -> Bool {
   is_allowed_from(starting_state(), user_id, make_edit)
 }
 
 fn is_allowed_from(before: State, user_id: Str, make_edit: fn(edit State)) -> Bool {
-  var after = copy before, tx = saved_state.fake_tx(user_id, Moment.epoch())
+  role = if user_id == "sam" { roles.support } else { roles.subscriber }
+  var after = copy before, tx = saved_state.fake_tx(user_id, Moment.epoch(), role)
   make_edit(edit after)
   saved_state.run_rules(before, after, edit tx)
   tx.broken_rule is none
@@ -85,4 +86,14 @@ test "each pass is counted, and none is given back" {
     "ann",
     state => state.households.put("ann", Private("ann", Household.new())),
   )
+}
+
+test "only staff can start or end a live event" {
+  user = each("sam", "ann", "key:tv")
+  final = schedule.LiveEvent { title: "The final", started_at: Moment.epoch() }
+  expect is_allowed(user, state => state.on_air.put("final", final)) == (user == "sam")
+
+  var before = starting_state()
+  before.on_air.put("final", final)
+  expect is_allowed_from(before, user, state => state.on_air.remove("final")) == (user == "sam")
 }
