@@ -26,3 +26,10 @@ pub fn Change.each_new_pass_is_counted(self) -> Bool {
     @after.devices.count((id, device) => device.last_pass != @before.devices.get(id)?.last_pass)
   @after.passes.uses.size >= @before.passes.uses.size + new_passes
 }
+
+// A device that's been removed has no playback left to compare.
+pub fn Change.only_a_device_changes_its_playback(self) -> Bool {
+  @after.devices.all(
+    (id, device) => @device == id or device.playback == @before.devices.get(id)?.playback
+  )
+}

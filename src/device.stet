@@ -6,8 +6,8 @@ pub type DeviceName = Text where not it.is_blank() and it.size <= 100
 // Where and when a device asked to start watching.
 pub data Report { network: Network, at: Moment }
 
-// What a device is watching.
-pub data Playback { started_at: Moment }
+// What a device is watching. We aren't told the title of anything that isn't live.
+pub type Playback = on_demand | live(event: Text)
 
 pub data Pass { starts: Moment, ends: Moment }
 

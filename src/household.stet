@@ -5,6 +5,7 @@ import ./device { Device, DeviceName, Pass, Playback, Report }
 import ./evidence { Network }
 import ./home { Home }
 import ./policy
+import ./schedule { Schedule }
 import ./standing { Reason, Whereabouts }
 
 pub type Household {
@@ -18,7 +19,8 @@ pub Household is store.Row, Equal
 pub type Refusal = no_such_device | too_many_devices | not_watching | no_passes_left
 
 // Whether a device may watch, and the reason for its status.
-pub data Decision { is_allowed: Bool, reason: Reason }
+// `is_protected` means that it's watching a live event, which its status can't interrupt.
+pub data Decision { is_allowed: Bool, is_protected: Bool, reason: Reason }
 
 pub fn Household.new() -> Household { Household {} }
 
@@ -71,24 +73,35 @@ fn Household.issue_pass(edit self, id: Str, now: Moment) {
 
 // ## Watching
 
-// The report is evidence even if the device may not watch.
-pub fn Household.start_watching(edit self, id: Str, network: Network, now: Moment) -> Decision {
+// The caller has checked that a live event is on air. The report is evidence even if the device is
+// refused, and a refusal leaves alone whatever it was already watching.
+pub fn Household.start_watching(
+  edit self,
+  id: Str,
+  network: Network,
+  wanted: Playback,
+  now: Moment,
+) -> Decision {
+  // A player that has crashed or lost its connection starts its event again.
+  is_rejoining = wanted is :live(_) and @device(id).playback == wanted
+
   @record(id, network, now)
   @infer_home(network, now)
   if @standing(@device(id), now) is :pass_available { @issue_pass(id, now) }
 
   reason = @standing(@device(id), now)
-  is_allowed = reason.status is not :outside
-  if is_allowed { @set_playback(id, Playback { started_at: now }) }
-  Decision { is_allowed, reason }
+  is_allowed = is_rejoining or reason.status is not :outside
+  if is_allowed { @set_playback(id, wanted) }
+  Decision { is_allowed, is_protected: is_allowed and wanted is :live(_), reason }
 }
 
 // Whether a device may go on with what it's watching.
-pub fn Household.check_playback(self, id: Str, now: Moment) -> Decision {
+pub fn Household.check_playback(self, id: Str, on_air: Schedule, now: Moment) -> Decision {
   device = @device(id)
-  if device.playback is none { fail Refusal.not_watching }
+  playback = device.playback else fail Refusal.not_watching
+  is_protected = playback is :live(event) and on_air.has(event)
   reason = @standing(device, now)
-  Decision { is_allowed: reason.status is not :outside, reason }
+  Decision { is_allowed: is_protected or reason.status is not :outside, is_protected, reason }
 }
 
 pub fn Household.stop_watching(edit self, id: Str) { @set_playback(id, none) }

@@ -8,7 +8,7 @@ fn with_devices(ids: [Str]) -> Household {
 }
 
 fn Household.watch(edit self, id: Str, network: Str, day: Int) -> Reason {
-  @start_watching(id, network, on(day)).reason
+  @start_watching(id, network, :on_demand, on(day)).reason
 }
 
 // Each of `ids` watches on every day from `first` through `last`.
@@ -95,8 +95,8 @@ test "a longer trip gets one pass, which lasts 21 days" {
   household.stay(["phone"], "hotel", 3, 10)
   expect household.watch("phone", "beach", 11) == :travel_pass
   expect household.passes_left(on(11)) == 9
-  expect household.check_playback("phone", on(24) - 1ms).is_allowed
-  expect household.check_playback("phone", on(24)).reason == :pass_expired
+  expect household.check_playback("phone", Schedule(), on(24) - 1ms).is_allowed
+  expect household.check_playback("phone", Schedule(), on(24)).reason == :pass_expired
   expect household.watch("phone", "beach", 24) == :pass_expired
 }
 
@@ -201,4 +201,39 @@ test "a move with all new devices is recognized, from reports that were refused"
   }
 
   expect household.watch("new tv", "flat", 21) == :on_home_network
+}
+
+// ## Live events
+
+fn final_on_air() -> Schedule {
+  var on_air = Schedule()
+  on_air.put("final", schedule.LiveEvent { title: "The final", started_at: on(0) })
+  on_air
+}
+
+test "a move doesn't interrupt a live event at the old home, but does stop anything else" {
+  wanted = each(Playback.on_demand, Playback.live("final"))
+  var household = settled()
+  expect household.start_watching("friend", "house", wanted, on(0)).is_allowed
+  household.stay(["tv", "phone"], "flat", 1, 21)
+
+  decision = household.check_playback("friend", final_on_air(), on(21))
+  expect decision.reason.status == :outside and decision.is_allowed == (wanted != :on_demand)
+  expect not household.check_playback("friend", Schedule(), on(21)).is_allowed
+}
+
+test "a live event is no way in for a device that's outside" {
+  var household = settled()
+  for _ in 0..2 {
+    expect not household.start_watching("friend", "flat", :live("final"), on(0)).is_allowed
+  }
+
+  expect household.check_playback("friend", final_on_air(), on(0)) fails :not_watching
+}
+
+test "stopping a live event gives up its protection" {
+  var household = settled()
+  expect household.start_watching("friend", "house", :live("final"), on(0)).is_protected
+  household.stop_watching("friend")
+  expect not household.start_watching("friend", "flat", :live("final"), on(60)).is_allowed
 }

@@ -15,7 +15,7 @@ fn set_up_customer(name: Str) -> Customer {
   (tv, old_phone) = (new_player(owner, "{name} TV"), new_player(owner, "{name} phone"))
   _ = tv.watch("{name} house")
   (admin, agent) = (log_in("admin"), new_support_agent("{name}-agent"))
-  _ = agent.post("/events", `{"title":"The final"}`)
+  _ = tv.watch_live("{name} house", agent.post("/events", `{"title":"The final"}`).text_at("id"))
   Customer {
     staff: [admin, agent],
     staff_only: ["POST /events", "DELETE /events/:id", "/staff/*"],
@@ -30,7 +30,12 @@ fn set_up_customer(name: Str) -> Customer {
 
 test "each route keeps customers apart" {
   set_time_limit(5m)
-  access_test.run(with_server, set_up_customer, [:shared_reply("GET /events")])  // It's public.
+
+  // Live events are the same for everyone.
+  access_test.run(with_server, set_up_customer, [
+    :shared_reply("GET /events"),
+    :shared_input("POST /playback", "live_event"),
+  ])
 }
 
 // This fails if a generated request breaks a rule in state.stet, causes a panic or gets a 500.

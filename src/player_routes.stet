@@ -1,9 +1,11 @@
 // What a device's player calls, with the device's own key.
+import error
 import json { Json }
 import server/http { Request, Response, SignedIn }
 import server/rate
 import server/verbs { Verbs }
 import ./access
+import ./device { Playback }
 import ./evidence { Network }
 import ./refusals
 import ./state { database }
@@ -20,7 +22,7 @@ pub fn add_routes(edit router: http.Router<Text>) {
 // Each change rewrites the household's row, so one device mustn't make them without end.
 const changes_per_device = rate.Rate { name: "playback", n: 120, per: 1m }
 
-data Start is Json { network: Network }
+data Start is Json { network: Network, live_event: Text? = none }
 
 // A device that may not watch gets 200 too, since its report is saved. That's how a move is
 // noticed.
@@ -28,8 +30,15 @@ fn start_watching(caller: SignedIn<Text>, request: Request, start: Start) -> Res
   rate.enforce(changes_per_device, caller.id)
   database.write(request, caller, (state, tx) => {
     (player, id) = access.for_device(tx.members, caller)
-    decision =
-      player.change(edit state, household => household.start_watching(id, start.network, tx.now))
+    wanted: Playback = if start.live_event is some(event) { :live(event) } else { :on_demand }
+    if wanted is :live(event) and not state.on_air.has(event) {
+      fail error.new(404, "No such event is on air.", code: "not_on_air")
+    }
+
+    decision = player.change(
+      edit state,
+      household => household.start_watching(id, start.network, wanted, tx.now),
+    )
     http.json_of(200, views.of_decision(decision))
   })
 }
@@ -37,8 +46,9 @@ fn start_watching(caller: SignedIn<Text>, request: Request, start: Start) -> Res
 // This saves nothing, so a full disk can't interrupt anyone.
 fn check_playback(caller: SignedIn<Text>) -> DecisionView {
   (player, id) = access.for_device(database.members(), caller)
-  household = player.household(database.state())
-  decision = household.check_playback(id, Clock.now()) catch refusal {
+  state = database.state()
+  household = player.household(state)
+  decision = household.check_playback(id, state.on_air, Clock.now()) catch refusal {
     fail refusals.to_error(refusal)
   }
 

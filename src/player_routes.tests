@@ -1,6 +1,8 @@
 import tasks
-import server/scenarios
-import ./scenes { log_in, new_player, settled_family, sign_up, skip_days, with_server }
+import server/scenarios { day, move_clock, power_loss, set_disk_fault, start }
+import ./scenes {
+  log_in, new_player, new_support_agent, settled_family, sign_up, skip_days, with_server,
+}
 
 with scenarios
 
@@ -117,5 +119,57 @@ test "whatever fails, a pass that was granted is kept, and a retry doesn't spend
     }
 
     expect ann.owner.get("/household").int_at("passes_left") == 8
+  })
+}
+
+test "a pass that ends during the final doesn't cut it off, whatever else happens" {
+  with_server(() => {
+    (ann, sam) = (settled_family("ann"), new_support_agent("sam"))
+    skip_days(3)
+    expect ann.phone.watch("hotel").text_at("reason") == "travel_pass"
+
+    move_clock(day * 21 - 1h)
+    final = sam.post("/events", `{"title":"The final"}`).text_at("id")
+    other = sam.post("/events", `{"title":"Another match"}`).text_at("id")
+    expect ann.phone.watch_live("hotel", final).json_at("protected") == "true"
+
+    move_clock(2h)
+    expect ann.phone.check().text_at("reason") == "pass_expired"
+    expect ann.phone.check().json_at("allowed") == "true"
+
+    // It can rejoin from another network, but can't start anything else.
+    expect ann.phone.watch_live("mobile", final).json_at("allowed") == "true"
+    expect ann.phone.watch("hotel").json_at("allowed") == "false"
+    expect ann.phone.watch_live("hotel", other).json_at("allowed") == "false"
+
+    power_loss()
+    start([])
+    set_disk_fault(:full)
+    expect ann.tv.watch("house").status() == 507
+    expect ann.phone.check().json_at("allowed") == "true"
+    set_disk_fault(:ok)
+
+    expect sam.delete("/events/{final}").status() == 204
+    expect ann.phone.check().json_at("allowed") == "false"
+    expect ann.phone.watch_live("hotel", final).text_at("error") == "not_on_air"
+  })
+}
+
+test "the owner's removal ends a live event, even as the device rejoins it" {
+  with_server(() => {
+    ann = settled_family("ann")
+    final = new_support_agent("sam").post("/events", `{"title":"The final"}`).text_at("id")
+    expect ann.tv.watch_live("house", final).json_at("protected") == "true"
+
+    (removed, _) = simulate(
+      only: [],
+      () => tasks.all(
+        () => ann.owner.delete("/devices/{ann.tv.id}"),
+        () => ann.tv.watch_live("house", final),
+      ),
+    )
+    expect removed.status() == 204
+    expect ann.tv.check().status() == 401 and ann.tv.watch_live("house", final).status() == 401
+    expect ann.owner.get("/household").int_at("devices.size") == 1
   })
 }

@@ -38,6 +38,10 @@ pub fn Player.watch(self, network: Str) -> Reply {
 // Moves the date on, without running the background work of the time between.
 pub fn skip_days(count: Int) { move_clock(day * count) }
 
+pub fn Player.watch_live(self, network: Str, event: Str) -> Reply {
+  @client.post("/playback", json.object().put("network", network).put("live_event", event).finish())
+}
+
 pub fn Player.check(self) -> Reply { @client.get("/playback") }
 
 // A subscriber whose home is "house", where the TV and the phone have just watched.

@@ -42,6 +42,10 @@ pub State is saved_state.Stored {
     by_owner = each_change(before, after, tx, change => change.only_owner_adds_and_removes())
     tx.guard_rule("only its subscriber can add or remove a device", by_owner)
 
+    uninterrupted =
+      each_change(before, after, tx, change => change.only_a_device_changes_its_playback())
+    tx.guard_rule("only a device can change what it's watching", uninterrupted)
+
     counted = each_change(before, after, tx, change => change.each_new_pass_is_counted())
     tx.guard_rule("each pass is counted, and none is given back", counted)
 

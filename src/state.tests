@@ -39,11 +39,11 @@ fn is_allowed_from(before: State, user_id: Str, make_edit: fn(edit State)) -> Bo
 test "only its subscriber and its devices can change a household" {
   now = Moment.epoch()
   expect may_change_anns("key:tv", household => {
-    _ = household.start_watching("tv", "house", now)
+    _ = household.start_watching("tv", "house", :on_demand, now)
   })
 
   expect not may_change_anns(each("bo", "key:other", ""), household => {
-    _ = household.start_watching("tv", "house", now)
+    _ = household.start_watching("tv", "house", :on_demand, now)
   })
 }
 
@@ -70,10 +70,11 @@ test "each pass is counted, and none is given back" {
   var before = starting_state()
   change_anns(edit before, household => {
     for day in 0..7 {
-      _ = household.start_watching("phone", "house", Moment.epoch() + 24h * day)
+      _ = household.start_watching("phone", "house", :on_demand, Moment.epoch() + 24h * day)
     }
 
-    expect household.start_watching("phone", "hotel", Moment.epoch() + 240h).reason == :travel_pass
+    expect household.start_watching("phone", "hotel", :on_demand, Moment.epoch() + 240h).reason
+      == :travel_pass
   })
 
   expect is_allowed_from(
@@ -96,4 +97,19 @@ test "only staff can start or end a live event" {
   var before = starting_state()
   before.on_air.put("final", final)
   expect is_allowed_from(before, user, state => state.on_air.remove("final")) == (user == "sam")
+}
+
+test "only a device can change what it's watching" {
+  var before = starting_state()
+  change_anns(edit before, household => {
+    _ = household.start_watching("tv", "house", :live("final"), Moment.epoch())
+  })
+
+  user = each("key:tv", "key:phone", "ann")
+  may_stop = is_allowed_from(
+    before,
+    user,
+    state => change_anns(edit state, household => household.stop_watching("tv")),
+  )
+  expect may_stop == (user == "key:tv")
 }

@@ -7,12 +7,19 @@ import ./home
 import ./household { Decision, Household }
 import ./standing { Reason, Status }
 
-pub data DecisionView is Json { allowed: Bool, status: Status, reason: Reason, explanation: Text }
+pub data DecisionView is Json {
+  allowed: Bool,
+  protected: Bool,
+  status: Status,
+  reason: Reason,
+  explanation: Text,
+}
 
 pub fn of_decision(decision: Decision) -> DecisionView {
-  Decision { is_allowed, reason } = decision
+  Decision { is_allowed, is_protected, reason } = decision
   DecisionView {
     allowed: is_allowed,
+    protected: is_protected,
     status: reason.status,
     reason,
     explanation: reason.explanation,
@@ -28,6 +35,7 @@ pub data DeviceView {
   last_network: Text?,
   last_reported_at: Moment?,
   pass_ends_at: Moment?,
+  live_event: Text?,  // the one that it started last, unless it has stopped
 }
 
 pub DeviceView is Json { writes_null = true }
@@ -43,6 +51,7 @@ fn of_device(household: Household, id: Str, device: Device, now: Moment) -> Devi
     last_network: device.last_report?.network,
     last_reported_at: device.last_report?.at,
     pass_ends_at: device.last_pass?.ends,
+    live_event: if device.playback is some(:live(event)) { event } else { none },
   }
 }
 
