@@ -12,11 +12,19 @@ pub type Household {
   pub readonly home: Home? = none,
   pub readonly devices: Map<Text, Device> = Map(),  // by id
   pub readonly passes: Allowance = Allowance.new(),
+  pub readonly corrections: Allowance = Allowance.new(),
 }
 
 pub Household is store.Row, Equal
 
-pub type Refusal = no_such_device | too_many_devices | not_watching | no_passes_left
+pub type Refusal =
+  | no_such_device
+  | too_many_devices
+  | not_watching
+  | no_passes_left
+  | has_pass
+  | unused_network
+  | no_corrections_left
 
 // Whether a device may watch, and the reason for its status.
 // `is_protected` means that it's watching a live event, which its status can't interrupt.
@@ -65,10 +73,36 @@ fn Household.whereabouts(self, device: Device, now: Moment) -> Whereabouts {
 
 pub fn Household.passes_left(self, now: Moment) -> Int { @passes.left(policy.passes_per_year, now) }
 
-fn Household.issue_pass(edit self, id: Str, now: Moment) {
+// The subscriber can also ask for a pass, for a member's device that we took for an outsider's.
+pub fn Household.issue_pass(edit self, id: Str, now: Moment) {
   edit device = @devices.get(id) else fail Refusal.no_such_device
+  if device.has_pass(now) { fail Refusal.has_pass }
   if not @passes.spend(policy.passes_per_year, now) { fail Refusal.no_passes_left }
   device.last_pass = Pass { starts: now, ends: now + policy.pass_length }
+}
+
+// ## Corrections
+
+pub fn Household.corrections_left(self, now: Moment) -> Int {
+  @corrections.left(policy.corrections_per_year, now)
+}
+
+// Naming the current home changes nothing, and costs nothing.
+pub fn Household.correct_home(edit self, network: Network, now: Moment) {
+  if @home?.network == network { return }
+  @check_is_used(network, now)
+  if not @corrections.spend(policy.corrections_per_year, now) { fail Refusal.no_corrections_left }
+  @home = Home { network, since: now, source: :subscriber }
+}
+
+// A mistyped label would otherwise put every device outside.
+fn Household.check_is_used(self, network: Str, now: Moment) {
+  today = evidence.day_of(now)
+  is_used = @devices.any(
+    (_, device) => device.last_report?.network == network
+      or device.trail.last_day_on(network, today) is not none
+  )
+  if not is_used { fail Refusal.unused_network }
 }
 
 // ## Watching

@@ -203,6 +203,47 @@ test "a move with all new devices is recognized, from reports that were refused"
   expect household.watch("new tv", "flat", 21) == :on_home_network
 }
 
+// ## Corrections
+
+test "the subscriber can correct the home twice a year" {
+  var household = settled()
+  _ = household.watch("friend", "flat", 1)
+  household.correct_home("flat", on(1))
+  household.correct_home("flat", on(1))
+  expect household.watch("friend", "flat", 1) == :on_home_network
+  expect household.watch("tv", "house", 1) == :not_seen_at_home
+
+  household.correct_home("house", on(2))
+  expect household.correct_home("flat", on(365)) fails :no_corrections_left
+  household.correct_home("flat", on(366))
+}
+
+test "a correction has to name a network that's in use" {
+  var household = settled()
+  expect household.correct_home("huose", on(1)) fails :unused_network
+  expect household == settled()
+}
+
+test "evidence from before a correction doesn't undo it" {
+  var household = settled()
+  household.stay(["tv", "phone"], "cottage", 1, 25)
+  expect household.home?.network == "cottage"
+  household.correct_home("house", on(25))
+  household.stay(["tv", "phone"], "cottage", 25, 45)
+  expect household.home?.network == "house"
+}
+
+test "the subscriber can give an outside device a pass, one at a time" {
+  var household = settled()
+  household.issue_pass("friend", on(0))
+  expect household.watch("friend", "flat", 20) == :travel_pass
+  expect household.issue_pass("friend", on(20)) fails :has_pass
+  expect household.watch("friend", "flat", 21).status == :outside
+
+  for trip in 1..10 { household.issue_pass("friend", on(trip * 21)) }
+  expect household.issue_pass("friend", on(210)) fails :no_passes_left
+}
+
 // ## Live events
 
 fn final_on_air() -> Schedule {

@@ -1,4 +1,5 @@
 // Tests of the whole server, which find each route by themselves.
+import json
 import server/access_test { Customer }
 import server/request_search
 import server/scenarios { anonymous, day, wait }
@@ -16,6 +17,9 @@ fn set_up_customer(name: Str) -> Customer {
   _ = tv.watch("{name} house")
   (admin, agent) = (log_in("admin"), new_support_agent("{name}-agent"))
   _ = tv.watch_live("{name} house", agent.post("/events", `{"title":"The final"}`).text_at("id"))
+  expect owner.put("/household/home", json.object().put("network", "{name} house").finish())
+      .status()
+    == 204
   Customer {
     staff: [admin, agent],
     staff_only: ["POST /events", "DELETE /events/:id", "/staff/*"],

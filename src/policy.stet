@@ -28,3 +28,6 @@ pub const pass_length = 24h * 21
 
 // For the whole household, so that removing a device and adding it again gains nothing.
 pub const passes_per_year = 10
+
+// Without a limit, two homes could take turns.
+pub const corrections_per_year = 2

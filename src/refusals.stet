@@ -8,6 +8,13 @@ pub fn to_error(refusal: Refusal) -> error.Error {
     :not_watching => error.new(404, "This device isn't watching anything.", code: "not_watching")
     :no_passes_left =>
       error.conflict("All of the year's travel passes are used.", code: "no_passes_left")
+    :has_pass => error.conflict("This device already has a travel pass.", code: "has_pass")
+    :unused_network =>
+      error.conflict("Start watching on that network first.", code: "unused_network")
+    :no_corrections_left => error.conflict(
+      "Only support can change the home again this year.",
+      code: "no_corrections_left",
+    )
     :too_many_devices => error.conflict("Remove a device first.", code: "too_many_devices")
   }
 }

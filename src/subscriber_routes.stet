@@ -7,13 +7,16 @@ import server/members
 import server/verbs { Verbs }
 import ./access
 import ./device { DeviceName }
+import ./evidence { Network }
 import ./state { database }
 import ./views { HouseholdView }
 
 pub fn add_routes(edit router: http.Router<Text>) {
   router.read("GET /household", show_household)
+  router.write("PUT /household/home", correct_home)
   router.with(members.slow, group => group.write("POST /devices", add_device))
   router.write("DELETE /devices/:id", remove_device)
+  router.write("POST /devices/:id/pass", give_pass)
 }
 
 fn show_household(caller: SignedIn<Text>, request: Request) -> HouseholdView {
@@ -22,6 +25,16 @@ fn show_household(caller: SignedIn<Text>, request: Request) -> HouseholdView {
     request,
     state => views.of_household(access.for_owner(caller).household(state), now),
   )
+}
+
+data NewHome is Json { network: Network }
+
+fn correct_home(caller: SignedIn<Text>, request: Request, new: NewHome) -> Response {
+  database.write(request, caller, (state, tx) => {
+    access.for_owners_change(tx)
+      .change(edit state, household => household.correct_home(new.network, tx.now))
+    http.empty(204)
+  })
 }
 
 data NewDevice is Json { name: DeviceName, password: account.Password? = none }
@@ -51,6 +64,13 @@ fn remove_device(caller: SignedIn<Text>, request: Request, id: Str) -> Response 
     tx.allow_when_full()
     access.for_owners_change(tx).change(edit state, household => household.remove_device(id))
     api_keys.revoke(edit tx, :team(tx.user_id), id)
+    http.empty(204)
+  })
+}
+
+fn give_pass(caller: SignedIn<Text>, request: Request, id: Str) -> Response {
+  database.write(request, caller, (state, tx) => {
+    access.for_owners_change(tx).change(edit state, household => household.issue_pass(id, tx.now))
     http.empty(204)
   })
 }

@@ -1,6 +1,6 @@
 import tasks
 import server/scenarios { day, kill, start, wait }
-import ./scenes { new_player, sign_up, with_server }
+import ./scenes { new_player, settled_family, sign_up, with_server }
 
 with scenarios
 
@@ -45,5 +45,33 @@ test "when two requests remove the same device, only one succeeds" {
     statuses =
       simulate(only: [], () => tasks.map_index(2, _ => ann.delete("/devices/{tv.id}").status()))
     expect statuses.has(204) and statuses.has(404)
+  })
+}
+
+test "after a new router, the subscriber corrects the home" {
+  with_server(() => {
+    ann = settled_family("ann")
+    expect ann.owner.put("/household/home", `{"network":"new router"}`).text_at("error")
+      == "unused_network"
+    expect ann.tv.watch("new router").text_at("status") == "traveling"
+    expect ann.owner.put("/household/home", `{"network":"new router"}`).status() == 204
+
+    shown = ann.owner.get("/household")
+    expect shown.text_at("home.source") == "subscriber" and shown.int_at("corrections_left") == 1
+    expect shown.text_at("devices.0.status") == "home"
+  })
+}
+
+test "a repeated request for a pass spends only one" {
+  with_server(() => {
+    ann = settled_family("ann")
+    tablet = new_player(ann.owner, "Tablet bought abroad")
+    statuses = simulate(
+      only: [],
+      () => tasks.map_index(2, _ => ann.owner.post("/devices/{tablet.id}/pass", "").status()),
+    )
+    expect statuses.sorted() == [204, 409]
+    expect tablet.watch("hotel").text_at("reason") == "travel_pass"
+    expect ann.owner.get("/household").int_at("passes_left") == 9
   })
 }

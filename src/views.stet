@@ -63,6 +63,7 @@ pub data HouseholdView {
   devices: List<DeviceView>,
   networks: List<NetworkView>,
   passes_left: Int,
+  corrections_left: Int,
 }
 
 pub HouseholdView is Json { writes_null = true }
@@ -77,6 +78,7 @@ pub fn of_household(household: Household, now: Moment) -> HouseholdView {
     devices: household.devices.map((id, device) => of_device(household, id, device, now)),
     networks: busiest_networks(household, evidence.day_of(now)),
     passes_left: household.passes_left(now),
+    corrections_left: household.corrections_left(now),
   }
 }
 
