@@ -36,6 +36,18 @@ pub fn for_device(all: Members, caller: http.SignedIn<Text>) -> (Access, Text) {
   (Access { reader: private_rows.read_as(subscriber) }, id)
 }
 
+// The household of the subscriber with this name. Staff can't be their own support.
+pub fn for_support(all: Members, staff: http.Staff<Text>, name: Str) -> Access {
+  claim if succeeds { result.reader.owner != staff.id }
+
+  subscriber = all.any_by_name(name) else fail error.not_found("There's no such subscriber.")
+  if subscriber.id == staff.id {
+    fail error.forbidden("Ask a colleague about your own household.")
+  }
+
+  Access { reader: private_rows.read_as(subscriber.id) }
+}
+
 pub fn Access.household(self, state: State) -> Household {
   stored = state.households.get(@reader.owner) else return Household.new()
   stored.read(@reader) else panic("a household is stored under its subscriber's id")

@@ -7,11 +7,12 @@ pub data Change {
   after: read Household,
   is_deletion: Bool,
   is_by_owner: Bool,
+  is_by_staff: Bool,
   device: Str?,  // the device that makes the change, if one does
 }
 
 pub fn Change.is_by_insider(self) -> Bool {
-  @is_by_owner or (@device is some(id) and @before.devices.has(id))
+  @is_by_owner or @is_by_staff or (@device is some(id) and @before.devices.has(id))
 }
 
 pub fn Change.only_owner_adds_and_removes(self) -> Bool {
@@ -32,4 +33,9 @@ pub fn Change.only_a_device_changes_its_playback(self) -> Bool {
   @after.devices.all(
     (id, device) => @device == id or device.playback == @before.devices.get(id)?.playback
   )
+}
+
+pub fn Change.only_support_changes_exceptions(self) -> Bool {
+  (@is_by_staff and not @is_by_owner)
+    or @after.devices.all((id, device) => device.exception == @before.devices.get(id)?.exception)
 }

@@ -11,12 +11,22 @@ pub type Playback = on_demand | live(event: Text)
 
 pub data Pass { starts: Moment, ends: Moment }
 
+pub type Note = Text where not it.is_blank() and it.size <= 500
+
+// Lets a device watch anywhere. `granted_by` is the id of a member of staff.
+pub data Exception { ends: Moment, note: Note, granted_by: Text }
+
 pub data Device {
   name: DeviceName,
   trail: Trail = Trail.new(),
   last_report: Report? = none,
   playback: Playback? = none,
   last_pass: Pass? = none,
+  exception: Exception? = none,
 }
 
 pub fn Device.has_pass(self, now: Moment) -> Bool { @last_pass is some(pass) and now < pass.ends }
+
+pub fn Device.has_exception(self, now: Moment) -> Bool {
+  @exception is some(exception) and now < exception.ends
+}

@@ -3,7 +3,7 @@ import ./device { Device }
 import ./evidence { Day, Network }
 import ./policy
 
-pub type Source = learned | moved | subscriber
+pub type Source = learned | moved | subscriber | support
 pub data Home { network: Network, since: Moment, source: Source }
 
 // On how many days the household used a network, and on how many of those two or more of its

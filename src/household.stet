@@ -1,7 +1,7 @@
 // One subscription's household. Nothing here knows about HTTP, the store or the clock.
 import server/store
 import ./allowance { Allowance }
-import ./device { Device, DeviceName, Pass, Playback, Report }
+import ./device { Device, DeviceName, Exception, Pass, Playback, Report }
 import ./evidence { Network }
 import ./home { Home }
 import ./policy
@@ -25,6 +25,7 @@ pub type Refusal =
   | has_pass
   | unused_network
   | no_corrections_left
+  | no_exception
 
 // Whether a device may watch, and the reason for its status.
 // `is_protected` means that it's watching a live event, which its status can't interrupt.
@@ -52,7 +53,12 @@ fn Household.device(self, id: Str) -> read Device {
 // ## Standing
 
 pub fn Household.standing(self, device: Device, now: Moment) -> Reason {
-  standing.classify(@whereabouts(device, now), device.has_pass(now), @passes_left(now) > 0)
+  standing.classify(
+    @whereabouts(device, now),
+    device.has_exception(now),
+    device.has_pass(now),
+    @passes_left(now) > 0,
+  )
 }
 
 fn Household.whereabouts(self, device: Device, now: Moment) -> Whereabouts {
@@ -95,6 +101,12 @@ pub fn Household.correct_home(edit self, network: Network, now: Moment) {
   @home = Home { network, since: now, source: :subscriber }
 }
 
+pub fn Household.set_home_by_support(edit self, network: Network, now: Moment) {
+  if @home?.network == network { return }
+  @check_is_used(network, now)
+  @home = Home { network, since: now, source: :support }
+}
+
 // A mistyped label would otherwise put every device outside.
 fn Household.check_is_used(self, network: Str, now: Moment) {
   today = evidence.day_of(now)
@@ -103,6 +115,20 @@ fn Household.check_is_used(self, network: Str, now: Moment) {
       or device.trail.last_day_on(network, today) is not none
   )
   if not is_used { fail Refusal.unused_network }
+}
+
+// ## Exceptions
+
+// This replaces any exception that the device has.
+pub fn Household.grant_exception(edit self, id: Str, take exception: Exception) {
+  edit device = @devices.get(id) else fail Refusal.no_such_device
+  device.exception = exception
+}
+
+pub fn Household.revoke_exception(edit self, id: Str, now: Moment) {
+  edit device = @devices.get(id) else fail Refusal.no_such_device
+  if not device.has_exception(now) { fail Refusal.no_exception }
+  device.exception = none
 }
 
 // ## Watching

@@ -17,12 +17,14 @@ import ./player_routes
 import ./roles
 import ./state { database }
 import ./subscriber_routes
+import ./support_routes
 
 // These are the only ways to look inside a stored household.
 claim never uses private_rows.read_as except [
   access.for_owner,
   access.for_owners_change,
   access.for_device,
+  access.for_support,
   state.State.rules,
 ]
 
@@ -30,6 +32,7 @@ fn add_routes(edit router: http.Router<Text>) {
   accounts.add_routes(edit router)
   subscriber_routes.add_routes(edit router)
   player_routes.add_routes(edit router)
+  support_routes.add_routes(edit router)
   event_routes.add_routes(edit router)
   router.health("/healthz", () => true)
 }
@@ -48,7 +51,7 @@ fn main() {
     max_body: 65_536,
     staff_role: roles.support,
     calls_per_tenant: 64,
-    logged_params: ["id"],  // The log shows each write's :id, so it mustn't be a secret.
+    logged_params: ["id", "subscriber", "name"],  // The log says what each write was about.
   }
 
   // Check the settings first, since opening the data may upgrade it, and that can't be undone.

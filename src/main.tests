@@ -20,9 +20,12 @@ fn set_up_customer(name: Str) -> Customer {
   expect owner.put("/household/home", json.object().put("network", "{name} house").finish())
       .status()
     == 204
+  expect agent.put("/support/{name}/devices/{tv.id}/exception", `{"days":1,"note":"Abroad"}`)
+      .status()
+    == 204
   Customer {
     staff: [admin, agent],
-    staff_only: ["POST /events", "DELETE /events/:id", "/staff/*"],
+    staff_only: ["POST /events", "DELETE /events/:id", "/staff/*", "/support/*"],
     people: [owner, tv.client],
     refused: [(tv.client, "/* except /playback /events /healthz /join /login")],
     leavers: [

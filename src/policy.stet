@@ -31,3 +31,5 @@ pub const passes_per_year = 10
 
 // Without a limit, two homes could take turns.
 pub const corrections_per_year = 2
+
+pub const max_exception_days = 365

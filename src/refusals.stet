@@ -15,6 +15,7 @@ pub fn to_error(refusal: Refusal) -> error.Error {
       "Only support can change the home again this year.",
       code: "no_corrections_left",
     )
+    :no_exception => error.new(404, "This device has no exception.", code: "no_exception")
     :too_many_devices => error.conflict("Remove a device first.", code: "too_many_devices")
   }
 }

@@ -37,7 +37,7 @@ pub State is saved_state.Stored {
     tx.guard_rule("a household belongs to its subscriber", true_owner)
 
     by_insider = each_change(before, after, tx, change => change.is_by_insider())
-    tx.guard_rule("only its subscriber and its devices can change a household", by_insider)
+    tx.guard_rule("only its subscriber, its devices and staff can change a household", by_insider)
 
     by_owner = each_change(before, after, tx, change => change.only_owner_adds_and_removes())
     tx.guard_rule("only its subscriber can add or remove a device", by_owner)
@@ -48,6 +48,9 @@ pub State is saved_state.Stored {
 
     counted = each_change(before, after, tx, change => change.each_new_pass_is_counted())
     tx.guard_rule("each pass is counted, and none is given back", counted)
+
+    by_support = each_change(before, after, tx, change => change.only_support_changes_exceptions())
+    tx.guard_rule("only staff can change an exception, and not their own", by_support)
 
     by_staff = on_air.all_changes(before.on_air, (_, _, _) => tx.role >= roles.support)
     tx.guard_rule("only staff can start or end a live event", by_staff)
@@ -65,6 +68,7 @@ fn each_change(before: State, after: State, tx: Tx, rule: fn(Change) -> Bool) ->
       after: new_row?.read(reader) else empty,
       is_deletion: new_row is none,
       is_by_owner: tx.user_id == id,
+      is_by_staff: tx.role >= roles.support,
       device: roles.device_of(tx.user_id),
     })
   })

@@ -1,6 +1,8 @@
 // These tests break each rule in `State.rules` on purpose. The routes never do, so nothing else
 // would notice if a rule were weakened or removed.
 
+import ./device
+
 // Ann has a TV and a phone.
 fn starting_state() -> State {
   var state = State {}
@@ -36,7 +38,7 @@ fn is_allowed_from(before: State, user_id: Str, make_edit: fn(edit State)) -> Bo
   tx.broken_rule is none
 }
 
-test "only its subscriber and its devices can change a household" {
+test "only its subscriber, its devices and staff can change a household" {
   now = Moment.epoch()
   expect may_change_anns("key:tv", household => {
     _ = household.start_watching("tv", "house", :on_demand, now)
@@ -48,7 +50,7 @@ test "only its subscriber and its devices can change a household" {
 }
 
 test "only its subscriber can add or remove a device" {
-  user = each("ann", "bo", "key:phone")
+  user = each("ann", "bo", "key:phone", "sam")
   expect may_change_anns(user, household => household.remove_device("tv")) == (user == "ann")
   expect may_change_anns(user, household => household.add_device("new", "New")) == (user == "ann")
   expect is_allowed(user, state => state.households.remove("ann")) == (user == "ann")
@@ -105,11 +107,23 @@ test "only a device can change what it's watching" {
     _ = household.start_watching("tv", "house", :live("final"), Moment.epoch())
   })
 
-  user = each("key:tv", "key:phone", "ann")
+  user = each("key:tv", "key:phone", "ann", "sam")
   may_stop = is_allowed_from(
     before,
     user,
     state => change_anns(edit state, household => household.stop_watching("tv")),
   )
   expect may_stop == (user == "key:tv")
+}
+
+test "only staff can change an exception, and not their own" {
+  exception = device.Exception { ends: Moment.epoch() + 24h, note: "Abroad", granted_by: "sam" }
+  user = each("sam", "ann", "key:tv")
+  expect may_change_anns(user, household => household.grant_exception("tv", exception))
+    == (user == "sam")
+
+  var sams = Household.new()
+  sams.add_device("tv", "TV")
+  sams.grant_exception("tv", exception)
+  expect not is_allowed("sam", state => state.households.put("sam", Private("sam", sams)))
 }

@@ -26,6 +26,8 @@ pub fn of_decision(decision: Decision) -> DecisionView {
   }
 }
 
+pub data ExceptionView { ends_at: Moment, note: Text }
+
 pub data DeviceView {
   id: Text,
   name: Text,
@@ -35,6 +37,7 @@ pub data DeviceView {
   last_network: Text?,
   last_reported_at: Moment?,
   pass_ends_at: Moment?,
+  exception: ExceptionView?,
   live_event: Text?,  // the one that it started last, unless it has stopped
 }
 
@@ -51,6 +54,7 @@ fn of_device(household: Household, id: Str, device: Device, now: Moment) -> Devi
     last_network: device.last_report?.network,
     last_reported_at: device.last_report?.at,
     pass_ends_at: device.last_pass?.ends,
+    exception: device.exception.map(it => ExceptionView { ends_at: it.ends, note: it.note }),
     live_event: if device.playback is some(:live(event)) { event } else { none },
   }
 }

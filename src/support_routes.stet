@@ -1,0 +1,58 @@
+// What support staff can do with a subscriber's household.
+import json { Json }
+import server/http { Request, Response, Staff }
+import server/verbs { Verbs }
+import ./access
+import ./device { Exception, Note }
+import ./evidence { Network }
+import ./policy
+import ./state { database }
+import ./views { HouseholdView }
+
+pub fn add_routes(edit router: http.Router<Text>) {
+  router.read("GET /support/:subscriber", show_household)
+  router.write("PUT /support/:subscriber/home", set_home)
+  router.write("PUT /support/:subscriber/devices/:id/exception", grant_exception)
+  router.write("DELETE /support/:subscriber/devices/:id/exception", revoke_exception)
+}
+
+fn show_household(staff: Staff<Text>, request: Request, subscriber: Str) -> HouseholdView {
+  (case, now) = (access.for_support(database.members(), staff, subscriber), Clock.now())
+  database.read(request, state => views.of_household(case.household(state), now))
+}
+
+data NewHome is Json { network: Network }
+
+fn set_home(staff: Staff<Text>, request: Request, subscriber: Str, new: NewHome) -> Response {
+  database.write(request, staff, (state, tx) => {
+    case = access.for_support(tx.members, staff, subscriber)
+    case.change(edit state, household => household.set_home_by_support(new.network, tx.now))
+    http.empty(204)
+  })
+}
+
+type ExceptionDays = Int where 1 <= it <= policy.max_exception_days
+data NewException is Json { days: ExceptionDays, note: Note }
+
+fn grant_exception(
+  staff: Staff<Text>,
+  request: Request,
+  subscriber: Str,
+  id: Str,
+  new: NewException,
+) -> Response {
+  database.write(request, staff, (state, tx) => {
+    exception = Exception { ends: tx.now + 24h * new.days, note: new.note, granted_by: tx.user_id }
+    case = access.for_support(tx.members, staff, subscriber)
+    case.change(edit state, household => household.grant_exception(id, exception))
+    http.empty(204)
+  })
+}
+
+fn revoke_exception(staff: Staff<Text>, request: Request, subscriber: Str, id: Str) -> Response {
+  database.write(request, staff, (state, tx) => {
+    case = access.for_support(tx.members, staff, subscriber)
+    case.change(edit state, household => household.revoke_exception(id, tx.now))
+    http.empty(204)
+  })
+}

@@ -1,0 +1,60 @@
+import server/scenarios
+import ./scenes { new_player, new_support_agent, settled_family, skip_days, with_server }
+
+with scenarios
+
+const for_a_week = `{"days":7,"note":"In hospital"}`
+
+test "an exception lets an outside device watch until it ends, and spends no pass" {
+  with_server(() => {
+    (ann, sam) = (settled_family("ann"), new_support_agent("sam"))
+    tablet = new_player(ann.owner, "Tablet")
+    path = "/support/ann/devices/{tablet.id}/exception"
+    expect ann.owner.put(path, for_a_week).status() == 403
+    expect sam.put(path, `{"days":366,"note":"Too long"}`).status() == 400
+    expect sam.put(path, for_a_week).status() == 204
+
+    skip_days(6)
+    expect tablet.watch("hospital").text_at("reason") == "support_exception"
+    expect ann.owner.get("/household").text_at("devices.2.exception.note") == "In hospital"
+    expect sam.get("/support/ann").int_at("passes_left") == 10
+
+    skip_days(1)
+    expect tablet.check().json_at("allowed") == "false"
+    expect sam.delete(path).text_at("error") == "no_exception"
+  })
+}
+
+test "support can't interrupt a live event, by revoking an exception or by moving the home" {
+  with_server(() => {
+    (ann, sam) = (settled_family("ann"), new_support_agent("sam"))
+    tablet = new_player(ann.owner, "Tablet")
+    path = "/support/ann/devices/{tablet.id}/exception"
+    expect sam.put(path, for_a_week).status() == 204
+    final = sam.post("/events", `{"title":"The final"}`).text_at("id")
+    _ = (
+      ann.tv.watch_live("house", final),
+      tablet.watch_live("hospital", final),
+      ann.phone.watch("flat"),
+    )
+
+    expect sam.delete(path).status() == 204
+    expect sam.put("/support/ann/home", `{"network":"flat"}`).status() == 204
+    for player in [ann.tv, tablet] {
+      expect player.check().text_at("status") == "outside"
+      expect player.check().json_at("allowed") == "true"
+    }
+
+    expect ann.owner.get("/household").int_at("corrections_left") == 2
+  })
+}
+
+test "staff can't make exceptions for themselves, or for nobody" {
+  with_server(() => {
+    sam = new_support_agent("sam")
+    tv = new_player(sam, "TV")
+    expect sam.put("/support/SAM/devices/{tv.id}/exception", for_a_week).status() == 403
+    expect sam.get("/support/nobody").status() == 404
+    expect sam.put("/support/admin/devices/{tv.id}/exception", for_a_week).status() == 404
+  })
+}
