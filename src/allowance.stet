@@ -13,6 +13,12 @@ pub fn Allowance.left(self, limit: Int, now: Moment) -> Int {
   max(limit - @uses.count(used_at => now - used_at < policy.year), 0)
 }
 
+// When the next use is allowed, or none if one is allowed now.
+pub fn Allowance.next_at(self, limit: Int, now: Moment) -> Moment? {
+  if @left(limit, now) > 0 { return none }
+  @uses.sorted().last_items(limit).first().map(used_at => used_at + policy.year)
+}
+
 // Returns false, and changes nothing, if there's none left.
 pub fn Allowance.spend(edit self, limit: Int, now: Moment) -> Bool {
   if @left(limit, now) == 0 { return false }

@@ -77,7 +77,7 @@ fn Household.whereabouts(self, device: Device, now: Moment) -> Whereabouts {
 
 // ## Passes
 
-pub fn Household.passes_left(self, now: Moment) -> Int { @passes.left(policy.passes_per_year, now) }
+fn Household.passes_left(self, now: Moment) -> Int { @passes.left(policy.passes_per_year, now) }
 
 // The subscriber can also ask for a pass, for a member's device that we took for an outsider's.
 pub fn Household.issue_pass(edit self, id: Str, now: Moment) {
@@ -88,10 +88,6 @@ pub fn Household.issue_pass(edit self, id: Str, now: Moment) {
 }
 
 // ## Corrections
-
-pub fn Household.corrections_left(self, now: Moment) -> Int {
-  @corrections.left(policy.corrections_per_year, now)
-}
 
 // Naming the current home changes nothing, and costs nothing.
 pub fn Household.correct_home(edit self, network: Network, now: Moment) {

@@ -98,7 +98,7 @@ test "two devices that race for the last pass don't both get it" {
       () => tasks.map(players[9..], player => player.watch("hotel").text_at("reason")),
     )
     expect reasons.sorted() == ["no_passes_left", "travel_pass"]
-    expect ann.owner.get("/household").int_at("passes_left") == 0
+    expect ann.owner.get("/household").int_at("passes.left") == 0
   })
 }
 
@@ -118,7 +118,7 @@ test "whatever fails, a pass that was granted is kept, and a retry doesn't spend
       expect player.watch("hotel").text_at("reason") == "travel_pass"
     }
 
-    expect ann.owner.get("/household").int_at("passes_left") == 8
+    expect ann.owner.get("/household").int_at("passes.left") == 8
   })
 }
 

@@ -57,7 +57,7 @@ test "after a new router, the subscriber corrects the home" {
     expect ann.owner.put("/household/home", `{"network":"new router"}`).status() == 204
 
     shown = ann.owner.get("/household")
-    expect shown.text_at("home.source") == "subscriber" and shown.int_at("corrections_left") == 1
+    expect shown.text_at("home.source") == "subscriber" and shown.int_at("corrections.left") == 1
     expect shown.text_at("devices.0.status") == "home"
   })
 }
@@ -72,6 +72,6 @@ test "a repeated request for a pass spends only one" {
     )
     expect statuses.sorted() == [204, 409]
     expect tablet.watch("hotel").text_at("reason") == "travel_pass"
-    expect ann.owner.get("/household").int_at("passes_left") == 9
+    expect ann.owner.get("/household").int_at("passes.left") == 9
   })
 }

@@ -17,7 +17,7 @@ test "an exception lets an outside device watch until it ends, and spends no pas
     skip_days(6)
     expect tablet.watch("hospital").text_at("reason") == "support_exception"
     expect ann.owner.get("/household").text_at("devices.2.exception.note") == "In hospital"
-    expect sam.get("/support/ann").int_at("passes_left") == 10
+    expect sam.get("/support/ann").int_at("passes.left") == 10
 
     skip_days(1)
     expect tablet.check().json_at("allowed") == "false"
@@ -45,7 +45,7 @@ test "support can't interrupt a live event, by revoking an exception or by movin
       expect player.check().json_at("allowed") == "true"
     }
 
-    expect ann.owner.get("/household").int_at("corrections_left") == 2
+    expect ann.owner.get("/household").int_at("corrections.left") == 2
   })
 }
 

@@ -1,10 +1,12 @@
 // What clients are sent. These are types of their own, so that a field which is added to a stored
 // row isn't sent by accident.
 import json { Json }
+import ./allowance { Allowance }
 import ./device { Device }
 import ./evidence { Day, Network }
 import ./home
 import ./household { Decision, Household }
+import ./policy
 import ./standing { Reason, Status }
 
 pub data DecisionView is Json {
@@ -59,6 +61,13 @@ fn of_device(household: Household, id: Str, device: Device, now: Moment) -> Devi
   }
 }
 
+pub data AllowanceView { left: Int, next_at: Moment? }
+pub AllowanceView is Json { writes_null = true }
+
+fn of_allowance(allowance: Allowance, limit: Int, now: Moment) -> AllowanceView {
+  AllowanceView { left: allowance.left(limit, now), next_at: allowance.next_at(limit, now) }
+}
+
 pub data HomeView { network: Text, since: Moment, source: home.Source }
 pub data NetworkView { network: Text, days: Int, shared_days: Int }
 
@@ -66,8 +75,8 @@ pub data HouseholdView {
   home: HomeView?,
   devices: List<DeviceView>,
   networks: List<NetworkView>,
-  passes_left: Int,
-  corrections_left: Int,
+  passes: AllowanceView,
+  corrections: AllowanceView,
 }
 
 pub HouseholdView is Json { writes_null = true }
@@ -81,8 +90,8 @@ pub fn of_household(household: Household, now: Moment) -> HouseholdView {
     }),
     devices: household.devices.map((id, device) => of_device(household, id, device, now)),
     networks: busiest_networks(household, evidence.day_of(now)),
-    passes_left: household.passes_left(now),
-    corrections_left: household.corrections_left(now),
+    passes: of_allowance(household.passes, policy.passes_per_year, now),
+    corrections: of_allowance(household.corrections, policy.corrections_per_year, now),
   }
 }
 
