@@ -19,8 +19,20 @@ pub fn Allowance.next_at(self, limit: Int, now: Moment) -> Moment? {
   @uses.sorted().last_items(limit).first().map(used_at => used_at + policy.year)
 }
 
+pub spec fn Allowance.used_in_year(self, start: Moment) -> Int {
+  @uses.count(used_at => start <= used_at and used_at - start < policy.year)
+}
+
 // Returns false, and changes nothing, if there's none left.
 pub fn Allowance.spend(edit self, limit: Int, now: Moment) -> Bool {
+  claim result == ((old @uses).count(used_at => now - used_at < policy.year) < limit)
+  claim @uses == if result { old @uses + [now] } else { old @uses }
+
+  // No year goes over the limit, wherever it starts and whatever the clock does.
+  claim every start: Moment {
+    if (old self).used_in_year(start) <= limit { @used_in_year(start) <= limit }
+  }
+
   if @left(limit, now) == 0 { return false }
   @uses.push(now)
   true

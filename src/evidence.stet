@@ -20,12 +20,26 @@ pub Trail is store.Row, Equal
 
 pub fn Trail.new() -> Trail { Trail {} }
 
+pub spec fn Trail.shows(self, network: Str, day: Int) -> Bool {
+  @days.get(network) is some(days) and any known in days { known == day }
+}
+
 pub fn Trail.has(self, network: Str, day: Int) -> Bool {
+  claim result == @shows(network, day)
+
   @days.get(network) is some(days) and Day.of(day) is some(known) and days.has(known)
 }
 
 // The latest day that still counts on which the device used `network`.
 pub fn Trail.last_day_on(self, network: Str, today: Day) -> Int? {
+  claim if result is some(day) {
+    first_counted_day(today) <= day <= today and @has(network, day)
+  }
+
+  claim every day in first_counted_day(today)..today + 1 {
+    if @has(network, day) { result is some(last_day) and day <= last_day }
+  }
+
   for day in reverse first_counted_day(today)..today + 1 {
     if @has(network, day) { return day }
   }
@@ -53,6 +67,10 @@ pub fn Trail.add(edit self, network: Network, day: Day) {
 }
 
 pub fn Trail.forget_before(edit self, first_day: Int) {
+  claim every network: Text, day: Day {
+    @has(network, day) == (day >= first_day and (old self).has(network, day))
+  }
+
   for _, edit days in @days { days.retain(day => day >= first_day) }
   @days.retain((_, days) => not days.is_empty())
 }

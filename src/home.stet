@@ -10,15 +10,20 @@ pub data Home { network: Network, since: Moment, source: Source }
 // devices did.
 pub data Tally { days: Int, shared_days: Int }
 
-fn users_on(devices: Map<Text, Device>, network: Str, day: Int) -> Int {
-  devices.count((_, device) => device.trail.has(network, day))
+spec fn devices_there(devices: Map<Text, Device>, network: Str, day: Int) -> Int {
+  devices.count((_, device) => device.trail.shows(network, day))
 }
 
 // Counts the days from `first_day` through `last_day`.
 pub fn tally(devices: Map<Text, Device>, network: Str, first_day: Int, last_day: Int) -> Tally {
+  // A day counts once, and it's shared only if two different devices were there.
+  spec period = range_list(first_day, last_day + 1)
+  claim result.days == period.count(day => devices_there(devices, network, day) >= 1)
+  claim result.shared_days == period.count(day => devices_there(devices, network, day) >= 2)
+
   var days = 0, shared_days = 0
   for day in first_day..last_day + 1 {
-    users = users_on(devices, network, day)
+    users = devices.count((_, device) => device.trail.has(network, day))
     if users >= 1 { days += 1 }
     if users >= 2 { shared_days += 1 }
   }
@@ -32,6 +37,18 @@ pub fn is_first_home(devices: Map<Text, Device>, network: Str, today: Day) -> Bo
 }
 
 pub fn Home.has_moved_to(self, devices: Map<Text, Device>, network: Str, today: Day) -> Bool {
+  // Not while anyone has watched at the old home in the last three weeks.
+  claim if result {
+    every _, device in devices {
+      every day in today - 20..today + 1 { not device.trail.has(@network, day) }
+    }
+  }
+
+  // Not for a network that the household has known for less than that.
+  claim if result {
+    any day in today - 59..today - 19 { devices_there(devices, network, day) >= 1 }
+  }
+
   first_day = @first_unused_day(devices, today)
   use = tally(devices, network, first_day, today)
   is_well_used = use.shared_days >= policy.shared_days_for_move or use.days >= policy.days_for_move
@@ -41,6 +58,11 @@ pub fn Home.has_moved_to(self, devices: Map<Text, Device>, network: Str, today: 
 
 // Evidence for a move starts the day after the home was last used, or was chosen.
 fn Home.first_unused_day(self, devices: Map<Text, Device>, today: Day) -> Int {
+  claim result >= today - 59
+  claim every _, device in devices {
+    every day in result..today + 1 { not device.trail.has(@network, day) }
+  }
+
   var first_day = max(evidence.first_counted_day(today), evidence.day_of(@since) + 1)
   for _, device in devices {
     if device.trail.last_day_on(@network, today) is some(day) {

@@ -2,7 +2,7 @@
 import server/store
 import ./allowance { Allowance }
 import ./device { Device, DeviceName, Exception, Pass, Playback, Report }
-import ./evidence { Network }
+import ./evidence { Day, Network }
 import ./home { Home }
 import ./policy
 import ./schedule { Schedule }
@@ -14,6 +14,27 @@ pub type Household {
   pub readonly passes: Allowance = Allowance.new(),
   pub readonly corrections: Allowance = Allowance.new(),
 }
+  // Only the device itself, or its removal, changes what a device is watching.
+  claim every method except [start_watching, stop_watching, set_playback, remove_device] {
+    every id: Text { @playback_of(id) == (old self).playback_of(id) }
+  }
+  // A new pass lasts 21 days, and is counted.
+  claim every method {
+    every id, device in @devices {
+      if device.last_pass is some(pass) and (old @devices).get(id)?.last_pass != pass {
+        pass.ends == pass.starts + 24h * 21 and @passes.uses == old @passes.uses + [pass.starts]
+      }
+    }
+  }
+  // No year has more than ten passes, or two corrections.
+  claim every method {
+    every start: Moment {
+      (if (old @passes).used_in_year(start) <= 10 { @passes.used_in_year(start) <= 10 })
+        and (if (old @corrections).used_in_year(start) <= 2 {
+          @corrections.used_in_year(start) <= 2
+        })
+    }
+  }
 
 pub Household is store.Row, Equal
 
@@ -48,6 +69,12 @@ pub fn Household.remove_device(edit self, id: Str) {
 
 fn Household.device(self, id: Str) -> read Device {
   @devices.get(id) else fail Refusal.no_such_device
+}
+
+spec fn Household.playback_of(self, id: Str) -> Playback? { @devices.get(id)?.playback }
+
+spec fn Household.has_evidence(self, id: Str, network: Str, day: Day) -> Bool {
+  @devices.get(id) is some(device) and device.trail.has(network, day)
 }
 
 // ## Standing
@@ -138,6 +165,48 @@ pub fn Household.start_watching(
   wanted: Playback,
   now: Moment,
 ) -> Decision {
+  claim succeeds == (old @devices).has(id)
+  claim if succeeds and @home?.network == network { result.is_allowed }
+  claim if wanted is :live(_) and (old self).playback_of(id) == wanted {
+    succeeds and result.is_allowed
+  }
+
+  claim if succeeds {
+    @playback_of(id) == if result.is_allowed { some(wanted) } else { (old self).playback_of(id) }
+  }
+
+  claim every other: Text {
+    other == id or @playback_of(other) == (old self).playback_of(other)
+  }
+
+  spec today = evidence.day_of(now)
+
+  // All that a report can add to the evidence is this device, on this network, today.
+  claim every other: Text, label: Text, day: Day {
+    if @has_evidence(other, label, day) {
+      (old self).has_evidence(other, label, day)
+        or (other == id and label == network and day == today)
+    }
+  }
+
+  // A report never takes the home from a network where anyone has watched in the last three weeks.
+  claim if (old @home) is some(was) and @home != was {
+    @home?.network == network and every _, device in @devices {
+      every day in today - 20..today + 1 { not device.trail.has(was.network, day) }
+    }
+  }
+
+  // Away from home, it takes a reason to be let in.
+  claim if succeeds
+      and result.is_allowed
+      and @home is some(current)
+      and current.network != network {
+    (wanted is :live(_) and (old self).playback_of(id) == wanted)
+      or (@devices[id].last_pass is some(pass) and now < pass.ends)
+      or (@devices[id].exception is some(exception) and now < exception.ends)
+      or any day in today - 2..today + 1 { @devices[id].trail.has(current.network, day) }
+  }
+
   // A player that has crashed or lost its connection starts its event again.
   is_rejoining = wanted is :live(_) and @device(id).playback == wanted
 
@@ -153,6 +222,13 @@ pub fn Household.start_watching(
 
 // Whether a device may go on with what it's watching.
 pub fn Household.check_playback(self, id: Str, on_air: Schedule, now: Moment) -> Decision {
+  // Nothing else about the household, or the time, can interrupt a live event.
+  claim if @playback_of(id) is some(:live(event)) and on_air.has(event) {
+    succeeds and result.is_allowed
+  }
+
+  claim if not @devices.has(id) { fails }
+
   device = @device(id)
   playback = device.playback else fail Refusal.not_watching
   is_protected = playback is :live(event) and on_air.has(event)
