@@ -4,6 +4,7 @@ import server/api_keys
 import server/http
 import server/members { Members }
 import server/private_rows { Private, Reader }
+import server/rate
 import server/saved_state { Tx }
 import ./household { Household, Refusal }
 import ./refusals
@@ -64,3 +65,9 @@ pub fn Access.change<T: Owned>(
   state.households.put(@reader.owner, Private(@reader.owner, household))
   outcome
 }
+
+const changes_per_caller = rate.Rate { name: "changes", n: 60, per: 1m }
+
+// A change rewrites the household's whole row while other changes wait, so call this in any route
+// that could succeed over and over. Each device has its own count, and can't use up another's.
+pub fn limit_changes(caller: http.SignedIn<Text>) { rate.enforce(changes_per_caller, caller.id) }

@@ -83,6 +83,15 @@ test "the home counts as evidence after any number of other networks" {
   expect trail.day_counts().size == 9 and trail.has("house", evidence.day_of(on(1)))
 }
 
+test "a device's evidence doesn't grow without end" {
+  var household = with_devices(["phone"])
+  for day in 0..90 {
+    for i in 0..10 { _ = household.watch("phone", "train {day} {i}", day) }
+  }
+
+  expect household.device("phone").trail.day_counts().size == 60 * 8
+}
+
 // ## Travel
 
 test "a weekend away needs no pass" {

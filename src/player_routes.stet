@@ -2,7 +2,6 @@
 import error
 import json { Json }
 import server/http { Request, Response, SignedIn }
-import server/rate
 import server/verbs { Verbs }
 import ./access
 import ./device { Playback }
@@ -19,15 +18,12 @@ pub fn add_routes(edit router: http.Router<Text>) {
   })
 }
 
-// Each change rewrites the household's row, so one device mustn't make them without end.
-const changes_per_device = rate.Rate { name: "playback", n: 120, per: 1m }
-
 data Start is Json { network: Network, live_event: Text? = none }
 
 // A device that may not watch gets 200 too, since its report is saved. That's how a move is
 // noticed.
 fn start_watching(caller: SignedIn<Text>, request: Request, start: Start) -> Response {
-  rate.enforce(changes_per_device, caller.id)
+  access.limit_changes(caller)
   database.write(request, caller, (state, tx) => {
     (player, id) = access.for_device(tx.members, caller)
     wanted: Playback = if start.live_event is some(event) { :live(event) } else { :on_demand }
@@ -56,7 +52,7 @@ fn check_playback(caller: SignedIn<Text>) -> DecisionView {
 }
 
 fn stop_watching(caller: SignedIn<Text>, request: Request) -> Response {
-  rate.enforce(changes_per_device, caller.id)
+  access.limit_changes(caller)
   database.write(request, caller, (state, tx) => {
     (player, id) = access.for_device(tx.members, caller)
     player.change(edit state, household => household.stop_watching(id))

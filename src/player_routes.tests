@@ -173,3 +173,13 @@ test "the owner's removal ends a live event, even as the device rejoins it" {
     expect ann.owner.get("/household").int_at("devices.size") == 1
   })
 }
+
+test "a device that floods us is slowed down, but its playback and the other devices go on" {
+  with_server(() => {
+    ann = sign_up("ann")
+    (tv, phone) = (new_player(ann, "TV"), new_player(ann, "Phone"))
+    for _ in 0..60 { expect tv.watch("house").status() == 200 }
+    expect tv.watch("house").status() == 429
+    expect tv.check().status() == 200 and phone.watch("house").status() == 200
+  })
+}

@@ -30,6 +30,7 @@ fn show_household(caller: SignedIn<Text>, request: Request) -> HouseholdView {
 data NewHome is Json { network: Network }
 
 fn correct_home(caller: SignedIn<Text>, request: Request, new: NewHome) -> Response {
+  access.limit_changes(caller)
   database.write(request, caller, (state, tx) => {
     access.for_owners_change(tx)
       .change(edit state, household => household.correct_home(new.network, tx.now))
@@ -43,6 +44,7 @@ data AddedDevice is Json { id: Text, name: Text }
 // A device signs in with a key of its own, whose id is the device's id and whose team is the
 // household. The key outlasts this session, so an old session has to send the password.
 fn add_device(caller: SignedIn<Text>, request: Request, new: NewDevice) -> Response {
+  access.limit_changes(caller)
   api_keys.create(
     request,
     caller,
