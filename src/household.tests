@@ -41,6 +41,12 @@ test "one device takes seven days, however often it reports" {
   expect household.watch("tv", "house", 6) == :on_home_network
 }
 
+test "a day ends at midnight UTC" {
+  midnight = on(0) + 12h
+  expect evidence.day_of(midnight - 1ms) == evidence.day_of(on(0) - 12h)
+  expect evidence.day_of(midnight) == evidence.day_of(on(0)) + 1
+}
+
 test "two devices on different days aren't shared use" {
   var household = with_devices(["tv", "phone"])
   household.stay(["tv"], "house", 0, 2)
