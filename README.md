@@ -1,3 +1,87 @@
 # Household and travel passes
 
-An HTTP service, written in Stet, that decides which devices may watch on a streaming subscription.
+An HTTP service, written in Stet, that decides which devices may watch on a streaming subscription. It learns each household's home network, classifies every device as home, traveling or outside, issues travel passes, and never cuts off a live event because a status changed.
+
+## Running it
+
+    stet build
+    ADMIN_NAME=admin ADMIN_PASSWORD='the admin password' tmp/main
+
+It listens on 127.0.0.1:8080 and keeps its data in data/. HOST, PORT and DATA change those, and HOSTS lists the names that it answers to. In another shell, sign up, add a device, start watching on it, and look at the household:
+
+    field() { python3 -c "import json, sys; print(json.load(sys.stdin)['$1'])"; }
+    TOKEN=$(curl -s 127.0.0.1:8080/join --json '{"name": "ann", "password": "a long password"}' | field token)
+    KEY=$(curl -s 127.0.0.1:8080/devices --json '{"name": "TV"}' -H "Authorization: Bearer $TOKEN" | field key)
+    curl -s 127.0.0.1:8080/playback --json '{"network": "7f3a"}' -H "Authorization: Bearer $KEY"
+    curl -s 127.0.0.1:8080/household -H "Authorization: Bearer $TOKEN"
+
+## How it decides
+
+**Evidence** is that a device watched on a network on a given day, and it counts for 60 days. A day is *shared* if two or more of the household's devices watched there.
+
+**The first home** is the first network with 3 shared days, or 7 days of any use.
+
+**The home moves** to a network that has 7 shared days, or 14 of any use, since the old home was last used or was chosen. That use has to span 21 days, and to include a device from the old home, if any has watched there in the last 60 days.
+
+**A device's status** comes from the network that it last reported. The first row that fits applies, and only an outside device is refused.
+
+| Status | Reason | When |
+|-|-|-|
+| home | `learning` | There's no home yet |
+| home | `on_home_network` | It's on the home network |
+| traveling | `support_exception` | Support has made an exception for it |
+| traveling | `travel_pass` | It has a pass |
+| traveling | `short_trip` | It watched at home today, or in the two days before |
+| outside | `not_seen_at_home` | It hasn't watched at home in 60 days |
+| outside | `pass_expired` | It hasn't watched at home since its last pass began |
+| outside | `no_passes_left` | The household has used up its passes |
+| traveling | `pass_available` | Otherwise. It gets a pass when it next starts watching away from home |
+
+**A pass** covers one device anywhere for 21 days, and a household gets 10 in any 365 days. The subscriber can spend one on any device, and can correct the home twice in 365 days.
+
+**A live event** that a device was allowed to start is protected until staff end the event, the device stops or starts something else, or the subscriber removes the device.
+
+## Routes
+
+Bodies are JSON, and callers send a bearer token. An error is `{"error": CODE, "message": …}`.
+
+| Caller | Route | Body | |
+|-|-|-|-|
+| Anyone | `POST /join`, `POST /login` | `name`, `password` | Returns a `token` |
+| | `GET /events?from=` | | The live events that are on air, 100 at a time. `from` is the last page's `next` |
+| | `GET /healthz` | | |
+| Subscriber | `GET /household` | | The home, each device's status and reason, the evidence, and the passes and corrections left |
+| | `PUT /household/home` | `network` | Corrects the home |
+| | `POST /devices` | `name` | Returns the device's `id`, and its `key`, which is shown only once |
+| | `DELETE /devices/:id` | | Stops it at once |
+| | `POST /devices/:id/pass` | | Gives it a pass |
+| | `POST /password` | `password`, `new_password` | Ends every session, and returns a new `token` |
+| | `POST /logout`, `DELETE /me` | | |
+| Device | `POST /playback` | `network`, and an optional `live_event` id | Asks to start watching |
+| | `GET /playback` | | Asks whether it may go on |
+| | `DELETE /playback` | | Stops watching |
+| Support | `GET /support/:subscriber` | | The household of the subscriber with that name |
+| | `PUT /support/:subscriber/home` | `network` | Sets the home, and uses no correction |
+| | `PUT /support/:subscriber/devices/:id/exception` | `days` (1 to 365), `note` | `DELETE` revokes it |
+| | `POST /events`, `DELETE /events/:id` | `title` | Puts a live event on air, and ends it |
+| Admin | `PUT /staff/:name`, `DELETE /staff/:name` | | Appoints a member to support, and dismisses them |
+
+Ten minutes after logging in, `POST /devices` and `DELETE /me` also need `password`.
+
+Both questions from a device get 200 with `allowed`, `protected`, `status`, `reason` and `explanation`. The player is what stops the picture, so it should ask regularly. It stops on `"allowed": false`, or on a 401, which means that it's been removed. It should keep playing through a 429, a 5xx or a lost connection.
+
+## What's proved and what's tested
+
+**Proved,** of the functions that decide, for any household and any time:
+- A device that's watching a live event which is still on air is always told to go on, and may always rejoin it. Only its own start or stop, or its removal, changes what it's watching, and a refused start doesn't.
+- A removed device is refused, even during a live event.
+- A report can add only one fact to the evidence: this device, this network, today. A network's tally counts each day once, and counts it as shared only if two devices were there.
+- A report never moves the home from a network where the evidence shows anyone watching in the last 21 days. The test for a move never passes a network with no evidence from 20 or more days ago. There's only ever one home, since a household has one field for it.
+- A device that reports the home network is allowed to start. Anywhere else, once there's a home, it needs an unexpired pass or exception, a day at home in the last three, or a live event to rejoin.
+- Every pass lasts 21 days and is counted. No 365 days have more than 10 passes or 2 corrections, even if the clock is reset.
+
+**Checked on every write,** which is refused if it fails: only the subscriber, their devices and staff change a household; only the subscriber adds or removes a device; only a device changes its playback; no pass goes uncounted; and only staff change exceptions and live events.
+
+**Only tested:** that the routes pass those functions the right values and save and send their answers; that evidence is recorded, and on which day; when a home is learned, a move is recognized and a pass is issued, which are compared with a plain model; which reason is given; that other playback stops when a device becomes outside; that subscribers are kept apart; and races, crashes and a full disk.
+
+Start reading at src/household.stet. src/policy.stet has the numbers, and NOTES.md has the open questions and the smaller rules.
