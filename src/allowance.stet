@@ -23,6 +23,10 @@ pub spec fn Allowance.used_in_year(self, start: Moment) -> Int {
   @uses.count(used_at => start <= used_at and used_at - start < policy.year)
 }
 
+pub spec fn Allowance.has_kept(self, earlier: Allowance) -> Bool {
+  @uses.size >= earlier.uses.size and every i, used_at in earlier.uses { @uses[i] == used_at }
+}
+
 // Returns false, and changes nothing, if there's none left.
 pub fn Allowance.spend(edit self, limit: Int, now: Moment) -> Bool {
   claim result == ((old @uses).count(used_at => now - used_at < policy.year) < limit)

@@ -26,6 +26,10 @@ pub type Household {
       }
     }
   }
+  // What's been spent is never forgotten.
+  claim every method {
+    @passes.has_kept(old @passes) and @corrections.has_kept(old @corrections)
+  }
   // No year has more than ten passes, or two corrections.
   claim every method {
     every start: Moment {
@@ -63,6 +67,9 @@ pub fn Household.add_device(edit self, id: Str, take name: DeviceName) {
 
 pub fn Household.remove_device(edit self, id: Str) {
   claim not @devices.has(id)
+  claim every other: Text {
+    other == id or @playback_of(other) == (old self).playback_of(other)
+  }
 
   if @devices.swap_remove(id) is none { fail Refusal.no_such_device }
 }
@@ -118,6 +125,8 @@ pub fn Household.issue_pass(edit self, id: Str, now: Moment) {
 
 // Naming the current home changes nothing, and costs nothing.
 pub fn Household.correct_home(edit self, network: Network, now: Moment) {
+  claim if @home != old @home { @corrections.uses == old @corrections.uses + [now] }
+
   if @home?.network == network { return }
   @check_is_used(network, now)
   if not @corrections.spend(policy.corrections_per_year, now) { fail Refusal.no_corrections_left }
@@ -236,7 +245,13 @@ pub fn Household.check_playback(self, id: Str, on_air: Schedule, now: Moment) ->
   Decision { is_allowed: is_protected or reason.status is not :outside, is_protected, reason }
 }
 
-pub fn Household.stop_watching(edit self, id: Str) { @set_playback(id, none) }
+pub fn Household.stop_watching(edit self, id: Str) {
+  claim every other: Text {
+    other == id or @playback_of(other) == (old self).playback_of(other)
+  }
+
+  @set_playback(id, none)
+}
 
 fn Household.set_playback(edit self, id: Str, take playback: Playback?) {
   edit device = @devices.get(id) else fail Refusal.no_such_device
@@ -257,6 +272,8 @@ fn Household.record(edit self, id: Str, network: Network, now: Moment) {
 
 // Only the network that was just reported has gained evidence, so there's never a tie to break.
 fn Household.infer_home(edit self, network: Network, now: Moment) {
+  claim @home == old @home or @home?.network == network
+
   today = evidence.day_of(now)
   if @home is some(current) {
     if network != current.network and current.has_moved_to(@devices, network, today) {
