@@ -36,15 +36,17 @@ pub fn is_first_home(devices: Map<Text, Device>, network: Str, today: Day) -> Bo
   use.shared_days >= policy.shared_days_for_first_home or use.days >= policy.days_for_first_home
 }
 
-pub fn Home.has_moved_to(self, devices: Map<Text, Device>, network: Str, today: Day) -> Bool {
-  // Not while anyone has watched at the old home in the last three weeks.
-  claim if result {
-    every _, device in devices {
-      every day in today - 20..today + 1 { not device.trail.has(@network, day) }
-    }
+// Nobody has watched there in the last three weeks.
+pub spec fn Home.is_abandoned(self, devices: Map<Text, Device>, today: Day) -> Bool {
+  every _, device in devices {
+    every day in today - 20..today + 1 { not device.trail.shows(@network, day) }
   }
+}
 
-  // Not for a network that the household has known for less than that.
+pub fn Home.has_moved_to(self, devices: Map<Text, Device>, network: Str, today: Day) -> Bool {
+  claim if result { @is_abandoned(devices, today) }
+
+  // The new network was already in use three weeks ago.
   claim if result {
     any day in today - 59..today - 19 { devices_there(devices, network, day) >= 1 }
   }

@@ -200,9 +200,7 @@ pub fn Household.start_watching(
 
   // A report never takes the home from a network where anyone has watched in the last three weeks.
   claim if (old @home) is some(was) and @home != was {
-    @home?.network == network and every _, device in @devices {
-      every day in today - 20..today + 1 { not device.trail.has(was.network, day) }
-    }
+    @home?.network == network and was.is_abandoned(@devices, today)
   }
 
   // Away from home, it takes a reason to be let in.
@@ -273,6 +271,9 @@ fn Household.record(edit self, id: Str, network: Network, now: Moment) {
 // Only the network that was just reported has gained evidence, so there's never a tie to break.
 fn Household.infer_home(edit self, network: Network, now: Moment) {
   claim @home == old @home or @home?.network == network
+  claim if (old @home) is some(was) and @home != was {
+    was.is_abandoned(@devices, evidence.day_of(now))
+  }
 
   today = evidence.day_of(now)
   if @home is some(current) {
