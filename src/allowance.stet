@@ -8,8 +8,23 @@ pub Allowance is store.Row, Equal
 
 pub fn Allowance.new() -> Allowance { Allowance {} }
 
+// The claims spell out the year, so that they'd notice a change to the policy's.
+pub spec fn Allowance.used_in_year(self, start: Moment) -> Int {
+  @uses.count(used_at => start <= used_at and used_at - start < 24h * 365)
+}
+
+pub spec fn Allowance.used_lately(self, now: Moment) -> Int {
+  @uses.count(used_at => now - used_at < 24h * 365)
+}
+
+pub spec fn Allowance.has_kept(self, earlier: Allowance) -> Bool {
+  @uses.size >= earlier.uses.size and every i, used_at in earlier.uses { @uses[i] == used_at }
+}
+
 // A use that's dated after `now`, because the clock was set back, counts too.
 pub fn Allowance.left(self, limit: Int, now: Moment) -> Int {
+  claim result == max(limit - @used_lately(now), 0)
+
   max(limit - @uses.count(used_at => now - used_at < policy.year), 0)
 }
 
@@ -19,17 +34,9 @@ pub fn Allowance.next_at(self, limit: Int, now: Moment) -> Moment? {
   @uses.sorted().last_items(limit).first().map(used_at => used_at + policy.year)
 }
 
-pub spec fn Allowance.used_in_year(self, start: Moment) -> Int {
-  @uses.count(used_at => start <= used_at and used_at - start < policy.year)
-}
-
-pub spec fn Allowance.has_kept(self, earlier: Allowance) -> Bool {
-  @uses.size >= earlier.uses.size and every i, used_at in earlier.uses { @uses[i] == used_at }
-}
-
 // Returns false, and changes nothing, if there's none left.
 pub fn Allowance.spend(edit self, limit: Int, now: Moment) -> Bool {
-  claim result == ((old @uses).count(used_at => now - used_at < policy.year) < limit)
+  claim result == ((old self).used_lately(now) < limit)
   claim @uses == if result { old @uses + [now] } else { old @uses }
 
   // No year goes over the limit, wherever it starts and whatever the clock does.

@@ -9,7 +9,12 @@ pub type Network = Text where 1 <= it.size <= 64
 // A day in UTC, counted from 1970.
 pub type Day = time.DayNumber
 
-pub fn day_of(moment: Moment) -> Day { time.date(moment).day_number() }
+pub fn day_of(moment: Moment) -> Day {
+  // Other claims name this function, so it has its own. The calendar has the years 0 to 9999.
+  claim result == moment.seconds().floor_div(86_400).clamp(-719_528, 2_932_896)
+
+  time.date(moment).day_number()
+}
 
 // The oldest day whose evidence still counts.
 pub fn first_counted_day(today: Day) -> Int { today - policy.evidence_days + 1 }
@@ -32,11 +37,8 @@ pub fn Trail.has(self, network: Str, day: Int) -> Bool {
 
 // The latest day that still counts on which the device used `network`.
 pub fn Trail.last_day_on(self, network: Str, today: Day) -> Int? {
-  claim if result is some(day) {
-    first_counted_day(today) <= day <= today and @has(network, day)
-  }
-
-  claim every day in first_counted_day(today)..today + 1 {
+  claim if result is some(day) { today - 59 <= day <= today and @has(network, day) }
+  claim every day in today - 59..today + 1 {
     if @has(network, day) { result is some(last_day) and day <= last_day }
   }
 

@@ -56,7 +56,12 @@ pub type Refusal =
 // `is_protected` means that it's watching a live event, which its status can't interrupt.
 pub data Decision { is_allowed: Bool, is_protected: Bool, reason: Reason }
 
-pub fn Household.new() -> Household { Household {} }
+pub fn Household.new() -> Household {
+  // The type's claims keep a household within its allowances, if it starts within them.
+  claim result.passes.uses.is_empty() and result.corrections.uses.is_empty()
+
+  Household {}
+}
 
 pub fn Household.add_device(edit self, id: Str, take name: DeviceName) {
   require not @devices.has(id)
