@@ -224,6 +224,7 @@ pub fn Household.start_watching(
 
   @record(id, network, now)
   @infer_home(network, now)
+  if @home?.network == network { @record_day_at_home(id, network, now) }
   if @standing(@device(id), now) is :pass_available { @issue_pass(id, now) }
 
   reason = @standing(@device(id), now)
@@ -267,10 +268,15 @@ fn Household.record(edit self, id: Str, network: Network, now: Moment) {
     device.trail.forget_before(evidence.first_counted_day(today))
   }
 
-  is_home = @home?.network == network
   edit device = @devices.get(id) else fail Refusal.no_such_device
   device.last_report = Report { network, at: now }
-  if is_home or device.trail.has_room_on(today) { device.trail.add(network, today) }
+  if device.trail.has_room_on(today) { device.trail.add(network, today) }
+}
+
+// The home is evidence however many networks came before it, even if it only now became the home.
+fn Household.record_day_at_home(edit self, id: Str, network: Network, now: Moment) {
+  edit device = @devices.get(id) else fail Refusal.no_such_device
+  device.trail.add(network, evidence.day_of(now))
 }
 
 // Only the network that was just reported has gained evidence, so there's never a tie to break.

@@ -89,6 +89,14 @@ test "the home counts as evidence after any number of other networks" {
   expect trail.day_counts().size == 9 and trail.has("house", evidence.day_of(on(1)))
 }
 
+test "the report that moves the home is evidence, after any number of other networks" {
+  var household = settled()
+  household.stay(["tv", "phone"], "flat", 1, 20)
+  for i in 0..8 { _ = household.watch("friend", "train {i}", 21) }
+  expect household.watch("friend", "flat", 21) == :on_home_network
+  expect household.watch("friend", "hotel", 22) == :short_trip
+}
+
 test "a device's evidence doesn't grow without end" {
   var household = with_devices(["phone"])
   for day in 0..90 {
