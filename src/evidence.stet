@@ -26,6 +26,8 @@ pub Trail is store.Row, Equal
 pub fn Trail.new() -> Trail { Trail {} }
 
 pub spec fn Trail.shows(self, network: Str, day: Int) -> Bool {
+  opaque
+
   @days.get(network) is some(days) and any known in days { known == day }
 }
 
@@ -37,9 +39,9 @@ pub fn Trail.has(self, network: Str, day: Int) -> Bool {
 
 // The latest day that still counts on which the device used `network`.
 pub fn Trail.last_day_on(self, network: Str, today: Day) -> Int? {
-  claim if result is some(day) { today - 59 <= day <= today and @has(network, day) }
+  claim if result is some(day) { today - 59 <= day <= today and @shows(network, day) }
   claim every day in today - 59..today + 1 {
-    if @has(network, day) { result is some(last_day) and day <= last_day }
+    if @shows(network, day) { result is some(last_day) and day <= last_day }
   }
 
   for day in reverse first_counted_day(today)..today + 1 {
@@ -49,7 +51,11 @@ pub fn Trail.last_day_on(self, network: Str, today: Day) -> Int? {
   none
 }
 
+pub spec fn Trail.networks_on(self, day: Day) -> Int { @days.count((_, days) => days.has(day)) }
+
 pub fn Trail.has_room_on(self, day: Day) -> Bool {
+  claim result == (@networks_on(day) < 8)
+
   @days.count((_, days) => days.has(day)) < policy.max_networks_per_day
 }
 
@@ -59,18 +65,17 @@ pub fn Trail.day_counts(self) -> List<(Network, Int)> {
 }
 
 pub fn Trail.add(edit self, network: Network, day: Day) {
-  claim @has(network, day)
-  claim every other: Text, other_day: Day {
-    (other == network and other_day == day)
-      or @has(other, other_day) == (old self).has(other, other_day)
+  claim every other: Text, other_day: Int {
+    @shows(other, other_day)
+      == ((other == network and other_day == day) or (old self).shows(other, other_day))
   }
 
   @days.get_or_insert(network, Set<Day>()).add(day)
 }
 
 pub fn Trail.forget_before(edit self, first_day: Int) {
-  claim every network: Text, day: Day {
-    @has(network, day) == (day >= first_day and (old self).has(network, day))
+  claim every network: Text, day: Int {
+    @shows(network, day) == (day >= first_day and (old self).shows(network, day))
   }
 
   for _, edit days in @days { days.retain(day => day >= first_day) }

@@ -10,6 +10,11 @@ pub data Home { network: Network, since: Moment, source: Source }
 // devices did.
 pub data Tally { days: Int, shared_days: Int }
 
+// Whether the evidence shows the device with this id watching on the network that day.
+pub spec fn was_there(devices: Map<Text, Device>, id: Str, network: Str, day: Int) -> Bool {
+  devices.get(id) is some(device) and device.trail.shows(network, day)
+}
+
 spec fn devices_there(devices: Map<Text, Device>, network: Str, day: Int) -> Int {
   devices.count((_, device) => device.trail.shows(network, day))
 }
@@ -32,37 +37,58 @@ pub fn tally(devices: Map<Text, Device>, network: Str, first_day: Int, last_day:
 }
 
 pub fn is_first_home(devices: Map<Text, Device>, network: Str, today: Day) -> Bool {
+  spec period = range_list(today - 59, today + 1)
+  claim result
+    == (period.count(day => devices_there(devices, network, day) >= 2) >= 3
+      or period.count(day => devices_there(devices, network, day) >= 1) >= 7)
+
   use = tally(devices, network, evidence.first_counted_day(today), today)
   use.shared_days >= policy.shared_days_for_first_home or use.days >= policy.days_for_first_home
 }
 
 // Nobody has watched there in the last three weeks.
 pub spec fn Home.is_abandoned(self, devices: Map<Text, Device>, today: Day) -> Bool {
-  every _, device in devices {
-    every day in today - 20..today + 1 { not device.trail.shows(@network, day) }
+  every id: Text, day: Int {
+    if today - 20 <= day <= today { not was_there(devices, id, @network, day) }
+  }
+}
+
+// Someone watched there 20 or more days ago, in the days that still count.
+pub spec fn was_used_weeks_ago(devices: Map<Text, Device>, network: Str, today: Day) -> Bool {
+  any id: Text, day: Int {
+    today - 59 <= day <= today - 20 and was_there(devices, id, network, day)
   }
 }
 
 pub fn Home.has_moved_to(self, devices: Map<Text, Device>, network: Str, today: Day) -> Bool {
   claim if result { @is_abandoned(devices, today) }
-
-  // The new network was already in use three weeks ago.
-  claim if result {
-    any day in today - 59..today - 19 { devices_there(devices, network, day) >= 1 }
-  }
+  claim if result { was_used_weeks_ago(devices, network, today) }
+  claim if result { evidence.day_of(@since) <= today - 21 }
 
   first_day = @first_unused_day(devices, today)
   use = tally(devices, network, first_day, today)
   is_well_used = use.shared_days >= policy.shared_days_for_move or use.days >= policy.days_for_move
   is_lasting = tally(devices, network, first_day, today - policy.days_to_settle + 1).days > 0
+  prove if is_lasting {
+    any day in today - 59..today - 19 { devices_there(devices, network, day) >= 1 }
+  }
+
+  prove every day: Int {
+    if devices_there(devices, network, day) >= 1 {
+      any id: Text { was_there(devices, id, network, day) }
+    }
+  } by {
+    prove any id, device in devices { device.trail.shows(network, day) }
+  }
+
   is_well_used and is_lasting and @has_resident_at(devices, network, first_day, today)
 }
 
 // Evidence for a move starts the day after the home was last used, or was chosen.
 fn Home.first_unused_day(self, devices: Map<Text, Device>, today: Day) -> Int {
-  claim result >= today - 59
+  claim result >= today - 59 and result > evidence.day_of(@since)
   claim every _, device in devices {
-    every day in result..today + 1 { not device.trail.has(@network, day) }
+    every day in result..today + 1 { not device.trail.shows(@network, day) }
   }
 
   var first_day = max(evidence.first_counted_day(today), evidence.day_of(@since) + 1)

@@ -18,6 +18,12 @@ pub type Household {
   claim every method except [start_watching, stop_watching, set_playback, remove_device] {
     every id: Text { @playback_of(id) == (old self).playback_of(id) }
   }
+  // Only a report, or the device's removal, changes a device's evidence.
+  claim every method except [start_watching, record, record_day_at_home, remove_device] {
+    every id: Text, network: Text, day: Int {
+      @has_evidence(id, network, day) == (old self).has_evidence(id, network, day)
+    }
+  }
   // A new pass lasts 21 days, and is counted.
   claim every method {
     every id, device in @devices {
@@ -71,9 +77,10 @@ pub fn Household.add_device(edit self, id: Str, take name: DeviceName) {
 }
 
 pub fn Household.remove_device(edit self, id: Str) {
+  claim succeeds == (old @devices).has(id)
   claim not @devices.has(id)
   claim every other: Text {
-    other == id or @playback_of(other) == (old self).playback_of(other)
+    other == id or identical(@devices.get(other), (old @devices).get(other))
   }
 
   if @devices.swap_remove(id) is none { fail Refusal.no_such_device }
@@ -85,8 +92,16 @@ fn Household.device(self, id: Str) -> read Device {
 
 spec fn Household.playback_of(self, id: Str) -> Playback? { @devices.get(id)?.playback }
 
-spec fn Household.has_evidence(self, id: Str, network: Str, day: Day) -> Bool {
-  @devices.get(id) is some(device) and device.trail.has(network, day)
+spec fn Household.has_evidence(self, id: Str, network: Str, day: Int) -> Bool {
+  home.was_there(@devices, id, network, day)
+}
+
+// The device is still here, or still isn't, and has the same playback, pass and exception.
+spec fn Household.keeps_device(self, earlier: Household, id: Str) -> Bool {
+  @devices.has(id) == earlier.devices.has(id)
+    and @playback_of(id) == earlier.playback_of(id)
+    and @devices.get(id)?.last_pass == earlier.devices.get(id)?.last_pass
+    and @devices.get(id)?.exception == earlier.devices.get(id)?.exception
 }
 
 // ## Standing
@@ -196,16 +211,33 @@ pub fn Household.start_watching(
   spec today = evidence.day_of(now)
 
   // All that a report can add to the evidence is this device, on this network, today.
-  claim every other: Text, label: Text, day: Day {
+  claim every other: Text, label: Text, day: Int {
     if @has_evidence(other, label, day) {
       (old self).has_evidence(other, label, day)
         or (other == id and label == network and day == today)
     }
   }
 
-  // A report never takes the home from a network where anyone has watched in the last three weeks.
+  // It keeps all of the evidence that still counts.
+  claim every other: Text, label: Text, day: Int {
+    if day >= today - 59 and (old self).has_evidence(other, label, day) {
+      @has_evidence(other, label, day)
+    }
+  }
+
+  // It's evidence itself, if it's from the home or one of the device's first 8 networks of the day.
+  claim if (old @devices).get(id) is some(device)
+      and (@home?.network == network or device.trail.networks_on(today) < 8) {
+    @has_evidence(id, network, today)
+  }
+
+  // A report never takes the home from a network where anyone has watched in the last three weeks,
+  // or that was chosen in them, or to a network that wasn't in use three weeks ago.
   claim if (old @home) is some(was) and @home != was {
-    @home?.network == network and was.is_abandoned(@devices, today)
+    @home?.network == network
+      and was.is_abandoned(old @devices, today)
+      and evidence.day_of(was.since) <= today - 21
+      and home.was_used_weeks_ago(old @devices, network, today)
   }
 
   // Away from home, it takes a reason to be let in.
@@ -216,7 +248,7 @@ pub fn Household.start_watching(
     (wanted is :live(_) and (old self).playback_of(id) == wanted)
       or (@devices[id].last_pass is some(pass) and now < pass.ends)
       or (@devices[id].exception is some(exception) and now < exception.ends)
-      or any day in today - 2..today + 1 { @devices[id].trail.has(current.network, day) }
+      or any day in today - 2..today + 1 { @devices[id].trail.shows(current.network, day) }
   }
 
   // A player that has crashed or lost its connection starts its event again.
@@ -263,18 +295,44 @@ fn Household.set_playback(edit self, id: Str, take playback: Playback?) {
 }
 
 fn Household.record(edit self, id: Str, network: Network, now: Moment) {
+  claim succeeds == (old @devices).has(id)
+  claim every other: Text { @keeps_device(old self, other) }
+  claim if succeeds { @devices[id].last_report?.network == network }
+  claim if succeeds {
+    every other: Text, label: Text, day: Int {
+      @has_evidence(other, label, day)
+        == (day >= evidence.day_of(now) - 59
+          and ((old self).has_evidence(other, label, day)
+            or (other == id
+              and label == network
+              and day == evidence.day_of(now)
+              and (old @devices)[id].trail.networks_on(evidence.day_of(now)) < 8)))
+    }
+  }
+
+  claim if fails { identical(self, old self) }
+
   today = evidence.day_of(now)
+  edit reporter = @devices.get(id) else fail Refusal.no_such_device
+  reporter.last_report = Report { network, at: now }
+  if reporter.trail.has_room_on(today) { reporter.trail.add(network, today) }
+
   for _, edit device in @devices {
     device.trail.forget_before(evidence.first_counted_day(today))
   }
-
-  edit device = @devices.get(id) else fail Refusal.no_such_device
-  device.last_report = Report { network, at: now }
-  if device.trail.has_room_on(today) { device.trail.add(network, today) }
 }
 
 // The home is evidence however many networks came before it, even if it only now became the home.
 fn Household.record_day_at_home(edit self, id: Str, network: Network, now: Moment) {
+  claim succeeds == (old @devices).has(id)
+  claim every other: Text { @keeps_device(old self, other) }
+  claim @devices.get(id)?.last_report == (old @devices).get(id)?.last_report
+  claim every other: Text, label: Text, day: Int {
+    @has_evidence(other, label, day)
+      == ((old self).has_evidence(other, label, day)
+        or (succeeds and other == id and label == network and day == evidence.day_of(now)))
+  }
+
   edit device = @devices.get(id) else fail Refusal.no_such_device
   device.trail.add(network, evidence.day_of(now))
 }
@@ -284,6 +342,8 @@ fn Household.infer_home(edit self, network: Network, now: Moment) {
   claim @home == old @home or @home?.network == network
   claim if (old @home) is some(was) and @home != was {
     was.is_abandoned(@devices, evidence.day_of(now))
+      and evidence.day_of(was.since) <= evidence.day_of(now) - 21
+      and home.was_used_weeks_ago(@devices, network, evidence.day_of(now))
   }
 
   today = evidence.day_of(now)
