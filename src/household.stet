@@ -2,6 +2,7 @@
 import server/store
 import ./allowance { Allowance }
 import ./device { Device, DeviceName, Exception, Pass, Playback, Report }
+import ./entitlement
 import ./evidence { Day, Network }
 import ./home { Home }
 import ./policy
@@ -107,6 +108,11 @@ spec fn Household.keeps_device(self, earlier: Household, id: Str) -> Bool {
 // ## Standing
 
 pub fn Household.standing(self, device: Device, now: Moment) -> Reason {
+  claim result == entitlement.reason_for(self, device, now)
+  claim (result.status is :outside)
+    == entitlement.is_outside(self, device, device.last_report?.network, now)
+  claim (result.status is :home) == (@home is none or @home?.network == device.last_report?.network)
+
   standing.classify(
     @whereabouts(device, now),
     device.has_exception(now),
@@ -273,6 +279,20 @@ pub fn Household.check_playback(self, id: Str, on_air: Schedule, now: Moment) ->
   }
 
   claim if not @devices.has(id) { fails }
+  claim succeeds == (@playback_of(id) is not none)
+
+  // Only a live event that's still on air is protected. Anything else stops once the device is
+  // outside, and not before.
+  claim if succeeds {
+    result.is_protected == (@playback_of(id) is some(:live(event)) and on_air.has(event))
+  }
+
+  claim if succeeds and @devices.get(id) is some(device) {
+    result.reason == entitlement.reason_for(self, device, now)
+      and result.is_allowed
+        == (result.is_protected
+          or not entitlement.is_outside(self, device, device.last_report?.network, now))
+  }
 
   device = @device(id)
   playback = device.playback else fail Refusal.not_watching

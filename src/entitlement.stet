@@ -1,0 +1,69 @@
+// Who may watch, as README.md says it. Only claims use this. It repeats the policy's numbers and
+// calls none of the code that decides, so that one slip can't change both.
+import ./device { Device }
+import ./evidence
+import ./household { Household }
+import ./standing { Reason }
+
+// The device may watch there without a new pass.
+pub spec fn is_covered(household: Household, device: Device, network: Str?, now: Moment) -> Bool {
+  home = household.home else return true
+  network == home.network
+    or has_exception(device, now)
+    or has_pass(device, now)
+    or was_there_within(device, home.network, 3, now)
+}
+
+// The device needs a pass to watch there, and gets one without the subscriber's asking.
+pub spec fn is_due_a_pass(
+  household: Household,
+  device: Device,
+  network: Str?,
+  now: Moment,
+) -> Bool {
+  home = household.home else return false
+  not is_covered(household, device, network, now)
+    and is_back_from_last_trip(device, home.network, now)
+    and household.passes.used_lately(now) < 10
+}
+
+pub spec fn is_outside(household: Household, device: Device, network: Str?, now: Moment) -> Bool {
+  not is_covered(household, device, network, now)
+    and not is_due_a_pass(household, device, network, now)
+}
+
+// The table of reasons, row by row.
+pub spec fn reason_for(household: Household, device: Device, now: Moment) -> Reason {
+  home = household.home else return :learning
+  if device.last_report?.network == home.network { return :on_home_network }
+  if has_exception(device, now) { return :support_exception }
+  if has_pass(device, now) { return :travel_pass }
+  if was_there_within(device, home.network, 3, now) { return :short_trip }
+  if not was_there_within(device, home.network, 60, now) { return :not_seen_at_home }
+  if not is_back_from_last_trip(device, home.network, now) { return :pass_expired }
+  if household.passes.used_lately(now) >= 10 { return :no_passes_left }
+  :pass_available
+}
+
+pub spec fn has_pass(device: Device, now: Moment) -> Bool {
+  device.last_pass is some(pass) and now < pass.ends
+}
+
+spec fn has_exception(device: Device, now: Moment) -> Bool {
+  device.exception is some(exception) and now < exception.ends
+}
+
+// It watched there on one of the last `days` days, of which today is one.
+spec fn was_there_within(device: Device, network: Str, days: Int, now: Moment) -> Bool {
+  today = evidence.day_of(now)
+  any day in today - days + 1..today + 1 { device.trail.shows(network, day) }
+}
+
+// It watched at home in the last 60 days, and not only before the day that its last pass began.
+spec fn is_back_from_last_trip(device: Device, home: Str, now: Moment) -> Bool {
+  today = evidence.day_of(now)
+  any day in today - 59..today + 1 {
+    device.trail.shows(home, day)
+      and not (device.last_pass is some(pass) and day < evidence.day_of(pass.starts))
+  }
+}
