@@ -67,3 +67,28 @@ spec fn is_back_from_last_trip(device: Device, home: Str, now: Moment) -> Bool {
       and not (device.last_pass is some(pass) and day < evidence.day_of(pass.starts))
   }
 }
+
+// Evidence from other networks, and evidence that no longer counts, entitle a device to nothing.
+pub proof fn depends_on_days_at_home(
+  a: Household,
+  b: Household,
+  id: Str,
+  network: Str,
+  now: Moment,
+) {
+  spec today = evidence.day_of(now)
+  claim if a.home == b.home
+      and a.passes.uses == b.passes.uses
+      and a.devices.get(id) is some(one)
+      and b.devices.get(id) is some(other)
+      and one.last_pass == other.last_pass
+      and one.exception == other.exception
+      and (if a.home is some(home) {
+        every day in today - 59..today + 1 {
+          one.trail.shows(home.network, day) == other.trail.shows(home.network, day)
+        }
+      }) {
+    is_covered(a, one, network, now) == is_covered(b, other, network, now)
+      and is_due_a_pass(a, one, network, now) == is_due_a_pass(b, other, network, now)
+  }
+}

@@ -111,6 +111,8 @@ pub fn Household.standing(self, device: Device, now: Moment) -> Reason {
   claim result == entitlement.reason_for(self, device, now)
   claim (result.status is :outside)
     == entitlement.is_outside(self, device, device.last_report?.network, now)
+  claim (result is :pass_available)
+    == entitlement.is_due_a_pass(self, device, device.last_report?.network, now)
   claim (result.status is :home) == (@home is none or @home?.network == device.last_report?.network)
 
   standing.classify(
@@ -141,6 +143,22 @@ fn Household.passes_left(self, now: Moment) -> Int { @passes.left(policy.passes_
 
 // The subscriber can also ask for a pass, for a member's device that we took for an outsider's.
 pub fn Household.issue_pass(edit self, id: Str, now: Moment) {
+  claim succeeds
+    == ((old @devices).get(id) is some(device)
+      and not entitlement.has_pass(device, now)
+      and (old @passes).used_lately(now) < 10)
+  claim if succeeds {
+    identical(@devices[id], Device {
+      ..(old @devices)[id],
+      last_pass: Pass { starts: now, ends: now + 24h * 21 },
+    })
+  }
+
+  claim @passes.uses == if succeeds { old @passes.uses + [now] } else { old @passes.uses }
+  claim every other: Text {
+    (succeeds and other == id) or identical(@devices.get(other), (old @devices).get(other))
+  }
+
   edit device = @devices.get(id) else fail Refusal.no_such_device
   if device.has_pass(now) { fail Refusal.has_pass }
   if not @passes.spend(policy.passes_per_year, now) { fail Refusal.no_passes_left }
@@ -210,9 +228,7 @@ pub fn Household.start_watching(
     @playback_of(id) == if result.is_allowed { some(wanted) } else { (old self).playback_of(id) }
   }
 
-  claim every other: Text {
-    other == id or @playback_of(other) == (old self).playback_of(other)
-  }
+  claim every other: Text { other == id or @keeps_device(old self, other) }
 
   spec today = evidence.day_of(now)
 
@@ -246,15 +262,40 @@ pub fn Household.start_watching(
       and home.was_used_weeks_ago(old @devices, network, today)
   }
 
-  // Away from home, it takes a reason to be let in.
+  // Away from home, it's let in if and only if it had a reason before this report.
+  claim if succeeds and (old @devices).get(id) is some(device) {
+    result.is_allowed
+      == (@home?.network == network
+        or (wanted is :live(_) and device.playback == wanted)
+        or not entitlement.is_outside(old self, device, network, now))
+  }
+
+  // A pass is spent if and only if it's due, and goes to this device.
+  claim if (old @devices).get(id) is some(device) {
+    if @home?.network != network and entitlement.is_due_a_pass(old self, device, network, now) {
+      @devices[id].last_pass?.starts == now and @passes.uses == old @passes.uses + [now]
+    } else {
+      @devices[id].last_pass == device.last_pass and @passes.uses == old @passes.uses
+    }
+  }
+
+  // A device that has never been home gets no pass, and no way in, by reporting somewhere else.
   claim if succeeds
-      and result.is_allowed
       and @home is some(current)
-      and current.network != network {
-    (wanted is :live(_) and (old self).playback_of(id) == wanted)
-      or (@devices[id].last_pass is some(pass) and now < pass.ends)
-      or (@devices[id].exception is some(exception) and now < exception.ends)
-      or any day in today - 2..today + 1 { @devices[id].trail.shows(current.network, day) }
+      and current.network != network
+      and (old @devices).get(id) is some(device)
+      and every day: Int { not device.trail.shows(current.network, day) } {
+    @devices[id].last_pass == device.last_pass
+      and (device.last_pass is not none
+        or device.exception is not none
+        or device.playback is some(:live(_))
+        or not result.is_allowed)
+  }
+
+  claim if succeeds {
+    @devices[id].last_report?.network == network
+      and result.reason == entitlement.reason_for(self, @devices[id], now)
+      and result.is_protected == (result.is_allowed and wanted is :live(_))
   }
 
   // A player that has crashed or lost its connection starts its event again.
@@ -263,11 +304,23 @@ pub fn Household.start_watching(
   @record(id, network, now)
   @infer_home(network, now)
   if @home?.network == network { @record_day_at_home(id, network, now) }
-  if @standing(@device(id), now) is :pass_available { @issue_pass(id, now) }
+
+  // Away from home, the report makes no difference to what the device is entitled to.
+  prove if @home is some(current) and current.network != network {
+    every day in today - 59..today + 1 {
+      @devices[id].trail.shows(current.network, day)
+        == (old @devices)[id].trail.shows(current.network, day)
+    }
+  }
+
+  proof entitlement.depends_on_days_at_home(old self, self, id, network, now)
+
+  on_arrival = @standing(@device(id), now)
+  is_allowed = is_rejoining or on_arrival.status is not :outside
+  if on_arrival is :pass_available { @issue_pass(id, now) }
+  if is_allowed { @set_playback(id, wanted) }
 
   reason = @standing(@device(id), now)
-  is_allowed = is_rejoining or reason.status is not :outside
-  if is_allowed { @set_playback(id, wanted) }
   Decision { is_allowed, is_protected: is_allowed and wanted is :live(_), reason }
 }
 
@@ -310,6 +363,15 @@ pub fn Household.stop_watching(edit self, id: Str) {
 }
 
 fn Household.set_playback(edit self, id: Str, take playback: Playback?) {
+  claim succeeds == (old @devices).has(id)
+  claim if succeeds {
+    identical(@devices[id], Device { ..(old @devices)[id], playback })
+  }
+
+  claim every other: Text {
+    (succeeds and other == id) or identical(@devices.get(other), (old @devices).get(other))
+  }
+
   edit device = @devices.get(id) else fail Refusal.no_such_device
   device.playback = playback
 }
