@@ -39,3 +39,21 @@ pub fn Change.only_support_changes_exceptions(self) -> Bool {
   (@is_by_staff and not @is_by_owner)
     or @after.devices.all((id, device) => device.exception == @before.devices.get(id)?.exception)
 }
+
+// A device can move the home only to the network that it reports, a subscriber only by using up a
+// correction, and staff only in someone else's household. Only deleting a household takes it away.
+pub fn Change.home_changes_for_a_reason(self) -> Bool {
+  if @is_deletion or @after.home == @before.home { return true }
+  home = @after.home else return false
+  match home.source {
+    :learned | :moved =>
+      @device is some(id) and @after.devices.get(id)?.last_report?.network == home.network
+    :subscriber => @is_by_owner and @after.corrections.uses.size > @before.corrections.uses.size
+    :support => @is_by_staff and not @is_by_owner
+  }
+}
+
+pub fn Change.corrections_stay_spent(self) -> Bool {
+  if @is_deletion or @after.corrections.uses == @before.corrections.uses { return true }
+  @is_by_owner and @after.corrections.uses.size > @before.corrections.uses.size
+}

@@ -54,7 +54,7 @@ spec fn has_exception(device: Device, now: Moment) -> Bool {
 }
 
 // It watched there on one of the last `days` days, of which today is one.
-spec fn was_there_within(device: Device, network: Str, days: Int, now: Moment) -> Bool {
+pub spec fn was_there_within(device: Device, network: Str, days: Int, now: Moment) -> Bool {
   today = evidence.day_of(now)
   any day in today - days + 1..today + 1 { device.trail.shows(network, day) }
 }

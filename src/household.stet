@@ -25,6 +25,12 @@ pub type Household {
       @has_evidence(id, network, day) == (old self).has_evidence(id, network, day)
     }
   }
+  // Only a report, a correction or support changes the home.
+  claim every method except [start_watching, infer_home, correct_home, set_home_by_support] {
+    @home == old @home
+  }
+  // Only a correction uses one up.
+  claim every method except [correct_home] { @corrections.uses == old @corrections.uses }
   // A new pass lasts 21 days, and is counted.
   claim every method {
     every id, device in @devices {
@@ -169,7 +175,15 @@ pub fn Household.issue_pass(edit self, id: Str, now: Moment) {
 
 // Naming the current home changes nothing, and costs nothing.
 pub fn Household.correct_home(edit self, network: Network, now: Moment) {
-  claim if @home != old @home { @corrections.uses == old @corrections.uses + [now] }
+  claim succeeds
+    == ((old @home)?.network == network
+      or ((old self).uses(network, now) and (old @corrections).used_lately(now) < 2))
+  claim if succeeds and (old @home)?.network != network {
+    @home == Home { network, since: now, source: :subscriber }
+      and @corrections.uses == old @corrections.uses + [now]
+  } else {
+    @home == old @home and @corrections.uses == old @corrections.uses
+  }
 
   if @home?.network == network { return }
   @check_is_used(network, now)
@@ -178,13 +192,28 @@ pub fn Household.correct_home(edit self, network: Network, now: Moment) {
 }
 
 pub fn Household.set_home_by_support(edit self, network: Network, now: Moment) {
+  claim succeeds == ((old @home)?.network == network or (old self).uses(network, now))
+  claim if succeeds and (old @home)?.network != network {
+    @home == Home { network, since: now, source: :support }
+  } else {
+    @home == old @home
+  }
+
   if @home?.network == network { return }
   @check_is_used(network, now)
   @home = Home { network, since: now, source: :support }
 }
 
+spec fn Household.uses(self, network: Str, now: Moment) -> Bool {
+  any _, device in @devices {
+    device.last_report?.network == network or entitlement.was_there_within(device, network, 60, now)
+  }
+}
+
 // A mistyped label would otherwise put every device outside.
 fn Household.check_is_used(self, network: Str, now: Moment) {
+  claim succeeds == @uses(network, now)
+
   today = evidence.day_of(now)
   is_used = @devices.any(
     (_, device) => device.last_report?.network == network
@@ -253,11 +282,15 @@ pub fn Household.start_watching(
     @has_evidence(id, network, today)
   }
 
+  // The only home that a report can make is the network that it names, from now on.
+  claim @home == old @home
+    or @home
+      == Home { network, since: now, source: if (old @home) is none { :learned } else { :moved } }
+
   // A report never takes the home from a network where anyone has watched in the last three weeks,
   // or that was chosen in them, or to a network that wasn't in use three weeks ago.
   claim if (old @home) is some(was) and @home != was {
-    @home?.network == network
-      and was.is_abandoned(old @devices, today)
+    was.is_abandoned(old @devices, today)
       and evidence.day_of(was.since) <= today - 21
       and home.was_used_weeks_ago(old @devices, network, today)
   }
@@ -421,7 +454,9 @@ fn Household.record_day_at_home(edit self, id: Str, network: Network, now: Momen
 
 // Only the network that was just reported has gained evidence, so there's never a tie to break.
 fn Household.infer_home(edit self, network: Network, now: Moment) {
-  claim @home == old @home or @home?.network == network
+  claim @home == old @home
+    or @home
+      == Home { network, since: now, source: if (old @home) is none { :learned } else { :moved } }
   claim if (old @home) is some(was) and @home != was {
     was.is_abandoned(@devices, evidence.day_of(now))
       and evidence.day_of(was.since) <= evidence.day_of(now) - 21

@@ -49,6 +49,12 @@ pub State is saved_state.Stored {
     counted = each_change(before, after, tx, change => change.each_new_pass_is_counted())
     tx.guard_rule("each pass is counted, and none is given back", counted)
 
+    for_a_reason = each_change(before, after, tx, change => change.home_changes_for_a_reason())
+    tx.guard_rule("only a report, a correction or support can change the home", for_a_reason)
+
+    spent = each_change(before, after, tx, change => change.corrections_stay_spent())
+    tx.guard_rule("only its subscriber can use a correction, and none is given back", spent)
+
     by_support = each_change(before, after, tx, change => change.only_support_changes_exceptions())
     tx.guard_rule("only staff can change an exception, and not their own", by_support)
 

@@ -127,3 +127,60 @@ test "only staff can change an exception, and not their own" {
   sams.grant_exception("tv", exception)
   expect not is_allowed("sam", state => state.households.put("sam", Private("sam", sams)))
 }
+
+// Ann's TV has watched at the house on six days, and her phone has watched at the flat.
+fn nearly_settled() -> State {
+  var state = starting_state()
+  change_anns(edit state, household => {
+    _ = household.start_watching("phone", "flat", :on_demand, Moment.epoch())
+    for day in 0..6 {
+      _ = household.start_watching("tv", "house", :on_demand, Moment.epoch() + 24h * day)
+    }
+  })
+
+  state
+}
+
+fn may_change_nearly_settled<E>(user_id: Str, make_edit: fn(edit Household) fails E) -> Bool {
+  is_allowed_from(nearly_settled(), user_id, state => change_anns(edit state, make_edit))
+}
+
+test "only a report, a correction or support can change the home" {
+  (user, now) = (each("key:tv", "key:phone", "ann", "sam"), Moment.epoch() + 24h * 6)
+  may_report = may_change_nearly_settled(user, household => {
+    expect household.start_watching("tv", "house", :on_demand, now).reason == :on_home_network
+  })
+
+  expect may_report == (user == "key:tv")
+  expect may_change_nearly_settled(user, household => household.correct_home("flat", now))
+    == (user == "ann")
+  expect may_change_nearly_settled(user, household => household.set_home_by_support("flat", now))
+    == (user == "sam")
+}
+
+test "staff can't set their own home for free" {
+  var sams = Household.new()
+  sams.add_device("tv", "TV")
+  _ = sams.start_watching("tv", "house", :on_demand, Moment.epoch())
+  sams.stop_watching("tv")
+  expect is_allowed("sam", state => state.households.put("sam", Private("sam", sams)))
+  sams.set_home_by_support("house", Moment.epoch())
+  expect not is_allowed("sam", state => state.households.put("sam", Private("sam", sams)))
+}
+
+test "a home isn't forgotten, and a correction isn't given back" {
+  var corrected = nearly_settled(), by_support = nearly_settled()
+  change_anns(edit corrected, household => household.correct_home("flat", Moment.epoch()))
+  change_anns(edit by_support, household => household.set_home_by_support("flat", Moment.epoch()))
+  expect not is_allowed_from(
+    by_support,
+    each("ann", "sam"),
+    state => restore_anns(edit state, nearly_settled()),
+  )
+  expect not is_allowed_from(corrected, "sam", state => restore_anns(edit state, by_support))
+  expect is_allowed_from(corrected, "ann", state => state.households.remove("ann"))
+}
+
+fn restore_anns(edit state: State, from: State) {
+  state.households.put("ann", from.households.get("ann") else panic("Ann has no household"))
+}
