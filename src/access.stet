@@ -28,25 +28,53 @@ pub fn for_owners_change(tx: Tx) -> Access {
   Access { reader: private_rows.read_as(tx.user_id) }
 }
 
-// The household of the device that's calling, and the device's id. A removed subscriber's keys are
-// revoked in the background, so this checks that the subscriber is still there.
+// The household of the device that's calling, and the device's id.
 pub fn for_device(all: Members, caller: http.SignedIn<Text>) -> (Access, Text) {
-  subscriber = api_keys.team_of(all, caller) else fail error.new(401, code: "bad_key")
-  if all.get(subscriber) is none { fail error.new(401, code: "bad_key") }
-  id = roles.device_of(caller.id) else panic("only a key has a team")
-  (Access { reader: private_rows.read_as(subscriber) }, id)
+  (Access { reader: private_rows.read_as(subscriber_of(all, caller)) }, device_id(caller.id))
 }
 
-// The household of the subscriber with this name. Staff can't be their own support.
+// The same, for the device that a change is made for.
+pub fn for_devices_change(tx: Tx, caller: http.SignedIn<Text>) -> (Access, Text) {
+  claim if succeeds { roles.device_of(tx.user_id) == result.1 }
+
+  (
+    Access { reader: private_rows.read_as(subscriber_of(tx.members, caller)) },
+    device_id(tx.user_id),
+  )
+}
+
+// A removed subscriber's keys are revoked in the background, so this checks that the subscriber is
+// still there.
+fn subscriber_of(all: Members, device: http.SignedIn<Text>) -> Text {
+  subscriber = api_keys.team_of(all, device) else fail error.new(401, code: "bad_key")
+  if all.get(subscriber) is none { fail error.new(401, code: "bad_key") }
+  subscriber
+}
+
+fn device_id(user_id: Str) -> Str { roles.device_of(user_id) else panic("only a key has a team") }
+
+// The household of the subscriber with this name.
 pub fn for_support(all: Members, staff: http.Staff<Text>, name: Str) -> Access {
   claim if succeeds { result.reader.owner != staff.id }
 
+  Access { reader: private_rows.read_as(someone_else(all, staff.id, name)) }
+}
+
+// The same, for the member of staff that a change is made for.
+pub fn for_supports_change(tx: Tx, _: http.Staff<Text>, name: Str) -> Access {
+  claim if succeeds { result.reader.owner != tx.user_id }
+
+  Access { reader: private_rows.read_as(someone_else(tx.members, tx.user_id, name)) }
+}
+
+// Staff can't be their own support.
+fn someone_else(all: Members, staff_id: Str, name: Str) -> Text {
   subscriber = all.any_by_name(name) else fail error.not_found("There's no such subscriber.")
-  if subscriber.id == staff.id {
+  if subscriber.id == staff_id {
     fail error.forbidden("Ask a colleague about your own household.")
   }
 
-  Access { reader: private_rows.read_as(subscriber.id) }
+  subscriber.id
 }
 
 pub fn Access.household(self, state: State) -> Household {

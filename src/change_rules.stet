@@ -16,12 +16,18 @@ pub fn Change.is_by_insider(self) -> Bool {
 }
 
 pub fn Change.only_owner_adds_and_removes(self) -> Bool {
+  claim if @after.has_same_devices(@before) { result }
+
   @is_by_owner
     or (@before.devices.size == @after.devices.size
       and @before.devices.all((id, _) => @after.devices.has(id)))
 }
 
 pub fn Change.each_new_pass_is_counted(self) -> Bool {
+  claim result
+    == (@is_deletion
+      or @after.passes.uses.size >= @before.passes.uses.size + @after.new_passes(@before))
+
   if @is_deletion { return true }
   new_passes =
     @after.devices.count((id, device) => device.last_pass != @before.devices.get(id)?.last_pass)
@@ -30,12 +36,26 @@ pub fn Change.each_new_pass_is_counted(self) -> Bool {
 
 // A device that's been removed has no playback left to compare.
 pub fn Change.only_a_device_changes_its_playback(self) -> Bool {
+  claim if @after.has_same_playback(@before) { result }
+  claim if every id: Text {
+    @device == id or not @after.devices.has(id) or @after.playback_of(id) == @before.playback_of(id)
+  } {
+    result
+  }
+
   @after.devices.all(
     (id, device) => @device == id or device.playback == @before.devices.get(id)?.playback
   )
 }
 
 pub fn Change.only_support_changes_exceptions(self) -> Bool {
+  claim if @after.has_same_exceptions(@before) { result }
+  claim if every id: Text {
+    not @after.devices.has(id) or @after.exception_of(id) == @before.exception_of(id)
+  } {
+    result
+  }
+
   (@is_by_staff and not @is_by_owner)
     or @after.devices.all((id, device) => device.exception == @before.devices.get(id)?.exception)
 }

@@ -17,7 +17,7 @@ pub type Household {
 }
   // Only the device itself, or its removal, changes what a device is watching.
   claim every method except [start_watching, stop_watching, set_playback, remove_device] {
-    every id: Text { @playback_of(id) == (old self).playback_of(id) }
+    @has_same_playback(old self)
   }
   // Only a report, or the device's removal, changes a device's evidence.
   claim every method except [start_watching, record, record_day_at_home, remove_device] {
@@ -29,6 +29,12 @@ pub type Household {
   claim every method except [start_watching, infer_home, correct_home, set_home_by_support] {
     @home == old @home
   }
+  // Only support, or the device's removal, changes a device's exception.
+  claim every method except [grant_exception, revoke_exception, remove_device] {
+    @has_same_exceptions(old self)
+  }
+  // Nothing else adds or removes a device.
+  claim every method except [add_device, remove_device] { @has_same_devices(old self) }
   // Only a correction uses one up.
   claim every method except [correct_home] { @corrections.uses == old @corrections.uses }
   // A new pass lasts 21 days, and is counted.
@@ -38,6 +44,10 @@ pub type Household {
         pass.ends == pass.starts + 24h * 21 and @passes.uses == old @passes.uses + [pass.starts]
       }
     }
+  }
+  // No two new passes share one use of the allowance.
+  claim every method {
+    @passes.uses.size >= (old @passes).uses.size + @new_passes(old self)
   }
   // What's been spent is never forgotten.
   claim every method {
@@ -97,7 +107,28 @@ fn Household.device(self, id: Str) -> read Device {
   @devices.get(id) else fail Refusal.no_such_device
 }
 
-spec fn Household.playback_of(self, id: Str) -> Playback? { @devices.get(id)?.playback }
+pub spec fn Household.has_same_devices(self, earlier: Household) -> Bool {
+  opaque
+
+  @devices.size == earlier.devices.size
+    and every id: Text { @devices.has(id) == earlier.devices.has(id) }
+}
+
+pub spec fn Household.has_same_playback(self, earlier: Household) -> Bool {
+  opaque
+
+  every id: Text { @playback_of(id) == earlier.playback_of(id) }
+}
+
+pub spec fn Household.has_same_exceptions(self, earlier: Household) -> Bool {
+  opaque
+
+  every id: Text { @exception_of(id) == earlier.exception_of(id) }
+}
+
+pub spec fn Household.playback_of(self, id: Str) -> Playback? { @devices.get(id)?.playback }
+
+pub spec fn Household.exception_of(self, id: Str) -> Exception? { @devices.get(id)?.exception }
 
 spec fn Household.has_evidence(self, id: Str, network: Str, day: Int) -> Bool {
   home.was_there(@devices, id, network, day)
@@ -108,7 +139,19 @@ spec fn Household.keeps_device(self, earlier: Household, id: Str) -> Bool {
   @devices.has(id) == earlier.devices.has(id)
     and @playback_of(id) == earlier.playback_of(id)
     and @devices.get(id)?.last_pass == earlier.devices.get(id)?.last_pass
-    and @devices.get(id)?.exception == earlier.devices.get(id)?.exception
+    and @exception_of(id) == earlier.exception_of(id)
+}
+
+pub spec fn Household.new_passes(self, earlier: Household) -> Int {
+  opaque
+
+  @devices.count((id, device) => device.last_pass != earlier.devices.get(id)?.last_pass)
+}
+
+proof fn one_new_pass_at_most(earlier: Household, later: Household, id: Str) {
+  require every other: Text { other == id or later.keeps_device(earlier, other) }
+  claim later.new_passes(earlier)
+    <= Int(later.devices.get(id)?.last_pass != earlier.devices.get(id)?.last_pass)
 }
 
 // ## Standing
@@ -226,11 +269,22 @@ fn Household.check_is_used(self, network: Str, now: Moment) {
 
 // This replaces any exception that the device has.
 pub fn Household.grant_exception(edit self, id: Str, take exception: Exception) {
+  claim if (old @devices).has(id) { succeeds and @exception_of(id) == old exception }
+  claim @has_same_playback(old self)  // The type says so too, but the store's proofs need it here.
+
   edit device = @devices.get(id) else fail Refusal.no_such_device
   device.exception = exception
 }
 
 pub fn Household.revoke_exception(edit self, id: Str, now: Moment) {
+  claim if (old self).exception_of(id) is some(exception) and now < exception.ends {
+    succeeds and @exception_of(id) is none
+  }
+
+  claim every other: Text {
+    other == id or @exception_of(other) == (old self).exception_of(other)
+  }
+
   edit device = @devices.get(id) else fail Refusal.no_such_device
   if not device.has_exception(now) { fail Refusal.no_exception }
   device.exception = none
@@ -353,6 +407,7 @@ pub fn Household.start_watching(
   if on_arrival is :pass_available { @issue_pass(id, now) }
   if is_allowed { @set_playback(id, wanted) }
 
+  proof one_new_pass_at_most(old self, self, id)
   reason = @standing(@device(id), now)
   Decision { is_allowed, is_protected: is_allowed and wanted is :live(_), reason }
 }
@@ -388,6 +443,7 @@ pub fn Household.check_playback(self, id: Str, on_air: Schedule, now: Moment) ->
 }
 
 pub fn Household.stop_watching(edit self, id: Str) {
+  claim @playback_of(id) is none
   claim every other: Text {
     other == id or @playback_of(other) == (old self).playback_of(other)
   }

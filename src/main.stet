@@ -24,7 +24,9 @@ claim never uses private_rows.read_as except [
   access.for_owner,
   access.for_owners_change,
   access.for_device,
+  access.for_devices_change,
   access.for_support,
+  access.for_supports_change,
   state.State.rules,
 ]
 

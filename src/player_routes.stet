@@ -6,6 +6,7 @@ import server/verbs { Verbs }
 import ./access
 import ./device { Playback }
 import ./evidence { Network }
+import ./household { Decision, Household }
 import ./refusals
 import ./state { database }
 import ./views { DecisionView }
@@ -25,7 +26,7 @@ data Start is Json { network: Network, live_event: Text? = none }
 fn start_watching(caller: SignedIn<Text>, request: Request, start: Start) -> Response {
   access.limit_changes(caller)
   database.write(request, caller, (state, tx) => {
-    (player, id) = access.for_device(tx.members, caller)
+    (player, id) = access.for_devices_change(tx, caller)
     wanted: Playback = if start.live_event is some(event) { :live(event) } else { :on_demand }
     if wanted is :live(event) and not state.on_air.has(event) {
       fail error.new(404, "No such event is on air.", code: "not_on_air")
@@ -33,10 +34,36 @@ fn start_watching(caller: SignedIn<Text>, request: Request, start: Start) -> Res
 
     decision = player.change(
       edit state,
-      household => household.start_watching(id, start.network, wanted, tx.now),
+      household => report(edit household, id, start.network, wanted, tx.now),
     )
     http.json_of(200, views.of_decision(decision))
   })
+}
+
+// This is here for its claims. They're all that the proofs of the store's rules need, and those get
+// lost among the many that `Household.start_watching` has.
+fn report(
+  edit household: Household,
+  id: Str,
+  network: Network,
+  wanted: Playback,
+  now: Moment,
+) -> Decision {
+  spec before = old household
+  claim household.has_same_devices(before)
+  claim every other: Text {
+    other == id or household.playback_of(other) == before.playback_of(other)
+  }
+
+  claim household.has_same_exceptions(before)
+  claim household.passes.uses.size >= before.passes.uses.size + household.new_passes(before)
+  claim household.corrections.uses == before.corrections.uses
+  claim if succeeds and household.home != before.home {
+    household.home?.source is some(:learned | :moved)
+      and household.home?.network == household.devices.get(id)?.last_report?.network
+  }
+
+  household.start_watching(id, network, wanted, now)
 }
 
 // This saves nothing, so a full disk can't interrupt anyone.
@@ -54,7 +81,7 @@ fn check_playback(caller: SignedIn<Text>) -> DecisionView {
 fn stop_watching(caller: SignedIn<Text>, request: Request) -> Response {
   access.limit_changes(caller)
   database.write(request, caller, (state, tx) => {
-    (player, id) = access.for_device(tx.members, caller)
+    (player, id) = access.for_devices_change(tx, caller)
     player.change(edit state, household => household.stop_watching(id))
     http.empty(204)
   })

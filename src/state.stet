@@ -34,32 +34,45 @@ pub State is saved_state.Stored {
 
     true_owner =
       households.all_changes(before.households, (id, _, row) => row is none or row?.owner == id)
-    tx.guard_rule("a household belongs to its subscriber", true_owner)
+    kept_true_owner = tx.keeps_rule("a household belongs to its subscriber", true_owner)
+    proved require kept_true_owner
 
     by_insider = each_change(before, after, tx, change => change.is_by_insider())
-    tx.guard_rule("only its subscriber, its devices and staff can change a household", by_insider)
+    kept_by_insider =
+      tx.keeps_rule("only its subscriber, its devices and staff can change a household", by_insider)
+    proved require kept_by_insider
 
     by_owner = each_change(before, after, tx, change => change.only_owner_adds_and_removes())
-    tx.guard_rule("only its subscriber can add or remove a device", by_owner)
+    kept_by_owner = tx.keeps_rule("only its subscriber can add or remove a device", by_owner)
+    proved require kept_by_owner
 
     uninterrupted =
       each_change(before, after, tx, change => change.only_a_device_changes_its_playback())
-    tx.guard_rule("only a device can change what it's watching", uninterrupted)
+    kept_uninterrupted = tx.keeps_rule("only a device can change what it's watching", uninterrupted)
+    proved require kept_uninterrupted
 
     counted = each_change(before, after, tx, change => change.each_new_pass_is_counted())
-    tx.guard_rule("each pass is counted, and none is given back", counted)
+    kept_counted = tx.keeps_rule("each pass is counted, and none is given back", counted)
+    proved require kept_counted
 
     for_a_reason = each_change(before, after, tx, change => change.home_changes_for_a_reason())
-    tx.guard_rule("only a report, a correction or support can change the home", for_a_reason)
+    kept_for_a_reason =
+      tx.keeps_rule("only a report, a correction or support can change the home", for_a_reason)
+    proved require kept_for_a_reason
 
     spent = each_change(before, after, tx, change => change.corrections_stay_spent())
-    tx.guard_rule("only its subscriber can use a correction, and none is given back", spent)
+    kept_spent =
+      tx.keeps_rule("only its subscriber can use a correction, and none is given back", spent)
+    proved require kept_spent
 
     by_support = each_change(before, after, tx, change => change.only_support_changes_exceptions())
-    tx.guard_rule("only staff can change an exception, and not their own", by_support)
+    kept_by_support =
+      tx.keeps_rule("only staff can change an exception, and not their own", by_support)
+    proved require kept_by_support
 
     by_staff = on_air.all_changes(before.on_air, (_, _, _) => tx.role >= roles.support)
-    tx.guard_rule("only staff can start or end a live event", by_staff)
+    kept_by_staff = tx.keeps_rule("only staff can start or end a live event", by_staff)
+    proved require kept_by_staff
   }
 }
 

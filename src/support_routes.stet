@@ -25,7 +25,7 @@ data NewHome is Json { network: Network }
 
 fn set_home(staff: Staff<Text>, request: Request, subscriber: Str, new: NewHome) -> Response {
   database.write(request, staff, (state, tx) => {
-    case = access.for_support(tx.members, staff, subscriber)
+    case = access.for_supports_change(tx, staff, subscriber)
     case.change(edit state, household => household.set_home_by_support(new.network, tx.now))
     http.empty(204)
   })
@@ -43,7 +43,7 @@ fn grant_exception(
 ) -> Response {
   database.write(request, staff, (state, tx) => {
     exception = Exception { ends: tx.now + 24h * new.days, note: new.note, granted_by: tx.user_id }
-    case = access.for_support(tx.members, staff, subscriber)
+    case = access.for_supports_change(tx, staff, subscriber)
     case.change(edit state, household => household.grant_exception(id, exception))
     http.empty(204)
   })
@@ -51,7 +51,7 @@ fn grant_exception(
 
 fn revoke_exception(staff: Staff<Text>, request: Request, subscriber: Str, id: Str) -> Response {
   database.write(request, staff, (state, tx) => {
-    case = access.for_support(tx.members, staff, subscriber)
+    case = access.for_supports_change(tx, staff, subscriber)
     case.change(edit state, household => household.revoke_exception(id, tx.now))
     http.empty(204)
   })
