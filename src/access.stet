@@ -77,6 +77,8 @@ fn someone_else(all: Members, staff_id: Str, name: Str) -> Text {
   subscriber.id
 }
 
+pub fn Access.subscriber(self) -> Str { @reader.owner }
+
 pub fn Access.household(self, state: State) -> Household {
   stored = state.households.get(@reader.owner) else return Household.new()
   stored.read(@reader) else panic("a household is stored under its subscriber's id")

@@ -14,6 +14,7 @@ import ./access
 import ./accounts
 import ./event_routes
 import ./player_routes
+import ./privacy
 import ./roles
 import ./state { database }
 import ./subscriber_routes

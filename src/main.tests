@@ -2,17 +2,22 @@
 import json
 import server/access_test { Customer }
 import server/request_search
-import server/scenarios { anonymous, day, wait }
+import server/scenarios { TestClient, anonymous, day, wait }
 import server/two_worlds
 import ./scenes { new_player, new_support_agent, log_in, sign_up, with_server }
 
 with scenarios
 
-fn set_up_customer(name: Str) -> Customer {
+// The generated requests copy this change of password, which they couldn't make up.
+fn log_in_after_new_password(name: Str) -> TestClient {
   changed = sign_up(name)
     .post("/password", "\{\"password\":\"{name} password\",\"new_password\":\"{name} password\"}")
   expect changed.status() == 200
-  (owner, spare) = (log_in(name), log_in(name))
+  log_in(name)
+}
+
+fn set_up_customer(name: Str) -> Customer {
+  (owner, spare) = (log_in_after_new_password(name), log_in(name))
   (tv, old_phone) = (new_player(owner, "{name} TV"), new_player(owner, "{name} phone"))
   _ = tv.watch("{name} house")
   (admin, agent) = (log_in("admin"), new_support_agent("{name}-agent"))
@@ -57,6 +62,60 @@ test "nobody else can tell that Ann has added a device" {
       owner: ann,
       outsiders: [bo, anonymous()],
       () => ann.post("/devices", `{"name":"Tablet"}`),
+    )
+  })
+}
+
+// What a household could give away. `whole_household` is whether Cy has one at all.
+type Secret =
+  | whole_household
+  | removal
+  | network_label
+  | live_event
+  | corrected_home
+  | home_from_support
+  | travel_pass
+  | support_note
+
+test "nobody else can tell what happens in a household" {
+  set_time_limit(5m)
+  secret = each(Secret.all)
+  two_worlds.run(with_server, worlds => {
+    (ann, cy, sam) = (sign_up("ann"), sign_up("cy"), new_support_agent("sam"))
+    final = sam.post("/events", `{"title":"The final"}`).text_at("id")
+    tv = new_player(ann, "TV")
+    _ = tv.watch("house")
+
+    // Bo has watched at Ann's house, and has a home of his own.
+    bo = log_in_after_new_password("bo")
+    bos_tv = new_player(bo, "Bo's TV")
+    _ = (bos_tv.watch("flat"), bos_tv.watch("house"))
+    expect bo.put("/household/home", `{"network":"flat"}`).status() == 204
+
+    made = worlds.secretly(
+      owner: if secret is :whole_household { cy } else { ann },
+      outsiders: [bo, bos_tv.client, anonymous()],
+      () => match secret {
+        :whole_household => cy.post("/devices", `{"name":"Tablet"}`)
+        :removal => ann.delete("/devices/{tv.id}")
+        :network_label => tv.watch("clinic")
+        :live_event => tv.watch_live("house", final)
+        :corrected_home => ann.put("/household/home", `{"network":"house"}`)
+        :home_from_support => sam.put("/support/ann/home", `{"network":"house"}`)
+        :travel_pass => ann.post("/devices/{tv.id}/pass", "")
+        :support_note =>
+          sam.put("/support/ann/devices/{tv.id}/exception", `{"days":7,"note":"In hospital"}`)
+      },
+    )
+    expect made.status() < 300
+
+    // These would tell if labels or devices were looked up across households.
+    _ = (
+      bo.put("/household/home", `{"network":"clinic"}`),
+      bo.post("/devices/{tv.id}/pass", ""),
+      bo.delete("/devices/{tv.id}"),
+      bos_tv.watch("clinic"),
+      bos_tv.watch_live("house", final),
     )
   })
 }

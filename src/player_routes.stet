@@ -7,7 +7,7 @@ import ./access
 import ./device { Playback }
 import ./evidence { Network }
 import ./household { Decision, Household }
-import ./refusals
+import ./replies
 import ./state { database }
 import ./views { DecisionView }
 
@@ -69,13 +69,7 @@ fn report(
 // This saves nothing, so a full disk can't interrupt anyone.
 fn check_playback(caller: SignedIn<Text>) -> DecisionView {
   (player, id) = access.for_device(database.members(), caller)
-  state = database.state()
-  household = player.household(state)
-  decision = household.check_playback(id, state.on_air, Clock.now()) catch refusal {
-    fail refusals.to_error(refusal)
-  }
-
-  views.of_decision(decision)
+  replies.playback(database.state(), player, id, Clock.now())
 }
 
 fn stop_watching(caller: SignedIn<Text>, request: Request) -> Response {

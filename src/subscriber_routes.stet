@@ -8,6 +8,7 @@ import server/verbs { Verbs }
 import ./access
 import ./device { DeviceName }
 import ./evidence { Network }
+import ./replies
 import ./state { database }
 import ./views { HouseholdView }
 
@@ -21,10 +22,7 @@ pub fn add_routes(edit router: http.Router<Text>) {
 
 fn show_household(caller: SignedIn<Text>, request: Request) -> HouseholdView {
   now = Clock.now()
-  database.read(
-    request,
-    state => views.of_household(access.for_owner(caller).household(state), now),
-  )
+  database.read(request, state => replies.household_page(state, access.for_owner(caller), now))
 }
 
 data NewHome is Json { network: Network }

@@ -6,6 +6,7 @@ import ./access
 import ./device { Exception, Note }
 import ./evidence { Network }
 import ./policy
+import ./replies
 import ./state { database }
 import ./views { HouseholdView }
 
@@ -18,7 +19,7 @@ pub fn add_routes(edit router: http.Router<Text>) {
 
 fn show_household(staff: Staff<Text>, request: Request, subscriber: Str) -> HouseholdView {
   (case, now) = (access.for_support(database.members(), staff, subscriber), Clock.now())
-  database.read(request, state => views.of_household(case.household(state), now))
+  database.read(request, state => replies.household_page(state, case, now))
 }
 
 data NewHome is Json { network: Network }
