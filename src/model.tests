@@ -1,35 +1,79 @@
-// Compares a Household with a slow, plain model of the rules in README.md. The model keeps every
-// report, and uses none of the program's code or numbers.
-import ./household { Household }
+// A slow, plain model of the rules in README.md. It keeps every report, and uses none of the
+// program's code or numbers. Times are in hours since a midnight.
 
-type Gadget = tv | phone | tablet
-type Place = house | flat | hotel
-type Days = Int where 1 <= it <= 30
+pub type Gadget = tv | phone | tablet
+pub type Place = house | flat | hotel
+pub type Show = final | derby
+pub type Days = Int where 1 <= it <= 30
 
-type Step =
-  | watch(Gadget, Place)
-  | stay(List<Gadget>, Place, Days)  // They all watch there on each of these days.
-  | rest(Days)
-  | replace(Gadget)
+pub type Request =
+  | watch(Gadget, Place, Show?)
+  | check(Gadget)
+  | stop(Gadget)
+  | replace(Gadget)  // The subscriber removes it, and adds a new one.
   | give_pass(Gadget)
   | correct(Place)
+  | set_home(Place)
+  | grant(Gadget, Days)
+  | revoke(Gadget)
+  | toggle(Show)  // Staff end it, or put it on air again as a new event.
 
-type Steps = List<Step> where it.size <= 16
+pub data Told { allowed: Bool, protected: Bool, status: Text, reason: Text }
+pub type Answer = done | told(Told) | refused(code: Text)
 
-data Seen { gadget: Gadget, place: Place, day: Int }
-data Issued { gadget: Gadget?, day: Int }  // The gadget is none once it's been replaced.
-
-data Model {
-  today: Int = 0,
-  seen: List<Seen> = [],
-  home: Place? = none,
-  home_since: Int = 0,
-  passes: List<Issued> = [],
-  corrections: List<Int> = [],
+// What the household's page says.
+pub data Page {
+  home: Chosen?,
+  devices: List<DeviceRow>,
+  networks: List<NetworkRow>,
+  passes: Left,
+  corrections: Left,
 }
 
-fn Model.recent(self, place: Place) -> List<Seen> {
-  @seen.filter(it => it.place == place and @today - it.day < 60)
+pub data Chosen { network: Text, since: Int, source: Text }
+pub data NetworkRow { network: Text, days: Int, shared_days: Int }
+pub data Left { left: Int, next_at: Int? }
+
+pub data DeviceRow {
+  status: Text,
+  reason: Text,
+  last_report: (Text, Int)?,
+  pass_ends: Int?,
+  exception_ends: Int?,
+  is_live: Bool,
+}
+
+data Seen { gadget: Gadget, place: Place, day: Int }
+
+// `ended` is a live event that's over.
+type Watching = on_demand | live(Show) | ended
+
+data Owned {
+  last_report: (Place, Int)? = none,
+  watching: Watching? = none,
+  pass_starts: Int? = none,
+  exception_ends: Int? = none,
+}
+
+pub type Model {
+  pub now: Int,
+  seen: List<Seen> = [],
+  owned: List<Owned> = [Owned {}, Owned {}, Owned {}],  // in the order of `Gadget`
+  home: Chosen? = none,
+  passes: List<Int> = [],
+  corrections: List<Int> = [],
+  on_air: Set<Show> = Set.of(Show.all),
+}
+
+pub fn Model.new(now: Int) -> Model { Model { now } }
+
+const day = 24
+const year = 365 * day
+
+fn Model.today(self) -> Int { @now / day }
+
+fn Model.recent(self, network: Str) -> List<Seen> {
+  @seen.filter(it => it.place.name == network and @today() - it.day < 60)
 }
 
 fn day_count(seen: [Seen]) -> Int { Set.of(seen.map(it => it.day)).size }
@@ -41,114 +85,157 @@ fn shared_day_count(seen: [Seen]) -> Int {
 }
 
 fn Model.becomes_home(self, place: Place) -> Bool {
-  here = @recent(place)
+  here = @recent(place.name)
   home = @home else return shared_day_count(here) >= 3 or day_count(here) >= 7
 
-  at_home = @recent(home)
-  since = here.filter(it => it.day > @home_since and at_home.all(earlier => earlier.day < it.day))
+  at_home = @recent(home.network)
+  since =
+    here.filter(it => it.day > home.since / day and at_home.all(earlier => earlier.day < it.day))
   (shared_day_count(since) >= 7 or day_count(since) >= 14)
-    and since.any(it => @today - it.day >= 20)
+    and since.any(it => @today() - it.day >= 20)
     and (at_home.is_empty() or since.any(it => at_home.any(earlier => earlier.gadget == it.gadget)))
 }
 
-fn Model.last_pass_day(self, gadget: Gadget) -> Int? {
-  @passes.last_where(it => it.gadget == gadget)?.day
+fn Model.left(self, uses: [Int], limit: Int) -> Left {
+  this_year = uses.filter(at => @now - at < year)
+  Left {
+    left: limit - this_year.size,
+    next_at: if this_year.size == limit { this_year[0] + year } else { none },
+  }
 }
 
 fn Model.has_pass(self, gadget: Gadget) -> Bool {
-  @last_pass_day(gadget) is some(day) and @today - day < 21
+  @owned[Int(gadget)].pass_starts is some(starts) and @now - starts < 21 * day
 }
 
-fn Model.give_pass(edit self, gadget: Gadget) -> Bool {
-  if @has_pass(gadget) or @passes.count(it => @today - it.day < 365) == 10 { return false }
-  @passes.push(Issued { gadget, day: @today })
-  true
+fn Model.has_exception(self, gadget: Gadget) -> Bool {
+  @owned[Int(gadget)].exception_ends is some(ends) and @now < ends
 }
 
-// Returns the name of the device's status.
-fn Model.watch(edit self, gadget: Gadget, place: Place) -> Text {
-  @seen.push_unique(Seen { gadget, place, day: @today })
+// Returns the device's status and its reason.
+fn Model.standing(self, gadget: Gadget) -> (Text, Text) {
+  owned = @owned[Int(gadget)]
+  home = @home else return ("home", "learning")
+  if owned.last_report is some((place, _)) and place.name == home.network {
+    return ("home", "on_home_network")
+  }
+
+  if @has_exception(gadget) { return ("traveling", "support_exception") }
+  if @has_pass(gadget) { return ("traveling", "travel_pass") }
+
+  at_home = @recent(home.network).filter(it => it.gadget == gadget)
+  if at_home.any(it => @today() - it.day <= 2) { return ("traveling", "short_trip") }
+  if at_home.is_empty() { return ("outside", "not_seen_at_home") }
+  if owned.pass_starts is some(starts) and at_home.all(it => it.day < starts / day) {
+    return ("outside", "pass_expired")
+  }
+
+  if @left(@passes, 10).left == 0 { return ("outside", "no_passes_left") }
+  ("traveling", "pass_available")
+}
+
+fn Model.give_pass(edit self, gadget: Gadget) -> Answer {
+  if @has_pass(gadget) { return :refused("has_pass") }
+  if @left(@passes, 10).left == 0 { return :refused("no_passes_left") }
+  @passes.push(@now)
+  @owned[Int(gadget)].pass_starts = @now
+  :done
+}
+
+fn Model.watch(edit self, gadget: Gadget, place: Place, show: Show?) -> Answer {
+  wanted: Watching = if show is some(live) { :live(live) } else { :on_demand }
+  if wanted is :live(live) and not @on_air.has(live) { return :refused("not_on_air") }
+
+  @seen.push_unique(Seen { gadget, place, day: @today() })
+  @owned[Int(gadget)].last_report = (place, @now)
   if @becomes_home(place) {
-    @home = place
-    @home_since = @today
+    source = if @home is none { "learned" } else { "moved" }
+    @home = Chosen { network: place.name, since: @now, source }
   }
 
-  home = @home else return "home"
-  if place == home { return "home" }
-  if @has_pass(gadget) { return "traveling" }
-
-  last_day_home = @recent(home).last_where(it => it.gadget == gadget)?.day else return "outside"
-  if @today - last_day_home <= 2 { return "traveling" }
-  if @last_pass_day(gadget) is some(day) and last_day_home < day { return "outside" }
-  if @give_pass(gadget) { "traveling" } else { "outside" }
+  if @standing(gadget).1 == "pass_available" { _ = @give_pass(gadget) }
+  (status, reason) = @standing(gadget)
+  allowed = status != "outside" or (show is not none and @owned[Int(gadget)].watching == wanted)
+  if allowed { @owned[Int(gadget)].watching = wanted }
+  :told(Told { allowed, protected: allowed and show is not none, status, reason })
 }
 
-fn Model.correct(edit self, place: Place) -> Bool {
-  if @home == place { return true }
-  is_used = not @recent(place).is_empty()
-    or Gadget.all.any(gadget => @seen.last_where(it => it.gadget == gadget)?.place == place)
-  if not is_used or @corrections.count(day => @today - day < 365) == 2 { return false }
-  @corrections.push(@today)
-  @home = place
-  @home_since = @today
-  true
+fn Model.check(self, gadget: Gadget) -> Answer {
+  watching = @owned[Int(gadget)].watching else return :refused("not_watching")
+  (status, reason) = @standing(gadget)
+  protected = watching is :live(_)
+  :told(Told { allowed: protected or status != "outside", protected, status, reason })
 }
 
-fn Model.now(self) -> Moment { Moment.from_seconds(1_800_014_400) + 24h * @today }
+fn Model.choose_home(edit self, place: Place, source: Str) -> Answer {
+  if @home?.network == place.name { return :done }
+  is_last_reported = @owned.any(it => it.last_report is some((last, _)) and last == place)
+  if @recent(place.name).is_empty() and not is_last_reported { return :refused("unused_network") }
+  if source == "subscriber" {
+    if @left(@corrections, 2).left == 0 { return :refused("no_corrections_left") }
+    @corrections.push(@now)
+  }
 
-fn watch_in_both(edit real: Household, edit model: Model, gadget: Gadget, place: Place) {
-  decision = real.start_watching(gadget.name, place.name, :on_demand, model.now())
-  expected = model.watch(gadget, place)
-  expect decision.reason.status.name == expected and decision.is_allowed == (expected != "outside")
-  expect real.home?.network == model.home?.name
+  @home = Chosen { network: place.name, since: @now, source }
+  :done
 }
 
-fn step_in_both(edit real: Household, edit model: Model, step: Step) {
-  match step {
-    :watch(gadget, place) => watch_in_both(edit real, edit model, gadget, place)
-    :stay(gadgets, place, days) => for _ in 0..days {
-      model.today += 1
-      for gadget in Gadget.all {
-        if gadgets.has(gadget) { watch_in_both(edit real, edit model, gadget, place) }
-      }
-    }
-    :rest(days) => model.today += days
+fn Model.toggle(edit self, show: Show) {
+  if @on_air.add(show) { return }
+  @on_air.retain(it => it != show)
+  for edit owned in @owned {
+    if owned.watching == Watching.live(show) { owned.watching = :ended }
+  }
+}
+
+pub fn Model.answer(edit self, request: Request) -> Answer {
+  match request {
+    :watch(gadget, place, show) => return @watch(gadget, place, show)
+    :check(gadget) => return @check(gadget)
+    :stop(gadget) => @owned[Int(gadget)].watching = none
     :replace(gadget) => {
-      real.remove_device(gadget.name)
-      real.add_device(gadget.name, "Device")
-      model.seen.retain(it => it.gadget != gadget)
-      for edit pass in model.passes {
-        if pass.gadget == gadget { pass.gadget = none }
-      }
+      @seen.retain(it => it.gadget != gadget)
+      @owned[Int(gadget)] = Owned {}
     }
-    :give_pass(gadget) => {
-      is_given = {
-        real.issue_pass(gadget.name, model.now())
-        true
-      } catch _ {
-        false
-      }
+    :give_pass(gadget) => return @give_pass(gadget)
+    :correct(place) => return @choose_home(place, "subscriber")
+    :set_home(place) => return @choose_home(place, "support")
+    :grant(gadget, days) => @owned[Int(gadget)].exception_ends = @now + days * day
+    :revoke(gadget) => {
+      if not @has_exception(gadget) { return :refused("no_exception") }
+      @owned[Int(gadget)].exception_ends = none
+    }
+    :toggle(show) => @toggle(show)
+  }
 
-      expect is_given == model.give_pass(gadget)
-    }
-    :correct(place) => {
-      is_corrected = {
-        real.correct_home(place.name, model.now())
-        true
-      } catch _ {
-        false
-      }
+  :done
+}
 
-      expect is_corrected == model.correct(place)
-    }
+fn Model.row_of(self, gadget: Gadget) -> DeviceRow {
+  owned = @owned[Int(gadget)]
+  (status, reason) = @standing(gadget)
+  DeviceRow {
+    status,
+    reason,
+    last_report: if owned.last_report is some((place, at)) { (place.name, at) } else { none },
+    pass_ends: owned.pass_starts.map(starts => starts + 21 * day),
+    exception_ends: owned.exception_ends,
+    is_live: owned.watching is some(:live(_) | :ended),
   }
 }
 
-test "a household agrees with the plain model" (steps: Steps) {
-  var real = Household.new(), model = Model {}
-  for gadget in Gadget.all { real.add_device(gadget.name, "Device") }
-  for step in steps {
-    step_in_both(edit real, edit model, step)
-    expect real.passes.uses.size == model.passes.size
+// The devices are in the order of `Gadget`, and the networks in that of their labels.
+pub fn Model.page(self) -> Page {
+  networks = Place.all.map(place => {
+    seen = @recent(place.name)
+    NetworkRow { network: place.name, days: day_count(seen), shared_days: shared_day_count(seen) }
+  })
+
+  Page {
+    home: @home,
+    devices: Gadget.all.map(gadget => @row_of(gadget)),
+    networks: networks.filter(it => it.days > 0).sorted_by(it => it.network[..]),
+    passes: @left(@passes, 10),
+    corrections: @left(@corrections, 2),
   }
 }

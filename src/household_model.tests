@@ -1,0 +1,88 @@
+// Compares a Household with the plain model. It needs no server, so it can try many steps.
+import json
+import ./comparison { Steps, Subject }
+import ./device { Exception, Playback }
+import ./household { Decision, Household }
+import ./model { Answer, Gadget, Request, Show, Told }
+import ./schedule { LiveEvent, Schedule }
+import ./views
+
+data Real {
+  household: Household = Household.new(),
+  on_air: Schedule = Schedule(),
+  editions: List<Int> = [0, 0],  // how many times each `Show` has been put on air
+  now: Moment = Moment.from_seconds(comparison.first_hour * 3600),
+}
+
+fn Real.new() -> Real {
+  var real = Real {}
+  for gadget in Gadget.all { real.household.add_device(gadget.name, gadget.name) }
+  for show in Show.all { real.toggle(show) }
+  real
+}
+
+fn Real.event_of(self, show: Show) -> Text { "{show.name} {@editions[Int(show)]}" }
+
+fn Real.toggle(edit self, show: Show) {
+  if @on_air.has(@event_of(show)) { return @on_air.remove(@event_of(show)) }
+  @editions[Int(show)] += 1
+  @on_air.put(@event_of(show), LiveEvent { title: show.name, started_at: @now })
+}
+
+fn told(decision: Decision) -> Answer {
+  Decision { is_allowed, is_protected, reason } = decision
+  :told(Told {
+    allowed: is_allowed,
+    protected: is_protected,
+    status: reason.status.name,
+    reason: reason.name,
+  })
+}
+
+fn Real.send(edit self, request: Request) -> Answer {
+  match request {
+    :watch(gadget, place, show) => {
+      wanted: Playback = if show is some(live) { :live(@event_of(live)) } else { :on_demand }
+      if wanted is :live(event) and not @on_air.has(event) { return :refused("not_on_air") }
+      return told(@household.start_watching(gadget.name, place.name, wanted, @now))
+    }
+    :check(gadget) => return told(@household.check_playback(gadget.name, @on_air, @now))
+    :stop(gadget) => @household.stop_watching(gadget.name)
+    :replace(gadget) => {
+      @household.remove_device(gadget.name)
+      @household.add_device(gadget.name, gadget.name)
+    }
+    :give_pass(gadget) => @household.issue_pass(gadget.name, @now)
+    :correct(place) => @household.correct_home(place.name, @now)
+    :set_home(place) => @household.set_home_by_support(place.name, @now)
+    :grant(gadget, days) => @household.grant_exception(gadget.name, Exception {
+      ends: @now + 24h * days,
+      note: "Abroad",
+      granted_by: "sam",
+    })
+    :revoke(gadget) => @household.revoke_exception(gadget.name, @now)
+    :toggle(show) => @toggle(show)
+  }
+
+  :done
+}
+
+Real is Subject {
+  fn answer(edit self, request: Request) -> Answer {
+    @send(request) catch refusal { :refused(refusal.name) }
+  }
+
+  fn page_json(edit self) -> Text { json.encode(views.of_household(@household, @now)) }
+  fn pass_hours(edit self, hours: Int) { @now += 1h * hours }
+}
+
+test "a household agrees with the plain model" (steps: Steps) {
+  var real = Real.new()
+  comparison.compare(edit real, steps)
+}
+
+test "a household agrees with the plain model at its limits and deadlines" {
+  var real = Real.new()
+  stories = comparison.long_stories()
+  comparison.compare(edit real, stories[each(0..stories.size)])
+}
