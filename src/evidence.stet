@@ -59,9 +59,12 @@ pub fn Trail.has_room_on(self, day: Day) -> Bool {
   @days.count((_, days) => days.has(day)) < policy.max_networks_per_day
 }
 
-// Each network in the trail, with the number of days on which it was used.
-pub fn Trail.day_counts(self) -> List<(Network, Int)> {
-  @days.map((network, days) => (network, days.size))
+// Each network in the trail, with the number of its days that still count. Older days are
+// forgotten only at the household's next report.
+pub fn Trail.day_counts(self, today: Day) -> List<(Network, Int)> {
+  @days.map(
+    (network, days) => (network, days.count(day => first_counted_day(today) <= day <= today))
+  )
 }
 
 pub fn Trail.add(edit self, network: Network, day: Day) {

@@ -86,7 +86,8 @@ test "the home counts as evidence after any number of other networks" {
   for i in 0..30 { _ = household.watch("phone", "train {i}", 1) }
   expect household.watch("phone", "house", 1) == :on_home_network
   trail = household.device("phone").trail
-  expect trail.day_counts().size == 9 and trail.has("house", evidence.day_of(on(1)))
+  expect trail.day_counts(evidence.day_of(on(1))).size == 9
+    and trail.has("house", evidence.day_of(on(1)))
 }
 
 test "the report that moves the home is evidence, after any number of other networks" {
@@ -103,7 +104,7 @@ test "a device's evidence doesn't grow without end" {
     for i in 0..10 { _ = household.watch("phone", "train {day} {i}", day) }
   }
 
-  expect household.device("phone").trail.day_counts().size == 60 * 8
+  expect household.device("phone").trail.day_counts(evidence.day_of(on(89))).size == 60 * 8
 }
 
 // ## Travel

@@ -183,3 +183,20 @@ test "a device that floods us is slowed down, but its playback and the other dev
     expect tv.check().status() == 200 and phone.watch("house").status() == 200
   })
 }
+
+test "the busiest networks are chosen by the days that still count" {
+  with_server(() => {
+    ann = sign_up("ann")
+    players = List.filled_by(7, i => new_player(ann, "Phone {i}"))
+    for _ in 0..2 {
+      for i in 0..50 { _ = players[i % 7].watch("train {i}") }
+      skip_days(1)
+    }
+
+    _ = players[0].watch("house")
+    expect ann.get("/household").int_at("networks.size") == 50
+    skip_days(59)
+    expect log_in("ann").get("/household").json_at("networks")
+      == `[{"network":"house","days":1,"shared_days":0}]`
+  })
+}

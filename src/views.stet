@@ -101,7 +101,7 @@ const max_networks_shown = 50
 fn busiest_networks(household: Household, today: Day) -> List<NetworkView> {
   var uses = Map<Network, Int>()
   for _, device in household.devices {
-    for (network, days) in device.trail.day_counts() { uses.get_or_insert(network, 0) += days }
+    for (network, days) in device.trail.day_counts(today) { uses.get_or_insert(network, 0) += days }
   }
 
   busiest = uses.entry_list().sorted_by(entry => -entry.value)
