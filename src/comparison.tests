@@ -177,6 +177,13 @@ pub fn long_stories() -> List<List<Step>> {
       :wait(14),
       :wait(1),
     ],
+    // The only device at home is replaced, while another has long been away.
+    settle + [
+      :stay([:phone], :flat, 19),
+      :watch(:tv, :house, none),
+      :send(:replace(:tv)),
+      :stay([:phone], :flat, 21),
+    ],
     // The family moves while the tablet watches the final at the old home.
     settle
       + [:watch(:tablet, :house, :final), :stay([:tv, :phone], :flat, 21), :send(:stop(:tablet))],

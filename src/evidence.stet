@@ -51,6 +51,16 @@ pub fn Trail.last_day_on(self, network: Str, today: Day) -> Int? {
   none
 }
 
+// The latest day in the trail on which the device used `network`, whether or not it still counts.
+pub fn Trail.latest_day_on(self, network: Str) -> Day? {
+  claim if result is some(day) { @shows(network, day) }
+  claim every day: Int {
+    if @shows(network, day) { result is some(latest) and day <= latest }
+  }
+
+  (try @days.get(network)).keys().max()
+}
+
 pub spec fn Trail.networks_on(self, day: Day) -> Int { @days.count((_, days) => days.has(day)) }
 
 pub fn Trail.has_room_on(self, day: Day) -> Bool {

@@ -60,12 +60,20 @@ pub spec fn was_used_weeks_ago(devices: Map<Text, Device>, network: Str, today: 
   }
 }
 
-pub fn Home.has_moved_to(self, devices: Map<Text, Device>, network: Str, today: Day) -> Bool {
+// `removed_day` is the last day on which a removed device watched at home.
+pub fn Home.has_moved_to(
+  self,
+  devices: Map<Text, Device>,
+  removed_day: Day?,
+  network: Str,
+  today: Day,
+) -> Bool {
   claim if result { @is_abandoned(devices, today) }
+  claim if result and removed_day is some(day) { day <= today - 21 }
   claim if result { was_used_weeks_ago(devices, network, today) }
   claim if result { evidence.day_of(@since) <= today - 21 }
 
-  first_day = @first_unused_day(devices, today)
+  first_day = @first_unused_day(devices, removed_day, today)
   use = tally(devices, network, first_day, today)
   is_well_used = use.shared_days >= policy.shared_days_for_move or use.days >= policy.days_for_move
   is_lasting = tally(devices, network, first_day, today - policy.days_to_settle + 1).days > 0
@@ -85,13 +93,15 @@ pub fn Home.has_moved_to(self, devices: Map<Text, Device>, network: Str, today: 
 }
 
 // Evidence for a move starts the day after the home was last used, or was chosen.
-fn Home.first_unused_day(self, devices: Map<Text, Device>, today: Day) -> Int {
+fn Home.first_unused_day(self, devices: Map<Text, Device>, removed_day: Day?, today: Day) -> Int {
   claim result >= today - 59 and result > evidence.day_of(@since)
+  claim if removed_day is some(day) { result > day }
   claim every _, device in devices {
     every day in result..today + 1 { not device.trail.shows(@network, day) }
   }
 
   var first_day = max(evidence.first_counted_day(today), evidence.day_of(@since) + 1)
+  if removed_day is some(day) { first_day = max(first_day, day + 1) }
   for _, device in devices {
     if device.trail.last_day_on(@network, today) is some(day) {
       first_day = max(first_day, day + 1)

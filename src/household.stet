@@ -14,7 +14,14 @@ pub type Household {
   pub readonly devices: Map<Text, Device> = Map(),  // by id
   pub readonly passes: Allowance = Allowance.new(),
   pub readonly corrections: Allowance = Allowance.new(),
+
+  // The last day on which a device that's since been removed watched at home. Without it, replacing
+  // the TV would make the home look abandoned.
+  pub readonly removed_device_home_day: Day? = none,
 }
+  claim every method except [remove_device] {
+    @removed_device_home_day == old @removed_device_home_day
+  }
   // Only the device itself, or its removal, changes what a device is watching.
   claim every method except [start_watching, stop_watching, set_playback, remove_device] {
     @has_same_playback(old self)
@@ -100,7 +107,18 @@ pub fn Household.remove_device(edit self, id: Str) {
     other == id or identical(@devices.get(other), (old @devices).get(other))
   }
 
-  if @devices.swap_remove(id) is none { fail Refusal.no_such_device }
+  // Every day that a removed device spent at home still holds the home in place.
+  claim every day: Int {
+    if (old @removed_device_home_day) == day
+        or (@home is some(current) and (old self).has_evidence(id, current.network, day)) {
+      @removed_device_home_day is some(last_day) and day <= last_day
+    }
+  }
+
+  removed = @devices.swap_remove(id) else fail Refusal.no_such_device
+  if @home is some(current) and removed.trail.latest_day_on(current.network) is some(day) {
+    @removed_device_home_day = max(day, @removed_device_home_day else day)
+  }
 }
 
 fn Household.device(self, id: Str) -> read Device {
@@ -345,6 +363,7 @@ pub fn Household.start_watching(
   // or that was chosen in them, or to a network that wasn't in use three weeks ago.
   claim if (old @home) is some(was) and @home != was {
     was.is_abandoned(old @devices, today)
+      and not ((old @removed_device_home_day) is some(day) and day > today - 21)
       and evidence.day_of(was.since) <= today - 21
       and home.was_used_weeks_ago(old @devices, network, today)
   }
@@ -515,13 +534,15 @@ fn Household.infer_home(edit self, network: Network, now: Moment) {
       == Home { network, since: now, source: if (old @home) is none { :learned } else { :moved } }
   claim if (old @home) is some(was) and @home != was {
     was.is_abandoned(@devices, evidence.day_of(now))
+      and not (@removed_device_home_day is some(day) and day > evidence.day_of(now) - 21)
       and evidence.day_of(was.since) <= evidence.day_of(now) - 21
       and home.was_used_weeks_ago(@devices, network, evidence.day_of(now))
   }
 
   today = evidence.day_of(now)
   if @home is some(current) {
-    if network != current.network and current.has_moved_to(@devices, network, today) {
+    if network != current.network
+        and current.has_moved_to(@devices, @removed_device_home_day, network, today) {
       @home = Home { network, since: now, source: :moved }
     }
   } else if home.is_first_home(@devices, network, today) {

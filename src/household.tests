@@ -210,6 +210,19 @@ test "the home stays while anyone still watches there" {
   }
 }
 
+test "replacing the only device at home doesn't hand the home to one that's away" {
+  var household = settled()
+  for day in 1..=30 {
+    _ = (household.watch("tv", "house", day), household.watch("phone", "campus", day))
+  }
+
+  household.remove_device("tv")
+  household.stay(["phone"], "campus", 30, 50)
+  expect household.home?.network == "house"
+  household.stay(["phone"], "campus", 51, 51)
+  expect household.home?.network == "campus"
+}
+
 test "a friend's device can't take the home while the family is away" {
   var household = settled()
   household.stay(["friend"], "flat", 1, 59)

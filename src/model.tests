@@ -58,6 +58,7 @@ data Owned {
 pub type Model {
   pub now: Int,
   seen: List<Seen> = [],
+  seen_by_removed: List<Seen> = [],
   owned: List<Owned> = [Owned {}, Owned {}, Owned {}],  // in the order of `Gadget`
   home: Chosen? = none,
   passes: List<Int> = [],
@@ -89,8 +90,10 @@ fn Model.becomes_home(self, place: Place) -> Bool {
   home = @home else return shared_day_count(here) >= 3 or day_count(here) >= 7
 
   at_home = @recent(home.network)
-  since =
-    here.filter(it => it.day > home.since / day and at_home.all(earlier => earlier.day < it.day))
+  ever_at_home = (@seen + @seen_by_removed).filter(it => it.place.name == home.network)
+  since = here.filter(
+    it => it.day > home.since / day and ever_at_home.all(earlier => earlier.day < it.day)
+  )
   (shared_day_count(since) >= 7 or day_count(since) >= 14)
     and since.any(it => @today() - it.day >= 20)
     and (at_home.is_empty() or since.any(it => at_home.any(earlier => earlier.gadget == it.gadget)))
@@ -194,6 +197,7 @@ pub fn Model.answer(edit self, request: Request) -> Answer {
     :check(gadget) => return @check(gadget)
     :stop(gadget) => @owned[Int(gadget)].watching = none
     :replace(gadget) => {
+      @seen_by_removed += @seen.filter(it => it.gadget == gadget)
       @seen.retain(it => it.gadget != gadget)
       @owned[Int(gadget)] = Owned {}
     }
