@@ -58,3 +58,13 @@ test "staff can't make exceptions for themselves, or for nobody" {
     expect sam.put("/support/admin/devices/{tv.id}/exception", for_a_week).status() == 404
   })
 }
+
+test "a device that belongs to a member of staff isn't staff" {
+  with_server(() => {
+    (ann, sam) = (settled_family("ann"), new_support_agent("sam"))
+    tv = new_player(sam, "TV").client
+    expect tv.get("/support/ann").status() == 401
+    expect tv.put("/support/ann/devices/{ann.tv.id}/exception", for_a_week).status() == 401
+    expect tv.post("/events", `{"title":"My film night"}`).status() == 401
+  })
+}
