@@ -19,6 +19,7 @@ pub type Household {
   // the TV would make the home look abandoned.
   pub readonly removed_device_home_day: Day? = none,
 }
+  // Only a removal changes that day.
   claim every method except [remove_device] {
     @removed_device_home_day == old @removed_device_home_day
   }
@@ -28,10 +29,10 @@ pub type Household {
   }
   // Only a report, or the device's removal, changes a device's evidence.
   claim every method except [start_watching, record, record_day_at_home, remove_device] {
-    every id: Text, network: Text, day: Int {
-      @has_evidence(id, network, day) == (old self).has_evidence(id, network, day)
-    }
+    @has_same_evidence(old self)
   }
+  // Only a report, or the device's removal, changes where a device is taken to be.
+  claim every method except [start_watching, record, remove_device] { @has_same_reports(old self) }
   // Only a report, a correction or support changes the home.
   claim every method except [start_watching, infer_home, correct_home, set_home_by_support] {
     @home == old @home
@@ -125,6 +126,21 @@ fn Household.device(self, id: Str) -> read Device {
   @devices.get(id) else fail Refusal.no_such_device
 }
 
+// These comparisons are opaque, so that the proofs of the store's rules can use them whole.
+spec fn Household.has_same_reports(self, earlier: Household) -> Bool {
+  opaque
+
+  every id: Text { @report_of(id) == earlier.report_of(id) }
+}
+
+spec fn Household.has_same_evidence(self, earlier: Household) -> Bool {
+  opaque
+
+  every id: Text, network: Text, day: Int {
+    @has_evidence(id, network, day) == earlier.has_evidence(id, network, day)
+  }
+}
+
 pub spec fn Household.has_same_devices(self, earlier: Household) -> Bool {
   opaque
 
@@ -147,6 +163,8 @@ pub spec fn Household.has_same_exceptions(self, earlier: Household) -> Bool {
 pub spec fn Household.playback_of(self, id: Str) -> Playback? { @devices.get(id)?.playback }
 
 pub spec fn Household.exception_of(self, id: Str) -> Exception? { @devices.get(id)?.exception }
+
+spec fn Household.report_of(self, id: Str) -> Report? { @devices.get(id)?.last_report }
 
 spec fn Household.has_evidence(self, id: Str, network: Str, day: Int) -> Bool {
   home.was_there(@devices, id, network, day)
@@ -330,6 +348,9 @@ pub fn Household.start_watching(
   }
 
   claim every other: Text { other == id or @keeps_device(old self, other) }
+  claim every other: Text {
+    other == id or @report_of(other) == (old self).report_of(other)
+  }
 
   spec today = evidence.day_of(now)
 
@@ -487,6 +508,10 @@ fn Household.set_playback(edit self, id: Str, take playback: Playback?) {
 fn Household.record(edit self, id: Str, network: Network, now: Moment) {
   claim succeeds == (old @devices).has(id)
   claim every other: Text { @keeps_device(old self, other) }
+  claim every other: Text {
+    other == id or @report_of(other) == (old self).report_of(other)
+  }
+
   claim if succeeds { @devices[id].last_report?.network == network }
   claim if succeeds {
     every other: Text, label: Text, day: Int {
@@ -516,7 +541,6 @@ fn Household.record(edit self, id: Str, network: Network, now: Moment) {
 fn Household.record_day_at_home(edit self, id: Str, network: Network, now: Moment) {
   claim succeeds == (old @devices).has(id)
   claim every other: Text { @keeps_device(old self, other) }
-  claim @devices.get(id)?.last_report == (old @devices).get(id)?.last_report
   claim every other: Text, label: Text, day: Int {
     @has_evidence(other, label, day)
       == ((old self).has_evidence(other, label, day)
