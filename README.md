@@ -21,7 +21,7 @@ It listens on 127.0.0.1:8080 and keeps its data in data/. HOST, PORT and DATA ch
 
 **The first home** is the first network with 3 shared days, or 7 days of any use.
 
-**The home moves** to a network that has 7 shared days, or 14 of any use, since the old home was last used or was chosen. That use has to span 21 days, and to include a device from the old home, if any has watched there in the last 60 days.
+**The home moves** to a network that has 7 shared days, or 14 of any use, since the old home was chosen or was last used, even by a device that has been removed. That use has to span 21 days, and to include a device from the old home, if any has watched there in the last 60 days.
 
 **A device's status** comes from the network that it last reported. The first row that fits applies, and only an outside device is refused.
 
@@ -33,7 +33,7 @@ It listens on 127.0.0.1:8080 and keeps its data in data/. HOST, PORT and DATA ch
 | traveling | `travel_pass` | It has a pass |
 | traveling | `short_trip` | It watched at home today, or in the two days before |
 | outside | `not_seen_at_home` | It hasn't watched at home in 60 days |
-| outside | `pass_expired` | It hasn't watched at home since its last pass began |
+| outside | `pass_expired` | It hasn't watched at home on or after the day that its last pass began |
 | outside | `no_passes_left` | The household has used up its passes |
 | traveling | `pass_available` | Otherwise. It gets a pass when it next starts watching away from home |
 
@@ -72,16 +72,29 @@ Both questions from a device get 200 with `allowed`, `protected`, `status`, `rea
 
 ## What's proved and what's tested
 
-**Proved,** of the functions that decide, for any household and any time:
-- A device that's watching a live event which is still on air is always told to go on, and may always rejoin it. Only its own start or stop, or its removal, changes what it's watching, and a refused start doesn't.
+**Proved of the functions that decide,** for any household and any time:
+- A device that's watching a live event which is still on air is always told to go on, and may always rejoin it. Nothing else is protected. Only its own start or stop, or its removal, changes what it's watching, and a refused start doesn't.
 - A removed device is refused, even during a live event.
-- A report can add only one fact to the evidence: this device, this network, today. A network's tally counts each day once, and counts it as shared only if two devices were there.
-- A report never moves the home from a network where the evidence shows anyone watching in the last 21 days. The test for a move never passes a network with no evidence from 20 or more days ago. There's only ever one home, since a household has one field for it.
-- A device that reports the home network is allowed to start. Anywhere else, once there's a home, it needs an unexpired pass or exception, a day at home in the last three, or a live event to rejoin.
-- Every pass lasts 21 days and is counted. No 365 days have more than 10 passes or 2 corrections, even if the clock is reset.
+- A device's status and reason are those in the table above. Playback that isn't protected is told to stop when the device is outside, and only then.
+- A device that reports the home network is allowed to start, and so is any device until there's a home. Anywhere else, it's allowed if and only if it's rejoining its live event, or before that report it had an unexpired pass or exception, had been at home in the last three days, or was due a pass.
+- A report spends a pass if and only if the device is due one, as in the table's last row. A device that has never been home gets none that way.
+- Every pass lasts 21 days and is counted. No 365 days have more than 10 passes or 2 corrections, even if the clock is reset. Within those limits, the subscriber can always give a pass to a device that has none, or correct the home to a network that's in use.
+- A report can add only one fact to the evidence: this device, this network, today in UTC. It does add that for the home, or if the device has used fewer than 8 networks that day, and it keeps all the evidence from the last 60 days. Nothing else changes a device's evidence, except its removal. A network's tally counts each day once, and counts it as shared only if two devices were there.
+- Only a report, a correction or support changes the home. A report never moves it if it was chosen in the last 21 days, or if anyone watched there in them, even on a device that has been removed. Nor does it move it to a network with no evidence from 20 or more days ago. There's only ever one home, since a household has one field for it.
 
-**Checked on every write,** which is refused if it fails: only the subscriber, their devices and staff change a household; only the subscriber adds or removes a device; only a device changes its playback; no pass goes uncounted; and only staff change exceptions and live events.
+**Proved for every route,** and also checked on each write (src/state.stet):
+- Only the subscriber, their devices and staff change a household. Only the subscriber adds or removes a device, and only a device changes its playback.
+- The home changes only to a network that the calling device has reported, or by the subscriber's using up a correction, or by staff in someone else's household.
+- No pass goes uncounted, and no pass or correction is given back, unless the subscriber deletes the whole household.
+- Only staff change live events, and exceptions other than their own.
 
-**Only tested:** that the routes pass those functions the right values and save and send their answers; that evidence is recorded, and on which day; when a home is learned, a move is recognized and a pass is issued, which are compared with a plain model; which reason is given; that other playback stops when a device becomes outside; that subscribers are kept apart; and races, crashes and a full disk.
+**Proved of privacy** (src/privacy.stet): nothing in another household makes any difference to a household's page, to the answer to `GET /playback` or its refusal, or to the household that a write starts from. That says nothing of timing, or of the replies to writes.
+
+The proofs are about calls that return. They trust the server library to store rows, and to say who is calling and whose device a key is.
+
+**Only tested:**
+- That the routes pass those functions the right values, and save and send their answers, including the household's page. And that a home is learned and a move is recognized exactly when they should be. The household's functions and the running routes are both compared with a plain model (src/model.tests), which has live events, exceptions, corrections, support's changes, reasons and times to the hour.
+- That each caller reaches the right household, and that no reply to another subscriber, their device or a stranger depends on a household's devices, labels, playback, home, passes or support's notes.
+- The limits on devices, labels and request rates, and races, crashes and a full disk.
 
 Start reading at src/household.stet. src/policy.stet has the numbers, and NOTES.md has the open questions and the smaller rules.
