@@ -229,6 +229,18 @@ test "a friend's device can't take the home while the family is away" {
   expect household.home?.network == "house"
 }
 
+test "an evening at a friend's isn't a move, however much their own device has watched there" {
+  visit = each(1, 10, 21)
+  var household = settled()
+  for day in 1..=30 {
+    _ = household.watch("friend", "flat", day)
+    if day == visit { _ = household.watch("phone", "flat", day) }
+  }
+
+  expect household.home?.network == "house"
+  expect household.watch("tv", "house", 31) == :on_home_network
+}
+
 test "a move with all new devices is recognized, from reports that were refused" {
   var household = settled()
   for id in ["tv", "phone"] { household.remove_device(id) }
