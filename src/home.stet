@@ -60,6 +60,28 @@ pub spec fn was_used_weeks_ago(devices: Map<Text, Device>, network: Str, today: 
   }
 }
 
+// The device has watched at this home in the last 60 days, or else none has.
+pub spec fn Home.has_say(self, devices: Map<Text, Device>, id: Str, today: Day) -> Bool {
+  (any day in today - 59..today + 1 { was_there(devices, id, @network, day) })
+    or every other: Text, day: Int {
+      if today - 59 <= day <= today { not was_there(devices, other, @network, day) }
+    }
+}
+
+// A device that has a say was on that network 20 or more days ago, in the days that still count.
+pub spec fn Home.was_left_weeks_ago(
+  self,
+  devices: Map<Text, Device>,
+  network: Str,
+  today: Day,
+) -> Bool {
+  any id: Text, day: Int {
+    today - 59 <= day <= today - 20
+      and was_there(devices, id, network, day)
+      and @has_say(devices, id, today)
+  }
+}
+
 // `removed_day` is the last day on which a removed device watched at home.
 pub fn Home.has_moved_to(
   self,

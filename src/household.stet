@@ -389,6 +389,12 @@ pub fn Household.start_watching(
       and home.was_used_weeks_ago(old @devices, network, today)
   }
 
+  // No trip of under three weeks moves the home, whatever a device that doesn't live there reports.
+  // It takes one that does to be at the new network today, and one to have been there weeks ago.
+  claim if (old @home) is some(was) and @home != was {
+    was.has_say(old @devices, id, today) and was.was_left_weeks_ago(old @devices, network, today)
+  }
+
   // Away from home, it's let in if and only if it had a reason before this report.
   claim if succeeds and (old @devices).get(id) is some(device) {
     result.is_allowed
