@@ -21,7 +21,7 @@ It listens on 127.0.0.1:8080 and keeps its data in data/. HOST, PORT and DATA ch
 
 **The first home** is the first network with 3 shared days, or 7 days of any use.
 
-**The home moves** to a network that has 7 shared days, or 14 of any use, since the old home was chosen or was last used, even by a device that has been removed. That use has to span 21 days, and to include a device from the old home, if any has watched there in the last 60 days.
+**The home moves** to a network that has 7 shared days, or 14 of any use, since the old home was chosen or was last used, even by a device that has been removed. That use has to span 21 days. Only *residents* count, which are the household's devices that have watched at the old home in the last 60 days. If there are none, as when they've all been removed, every device counts.
 
 **A device's status** comes from the network that it last reported. The first row that fits applies, and only an outside device is refused.
 
@@ -80,7 +80,8 @@ Both questions from a device get 200 with `allowed`, `protected`, `status`, `rea
 - A report spends a pass if and only if the device is due one, as in the table's last row. A device that has never been home gets none that way.
 - Every pass lasts 21 days and is counted. No 365 days have more than 10 passes or 2 corrections, even if the clock is reset. Within those limits, the subscriber can always give a pass to a device that has none, or correct the home to a network that's in use.
 - A report can add only one fact to the evidence: this device, this network, today in UTC. It does add that for the home, or if the device has used fewer than 8 networks that day, and it keeps all the evidence from the last 60 days. Nothing else changes a device's evidence, except its removal. A network's tally counts each day once, and counts it as shared only if two devices were there.
-- Only a report, a correction or support changes the home. A report never moves it if it was chosen in the last 21 days, or if anyone watched there in them, even on a device that has been removed. Nor does it move it to a network with no evidence from 20 or more days ago. There's only ever one home, since a household has one field for it.
+- Only a report, a correction or support changes the home. A report never moves it if it was chosen in the last 21 days, or if anyone watched there in them, even on a device that has been removed. There's only ever one home, since a household has one field for it.
+- No single trip of under 21 days moves the home. A move takes a resident's report from the new network, and a resident's evidence there from 20 or more days earlier. If there are no residents, any device will do.
 
 **Proved for every route,** and also checked on each write (src/state.stet):
 - Only the subscriber, their devices and staff change a household. Only the subscriber adds or removes a device, and only a device changes its playback.

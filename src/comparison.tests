@@ -184,6 +184,13 @@ pub fn long_stories() -> List<List<Step>> {
       :send(:replace(:tv)),
       :stay([:phone], :flat, 21),
     ],
+    // The phone visits the tablet, which has never been home, and in the end stays there.
+    settle + [
+      :stay([:phone, :tablet], :flat, 7),
+      :stay([:tablet], :flat, 14),
+      :stay([:phone, :tablet], :flat, 6),
+      :stay([:phone], :flat, 1),
+    ],
     // The family moves while the tablet watches the final at the old home.
     settle
       + [:watch(:tablet, :house, :final), :stay([:tv, :phone], :flat, 21), :send(:stop(:tablet))],

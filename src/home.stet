@@ -53,13 +53,6 @@ pub spec fn Home.is_abandoned(self, devices: Map<Text, Device>, today: Day) -> B
   }
 }
 
-// Someone watched there 20 or more days ago, in the days that still count.
-pub spec fn was_used_weeks_ago(devices: Map<Text, Device>, network: Str, today: Day) -> Bool {
-  any id: Text, day: Int {
-    today - 59 <= day <= today - 20 and was_there(devices, id, network, day)
-  }
-}
-
 // The device has watched at this home in the last 60 days, or else none has.
 pub spec fn Home.has_say(self, devices: Map<Text, Device>, id: Str, today: Day) -> Bool {
   (any day in today - 59..today + 1 { was_there(devices, id, @network, day) })
@@ -82,36 +75,43 @@ pub spec fn Home.was_left_weeks_ago(
   }
 }
 
-// `removed_day` is the last day on which a removed device watched at home.
+// Whether the report of `network` by the device `reporter` shows a lasting move. `removed_day` is
+// the last day on which a removed device watched at home.
 pub fn Home.has_moved_to(
   self,
   devices: Map<Text, Device>,
   removed_day: Day?,
+  reporter: Str,
   network: Str,
   today: Day,
 ) -> Bool {
   claim if result { @is_abandoned(devices, today) }
   claim if result and removed_day is some(day) { day <= today - 21 }
-  claim if result { was_used_weeks_ago(devices, network, today) }
   claim if result { evidence.day_of(@since) <= today - 21 }
+  claim if result { @has_say(devices, reporter, today) }
+  claim if result { @was_left_weeks_ago(devices, network, today) }
 
   first_day = @first_unused_day(devices, removed_day, today)
-  use = tally(devices, network, first_day, today)
+  settled_by = today - policy.days_to_settle + 1
+  if first_day > settled_by { return false }
+
+  movers = @movers(devices, today)
+  use = tally(movers, network, first_day, today)
   is_well_used = use.shared_days >= policy.shared_days_for_move or use.days >= policy.days_for_move
-  is_lasting = tally(devices, network, first_day, today - policy.days_to_settle + 1).days > 0
+  is_lasting = tally(movers, network, first_day, settled_by).days > 0
   prove if is_lasting {
-    any day in today - 59..today - 19 { devices_there(devices, network, day) >= 1 }
+    any day in today - 59..today - 19 { devices_there(movers, network, day) >= 1 }
   }
 
   prove every day: Int {
-    if devices_there(devices, network, day) >= 1 {
-      any id: Text { was_there(devices, id, network, day) }
+    if devices_there(movers, network, day) >= 1 {
+      any id: Text { was_there(movers, id, network, day) }
     }
   } by {
-    prove any id, device in devices { device.trail.shows(network, day) }
+    prove any id, device in movers { device.trail.shows(network, day) }
   }
 
-  is_well_used and is_lasting and @has_resident_at(devices, network, first_day, today)
+  is_well_used and is_lasting and movers.has(reporter)
 }
 
 // Evidence for a move starts the day after the home was last used, or was chosen.
@@ -133,21 +133,16 @@ fn Home.first_unused_day(self, devices: Map<Text, Device>, removed_day: Day?, to
   first_day
 }
 
-// A device from the old home has to come along, or a friend's could take the home while the family
-// is away. If no device is known to be from there, as when they've all been replaced, any will do.
-fn Home.has_resident_at(
-  self,
-  devices: Map<Text, Device>,
-  network: Str,
-  first_day: Int,
-  today: Day,
-) -> Bool {
-  var has_residents = false
-  for _, device in devices {
-    if device.trail.last_day_on(@network, today) is none { continue }
-    if device.trail.last_day_on(network, today) is some(day) and day >= first_day { return true }
-    has_residents = true
+// The devices that count toward a move. They're those from this home, or a friend's could take the
+// home while the family visits or is away. If none is known to be from here, as when they've all
+// been replaced, any will do.
+fn Home.movers(self, devices: Map<Text, Device>, today: Day) -> Map<Text, Device> {
+  claim every id: Text {
+    if result.has(id) {
+      @has_say(devices, id, today) and identical(result.get(id), devices.get(id))
+    }
   }
 
-  not has_residents
+  residents = devices.filter((_, device) => device.trail.last_day_on(@network, today) is not none)
+  if residents.is_empty() { devices } else { residents }
 }

@@ -381,12 +381,11 @@ pub fn Household.start_watching(
       == Home { network, since: now, source: if (old @home) is none { :learned } else { :moved } }
 
   // A report never takes the home from a network where anyone has watched in the last three weeks,
-  // or that was chosen in them, or to a network that wasn't in use three weeks ago.
+  // or that was chosen in them.
   claim if (old @home) is some(was) and @home != was {
     was.is_abandoned(old @devices, today)
       and not ((old @removed_device_home_day) is some(day) and day > today - 21)
       and evidence.day_of(was.since) <= today - 21
-      and home.was_used_weeks_ago(old @devices, network, today)
   }
 
   // No trip of under three weeks moves the home, whatever a device that doesn't live there reports.
@@ -435,7 +434,7 @@ pub fn Household.start_watching(
   is_rejoining = wanted is :live(_) and @device(id).playback == wanted
 
   @record(id, network, now)
-  @infer_home(network, now)
+  @infer_home(id, network, now)
   if @home?.network == network { @record_day_at_home(id, network, now) }
 
   // Away from home, the report makes no difference to what the device is entitled to.
@@ -558,7 +557,7 @@ fn Household.record_day_at_home(edit self, id: Str, network: Network, now: Momen
 }
 
 // Only the network that was just reported has gained evidence, so there's never a tie to break.
-fn Household.infer_home(edit self, network: Network, now: Moment) {
+fn Household.infer_home(edit self, id: Str, network: Network, now: Moment) {
   claim @home == old @home
     or @home
       == Home { network, since: now, source: if (old @home) is none { :learned } else { :moved } }
@@ -566,13 +565,14 @@ fn Household.infer_home(edit self, network: Network, now: Moment) {
     was.is_abandoned(@devices, evidence.day_of(now))
       and not (@removed_device_home_day is some(day) and day > evidence.day_of(now) - 21)
       and evidence.day_of(was.since) <= evidence.day_of(now) - 21
-      and home.was_used_weeks_ago(@devices, network, evidence.day_of(now))
+      and was.has_say(@devices, id, evidence.day_of(now))
+      and was.was_left_weeks_ago(@devices, network, evidence.day_of(now))
   }
 
   today = evidence.day_of(now)
   if @home is some(current) {
     if network != current.network
-        and current.has_moved_to(@devices, @removed_device_home_day, network, today) {
+        and current.has_moved_to(@devices, @removed_device_home_day, id, network, today) {
       @home = Home { network, since: now, source: :moved }
     }
   } else if home.is_first_home(@devices, network, today) {

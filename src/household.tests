@@ -92,10 +92,13 @@ test "the home counts as evidence after any number of other networks" {
 
 test "the report that moves the home is evidence, after any number of other networks" {
   var household = settled()
-  household.stay(["tv", "phone"], "flat", 1, 20)
-  for i in 0..8 { _ = household.watch("friend", "train {i}", 21) }
-  expect household.watch("friend", "flat", 21) == :on_home_network
-  expect household.watch("friend", "hotel", 22) == :short_trip
+  household.stay(["tv"], "flat", 1, 20)
+  for i in 0..8 { _ = household.watch("phone", "train {i}", 21) }
+  expect household.watch("phone", "flat", 21) == :on_home_network
+
+  // The train cost it a pass. It gets another only because it has been at the new home.
+  expect household.watch("phone", "hotel", 43) == :travel_pass
+  expect household.passes_left(on(43)) == 7
 }
 
 test "a device's evidence doesn't grow without end" {
@@ -239,6 +242,22 @@ test "an evening at a friend's isn't a move, however much their own device has w
 
   expect household.home?.network == "house"
   expect household.watch("tv", "house", 31) == :on_home_network
+}
+
+test "a 20-day stay at a friend's isn't a move, though their own device watches on" {
+  var household = settled()
+  household.stay(["tv", "phone", "friend"], "flat", 1, 20)
+  household.stay(["friend"], "flat", 21, 59)
+  expect household.home?.network == "house"
+}
+
+test "a new device doesn't hasten a move, or prevent one" {
+  var household = settled()
+  household.stay(["phone", "friend"], "flat", 1, 12)
+  household.stay(["phone", "friend"], "flat", 21, 21)
+  expect household.home?.network == "house"
+  household.stay(["phone"], "flat", 22, 22)
+  expect household.home?.network == "flat"
 }
 
 test "a move with all new devices is recognized, from reports that were refused" {

@@ -85,18 +85,21 @@ fn shared_day_count(seen: [Seen]) -> Int {
   )
 }
 
-fn Model.becomes_home(self, place: Place) -> Bool {
+fn Model.becomes_home(self, gadget: Gadget, place: Place) -> Bool {
   here = @recent(place.name)
   home = @home else return shared_day_count(here) >= 3 or day_count(here) >= 7
 
   at_home = @recent(home.network)
+  counted = Gadget.all.filter(one => at_home.is_empty() or at_home.any(it => it.gadget == one))
   ever_at_home = (@seen + @seen_by_removed).filter(it => it.place.name == home.network)
   since = here.filter(
-    it => it.day > home.since / day and ever_at_home.all(earlier => earlier.day < it.day)
+    it => counted.has(it.gadget)
+      and it.day > home.since / day
+      and ever_at_home.all(earlier => earlier.day < it.day)
   )
   (shared_day_count(since) >= 7 or day_count(since) >= 14)
     and since.any(it => @today() - it.day >= 20)
-    and (at_home.is_empty() or since.any(it => at_home.any(earlier => earlier.gadget == it.gadget)))
+    and counted.has(gadget)
 }
 
 fn Model.left(self, uses: [Int], limit: Int) -> Left {
@@ -151,7 +154,7 @@ fn Model.watch(edit self, gadget: Gadget, place: Place, show: Show?) -> Answer {
 
   @seen.push_unique(Seen { gadget, place, day: @today() })
   @owned[Int(gadget)].last_report = (place, @now)
-  if @becomes_home(place) {
+  if @becomes_home(gadget, place) {
     source = if @home is none { "learned" } else { "moved" }
     @home = Chosen { network: place.name, since: @now, source }
   }
