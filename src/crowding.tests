@@ -1,0 +1,61 @@
+// However one caller loads the server, every other caller is still served.
+import tasks
+import server/scenarios { TestClient, wait }
+import ./scenes { Family, new_support_agent, settled_family, with_server }
+
+with scenarios
+
+type Hog = own_device | subscriber | other_households_device
+type Load = slow_writes | quick_writes | reads
+
+// It's more than any one caller's limit.
+const calls = 100
+
+fn Hog.client(self, ann: Family, bo: Family) -> TestClient {
+  match self {
+    :own_device => ann.phone.client
+    :subscriber => ann.owner
+    :other_households_device => bo.phone.client
+  }
+}
+
+// Returns the reply's status.
+fn Hog.send(self, client: TestClient, load: Load) -> Int {
+  is_person = self is :subscriber
+  if load is :reads {
+    return client.get(if is_person { "/household" } else { "/playback" }).status()
+  }
+
+  (method, path) = if is_person { ("PUT", "/household/home") } else { ("POST", "/playback") }
+  client.with_slow_body(if load is :slow_writes { 20s } else { 0s })
+    .call(method, path, `{"network":"house"}`)
+    .status()
+}
+
+test "no caller can crowd out another" {
+  (hog, load) = (each(Hog.all), each(Load.all))
+  with_server(() => {
+    (ann, bo) = (settled_family("ann"), settled_family("bo"))
+    sam = new_support_agent("sam")
+    final = sam.post("/events", `{"title":"The final"}`).text_at("id")
+    client = hog.client(ann, bo)
+
+    (statuses, _) = tasks.all(
+      () => tasks.map_index(calls, _ => hog.send(client, load)),
+      () => {
+        wait(10s)
+        for tv in [ann.tv, bo.tv] {
+          expect tv.watch_live("house", final).status() == 200
+          expect tv.check().status() == 200
+          expect tv.client.delete("/playback").status() == 204
+        }
+
+        expect sam.get("/support/ann").status() == 200
+        if hog is not :subscriber { expect ann.owner.get("/household").status() == 200 }
+      },
+    )
+
+    // The hog itself is still limited.
+    if load is not :reads { expect statuses.has(429) }
+  })
+}
