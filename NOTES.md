@@ -30,7 +30,7 @@
 - A device that's told to stop keeps its playback, and may go on if its status recovers.
 - Staff can't act as support for their own household, or add or remove anyone's devices. An exception outlasts the dismissal of whoever granted it, and the subscriber can read its note.
 - A new password leaves devices signed in.
-- A device may start or stop 60 times a minute, and a subscriber may add a device or correct the home as often. More get 429.
+- A device may start or stop 60 times a minute, and a subscriber may add a device or correct the home as often. Each device may have 8 requests open at once, and each person 64. More get 429, and no caller can use up another's share.
 - A household's page lists its 50 busiest networks of the last 60 days.
 - Evidence has no time of day. So a device that watched at home on the day that its pass began counts as having been home since.
 - Only a start spends a pass. A device that's already watching when its short trip ends goes on as `pass_available`.

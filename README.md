@@ -96,6 +96,7 @@ The proofs are about calls that return. They trust the server library to store r
 **Only tested:**
 - That the routes pass those functions the right values, and save and send their answers, including the household's page. And that a home is learned and a move is recognized exactly when they should be. The household's functions and the running routes are both compared with a plain model (src/model.tests), which has live events, exceptions, corrections, support's changes, reasons and times to the hour.
 - That each caller reaches the right household, and that no reply to another subscriber, their device or a stranger depends on a household's devices, labels, playback, home, passes or support's notes.
-- The limits on devices, labels and request rates, and races, crashes and a full disk.
+- The limits on devices, labels and requests, and that one caller can't use up another's.
+- Races, crashes and a full disk.
 
 Start reading at src/household.stet. src/policy.stet has the numbers, and NOTES.md has the open questions and the smaller rules.

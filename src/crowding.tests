@@ -59,3 +59,21 @@ test "no caller can crowd out another" {
     if load is not :reads { expect statuses.has(429) }
   })
 }
+
+test "a device may have 8 requests open at once, and a person 64" {
+  (hog, limit) = each((Hog.own_device, 8), (Hog.subscriber, 64))
+  with_server(() => {
+    ann = settled_family("ann")
+    client = hog.client(ann, ann)
+    for open in [limit - 1, limit] {
+      (_, status) = tasks.all(
+        () => tasks.map_index(open, _ => hog.send(client, :slow_writes)),
+        () => {
+          wait(10s)
+          hog.send(client, :reads)
+        },
+      )
+      expect status == if open < limit { 200 } else { 429 }
+    }
+  })
+}

@@ -40,8 +40,16 @@ fn add_routes(edit router: http.Router<Text>) {
   router.health("/healthz", () => true)
 }
 
+// A device may have one share of open calls, which is small because a household has many devices.
+const calls_per_share = 8
+const shares_per_person = 8
+
+// Each device is a tenant of its own. The library would count a household's together, and one could
+// then lock the others out.
 fn sign_in(request: http.SignInRequest) -> auth.SignIn<Text> {
   members.identify_caller(request, database.members())
+    .limit_by_tenant(id => id)
+    .with_tenant_size(id => if roles.device_of(id) is none { shares_per_person } else { 1 })
 }
 
 // HOSTS lists the names that the server answers to, and DATA is the folder for its data.
@@ -53,7 +61,7 @@ fn main() {
   http_config = http.Config {
     max_body: 65_536,
     staff_role: roles.support,
-    calls_per_tenant: 64,
+    calls_per_tenant: calls_per_share,
     logged_params: ["id", "subscriber", "name"],  // The log says what each write was about.
   }
 
