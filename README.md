@@ -17,7 +17,7 @@ It listens on 127.0.0.1:8080 and keeps its data in data/. HOST, PORT and DATA ch
 
 ## How it decides
 
-**Evidence** is that a device watched on a network on a given day, and it counts for 60 days. A day is *shared* if two or more of the household's devices watched there.
+**Evidence** is that a device watched on a network on a given day, and it counts for 60 days. Only starting counts as watching there, and not playing on. A day is *shared* if two or more of the household's devices watched there.
 
 **The first home** is the first network with 3 shared days, or 7 days of any use.
 
@@ -68,7 +68,7 @@ Bodies are JSON, and callers send a bearer token. An error is `{"error": CODE, "
 
 Ten minutes after logging in, `POST /devices` and `DELETE /me` also need `password`.
 
-Both questions from a device get 200 with `allowed`, `protected`, `status`, `reason` and `explanation`. The player is what stops the picture, so it should ask regularly. It stops on `"allowed": false`, or on a 401, which means that it's been removed. It should keep playing through a 429, a 5xx or a lost connection.
+Both questions from a device get 200 with `allowed`, `protected`, `status`, `reason` and `explanation`. The player is what stops the picture, so it should ask regularly. It stops on `"allowed": false`, or on a 401, which means that it's been removed. But a refused start refuses only what it asked for, so a live event that's playing goes on. It should keep playing through a 429, a 5xx or a lost connection.
 
 ## What's proved and what's tested
 
@@ -80,18 +80,18 @@ Both questions from a device get 200 with `allowed`, `protected`, `status`, `rea
 - A report spends a pass if and only if the device is due one, as in the table's last row. A device that has never been home gets none that way.
 - Every pass lasts 21 days and is counted. No 365 days have more than 10 passes or 2 corrections, even if the clock is reset. Within those limits, the subscriber can always give a pass to a device that has none, or correct the home to a network that's in use.
 - A report can add only one fact to the evidence: this device, this network, today in UTC. It does add that for the home, or if the device has used fewer than 8 networks that day, and it keeps all the evidence from the last 60 days. Nothing else changes a device's evidence, except its removal. A network's tally counts each day once, and counts it as shared only if two devices were there.
-- Only a report, a correction or support changes the home. A report never moves it if it was chosen in the last 21 days, or if anyone watched there in them, even on a device that has been removed. There's only ever one home, since a household has one field for it.
+- Only a report, a correction or support changes the home. A report never moves it if it was chosen in the last 21 days, or if anyone started watching there in them, even on a device that has been removed. There's only ever one home, since a household has one field for it.
 - No single trip of under 21 days moves the home. A move takes a resident's report from the new network, and a resident's evidence there from 20 or more days earlier. If there are no residents, any device will do.
 
 **Proved for every route,** and also checked on each write (src/state.stet):
 - Only the subscriber, their devices and staff change a household. Only the subscriber adds or removes a device, and only a device changes its playback.
 - The home changes only to a network that the calling device has reported, or by the subscriber's using up a correction, or by staff in someone else's household.
-- No pass goes uncounted, and no pass or correction is given back, unless the subscriber deletes the whole household.
+- No pass goes uncounted, and the numbers of passes and corrections ever spent never fall, unless the subscriber deletes the whole household.
 - Only staff change live events, and exceptions other than their own.
 
 **Proved of privacy** (src/privacy.stet): nothing in another household makes any difference to a household's page, to the answer to `GET /playback` or its refusal, or to the household that a write starts from. That says nothing of timing, or of the replies to writes.
 
-The proofs are about calls that return. They trust the server library to store rows, and to say who is calling and whose device a key is.
+The proofs are about calls that return. A start, a rejoin or a removal has to be saved, so it can still fail if the disk is full, and a start can get 429. The proofs trust the server library to store rows, and to say who is calling and whose device a key is.
 
 **Only tested:**
 - That the routes pass those functions the right values, and save and send their answers, including the household's page. And that a home is learned and a move is recognized exactly when they should be. The household's functions and the running routes are both compared with a plain model (src/model.tests), which has live events, exceptions, corrections, support's changes, reasons and times to the hour.
