@@ -57,3 +57,31 @@ pub fn settled_family(name: Str) -> Family {
 
   Family { owner, tv, phone }
 }
+
+// Day -2 is the day on which a scene starts.
+pub fn noon(day_number: Int) -> Moment { Moment.from_seconds(1_804_075_200) + day * day_number }
+
+pub fn skip_to(moment: Moment) { move_clock(moment - Clock.now()) }
+
+// Ann's TV and her two phones.
+pub data Players { tv: Player, a: Player, b: Player }
+
+// They all watch at "house" at noon on days -2, -1 and 0, which makes it the home.
+pub fn settled_by_day_0() -> Players {
+  ann = sign_up("ann")
+  (tv, a, b) = (new_player(ann, "TV"), new_player(ann, "Phone A"), new_player(ann, "Phone B"))
+  for day_number in -2..=0 { watch_at_noon([tv, a, b], "house", day_number) }
+  Players { tv, a, b }
+}
+
+pub fn watch_at_noon(players: [Player], network: Str, day_number: Int) {
+  skip_to(noon(day_number))
+  for player in players { expect player.watch(network).status() == 200 }
+}
+
+// This logs in afresh, since a session lasts only 30 days.
+pub fn anns_page() -> Reply { log_in("ann").get("/household") }
+
+pub fn is_allowed_as(reply: Reply, reason: Str) -> Bool {
+  reply.json_at("allowed") == "true" and reply.text_at("reason") == reason
+}
