@@ -115,6 +115,9 @@ fn hour_of(moment: json.Node) -> Int? {
   (time.parse(text) else panic("that isn't a time")).seconds() / 3600
 }
 
+// The phone moves the home to the flat, while the TV and the tablet stay at the house.
+pub fn wrong_move() -> List<Step> { [:stay(Gadget.all, :house, 3), :stay([:phone], :flat, 21)] }
+
 // Generated steps seldom reach a limit or land on a deadline, so these do.
 pub fn long_stories() -> List<List<Step>> {
   settle: List<Step> = [:stay([:tv, :phone], :house, 3)]
@@ -194,5 +197,31 @@ pub fn long_stories() -> List<List<Step>> {
     // The family moves while the tablet watches the final at the old home.
     settle
       + [:watch(:tablet, :house, :final), :stay([:tv, :phone], :flat, 21), :send(:stop(:tablet))],
+    // The TV takes the home back in the last hour, and the phone can't undo that.
+    wrong_move() + [
+      :leave(2),
+      :rest(29),
+      :wait(23),
+      :watch(:phone, :flat, :final),
+      :watch(:tv, :house, none),
+      :watch(:phone, :flat, none),
+    ],
+    // It's an hour too late.
+    wrong_move() + [:leave(3), :watch(:tv, :house, none)],
+    // The home moves on, and only the latest move can be taken back.
+    wrong_move() + [
+      :watch(:tablet, :flat, none),
+      :stay([:phone], :hotel, 21),
+      :watch(:tv, :house, none),
+      :watch(:tablet, :flat, none),
+    ],
+    // A new TV hasn't stayed behind, and support's choice can't be taken back.
+    wrong_move() + [
+      :send(:replace(:tv)),
+      :watch(:tv, :house, none),
+      :watch(:phone, :hotel, none),
+      :send(:set_home(:hotel)),
+      :watch(:tablet, :house, none),
+    ],
   ]
 }

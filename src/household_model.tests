@@ -81,6 +81,11 @@ test "a household agrees with the plain model" (steps: Steps) {
   comparison.compare(edit real, steps)
 }
 
+test "a household agrees with the plain model after a wrong move" (steps: Steps) {
+  var real = Real.new()
+  comparison.compare(edit real, comparison.wrong_move() + steps)
+}
+
 test "a household agrees with the plain model at its limits and deadlines" {
   var real = Real.new()
   stories = comparison.long_stories()

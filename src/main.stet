@@ -19,6 +19,7 @@ import ./roles
 import ./state { database }
 import ./subscriber_routes
 import ./support_routes
+import ./wrong_moves
 
 // These are the only ways to look inside a stored household.
 claim never uses private_rows.read_as except [

@@ -55,12 +55,16 @@ data Owned {
   exception_ends: Int? = none,
 }
 
+// A change of home that the model made by itself.
+data Move { from: Text, at: Int, stayed_behind: List<Gadget> }
+
 pub type Model {
   pub now: Int,
   seen: List<Seen> = [],
   seen_by_removed: List<Seen> = [],
   owned: List<Owned> = [Owned {}, Owned {}, Owned {}],  // in the order of `Gadget`
   home: Chosen? = none,
+  move: Move? = none,  // only if it's the latest change of home
   passes: List<Int> = [],
   corrections: List<Int> = [],
   on_air: Set<Show> = Set.of(Show.all),
@@ -100,6 +104,19 @@ fn Model.becomes_home(self, gadget: Gadget, place: Place) -> Bool {
   (shared_day_count(since) >= 7 or day_count(since) >= 14)
     and since.any(it => @today() - it.day >= 20)
     and counted.has(gadget)
+}
+
+fn Model.last_seen_on(self, network: Str) -> List<Gadget> {
+  Gadget.all.filter(it => @owned[Int(it)].last_report is some((last, _)) and last.name == network)
+}
+
+fn Model.open_move(self) -> Move? {
+  move = try @move
+  if @now - move.at < 90 * day { move } else { none }
+}
+
+fn Model.no_longer_behind(edit self, gadget: Gadget) {
+  if edit @move is some(move) { move.stayed_behind.retain(it => it != gadget) }
 }
 
 fn Model.left(self, uses: [Int], limit: Int) -> Left {
@@ -154,10 +171,19 @@ fn Model.watch(edit self, gadget: Gadget, place: Place, show: Show?) -> Answer {
 
   @seen.push_unique(Seen { gadget, place, day: @today() })
   @owned[Int(gadget)].last_report = (place, @now)
-  if @becomes_home(gadget, place) {
+  if @open_move() is some(move) and move.from == place.name and move.stayed_behind.has(gadget) {
+    @home = Chosen { network: place.name, since: @now, source: "returned" }
+    @move = none
+  } else if @becomes_home(gadget, place) {
     source = if @home is none { "learned" } else { "moved" }
+    if @home?.network is some(from) {
+      @move = Move { from, at: @now, stayed_behind: @last_seen_on(from) }
+    }
+
     @home = Chosen { network: place.name, since: @now, source }
   }
+
+  @no_longer_behind(gadget)
 
   if @standing(gadget).1 == "pass_available" { _ = @give_pass(gadget) }
   (status, reason) = @standing(gadget)
@@ -183,6 +209,7 @@ fn Model.choose_home(edit self, place: Place, source: Str) -> Answer {
   }
 
   @home = Chosen { network: place.name, since: @now, source }
+  @move = none
   :done
 }
 
@@ -203,6 +230,7 @@ pub fn Model.answer(edit self, request: Request) -> Answer {
       @seen_by_removed += @seen.filter(it => it.gadget == gadget)
       @seen.retain(it => it.gadget != gadget)
       @owned[Int(gadget)] = Owned {}
+      @no_longer_behind(gadget)
     }
     :give_pass(gadget) => return @give_pass(gadget)
     :correct(place) => return @choose_home(place, "subscriber")
