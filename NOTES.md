@@ -22,10 +22,12 @@
 1. A live event that I'm already watching is never cut off because my status changed.
 2. When I remove a device, it stops at once, even during a live event. Nobody else can remove it.
 3. However often a device reports a network in one day, that's one day's evidence.
-4. My household has one home at a time, and it doesn't move because of a short trip, or while we still watch there.
+4. My household has one home at a time, and it doesn't move because of a short trip, or while we still watch there. The one exception is that a device which stayed behind can take a move back, whoever is watching at the new home.
 5. A device on my home network can always watch.
 6. Travel passes run out, and a household never gets more than its yearly share. Only support can make an exception.
 7. No other subscriber can see or change my household.
+8. While a move can be taken back, a device that stayed behind can always start at our old home.
+9. No other report moves our home, unless it shows a lasting move.
 
 ## Other rules
 - One account is one subscription and one household. Billing, and how many may watch at once, are someone else's job.
@@ -35,6 +37,7 @@
 - Removing a device deletes its evidence, its pass and its exception. The pass stays spent, and the date on which it last watched at home is kept. Removing every device before there's a home starts the learning again.
 - A device can't be given a pass while it has one, and coming home doesn't end or refund it.
 - The home can be set only to a network that a device last reported, or has used in the last 60 days. Naming the current home costs nothing.
+- A move that was made before moves could be taken back can't be.
 - A change of home by the subscriber or by support, or a revoked exception, doesn't interrupt a live event either. Deleting the account does.
 - A live event is protected until staff end it, and its viewers then go by their status.
 - A device that's told to stop keeps its playback, and may go on if its status recovers.

@@ -23,6 +23,10 @@ It listens on 127.0.0.1:8080 and keeps its data in data/. HOST, PORT and DATA ch
 
 **The home moves** to a network that has 7 shared days, or 14 of any use, since the old home was chosen or was last used, even by a device that has been removed. That use has to span 21 days. Only *residents* count, which are the household's devices that have watched at the old home in the last 60 days. If there are none, as when they've all been removed, every device counts.
 
+**A wrong move can be taken back,** since reports can't tell a long holiday from a move. When the home moves by itself, each device whose last report was from the old home has *stayed behind*, until it next reports. If that report is from the old home, less than 90 times 24 hours after the move, the old home is the home again at once, whoever is watching at the new one. Its `source` is then `returned`. That spends no pass or correction, and gives none back. Only the latest change of home can be taken back, and only if it was such a move.
+
+It doesn't help if no device stayed behind. And after a real move, a device that was left there can take the home back, unless the subscriber removes the device.
+
 **A device's status** comes from the network that it last reported. The first row that fits applies, and only an outside device is refused.
 
 | Status | Reason | When |

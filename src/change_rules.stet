@@ -66,7 +66,7 @@ pub fn Change.home_changes_for_a_reason(self) -> Bool {
   if @is_deletion or @after.home == @before.home { return true }
   home = @after.home else return false
   match home.source {
-    :learned | :moved =>
+    :learned | :moved | :returned =>
       @device is some(id) and @after.devices.get(id)?.last_report?.network == home.network
     :subscriber => @is_by_owner and @after.corrections.uses.size > @before.corrections.uses.size
     :support => @is_by_staff and not @is_by_owner

@@ -23,6 +23,9 @@ pub data Device {
   playback: Playback? = none,
   last_pass: Pass? = none,
   exception: Exception? = none,
+
+  // Its last report was from the old home when the home last moved, and it hasn't reported since.
+  has_stayed_behind: Bool = false,
 }
 
 pub fn Device.has_pass(self, now: Moment) -> Bool { @last_pass is some(pass) and now < pass.ends }

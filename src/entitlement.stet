@@ -32,6 +32,14 @@ pub spec fn is_outside(household: Household, device: Device, network: Str?, now:
     and not is_due_a_pass(household, device, network, now)
 }
 
+// The device's report from there takes back the move that it stayed behind in.
+pub spec fn takes_home_back(household: Household, id: Str, network: Str, now: Moment) -> Bool {
+  household.home is some(home)
+    and home.previous == network
+    and now < home.since + 24h * 90
+    and household.has_stayed_behind(id)
+}
+
 // The table of reasons, row by row.
 pub spec fn reason_for(household: Household, device: Device, now: Moment) -> Reason {
   home = household.home else return :learning

@@ -3,8 +3,25 @@ import ./device { Device }
 import ./evidence { Day, Network }
 import ./policy
 
-pub type Source = learned | moved | subscriber | support
-pub data Home { network: Network, since: Moment, source: Source }
+pub type Source = learned | moved | subscriber | support | returned
+
+// `previous` is the network that it moved from by itself. Any other new home has none, so only the
+// latest change can be taken back, and only if it was a move.
+pub data Home { network: Network, since: Moment, source: Source, previous: Network? = none }
+
+// The old home, which can be the home again before `until`.
+pub data WayBack { network: Network, until: Moment }
+
+pub fn Home.way_back(self, now: Moment) -> WayBack? {
+  until = @since + policy.time_to_take_back
+  if now < until { WayBack { network: try @previous, until } } else { none }
+}
+
+// The home that's learned or moved to when a report makes `network` the home in place of `was`.
+pub spec fn inferred(was: Home?, network: Network, now: Moment) -> Home {
+  source: Source = if was is none { :learned } else { :moved }
+  Home { network, since: now, source, previous: was?.network }
+}
 
 // On how many days the household used a network, and on how many of those two or more of its
 // devices did.

@@ -33,6 +33,10 @@ pub type Household {
   }
   // Only a report, or the device's removal, changes where a device is taken to be.
   claim every method except [start_watching, record, remove_device] { @has_same_reports(old self) }
+  // Only a report, or the device's removal, changes whether a device has stayed behind.
+  claim every method except [start_watching, record, infer_home, leave_behind, remove_device] {
+    @has_same_stayed_behind(old self)
+  }
   // Only a report, a correction or support changes the home.
   claim every method except [start_watching, infer_home, correct_home, set_home_by_support] {
     @home == old @home
@@ -133,6 +137,12 @@ spec fn Household.has_same_reports(self, earlier: Household) -> Bool {
   every id: Text { @report_of(id) == earlier.report_of(id) }
 }
 
+spec fn Household.has_same_stayed_behind(self, earlier: Household) -> Bool {
+  opaque
+
+  every id: Text { @has_stayed_behind(id) == earlier.has_stayed_behind(id) }
+}
+
 spec fn Household.has_same_evidence(self, earlier: Household) -> Bool {
   opaque
 
@@ -165,6 +175,10 @@ pub spec fn Household.playback_of(self, id: Str) -> Playback? { @devices.get(id)
 pub spec fn Household.exception_of(self, id: Str) -> Exception? { @devices.get(id)?.exception }
 
 spec fn Household.report_of(self, id: Str) -> Report? { @devices.get(id)?.last_report }
+
+pub spec fn Household.has_stayed_behind(self, id: Str) -> Bool {
+  @devices.get(id) is some(device) and device.has_stayed_behind
+}
 
 spec fn Household.has_evidence(self, id: Str, network: Str, day: Int) -> Bool {
   home.was_there(@devices, id, network, day)
@@ -375,14 +389,31 @@ pub fn Household.start_watching(
     @has_evidence(id, network, today)
   }
 
-  // The only home that a report can make is the network that it names, from now on.
-  claim @home == old @home
-    or @home
-      == Home { network, since: now, source: if (old @home) is none { :learned } else { :moved } }
+  spec takes_home_back = entitlement.takes_home_back(old self, id, network, now)
 
-  // A report never takes the home from a network where anyone has watched in the last three weeks,
-  // or that was chosen in them.
-  claim if (old @home) is some(was) and @home != was {
+  // The only home that a report can make is the network that it names, from now on.
+  claim if takes_home_back {
+    succeeds and @home == Home { network, since: now, source: :returned }
+  } else {
+    @home == old @home or @home == home.inferred(old @home, network, now)
+  }
+
+  // The devices that stay behind in a move are those that last reported the old home. Each is
+  // behind until its own next report.
+  claim not @has_stayed_behind(id)
+  claim every other: Text {
+    other == id
+      or @has_stayed_behind(other)
+        == if (old @home) is some(was) and @home != was and not takes_home_back {
+          (old self).report_of(other)?.network == was.network
+        } else {
+          (old self).has_stayed_behind(other)
+        }
+  }
+
+  // Unless it takes a move back, a report never takes the home from a network where anyone has
+  // watched in the last three weeks, or that was chosen in them.
+  claim if (old @home) is some(was) and @home != was and not takes_home_back {
     was.is_abandoned(old @devices, today)
       and not ((old @removed_device_home_day) is some(day) and day > today - 21)
       and evidence.day_of(was.since) <= today - 21
@@ -390,7 +421,7 @@ pub fn Household.start_watching(
 
   // No trip of under three weeks moves the home, whatever a device that doesn't live there reports.
   // It takes one that does to be at the new network today, and one to have been there weeks ago.
-  claim if (old @home) is some(was) and @home != was {
+  claim if (old @home) is some(was) and @home != was and not takes_home_back {
     was.has_say(old @devices, id, today) and was.was_left_weeks_ago(old @devices, network, today)
   }
 
@@ -432,9 +463,15 @@ pub fn Household.start_watching(
 
   // A player that has crashed or lost its connection starts its event again.
   is_rejoining = wanted is :live(_) and @device(id).playback == wanted
+  is_returning = @device(id).has_stayed_behind and @home?.way_back(now)?.network == network
 
   @record(id, network, now)
-  @infer_home(id, network, now)
+  if is_returning {
+    @home = Home { network, since: now, source: :returned }
+  } else {
+    @infer_home(id, network, now)
+  }
+
   if @home?.network == network { @record_day_at_home(id, network, now) }
 
   // Away from home, the report makes no difference to what the device is entitled to.
@@ -517,6 +554,10 @@ fn Household.record(edit self, id: Str, network: Network, now: Moment) {
     other == id or @report_of(other) == (old self).report_of(other)
   }
 
+  claim every other: Text {
+    @has_stayed_behind(other) == (other != id and (old self).has_stayed_behind(other))
+  }
+
   claim if succeeds { @devices[id].last_report?.network == network }
   claim if succeeds {
     every other: Text, label: Text, day: Int {
@@ -535,6 +576,7 @@ fn Household.record(edit self, id: Str, network: Network, now: Moment) {
   today = evidence.day_of(now)
   edit reporter = @devices.get(id) else fail Refusal.no_such_device
   reporter.last_report = Report { network, at: now }
+  reporter.has_stayed_behind = false
   if reporter.trail.has_room_on(today) { reporter.trail.add(network, today) }
 
   for _, edit device in @devices {
@@ -558,24 +600,30 @@ fn Household.record_day_at_home(edit self, id: Str, network: Network, now: Momen
 
 // Only the network that was just reported has gained evidence, so there's never a tie to break.
 fn Household.infer_home(edit self, id: Str, network: Network, now: Moment) {
-  claim @home == old @home
-    or @home
-      == Home { network, since: now, source: if (old @home) is none { :learned } else { :moved } }
+  claim @home == old @home or @home == home.inferred(old @home, network, now)
   claim if (old @home) is some(was) and @home != was {
-    was.is_abandoned(@devices, evidence.day_of(now))
+    was.is_abandoned(old @devices, evidence.day_of(now))
       and not (@removed_device_home_day is some(day) and day > evidence.day_of(now) - 21)
       and evidence.day_of(was.since) <= evidence.day_of(now) - 21
-      and was.has_say(@devices, id, evidence.day_of(now))
-      and was.was_left_weeks_ago(@devices, network, evidence.day_of(now))
+      and was.has_say(old @devices, id, evidence.day_of(now))
+      and was.was_left_weeks_ago(old @devices, network, evidence.day_of(now))
   }
 
   today = evidence.day_of(now)
   if @home is some(current) {
     if network != current.network
         and current.has_moved_to(@devices, @removed_device_home_day, id, network, today) {
-      @home = Home { network, since: now, source: :moved }
+      previous = copy current.network
+      @leave_behind(previous)
+      @home = Home { network, since: now, source: :moved, previous }
     }
   } else if home.is_first_home(@devices, network, today) {
     @home = Home { network, since: now, source: :learned }
+  }
+}
+
+fn Household.leave_behind(edit self, old_home: Str) {
+  for _, edit device in @devices {
+    device.has_stayed_behind = device.last_report?.network == old_home
   }
 }

@@ -178,13 +178,15 @@ test "a family that moves is never refused, and its new home counts on the 21st 
   }
 
   expect household.watch("tv", "flat", 21) == :on_home_network
-  expect household.home == Home { network: "flat", since: on(21), source: :moved }
+  expect household.home
+    == Home { network: "flat", since: on(21), source: :moved, previous: "house" }
 }
 
 test "the old home stops being home" {
   var household = settled()
   _ = household.watch("friend", "house", 0)
   household.stay(["tv", "phone"], "flat", 1, 21)
+  _ = household.watch("friend", "hotel", 22)  // Otherwise it could take the home back.
   expect household.watch("friend", "house", 22) == :not_seen_at_home
 }
 
@@ -269,6 +271,71 @@ test "a move with all new devices is recognized, from reports that were refused"
   }
 
   expect household.watch("new tv", "flat", 21) == :on_home_network
+}
+
+// ## Taking a move back
+
+// The home moved to the flat on day 21, and the TV stayed at the house.
+fn wrongly_moved() -> Household {
+  var household = settled()
+  household.stay(["phone"], "flat", 1, 21)
+  expect household.home?.network == "flat"
+  household
+}
+
+test "a move can be taken back for less than 90 times 24 hours" {
+  now = each(on(21), on(111) - 1ms, on(111))
+  var household = wrongly_moved()
+  expect household.start_watching("tv", "house", :on_demand, now).is_allowed == (now < on(111))
+  expect household.home
+    == if now < on(111) {
+      Home { network: "house", since: now, source: :returned }
+    } else {
+      wrongly_moved().home
+    }
+}
+
+test "a device that first reports the old home at the moment of the move hasn't stayed behind" {
+  var household = wrongly_moved()
+  for _ in 0..2 {
+    expect household.watch("friend", "house", 21) == :not_seen_at_home
+  }
+}
+
+test "after a real move, a device that was left behind takes the home back, unless it's removed" {
+  is_removed = each(false, true)
+  var household = settled()
+  _ = household.watch("friend", "house", 0)
+  household.stay(["tv", "phone"], "flat", 1, 21)
+  if is_removed {
+    household.remove_device("friend")
+    household.add_device("friend", "Device")
+  }
+
+  expect household.watch("friend", "house", 22)
+    == if is_removed { :not_seen_at_home } else { :on_home_network }
+}
+
+test "a return can't be taken back" {
+  var household = wrongly_moved()
+  expect household.watch("friend", "flat", 21) == :on_home_network
+  expect household.watch("tv", "house", 22) == :on_home_network
+  expect household.watch("friend", "flat", 22) == :not_seen_at_home
+}
+
+test "a move can't be taken back once the home has been set, even back to where it moved" {
+  var household = wrongly_moved()
+  _ = household.watch("phone", "hotel", 22)
+  household.correct_home("hotel", on(22))
+  household.set_home_by_support("flat", on(22))
+  expect household.watch("tv", "house", 23) == :not_seen_at_home
+}
+
+test "evidence from before a return doesn't move the home again" {
+  var household = wrongly_moved()
+  _ = household.watch("tv", "house", 22)
+  household.stay(["phone"], "flat", 22, 42)
+  expect household.home?.network == "house"
 }
 
 // ## Corrections

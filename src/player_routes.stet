@@ -59,7 +59,7 @@ fn report(
   claim household.passes.uses.size >= before.passes.uses.size + household.new_passes(before)
   claim household.corrections.uses == before.corrections.uses
   claim if succeeds and household.home != before.home {
-    household.home?.source is some(:learned | :moved)
+    household.home?.source is some(:learned | :moved | :returned)
       and household.home?.network == household.devices.get(id)?.last_report?.network
   }
 

@@ -85,3 +85,7 @@ pub fn anns_page() -> Reply { log_in("ann").get("/household") }
 pub fn is_allowed_as(reply: Reply, reason: Str) -> Bool {
   reply.json_at("allowed") == "true" and reply.text_at("reason") == reason
 }
+
+pub fn is_refused_as(reply: Reply, reason: Str) -> Bool {
+  reply.json_at("allowed") == "false" and reply.text_at("reason") == reason
+}

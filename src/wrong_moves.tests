@@ -1,8 +1,10 @@
 // Taking back a move that the household never made.
+import tasks
 import time
 import server/scenarios { Reply, kill, start }
 import ./scenes {
-  Players, anns_page, is_allowed_as, noon, settled_by_day_0, skip_to, watch_at_noon, with_server,
+  Players, anns_page, is_allowed_as, is_refused_as, new_support_agent, noon, settled_by_day_0,
+  skip_to, watch_at_noon, with_server,
 }
 
 with scenarios
@@ -15,7 +17,7 @@ fn after_cottage_trips() -> Players {
   players
 }
 
-// Nothing in these scenes spends a correction, or any pass but those of the cottage trips.
+// Each phone spends a pass on its first long stay away.
 fn expect_home(network: Str, source: Str, since_day: Int) {
   page = anns_page()
   expect page.text_at("home.network") == network and page.text_at("home.source") == source
@@ -50,5 +52,67 @@ test "the TV plays after a month's holiday" {
     expect is_allowed_as(tv.watch("house"), "on_home_network")
     expect is_allowed_as(a.watch("house"), "on_home_network")
     expect_home("house", "returned", 31)
+  })
+}
+
+test "only the next report of a device that stayed behind can take the home back" {
+  with_server(() => {
+    Players { tv, a, .. } = after_cottage_trips()
+    skip_to(noon(28))
+    expect is_allowed_as(a.watch("house"), "travel_pass")
+    expect_home("cottage", "moved", 27)
+
+    for (day, network) in [(29, "garage"), (30, "house"), (31, "house")] {
+      skip_to(noon(day))
+      expect is_refused_as(tv.watch(network), "not_seen_at_home")
+      expect_home("cottage", "moved", 27)
+    }
+  })
+}
+
+test "a move can be taken back one second before its 90 days end" {
+  with_server(() => {
+    Players { tv, .. } = after_cottage_trips()
+    skip_to(noon(117) - 1s)
+    expect is_allowed_as(tv.watch("house"), "on_home_network")
+    expect anns_page().text_at("home.source") == "returned"
+  })
+}
+
+test "a move can't be taken back after 90 days" {
+  with_server(() => {
+    Players { tv, .. } = after_cottage_trips()
+    skip_to(noon(117) + 1s)  // src/household.tests tries the very moment.
+    expect is_refused_as(tv.watch("house"), "not_seen_at_home")
+    expect_home("cottage", "moved", 27)
+  })
+}
+
+test "taking the home back doesn't interrupt a live event at the new one, but stops anything else" {
+  with_server(() => {
+    Players { tv, a, b } = after_cottage_trips()
+    for day in 28..=50 { watch_at_noon([a, b], "cottage", day) }
+    skip_to(noon(51))
+    final = new_support_agent("sam").post("/events", `{"title":"The final"}`).text_at("id")
+    _ = (a.watch_live("cottage", final), b.watch("cottage"), tv.watch("house"))
+    expect_home("house", "returned", 51)
+
+    answer = a.check()
+    expect is_allowed_as(answer, "pass_expired")
+    expect answer.json_at("protected") == "true" and answer.text_at("status") == "outside"
+    expect is_refused_as(b.check(), "pass_expired")
+  })
+}
+
+test "the TV takes the home back while the phones are starting at the cottage" {
+  with_server(() => {
+    Players { tv, a, b } = after_cottage_trips()
+    skip_to(noon(28))
+    replies = simulate(
+      only: [],
+      () => tasks.map([(tv, "house"), (a, "cottage"), (b, "cottage")], ((it, at)) => it.watch(at)),
+    )
+    expect is_allowed_as(replies[0], "on_home_network")
+    expect_home("house", "returned", 28)
   })
 }
