@@ -36,7 +36,7 @@
 - Only a device's first 8 networks of a day are evidence, but the home always is, even in the report that makes it the home. A correction doesn't bring back a report that wasn't kept.
 - Removing a device deletes its evidence, its pass and its exception. The pass stays spent, and the date on which it last watched at home is kept. Removing every device before there's a home starts the learning again.
 - A device can't be given a pass while it has one, and coming home doesn't end or refund it.
-- The home can be set only to a network that a device last reported, or has used in the last 60 days. Naming the current home costs nothing.
+- The home can be set only to a network that a device last reported, or has used in the last 60 days.
 - A move that was made before moves could be taken back can't be.
 - A change of home by the subscriber or by support, or a revoked exception, doesn't interrupt a live event either. Deleting the account does.
 - A live event is protected until staff end it, and its viewers then go by their status.

@@ -23,9 +23,9 @@ It listens on 127.0.0.1:8080 and keeps its data in data/. HOST, PORT and DATA ch
 
 **The home moves** to a network that has 7 shared days, or 14 of any use, since the old home was chosen or was last used, even by a device that has been removed. That use has to span 21 days. Only *residents* count, which are the household's devices that have watched at the old home in the last 60 days. If there are none, as when they've all been removed, every device counts.
 
-**A wrong move can be taken back,** since reports can't tell a long holiday from a move. When the home moves by itself, each device whose last report was from the old home has *stayed behind*, until it next reports. If that report is from the old home, less than 90 times 24 hours after the move, the old home is the home again at once, whoever is watching at the new one. Its `source` is then `returned`. That spends no pass or correction, and gives none back. Only the latest change of home can be taken back, and only if it was such a move.
+**A wrong move can be taken back,** since reports can't tell a long holiday from a move. When the home moves by itself, each device whose last report was from the old home has *stayed behind*, until it next reports. If that report is from the old home, less than 90 times 24 hours after the move, the old home is the home again at once, whoever is watching at the new one. Its `source` is then `returned`. That spends no pass or correction, and gives none back. Only the latest change of home can be taken back, and only if it was such a move. The subscriber or support can *confirm* a move by naming the current home, and it then can't be taken back. That costs nothing, and leaves `since` and `source` alone.
 
-It doesn't help if no device stayed behind. And after a real move, a device that was left there can take the home back, unless the subscriber removes the device.
+It doesn't help if no device stayed behind. And after a real move, a device that was left there can take the home back, unless the subscriber confirms the move or removes the device.
 
 **A device's status** comes from the network that it last reported. The first row that fits applies, and only an outside device is refused.
 
@@ -55,7 +55,7 @@ Bodies are JSON, and callers send a bearer token. An error is `{"error": CODE, "
 | | `GET /events?from=` | | The live events that are on air, 100 at a time. `from` is the last page's `next` |
 | | `GET /healthz` | | |
 | Subscriber | `GET /household` | | The home, each device's status and reason, the evidence, and the passes and corrections left |
-| | `PUT /household/home` | `network` | Corrects the home |
+| | `PUT /household/home` | `network` | Corrects the home, or confirms a move |
 | | `POST /devices` | `name` | Returns the device's `id`, and its `key`, which is shown only once |
 | | `DELETE /devices/:id` | | Stops it at once |
 | | `POST /devices/:id/pass` | | Gives it a pass |
@@ -65,7 +65,7 @@ Bodies are JSON, and callers send a bearer token. An error is `{"error": CODE, "
 | | `GET /playback` | | Asks whether it may go on |
 | | `DELETE /playback` | | Stops watching |
 | Support | `GET /support/:subscriber` | | The household of the subscriber with that name |
-| | `PUT /support/:subscriber/home` | `network` | Sets the home, and uses no correction |
+| | `PUT /support/:subscriber/home` | `network` | Sets the home or confirms a move, and uses no correction |
 | | `PUT /support/:subscriber/devices/:id/exception` | `days` (1 to 365), `note` | `DELETE` revokes it |
 | | `POST /events`, `DELETE /events/:id` | `title` | Puts a live event on air, and ends it |
 | Admin | `PUT /staff/:name`, `DELETE /staff/:name` | | Appoints a member to support, and dismisses them |

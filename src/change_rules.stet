@@ -1,5 +1,6 @@
 // What any change to a stored household has to satisfy, whichever route makes it. These compare the
 // household before and after, and don't call the code that made the change.
+import ./home { Home }
 import ./household { Household }
 
 pub data Change {
@@ -62,12 +63,17 @@ pub fn Change.only_support_changes_exceptions(self) -> Bool {
 
 // A device can move the home only to the network that it reports, a subscriber only by using up a
 // correction, and staff only in someone else's household. Only deleting a household takes it away.
+// A move keeps the old home, until the subscriber or staff confirm it.
 pub fn Change.home_changes_for_a_reason(self) -> Bool {
   if @is_deletion or @after.home == @before.home { return true }
   home = @after.home else return false
+  is_confirmation = @before.home is some(was) and home == Home { ..was, previous: none }
+  if is_confirmation and (@is_by_owner or @is_by_staff) { return true }
+
+  is_reported = @device is some(id) and @after.devices.get(id)?.last_report?.network == home.network
   match home.source {
-    :learned | :moved | :returned =>
-      @device is some(id) and @after.devices.get(id)?.last_report?.network == home.network
+    :learned | :returned => is_reported
+    :moved => is_reported and home.previous == @before.home?.network
     :subscriber => @is_by_owner and @after.corrections.uses.size > @before.corrections.uses.size
     :support => @is_by_staff and not @is_by_owner
   }

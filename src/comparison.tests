@@ -215,6 +215,11 @@ pub fn long_stories() -> List<List<Step>> {
       :watch(:tv, :house, none),
       :watch(:tablet, :flat, none),
     ],
+    // The subscriber confirms the move, or support does.
+    wrong_move() + [:wait(1), :send(:correct(:flat)), :watch(:tv, :house, none)],
+    wrong_move() + [:wait(1), :send(:set_home(:flat)), :watch(:tv, :house, none)],
+    // A correction that's refused confirms nothing.
+    wrong_move() + [:send(:correct(:hotel)), :watch(:tv, :house, none)],
     // A new TV hasn't stayed behind, and support's choice can't be taken back.
     wrong_move() + [
       :send(:replace(:tv)),

@@ -23,6 +23,11 @@ pub spec fn inferred(was: Home?, network: Network, now: Moment) -> Home {
   Home { network, since: now, source, previous: was?.network }
 }
 
+// It's the same home, from the same time and source, with no move left to take back.
+pub spec fn is_confirmed(before: Home?, after: Home?) -> Bool {
+  before is some(was) and after == Home { ..was, previous: none }
+}
+
 // On how many days the household used a network, and on how many of those two or more of its
 // devices did.
 pub data Tally { days: Int, shared_days: Int }

@@ -38,9 +38,13 @@ pub type Household {
     @has_same_stayed_behind(old self)
   }
   // Only a report, a correction or support changes the home.
-  claim every method except [start_watching, infer_home, correct_home, set_home_by_support] {
-    @home == old @home
-  }
+  claim every method except [
+    start_watching,
+    infer_home,
+    correct_home,
+    set_home_by_support,
+    confirm_home,
+  ] { @home == old @home }
   // Only support, or the device's removal, changes a device's exception.
   claim every method except [grant_exception, revoke_exception, remove_device] {
     @has_same_exceptions(old self)
@@ -266,7 +270,7 @@ pub fn Household.issue_pass(edit self, id: Str, now: Moment) {
 
 // ## Corrections
 
-// Naming the current home changes nothing, and costs nothing.
+// Naming the current home only confirms it, and costs nothing.
 pub fn Household.correct_home(edit self, network: Network, now: Moment) {
   claim succeeds
     == ((old @home)?.network == network
@@ -275,10 +279,11 @@ pub fn Household.correct_home(edit self, network: Network, now: Moment) {
     @home == Home { network, since: now, source: :subscriber }
       and @corrections.uses == old @corrections.uses + [now]
   } else {
-    @home == old @home and @corrections.uses == old @corrections.uses
+    @corrections.uses == old @corrections.uses
+      and if succeeds { home.is_confirmed(old @home, @home) } else { @home == old @home }
   }
 
-  if @home?.network == network { return }
+  if @home?.network == network { return @confirm_home() }
   @check_is_used(network, now)
   if not @corrections.spend(policy.corrections_per_year, now) { fail Refusal.no_corrections_left }
   @home = Home { network, since: now, source: :subscriber }
@@ -288,13 +293,20 @@ pub fn Household.set_home_by_support(edit self, network: Network, now: Moment) {
   claim succeeds == ((old @home)?.network == network or (old self).uses(network, now))
   claim if succeeds and (old @home)?.network != network {
     @home == Home { network, since: now, source: :support }
+  } else if succeeds {
+    home.is_confirmed(old @home, @home)
   } else {
     @home == old @home
   }
 
-  if @home?.network == network { return }
+  if @home?.network == network { return @confirm_home() }
   @check_is_used(network, now)
   @home = Home { network, since: now, source: :support }
+}
+
+// A move that's been confirmed can't be taken back.
+fn Household.confirm_home(edit self) {
+  if edit @home is some(current) { current.previous = none }
 }
 
 spec fn Household.uses(self, network: Str, now: Moment) -> Bool {

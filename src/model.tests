@@ -200,7 +200,11 @@ fn Model.check(self, gadget: Gadget) -> Answer {
 }
 
 fn Model.choose_home(edit self, place: Place, source: Str) -> Answer {
-  if @home?.network == place.name { return :done }
+  if @home?.network == place.name {
+    @move = none
+    return :done
+  }
+
   is_last_reported = @owned.any(it => it.last_report is some((last, _)) and last == place)
   if @recent(place.name).is_empty() and not is_last_reported { return :refused("unused_network") }
   if source == "subscriber" {

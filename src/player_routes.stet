@@ -61,6 +61,9 @@ fn report(
   claim if succeeds and household.home != before.home {
     household.home?.source is some(:learned | :moved | :returned)
       and household.home?.network == household.devices.get(id)?.last_report?.network
+      and (if household.home?.source is some(:moved) {
+        household.home?.previous == before.home?.network
+      })
   }
 
   household.start_watching(id, network, wanted, now)

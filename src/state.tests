@@ -158,6 +158,26 @@ test "only a report, a correction or support can change the home" {
     == (user == "sam")
 }
 
+test "only the subscriber or staff can confirm a move" {
+  (user, now) = (each("key:tv", "key:phone", "ann", "sam"), Moment.epoch() + 24h * 27)
+  var moved = nearly_settled()
+  change_anns(edit moved, household => {
+    for day in 6..=27 {
+      network = if day == 6 { "house" } else { "flat" }
+      _ = household.start_watching("tv", network, :on_demand, Moment.epoch() + 24h * day)
+    }
+
+    expect household.home?.previous == "house"
+  })
+
+  may_confirm = is_allowed_from(
+    moved,
+    user,
+    state => change_anns(edit state, household => household.correct_home("flat", now)),
+  )
+  expect may_confirm == (user == "ann" or user == "sam")
+}
+
 test "staff can't set their own home for free" {
   var sams = Household.new()
   sams.add_device("tv", "TV")

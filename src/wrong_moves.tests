@@ -3,8 +3,8 @@ import tasks
 import time
 import server/scenarios { Reply, kill, start }
 import ./scenes {
-  Players, anns_page, is_allowed_as, is_refused_as, new_support_agent, noon, settled_by_day_0,
-  skip_to, watch_at_noon, with_server,
+  Players, anns_page, is_allowed_as, is_refused_as, log_in, new_support_agent, noon,
+  settled_by_day_0, skip_to, watch_at_noon, with_server,
 }
 
 with scenarios
@@ -85,6 +85,19 @@ test "a move can't be taken back after 90 days" {
     skip_to(noon(117) + 1s)  // src/household.tests tries the very moment.
     expect is_refused_as(tv.watch("house"), "not_seen_at_home")
     expect_home("cottage", "moved", 27)
+  })
+}
+
+test "a move that the subscriber or support has confirmed can't be taken back" {
+  (name, path) = each(("ann", "/household/home"), ("admin", "/support/ann/home"))
+  with_server(() => {
+    Players { tv, .. } = after_cottage_trips()
+    skip_to(noon(27) + 1h)
+    expect log_in(name).put(path, `{"network":"cottage"}`).status() == 204
+    expect_home("cottage", "moved", 27)
+
+    skip_to(noon(28))
+    expect is_refused_as(tv.watch("house"), "not_seen_at_home")
   })
 }
 
