@@ -70,6 +70,8 @@ Bodies are JSON, and callers send a bearer token. An error is `{"error": CODE, "
 | | `POST /events`, `DELETE /events/:id` | `title` | Puts a live event on air, and ends it |
 | Admin | `PUT /staff/:name`, `DELETE /staff/:name` | | Appoints a member to support, and dismisses them |
 
+On a household's page, `home` has `network`, `since`, `source` and `previous`. For the 90 days after a move, unless it's been confirmed, `previous` is `{"network": the old home, "until": when they end}`, whether or not a device stayed behind. Otherwise it's null.
+
 Ten minutes after logging in, `POST /devices` and `DELETE /me` also need `password`.
 
 Both questions from a device get 200 with `allowed`, `protected`, `status`, `reason` and `explanation`. The player is what stops the picture, so it should ask regularly. It stops on `"allowed": false`, or on a 401, which means that it's been removed. But a refused start refuses only what it asked for, so a live event that's playing goes on. It should keep playing through a 429, a 5xx or a lost connection.

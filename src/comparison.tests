@@ -83,6 +83,11 @@ fn page_of(text: Str) -> Page {
     } else {
       none
     },
+    previous: if hour_of(home.at("previous").at("until")) is some(until) {
+      (home.at("previous").at("network").text(), until)
+    } else {
+      none
+    },
     devices,
     networks: networks.sorted_by(it => it.network[..]),
     passes: left_of(doc.at("passes")),
@@ -220,6 +225,8 @@ pub fn long_stories() -> List<List<Step>> {
     wrong_move() + [:wait(1), :send(:set_home(:flat)), :watch(:tv, :house, none)],
     // A correction that's refused confirms nothing.
     wrong_move() + [:send(:correct(:hotel)), :watch(:tv, :house, none)],
+    // The page shows the old home, though no device stayed there.
+    settle + [:stay([:tv, :phone], :flat, 21), :leave(2), :rest(29), :wait(23), :wait(1)],
     // A new TV hasn't stayed behind, and support's choice can't be taken back.
     wrong_move() + [
       :send(:replace(:tv)),

@@ -24,6 +24,7 @@ pub type Answer = done | told(Told) | refused(code: Text)
 // What the household's page says.
 pub data Page {
   home: Chosen?,
+  previous: (Text, Int)?,  // the old home, and when it can no longer be taken back
   devices: List<DeviceRow>,
   networks: List<NetworkRow>,
   passes: Left,
@@ -272,6 +273,7 @@ pub fn Model.page(self) -> Page {
 
   Page {
     home: @home,
+    previous: @open_move().map(move => (move.from, move.at + 90 * day)),
     devices: Gadget.all.map(gadget => @row_of(gadget)),
     networks: networks.filter(it => it.days > 0).sorted_by(it => it.network[..]),
     passes: @left(@passes, 10),

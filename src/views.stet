@@ -4,7 +4,7 @@ import json { Json }
 import ./allowance { Allowance }
 import ./device { Device }
 import ./evidence { Day, Network }
-import ./home
+import ./home { Home }
 import ./household { Decision, Household }
 import ./policy
 import ./standing { Reason, Status }
@@ -68,7 +68,20 @@ fn of_allowance(allowance: Allowance, limit: Int, now: Moment) -> AllowanceView 
   AllowanceView { left: allowance.left(limit, now), next_at: allowance.next_at(limit, now) }
 }
 
-pub data HomeView { network: Text, since: Moment, source: home.Source }
+pub data PreviousView { network: Text, until: Moment }
+pub data HomeView { network: Text, since: Moment, source: home.Source, previous: PreviousView? }
+pub HomeView is Json { writes_null = true }
+
+fn of_home(current: Home, now: Moment) -> HomeView {
+  HomeView {
+    network: current.network,
+    since: current.since,
+    source: current.source,
+    previous: current.way_back(now)
+      .map(it => PreviousView { network: it.network, until: it.until }),
+  }
+}
+
 pub data NetworkView { network: Text, days: Int, shared_days: Int }
 
 pub data HouseholdView {
@@ -83,11 +96,7 @@ pub HouseholdView is Json { writes_null = true }
 
 pub fn of_household(household: Household, now: Moment) -> HouseholdView {
   HouseholdView {
-    home: household.home.map(it => HomeView {
-      network: it.network,
-      since: it.since,
-      source: it.source,
-    }),
+    home: household.home.map(it => of_home(it, now)),
     devices: household.devices.map((id, device) => of_device(household, id, device, now)),
     networks: busiest_networks(household, evidence.day_of(now)),
     passes: of_allowance(household.passes, policy.passes_per_year, now),

@@ -33,12 +33,16 @@ fn is_noon(page: Reply, path: Str, day: Int) -> Bool {
 test "the TV that never left takes the home back from the cottage, even after a restart" {
   with_server(() => {
     Players { tv, .. } = after_cottage_trips()
+    page = anns_page()
+    expect page.text_at("home.previous.network") == "house"
+    expect is_noon(page, "home.previous.until", 117)
     kill()
     start([])
 
     skip_to(noon(28))
     expect is_allowed_as(tv.watch("house"), "on_home_network")
     expect_home("house", "returned", 28)
+    expect anns_page().json_at("home.previous") == "null"
   })
 }
 
@@ -85,6 +89,7 @@ test "a move can't be taken back after 90 days" {
     skip_to(noon(117) + 1s)  // src/household.tests tries the very moment.
     expect is_refused_as(tv.watch("house"), "not_seen_at_home")
     expect_home("cottage", "moved", 27)
+    expect anns_page().json_at("home.previous") == "null"
   })
 }
 
@@ -95,6 +100,7 @@ test "a move that the subscriber or support has confirmed can't be taken back" {
     skip_to(noon(27) + 1h)
     expect log_in(name).put(path, `{"network":"cottage"}`).status() == 204
     expect_home("cottage", "moved", 27)
+    expect anns_page().json_at("home.previous") == "null"
 
     skip_to(noon(28))
     expect is_refused_as(tv.watch("house"), "not_seen_at_home")
