@@ -468,7 +468,7 @@ pub fn Household.start_watching(
   }
 
   claim if succeeds {
-    @devices[id].last_report?.network == network
+    @report_of(id) == Report { network, at: now }
       and result.reason == entitlement.reason_for(self, @devices[id], now)
       and result.is_protected == (result.is_allowed and wanted is :live(_))
   }
@@ -511,6 +511,12 @@ pub fn Household.check_playback(self, id: Str, on_air: Schedule, now: Moment) ->
   // Nothing else about the household, or the time, can interrupt a live event.
   claim if @playback_of(id) is some(:live(event)) and on_air.has(event) {
     succeeds and result.is_allowed
+  }
+
+  // Nothing else is told to go on, on the word of a report that's a day old.
+  claim if succeeds and result.is_allowed {
+    (@playback_of(id) is some(:live(event)) and on_air.has(event))
+      or (@report_of(id) is some(report) and now - report.at < 24h)
   }
 
   claim if not @devices.has(id) { fails }
@@ -570,7 +576,7 @@ fn Household.record(edit self, id: Str, network: Network, now: Moment) {
     @has_stayed_behind(other) == (other != id and (old self).has_stayed_behind(other))
   }
 
-  claim if succeeds { @devices[id].last_report?.network == network }
+  claim if succeeds { @report_of(id) == Report { network, at: now } }
   claim if succeeds {
     every other: Text, label: Text, day: Int {
       @has_evidence(other, label, day)
