@@ -28,6 +28,7 @@
 7. No other subscriber can see or change my household.
 8. While a move can be taken back, a device that stayed behind can always start at our old home.
 9. No other report moves our home, unless it shows a lasting move.
+10. Only a live event that's on air is told to go on 24 hours or more after the device's last report.
 
 ## Other rules
 - One account is one subscription and one household. Billing, and how many may watch at once, are someone else's job.

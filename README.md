@@ -17,7 +17,7 @@ It listens on 127.0.0.1:8080 and keeps its data in data/. HOST, PORT and DATA ch
 
 ## How it decides
 
-**Evidence** is that a device watched on a network on a given day, and it counts for 60 days. Only starting counts as watching there, and not playing on. A day is *shared* if two or more of the household's devices watched there.
+**Evidence** is that a device watched on a network on a given day, and it counts for 60 days. Only a start counts as watching there, so a player that plays on has to start again every 24 hours. A day is *shared* if two or more of the household's devices watched there.
 
 **The first home** is the first network with 3 shared days, or 7 days of any use.
 
@@ -74,7 +74,14 @@ On a household's page, `home` has `network`, `since`, `source` and `previous`. F
 
 Ten minutes after logging in, `POST /devices` and `DELETE /me` also need `password`.
 
+## For makers of players
+
 Both questions from a device get 200 with `allowed`, `protected`, `status`, `reason` and `explanation`. The player is what stops the picture, so it should ask regularly. It stops on `"allowed": false`, or on a 401, which means that it's been removed. But a refused start refuses only what it asked for, so a live event that's playing goes on. It should keep playing through a 429, a 5xx or a lost connection.
+
+**A player has to report every day.** Once 24 hours have passed since a device's last report, allowed or refused, `GET /playback` answers 409 `report_again`, whatever the device's status. Keep playing, send `POST /playback` with the network that the device is on now, and stop only if that's refused. It's an ordinary start, so it's evidence and may spend a pass.
+- A device that's watching a live event which is still on air never gets this answer. So leave `live_event` out of that start, since an event that has ended gets 404.
+- A player may report sooner. During a live event it has to send `live_event` again, or it has started something else and is no longer protected.
+- A removed device still gets 401, and one that isn't watching 404. Asking saves nothing.
 
 ## What's proved and what's tested
 

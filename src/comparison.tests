@@ -180,10 +180,25 @@ pub fn long_stories() -> List<List<Step>> {
       :watch(:phone, :hotel, none),
       :rest(1),
       :wait(23),
+      :watch(:tablet, :hotel, none),
       :wait(1),
+      :watch(:phone, :hotel, none),
       :send(:revoke(:tablet)),
       :wait(14),
       :wait(1),
+    ],
+    // A report lasts 24 hours, even one that was refused, and a live event needs none until it
+    // ends.
+    settle + [
+      :watch(:tv, :house, :final),
+      :send(:grant(:tablet, 1)),
+      :watch(:tablet, :hotel, none),
+      :wait(23),
+      :wait(2),
+      :watch(:tablet, :hotel, none),
+      :wait(23),
+      :wait(2),
+      :send(:toggle(:final)),
     ],
     // The only device at home is replaced, while another has long been away.
     settle + [

@@ -1,7 +1,7 @@
 // A player has to say where it is every day.
-import server/scenarios { Reply }
+import server/scenarios { Reply, set_disk_fault }
 import ./scenes {
-  Players, anns_page, is_allowed_as, new_support_agent, noon, settled_by_day_0, skip_to,
+  Players, anns_page, is_allowed_as, log_in, new_support_agent, noon, settled_by_day_0, skip_to,
   watch_at_noon, with_server,
 }
 
@@ -19,6 +19,7 @@ test "a phone that plays on at a hotel is asked where it is, and spends a pass" 
     skip_to(noon(2) - 1s)
     expect is_allowed_as(a.check(), "short_trip")
 
+    // src/household.tests tries the very moment.
     for moment in [noon(2) + 1s, noon(3)] {
       skip_to(moment)
       expect is_asked_to_report(a.check())
@@ -35,8 +36,9 @@ test "a TV that plays on at home keeps the home there" {
     Players { tv, a, .. } = settled_by_day_0()
     for day in 1..=25 {
       watch_at_noon([a], "campus", day)
-      if is_asked_to_report(tv.check()) { _ = tv.watch("house") }
-      expect is_allowed_as(tv.check(), "on_home_network")
+      var answer = tv.check()
+      if is_asked_to_report(answer) { answer = tv.watch("house") }
+      expect is_allowed_as(answer, "on_home_network")
     }
 
     expect anns_page().text_at("home.source") == "learned"
@@ -57,5 +59,17 @@ test "a live event needs no report until it ends" {
     expect sam.delete("/events/{final}").status() == 204
     expect is_asked_to_report(tv.check())
     expect is_allowed_as(tv.watch("house"), "on_home_network")
+  })
+}
+
+test "asking saves nothing, and a removed device isn't asked to report" {
+  with_server(() => {
+    Players { tv, a, .. } = settled_by_day_0()
+    skip_to(noon(5))
+    expect log_in("ann").delete("/devices/{a.id}").status() == 204
+    set_disk_fault(:full)
+    expect is_asked_to_report(tv.check()) and a.check().status() == 401
+    expect tv.watch("house").status() == 507
+    expect is_asked_to_report(tv.check())
   })
 }

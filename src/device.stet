@@ -1,5 +1,6 @@
 // One of a household's devices.
 import ./evidence { Network, Trail }
+import ./policy
 
 pub type DeviceName = Text where not it.is_blank() and it.size <= 100
 
@@ -32,4 +33,8 @@ pub fn Device.has_pass(self, now: Moment) -> Bool { @last_pass is some(pass) and
 
 pub fn Device.has_exception(self, now: Moment) -> Bool {
   @exception is some(exception) and now < exception.ends
+}
+
+pub fn Device.has_fresh_report(self, now: Moment) -> Bool {
+  @last_report is some(report) and now - report.at < policy.report_length
 }

@@ -85,6 +85,7 @@ pub type Refusal =
   | no_such_device
   | too_many_devices
   | not_watching
+  | report_again
   | no_passes_left
   | has_pass
   | unused_network
@@ -520,7 +521,15 @@ pub fn Household.check_playback(self, id: Str, on_air: Schedule, now: Moment) ->
   }
 
   claim if not @devices.has(id) { fails }
-  claim succeeds == (@playback_of(id) is not none)
+  claim if @devices.has(id) and @playback_of(id) is none { fails :not_watching }
+  claim if @playback_of(id) is some(watching) {
+    if (watching is :live(event) and on_air.has(event))
+        or (@report_of(id) is some(report) and now - report.at < 24h) {
+      succeeds
+    } else {
+      fails :report_again
+    }
+  }
 
   // Only a live event that's still on air is protected. Anything else stops once the device is
   // outside, and not before.
@@ -538,6 +547,7 @@ pub fn Household.check_playback(self, id: Str, on_air: Schedule, now: Moment) ->
   device = @device(id)
   playback = device.playback else fail Refusal.not_watching
   is_protected = playback is :live(event) and on_air.has(event)
+  if not is_protected and not device.has_fresh_report(now) { fail Refusal.report_again }
   reason = @standing(device, now)
   Decision { is_allowed: is_protected or reason.status is not :outside, is_protected, reason }
 }

@@ -122,6 +122,7 @@ test "a longer trip gets one pass, which lasts 21 days" {
   household.stay(["phone"], "hotel", 3, 10)
   expect household.watch("phone", "beach", 11) == :travel_pass
   expect household.passes_left(on(11)) == 9
+  _ = household.start_watching("phone", "beach", :on_demand, on(24) - 1h)
   expect household.check_playback("phone", Schedule(), on(24) - 1ms).is_allowed
   expect household.check_playback("phone", Schedule(), on(24)).reason == :pass_expired
   expect household.watch("phone", "beach", 24) == :pass_expired
@@ -379,6 +380,26 @@ test "the subscriber can give an outside device a pass, one at a time" {
   expect household.issue_pass("friend", on(210)) fails :no_passes_left
 }
 
+// ## Reporting daily
+
+test "a report lasts less than 24 hours, whatever the device's status" {
+  (id, network) = each(("tv", "house"), ("phone", "hotel"), ("friend", "hotel"))
+  var household = settled()
+  _ = household.watch(id, "house", if id == "friend" { -70 } else { 0 })
+  is_allowed = household.start_watching(id, network, :on_demand, on(1)).is_allowed
+  expect is_allowed == (id != "friend")
+  expect household.check_playback(id, Schedule(), on(2) - 1ms).is_allowed == is_allowed
+  expect household.check_playback(id, Schedule(), on(2)) fails :report_again
+}
+
+test "a device that isn't watching, or has been removed, isn't asked to report" {
+  var household = settled()
+  household.stop_watching("tv")
+  household.remove_device("phone")
+  expect household.check_playback("tv", Schedule(), on(5)) fails :not_watching
+  expect household.check_playback("phone", Schedule(), on(5)) fails :no_such_device
+}
+
 // ## Live events
 
 fn final_on_air() -> Schedule {
@@ -387,15 +408,20 @@ fn final_on_air() -> Schedule {
   on_air
 }
 
-test "a move doesn't interrupt a live event at the old home, but does stop anything else" {
+test "a move doesn't interrupt a live event at the old home, but anything else has to report" {
   wanted = each(Playback.on_demand, Playback.live("final"))
   var household = settled()
   expect household.start_watching("friend", "house", wanted, on(0)).is_allowed
   household.stay(["tv", "phone"], "flat", 1, 21)
 
-  decision = household.check_playback("friend", final_on_air(), on(21))
-  expect decision.reason.status == :outside and decision.is_allowed == (wanted != :on_demand)
-  expect not household.check_playback("friend", Schedule(), on(21)).is_allowed
+  if wanted is :on_demand {
+    expect household.check_playback("friend", final_on_air(), on(21)) fails :report_again
+  } else {
+    decision = household.check_playback("friend", final_on_air(), on(21))
+    expect decision.reason.status == :outside and decision.is_allowed
+  }
+
+  expect household.check_playback("friend", Schedule(), on(21)) fails :report_again
 }
 
 test "a live event is no way in for a device that's outside" {

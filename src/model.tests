@@ -197,6 +197,8 @@ fn Model.check(self, gadget: Gadget) -> Answer {
   watching = @owned[Int(gadget)].watching else return :refused("not_watching")
   (status, reason) = @standing(gadget)
   protected = watching is :live(_)
+  (_, reported_at) = @owned[Int(gadget)].last_report else panic("it started without a report")
+  if @now - reported_at >= day and not protected { return :refused("report_again") }
   :told(Told { allowed: protected or status != "outside", protected, status, reason })
 }
 

@@ -27,6 +27,9 @@ pub const time_to_take_back = 24h * 90
 // A device needs no pass until this many days after the last day that it watched at home.
 pub const short_trip_days = 2
 
+// Playback goes on for this long after a report, unless it's a live event.
+pub const report_length = 24h
+
 pub const year = 24h * 365
 pub const pass_length = 24h * 21
 

@@ -6,6 +6,8 @@ pub fn to_error(refusal: Refusal) -> error.Error {
   match refusal {
     :no_such_device => error.not_found("There's no such device.")
     :not_watching => error.new(404, "This device isn't watching anything.", code: "not_watching")
+    :report_again =>
+      error.conflict("Start watching again, to say where this device is.", code: "report_again")
     :no_passes_left =>
       error.conflict("All of the year's travel passes are used.", code: "no_passes_left")
     :has_pass => error.conflict("This device already has a travel pass.", code: "has_pass")

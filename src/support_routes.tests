@@ -1,4 +1,4 @@
-import server/scenarios
+import server/scenarios { move_clock }
 import ./scenes { new_player, new_support_agent, settled_family, skip_days, with_server }
 
 with scenarios
@@ -19,7 +19,9 @@ test "an exception lets an outside device watch until it ends, and spends no pas
     expect ann.owner.get("/household").text_at("devices.2.exception.note") == "In hospital"
     expect sam.get("/support/ann").int_at("passes.left") == 10
 
-    skip_days(1)
+    move_clock(23h)
+    expect tablet.watch("hospital").text_at("reason") == "support_exception"
+    move_clock(1h)
     expect tablet.check().json_at("allowed") == "false"
     expect sam.delete(path).text_at("error") == "no_exception"
   })
