@@ -36,7 +36,7 @@ pub spec fn is_outside(household: Household, device: Device, network: Str?, now:
 pub spec fn takes_home_back(household: Household, id: Str, network: Str, now: Moment) -> Bool {
   household.home is some(home)
     and home.previous == network
-    and now < home.since + 24h * 90
+    and now - home.since < 24h * 90
     and household.has_stayed_behind(id)
 }
 

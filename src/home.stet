@@ -13,8 +13,8 @@ pub data Home { network: Network, since: Moment, source: Source, previous: Netwo
 pub data WayBack { network: Network, until: Moment }
 
 pub fn Home.way_back(self, now: Moment) -> WayBack? {
-  until = @since + policy.time_to_take_back
-  if now < until { WayBack { network: try @previous, until } } else { none }
+  if now - @since >= policy.time_to_take_back { return none }
+  WayBack { network: try @previous, until: @since + policy.time_to_take_back }
 }
 
 // The home that's learned or moved to when a report makes `network` the home in place of `was`.

@@ -635,6 +635,17 @@ fn Household.infer_home(edit self, id: Str, network: Network, now: Moment) {
       and evidence.day_of(was.since) <= evidence.day_of(now) - 21
       and was.has_say(old @devices, id, evidence.day_of(now))
       and was.was_left_weeks_ago(old @devices, network, evidence.day_of(now))
+      and was.network != network
+  }
+
+  claim every other: Text { @keeps_device(old self, other) }
+  claim every other: Text {
+    @has_stayed_behind(other)
+      == if (old @home) is some(was) and @home != was {
+        (old self).report_of(other)?.network == was.network
+      } else {
+        (old self).has_stayed_behind(other)
+      }
   }
 
   today = evidence.day_of(now)
@@ -651,6 +662,11 @@ fn Household.infer_home(edit self, id: Str, network: Network, now: Moment) {
 }
 
 fn Household.leave_behind(edit self, old_home: Str) {
+  claim every id: Text { @keeps_device(old self, id) }
+  claim every id: Text {
+    @has_stayed_behind(id) == (@report_of(id)?.network == old_home)
+  }
+
   for _, edit device in @devices {
     device.has_stayed_behind = device.last_report?.network == old_home
   }

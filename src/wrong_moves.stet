@@ -31,6 +31,8 @@ pub fn a_device_that_never_left_can_start(
   if new_home == old_home or new_home.source is not :moved { return true }
 
   for other in others {
+    invariant household.home == new_home and household.has_stayed_behind(back.id)
+
     if other.id == back.id { continue }
     _ = other.send(edit household) catch _ { return true }
     if household.home != new_home { return true }
