@@ -1,22 +1,7 @@
 # Notes
 
 ## Open questions
-- **The spec gives no numbers.** Every length of time and every allowance is our own guess at a fair policy. They're in src/policy.stet. The claims and the model repeat them on purpose, so change those too.
-- **Who vouches for a network label?** We take a device's word for it. A tampered player that sends the home's label from elsewhere counts as home, and one that never repeats a label keeps its household learning, as does removing and adding the devices every two days. So labels should be made where a subscriber can't forge them.
-- **Whose day is a day?** We use UTC, so in some time zones one evening can count as two days.
-- **Should a move give passes back?** Today it doesn't, so a move or a new router can cost each device a pass, unless the subscriber corrects the home within two days.
-- **Should a move with all new devices be let in sooner?** They're refused until the move is recognized, unless the subscriber corrects the home or gives them passes. That takes 21 days if the old devices are removed, and 60 if they aren't. If just one old phone comes along, it has to watch there on 14 days, since new devices don't count.
-- **Should a removed device's last day at home still delay a move?** Today it does, for 21 days, or replacing the only TV could hand the home to a phone that's away. So removing someone who stayed on at the old home doesn't move it at once, though a correction does.
-- **Should the subscriber have to confirm a move?** Today they don't, and after a wrong one the TV at home is refused until they spend a correction. These come close to breaking rule 4, and each moves the home if nobody starts watching there for 21 days:
-  - two trips to one cottage, such as a night and then six days three weeks later
-  - daily use elsewhere of a relative's tablet that has visited once, or after 60 such days, of one that never has
-  - a student's phone on campus, even while the TV at home plays on without a new start, which is then stopped.
-- **Should a slow move be refused?** Someone who lives alone and watches every third day is refused from day 24, when their pass ends, until day 42, unless they correct the home.
-- **Should playing on spend a pass?** Only a start does. A device that starts on a short trip and never starts again goes on as `pass_available` for up to 57 days, and one that started at home goes on for ever. We could have players report again every few hours.
-- **Should a live event have a longest length?** It has no planned end, so one that staff forget lets its viewers watch it anywhere for ever. On the other hand, an outside device that stops at half time can't come back.
-- **Should a pass that's given on the day of leaving be renewed?** Evidence has no time of day, so the device counts as having been home since, and spends a second pass 21 days later.
-- **Should a device at home start when nothing can be saved?** On a full disk it gets 507, despite rule 5, and so does a rejoin. Whatever is playing goes on.
-- **Should the last admin be able to delete their account?** They can, and it then takes a restart with a new ADMIN_NAME to get another.
+None.
 
 ## Rules that must always hold
 1. A live event that I'm already watching is never cut off because my status changed.
@@ -31,19 +16,34 @@
 10. Only a live event that's on air is told to go on 24 hours or more after the device's last report.
 
 ## Other rules
+- The spec gives no numbers, so ours are in src/policy.stet. The claims and the model repeat them on purpose, so change those too.
+- A day is a day in UTC, so in some time zones one evening can count as two.
 - One account is one subscription and one household. Billing, and how many may watch at once, are someone else's job.
 - A household has at most 20 devices. A label has 1 to 64 bytes, a device's name 100, an event's title 200 and an exception's note 500.
-- A refused report is still evidence. A report for an event that isn't on air gets 404, and isn't.
+- We take a device's word for its label, so labels should be made where a subscriber can't forge them. A tampered player that sends the home's label from elsewhere counts as home. One that never repeats a label keeps its household learning, as does removing and adding the devices every two days.
+- A refused report is still evidence. A start for an event that isn't on air gets 404, and isn't a report at all.
 - Only a device's first 8 networks of a day are evidence, but the home always is, even in the report that makes it the home. A correction doesn't bring back a report that wasn't kept.
 - Removing a device deletes its evidence, its pass and its exception. The pass stays spent, and the date on which it last watched at home is kept. Removing every device before there's a home starts the learning again.
+- A removed device's last day at home delays a move for 21 days, or replacing the only TV could hand the home to a phone that's away. So removing someone who stayed on at the old home doesn't move it at once, though a correction does.
 - A device can't be given a pass while it has one, and coming home doesn't end or refund it.
+- Evidence has no time of day. So a device that's given a pass on the day that it leaves counts as having been home since, and spends a second pass 21 days later.
+- A move gives no passes back. So a move or a new router can cost each device a pass, unless the subscriber corrects the home within two days.
+- A household that moves with all new devices is refused until the move is recognized, unless the subscriber corrects the home or gives them passes. That takes 21 days if the old devices are removed, and 60 if they aren't. If just one old phone comes along, it has to watch there on 14 days, since new devices don't count.
+- Someone who moves alone and watches every third day is refused from day 24, when their pass ends, until day 42, unless they correct the home.
+- A move needn't be confirmed. If nobody starts watching at home for 21 days, each of these moves it:
+  - a month's holiday, or two trips to one cottage, such as a night and then six days three weeks later
+  - daily use elsewhere of a relative's tablet that has visited once, or after 60 such days, of one that never has
+  - a student's phone on campus, even if the TV at home plays one live event all that time.
+- A device stays behind however long ago it last reported the old home.
 - The home can be set only to a network that a device last reported, or has used in the last 60 days.
 - A move that was made before moves could be taken back can't be.
 - A change of home by the subscriber or by support, or a revoked exception, doesn't interrupt a live event either. Deleting the account does.
-- A live event is protected until staff end it, and its viewers then go by their status.
-- A device that's told to stop keeps its playback, and may go on if its status recovers.
+- A live event has no longest length. It's protected until staff end it, so one that they forget lets its viewers watch it anywhere for ever. An outside device that stops at half time can't come back.
+- A device that's told to stop keeps its playback, and may go on if its status recovers within 24 hours of its last report.
+- On a full disk every start gets 507, even at home, despite rules 5 and 8, and so does a rejoin. Whatever is playing goes on, since a player that's asked to report again keeps playing through a 507.
 - Staff can't act as support for their own household, or add or remove anyone's devices. An exception outlasts the dismissal of whoever granted it, and the subscriber can read its note.
+- The last admin can delete their account, and it then takes a restart with a new ADMIN_NAME to get another.
 - A new password leaves devices signed in.
 - A device may start or stop 60 times a minute, and a subscriber may add a device or correct the home as often. Each device may have 8 requests open at once, and each person 64. More get 429, and no caller can use up another's share.
 - A household's page lists its 50 busiest networks of the last 60 days.
-- If the clock jumps ahead, a household's next report forgets the evidence that then looks too old, and putting the clock right doesn't restore it.
+- If the clock jumps ahead, a household's next report forgets the evidence that then looks too old, and putting the clock right doesn't restore it. A report or a move that was dated ahead keeps that date, and its 24 hours or 90 days run from then.

@@ -112,4 +112,4 @@ The proofs are about calls that return. A start, a rejoin or a removal has to be
 - The limits on devices, labels and requests, and that one caller can't use up another's.
 - Races, crashes and a full disk.
 
-Start reading at src/household.stet. src/policy.stet has the numbers, and NOTES.md has the open questions and the smaller rules.
+Start reading at src/household.stet. src/policy.stet has the numbers, and NOTES.md has the smaller rules and the known limits.
