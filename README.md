@@ -88,17 +88,19 @@ Both questions from a device get 200 with `allowed`, `protected`, `status`, `rea
 **Proved of the functions that decide,** for any household and any time:
 - A device that's watching a live event which is still on air is always told to go on, and may always rejoin it. Nothing else is protected. Only its own start or stop, or its removal, changes what it's watching, and a refused start doesn't.
 - A removed device is refused, even during a live event.
-- A device's status and reason are those in the table above. Playback that isn't protected is told to stop when the device is outside, and only then.
+- A device's status and reason are those in the table above. Playback that isn't protected gets `report_again` if and only if the device's last report is 24 hours old or more. Until then it's told to stop when the device is outside, and only then. Every start, allowed or refused, is a report.
 - A device that reports the home network is allowed to start, and so is any device until there's a home. Anywhere else, it's allowed if and only if it's rejoining its live event, or before that report it had an unexpired pass or exception, had been at home in the last three days, or was due a pass.
 - A report spends a pass if and only if the device is due one, as in the table's last row. A device that has never been home gets none that way.
 - Every pass lasts 21 days and is counted. No 365 days have more than 10 passes or 2 corrections, even if the clock is reset. Within those limits, the subscriber can always give a pass to a device that has none, or correct the home to a network that's in use.
 - A report can add only one fact to the evidence: this device, this network, today in UTC. It does add that for the home, or if the device has used fewer than 8 networks that day, and it keeps all the evidence from the last 60 days. Nothing else changes a device's evidence, except its removal. A network's tally counts each day once, and counts it as shared only if two devices were there.
-- Only a report, a correction or support changes the home. A report never moves it if it was chosen in the last 21 days, or if anyone started watching there in them, even on a device that has been removed. There's only ever one home, since a household has one field for it.
-- No single trip of under 21 days moves the home. A move takes a resident's report from the new network, and a resident's evidence there from 20 or more days earlier. If there are no residents, any device will do.
+- Only a report, a correction or support changes the home. Unless it takes a move back, a report never moves it if it was chosen in the last 21 days, or if anyone started watching there in them, even on a device that has been removed. There's only ever one home, since a household has one field for it.
+- Apart from taking a move back, no single trip of under 21 days moves the home. A move takes a resident's report from the new network, and a resident's evidence there from 20 or more days earlier. If there are no residents, any device will do.
+- A report takes a move back if and only if it's from the old home, by a device that stayed behind, within the 90 days. It's allowed, and spends no pass or correction. The devices that stay behind are exactly those that last reported the old home, and only its own report, its removal or another move changes that for a device. Whatever other devices report, such a device can start at the old home, unless the home has changed again (src/wrong_moves.stet).
+- Only a move leaves an old home to go back to. Naming the current home forgets that old home, and changes nothing else about the home or the corrections.
 
 **Proved for every route,** and also checked on each write (src/state.stet):
 - Only the subscriber, their devices and staff change a household. Only the subscriber adds or removes a device, and only a device changes its playback.
-- The home changes only to a network that the calling device has reported, or by the subscriber's using up a correction, or by staff in someone else's household.
+- The home changes only to a network that the calling device has reported, or by the subscriber's using up a correction, or by staff in someone else's household. A home that has moved names the one before it, and the subscriber or staff can also confirm it.
 - No pass goes uncounted, and the numbers of passes and corrections ever spent never fall, unless the subscriber deletes the whole household.
 - Only staff change live events, and exceptions other than their own.
 
@@ -107,7 +109,7 @@ Both questions from a device get 200 with `allowed`, `protected`, `status`, `rea
 The proofs are about calls that return. A start, a rejoin or a removal has to be saved, so it can still fail if the disk is full, and a start can get 429. The proofs trust the server library to store rows, and to say who is calling and whose device a key is.
 
 **Only tested:**
-- That the routes pass those functions the right values, and save and send their answers, including the household's page. And that a home is learned and a move is recognized exactly when they should be. The household's functions and the running routes are both compared with a plain model (src/model.tests), which has live events, exceptions, corrections, support's changes, reasons and times to the hour.
+- That the routes pass those functions the right values, and save and send their answers, including the household's page and its `previous`. And that a home is learned and a move is recognized exactly when they should be. The household's functions and the running routes are both compared with a plain model (src/model.tests), which has live events, moves that are taken back, daily reports, exceptions, corrections, support's changes, reasons and times to the hour.
 - That each caller reaches the right household, and that no reply to another subscriber, their device or a stranger depends on a household's devices, labels, playback, home, passes or support's notes.
 - The limits on devices, labels and requests, and that one caller can't use up another's.
 - Races, crashes and a full disk.
