@@ -14,6 +14,9 @@ None.
 8. While a move can be taken back, a device that stayed behind can always start at our old home.
 9. No other report moves our home, unless it shows a lasting move.
 10. Only a live event that's on air is told to go on 24 hours or more after the device's last report.
+11. A second place never becomes a second home. It lets a device watch only there, and only if it's a member, or is the one kept device and a member has been there in the last 14 days.
+12. Our home is never also a second place, and no report makes a second place the home.
+13. I never make more than 3 place changes in any 365 days.
 
 ## Other rules
 - The spec gives no numbers, so ours are in src/policy.stet. The claims and the model repeat them on purpose, so change those too.
@@ -22,28 +25,33 @@ None.
 - A household has at most 20 devices. A label has 1 to 64 bytes, a device's name 100, an event's title 200 and an exception's note 500.
 - We take a device's word for its label, so labels should be made where a subscriber can't forge them. A tampered player that sends the home's label from elsewhere counts as home. One that never repeats a label keeps its household learning, as does removing and adding the devices every two days.
 - A refused report is still evidence. A start for an event that isn't on air gets 404, and isn't a report at all.
-- Only a device's first 8 networks of a day are evidence, but the home always is, even in the report that makes it the home. A correction doesn't bring back a report that wasn't kept.
-- Removing a device deletes its evidence, its pass and its exception. The pass stays spent, and the date on which it last watched at home is kept. Removing every device before there's a home starts the learning again.
+- Only a device's first 8 networks of a day are evidence, but the home always is, even in the report that makes it the home. A second place isn't, so a member's ninth network of the day does nothing for a kept device. A correction doesn't bring back a report that wasn't kept.
+- Removing a device deletes its evidence, its membership, its pass and its exception. The pass stays spent, and the date on which it last watched at home is kept. Removing every device before there's a home starts the learning again.
 - A removed device's last day at home delays a move for 21 days, or replacing the only TV could hand the home to a phone that's away. So removing someone who stayed on at the old home doesn't move it at once, though a correction does.
 - A device can't be given a pass while it has one, and coming home doesn't end or refund it.
 - Evidence has no time of day. So a device that's given a pass on the day that it leaves counts as having been home since, and spends a second pass 21 days later.
 - A move gives no passes back. So a move or a new router can cost each device a pass, unless the subscriber corrects the home within two days.
 - A household that moves with all new devices is refused until the move is recognized, unless the subscriber corrects the home or gives them passes. That takes 21 days if the old devices are removed, and 60 if they aren't. If just one old phone comes along, it has to watch there on 14 days, since new devices don't count.
 - Someone who moves alone and watches every third day is refused from day 24, when their pass ends, until day 42, unless they correct the home.
-- A move needn't be confirmed. If nobody starts watching at home for 21 days, each of these moves it:
+- A move needn't be confirmed. If nobody starts watching at home for 21 days, each of these moves it, unless it's at a second place:
   - a month's holiday, or two trips to one cottage, such as a night and then six days three weeks later
   - daily use elsewhere of a relative's tablet that has visited once, or after 60 such days, of one that never has
   - a student's phone on campus, even if the TV at home plays one live event all that time.
 - A device stays behind however long ago it last reported the old home.
 - The home can be set only to a network that a device last reported, or has used in the last 60 days.
 - A move that was made before moves could be taken back can't be.
-- A change of home by the subscriber or by support, or a revoked exception, doesn't interrupt a live event either. Deleting the account does.
+- A request for a place gets its 404s before any 409. Sending a place again just as it is costs nothing.
+- One device may be kept at both places. Changing a place's device takes effect at once, so devices can take turns at being the kept one.
+- A member's visit counts for a kept device even if it was refused, or came before the place was named or before the visitor was a member.
+- Evidence from a second place counts toward a move once the place is deleted or replaced. So if nobody has watched at home for 21 days, the next report from there can move the home.
+- A device that was there before memberships were kept goes by its evidence from the home, and from the old home before a move that hasn't been confirmed. Nothing says which other networks were once the home, and evidence that had been forgotten is gone.
+- A change of home or of a place by the subscriber or by support, or a revoked exception, doesn't interrupt a live event either. Deleting the account does.
 - A live event has no longest length. It's protected until staff end it, so one that they forget lets its viewers watch it anywhere for ever. An outside device that stops at half time can't come back.
 - A device that's told to stop keeps its playback, and may go on if its status recovers within 24 hours of its last report.
 - On a full disk every start gets 507, even at home, despite rules 5 and 8, and so does a rejoin. Whatever is playing goes on, since a player that's asked to report again keeps playing through a 507.
 - Staff can't act as support for their own household, or add or remove anyone's devices. An exception outlasts the dismissal of whoever granted it, and the subscriber can read its note.
 - The last admin can delete their account, and it then takes a restart with a new ADMIN_NAME to get another.
 - A new password leaves devices signed in.
-- A device may start or stop 60 times a minute, and a subscriber may add a device or correct the home as often. Each device may have 8 requests open at once, and each person 64. More get 429, and no caller can use up another's share.
+- A device may start or stop 60 times a minute, and a subscriber may add a device, correct the home or set a place as often. Each device may have 8 requests open at once, and each person 64. More get 429, and no caller can use up another's share.
 - A household's page lists its 50 busiest networks of the last 60 days.
-- If the clock jumps ahead, a household's next report forgets the evidence that then looks too old, and putting the clock right doesn't restore it. A report or a move that was dated ahead keeps that date, and its 24 hours or 90 days run from then.
+- If the clock jumps ahead, a household's next report forgets the evidence that then looks too old, and putting the clock right doesn't restore it. A report, a move or a day at home that was dated ahead keeps that date, and its 24 hours, 90 days or 120 days of membership run from then.
