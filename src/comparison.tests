@@ -107,6 +107,7 @@ fn device_row_of(device: json.Node) -> DeviceRow {
     pass_ends: hour_of(device.at("pass_ends_at")),
     exception_ends: hour_of(device.at("exception").at("ends_at")),
     is_live: device.at("live_event").opt_text() is not none,
+    member_until: hour_of(device.at("member_until")),
   }
 }
 
@@ -250,5 +251,7 @@ pub fn long_stories() -> List<List<Step>> {
       :send(:set_home(:hotel)),
       :watch(:tablet, :house, none),
     ],
+    // A membership ends at midnight, long after the evidence for it has been forgotten.
+    settle + [:leave(3), :watch(:tablet, :hotel, none), :rest(29), :wait(14), :wait(1)],
   ]
 }

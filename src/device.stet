@@ -1,5 +1,5 @@
 // One of a household's devices.
-import ./evidence { Network, Trail }
+import ./evidence { Day, Network, Trail }
 import ./policy
 
 pub type DeviceName = Text where not it.is_blank() and it.size <= 100
@@ -27,6 +27,9 @@ pub data Device {
 
   // Its last report was from the old home when the home last moved, and it hasn't reported since.
   has_stayed_behind: Bool = false,
+
+  // Its latest day at any of the household's homes. Membership outlasts both evidence and homes.
+  last_day_at_home: Day? = none,
 }
 
 pub fn Device.has_pass(self, now: Moment) -> Bool { @last_pass is some(pass) and now < pass.ends }
@@ -37,4 +40,15 @@ pub fn Device.has_exception(self, now: Moment) -> Bool {
 
 pub fn Device.has_fresh_report(self, now: Moment) -> Bool {
   @last_report is some(report) and now - report.at < policy.report_length
+}
+
+// The first day on which it's no longer a member, or none if it isn't one today.
+pub fn Device.member_until(self, today: Day) -> Int? {
+  end = (try @last_day_at_home) + policy.membership_days
+  if today < end { end } else { none }
+}
+
+// This never shortens a membership.
+pub fn Device.count_day_at_home(edit self, day: Day) {
+  @last_day_at_home = max(day, @last_day_at_home else day)
 }

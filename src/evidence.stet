@@ -16,6 +16,8 @@ pub fn day_of(moment: Moment) -> Day {
   time.date(moment).day_number()
 }
 
+pub fn start_of(day: Int) -> Moment { Moment.epoch() + 24h * day }
+
 // The oldest day whose evidence still counts.
 pub fn first_counted_day(today: Day) -> Int { today - policy.evidence_days + 1 }
 

@@ -44,6 +44,7 @@ pub type Household {
     correct_home,
     set_home_by_support,
     confirm_home,
+    change_home,
   ] { @home == old @home }
   // Only support, or the device's removal, changes a device's exception.
   claim every method except [grant_exception, revoke_exception, remove_device] {
@@ -287,7 +288,7 @@ pub fn Household.correct_home(edit self, network: Network, now: Moment) {
   if @home?.network == network { return @confirm_home() }
   @check_is_used(network, now)
   if not @corrections.spend(policy.corrections_per_year, now) { fail Refusal.no_corrections_left }
-  @home = Home { network, since: now, source: :subscriber }
+  @change_home(Home { network, since: now, source: :subscriber })
 }
 
 pub fn Household.set_home_by_support(edit self, network: Network, now: Moment) {
@@ -302,7 +303,19 @@ pub fn Household.set_home_by_support(edit self, network: Network, now: Moment) {
 
   if @home?.network == network { return @confirm_home() }
   @check_is_used(network, now)
-  @home = Home { network, since: now, source: :support }
+  @change_home(Home { network, since: now, source: :support })
+}
+
+// Every new home is set here. Its last 60 days of evidence count as days at home.
+fn Household.change_home(edit self, take new_home: Home) {
+  today = evidence.day_of(new_home.since)
+  for _, edit device in @devices {
+    if device.trail.last_day_on(new_home.network, today) is some(day) {
+      device.count_day_at_home(day)
+    }
+  }
+
+  @home = new_home
 }
 
 // A move that's been confirmed can't be taken back.
@@ -480,7 +493,7 @@ pub fn Household.start_watching(
 
   @record(id, network, now)
   if is_returning {
-    @home = Home { network, since: now, source: :returned }
+    @change_home(Home { network, since: now, source: :returned })
   } else {
     @infer_home(id, network, now)
   }
@@ -624,6 +637,7 @@ fn Household.record_day_at_home(edit self, id: Str, network: Network, now: Momen
 
   edit device = @devices.get(id) else fail Refusal.no_such_device
   device.trail.add(network, evidence.day_of(now))
+  device.count_day_at_home(evidence.day_of(now))
 }
 
 // Only the network that was just reported has gained evidence, so there's never a tie to break.
@@ -654,10 +668,10 @@ fn Household.infer_home(edit self, id: Str, network: Network, now: Moment) {
         and current.has_moved_to(@devices, @removed_device_home_day, id, network, today) {
       previous = copy current.network
       @leave_behind(previous)
-      @home = Home { network, since: now, source: :moved, previous }
+      @change_home(Home { network, since: now, source: :moved, previous })
     }
   } else if home.is_first_home(@devices, network, today) {
-    @home = Home { network, since: now, source: :learned }
+    @change_home(Home { network, since: now, source: :learned })
   }
 }
 

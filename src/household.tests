@@ -380,6 +380,59 @@ test "the subscriber can give an outside device a pass, one at a time" {
   expect household.issue_pass("friend", on(210)) fails :no_passes_left
 }
 
+// ## Membership
+
+// The day on which the device's membership ends, as of `day`.
+fn Household.membership_end(self, id: Str, day: Int) -> Int? {
+  @device(id).member_until(evidence.day_of(on(day))).map(end => end - evidence.day_of(on(0)))
+}
+
+test "a device is a member for 120 days, including its last at home" {
+  var household = settled()
+  _ = (household.watch("phone", "hotel", 100), household.watch("friend", "hotel", 100))
+  expect household.membership_end("phone", 119) == 120
+  expect household.membership_end("phone", 120) is none
+  expect household.membership_end("friend", 100) is none
+}
+
+test "nobody is a member until there's a home, whose earlier evidence then counts" {
+  var household = with_devices(["tv", "phone"])
+  _ = household.watch("phone", "house", 0)
+  household.stay(["tv"], "house", 1, 5)
+  expect household.membership_end("phone", 5) is none
+  _ = household.watch("tv", "house", 6)
+  expect household.membership_end("phone", 6) == 120 and household.membership_end("tv", 6) == 126
+}
+
+test "only a new home's last 60 days count, even if older evidence hasn't been forgotten" {
+  (day, is_by_support) = (each(60, 61), each(false, true))
+  var household = settled()
+  _ = household.watch("friend", "flat", 1)
+  if is_by_support {
+    household.set_home_by_support("flat", on(day))
+  } else {
+    household.correct_home("flat", on(day))
+  }
+
+  expect household.membership_end("friend", day) == if day == 60 { some(121) } else { none }
+}
+
+test "a new home where a device was longer ago doesn't shorten its membership" {
+  var household = settled()
+  _ = (household.watch("phone", "flat", 1), household.watch("phone", "house", 9))
+  household.correct_home("flat", on(10))
+  expect household.membership_end("phone", 10) == 129 and household.membership_end("tv", 10) == 120
+}
+
+test "taking a move back counts the days at the old home in between" {
+  var household = wrongly_moved()
+  _ = household.watch("friend", "house", 22)
+  expect household.membership_end("friend", 22) is none
+  _ = household.watch("tv", "house", 30)
+  expect household.membership_end("friend", 30) == 142
+  expect household.membership_end("phone", 30) == 141
+}
+
 // ## Reporting daily
 
 test "a report lasts less than 24 hours, whatever the device's status" {

@@ -42,6 +42,7 @@ pub data DeviceRow {
   pass_ends: Int?,
   exception_ends: Int?,
   is_live: Bool,
+  member_until: Int?,
 }
 
 data Seen { gadget: Gadget, place: Place, day: Int }
@@ -63,6 +64,7 @@ pub type Model {
   pub now: Int,
   seen: List<Seen> = [],
   seen_by_removed: List<Seen> = [],
+  seen_at_home: List<Seen> = [],                        // what has ever counted toward a membership
   owned: List<Owned> = [Owned {}, Owned {}, Owned {}],  // in the order of `Gadget`
   home: Chosen? = none,
   move: Move? = none,  // only if it's the latest change of home
@@ -136,6 +138,16 @@ fn Model.has_exception(self, gadget: Gadget) -> Bool {
   @owned[Int(gadget)].exception_ends is some(ends) and @now < ends
 }
 
+fn Model.member_until(self, gadget: Gadget) -> Int? {
+  days = @seen_at_home.filter(it => it.gadget == gadget and @today() - it.day < 120)
+  days.map(it => (it.day + 120) * day).max()
+}
+
+fn Model.count_evidence_at_home(edit self) {
+  home = @home else return
+  for seen in @recent(home.network) { _ = @seen_at_home.push_unique(seen) }
+}
+
 // Returns the device's status and its reason.
 fn Model.standing(self, gadget: Gadget) -> (Text, Text) {
   owned = @owned[Int(gadget)]
@@ -185,6 +197,7 @@ fn Model.watch(edit self, gadget: Gadget, place: Place, show: Show?) -> Answer {
   }
 
   @no_longer_behind(gadget)
+  @count_evidence_at_home()
 
   if @standing(gadget).1 == "pass_available" { _ = @give_pass(gadget) }
   (status, reason) = @standing(gadget)
@@ -217,6 +230,7 @@ fn Model.choose_home(edit self, place: Place, source: Str) -> Answer {
 
   @home = Chosen { network: place.name, since: @now, source }
   @move = none
+  @count_evidence_at_home()
   :done
 }
 
@@ -236,6 +250,7 @@ pub fn Model.answer(edit self, request: Request) -> Answer {
     :replace(gadget) => {
       @seen_by_removed += @seen.filter(it => it.gadget == gadget)
       @seen.retain(it => it.gadget != gadget)
+      @seen_at_home.retain(it => it.gadget != gadget)
       @owned[Int(gadget)] = Owned {}
       @no_longer_behind(gadget)
     }
@@ -263,6 +278,7 @@ fn Model.row_of(self, gadget: Gadget) -> DeviceRow {
     pass_ends: owned.pass_starts.map(starts => starts + 21 * day),
     exception_ends: owned.exception_ends,
     is_live: owned.watching is some(:live(_) | :ended),
+    member_until: @member_until(gadget),
   }
 }
 

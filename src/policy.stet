@@ -39,4 +39,7 @@ pub const passes_per_year = 10
 // Without a limit, two homes could take turns.
 pub const corrections_per_year = 2
 
+// A device is a member for this many days, including the last on which it watched at home.
+pub const membership_days = 120
+
 pub const max_exception_days = 365

@@ -41,6 +41,7 @@ pub data DeviceView {
   pass_ends_at: Moment?,
   exception: ExceptionView?,
   live_event: Text?,  // the one that it started last, unless it has stopped
+  member_until: Moment?,
 }
 
 pub DeviceView is Json { writes_null = true }
@@ -58,6 +59,7 @@ fn of_device(household: Household, id: Str, device: Device, now: Moment) -> Devi
     pass_ends_at: device.last_pass?.ends,
     exception: device.exception.map(it => ExceptionView { ends_at: it.ends, note: it.note }),
     live_event: if device.playback is some(:live(event)) { event } else { none },
+    member_until: device.member_until(evidence.day_of(now)).map(day => evidence.start_of(day)),
   }
 }
 
