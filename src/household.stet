@@ -5,6 +5,7 @@ import ./device { Device, DeviceName, Exception, Pass, Playback, Report }
 import ./entitlement
 import ./evidence { Day, Network }
 import ./home { Home }
+import ./old_rows { HouseholdV1 }
 import ./policy
 import ./schedule { Schedule }
 import ./standing { Reason, Whereabouts }
@@ -80,7 +81,19 @@ pub type Household {
     }
   }
 
-pub Household is store.Row, Equal
+pub Household is Equal
+
+pub Household is store.Row {
+  version = 2
+  fn upgrade(take old: HouseholdV1) -> Household { upgraded(old) }
+}
+
+pub fn upgraded(take saved: HouseholdV1) -> Household {
+  saved.infer_memberships()
+  HouseholdV1 { home: saved_home, devices, passes, corrections, removed_device_home_day } =
+    take saved
+  Household { home: saved_home, devices, passes, corrections, removed_device_home_day }
+}
 
 pub type Refusal =
   | no_such_device
