@@ -6,6 +6,7 @@ import ./entitlement
 import ./evidence { Day, Network }
 import ./home { Home }
 import ./old_rows { HouseholdV1 }
+import ./places { PlaceNumber, Places, SecondPlace }
 import ./policy
 import ./schedule { Schedule }
 import ./standing { Reason, Whereabouts }
@@ -19,6 +20,9 @@ pub type Household {
   // The last day on which a device that's since been removed watched at home. Without it, replacing
   // the TV would make the home look abandoned.
   pub readonly removed_device_home_day: Day? = none,
+
+  pub readonly places: Places = Places {},
+  pub readonly place_changes: Allowance = Allowance.new(),
 }
   // Only a removal changes that day.
   claim every method except [remove_device] {
@@ -46,6 +50,9 @@ pub type Household {
     set_home_by_support,
     confirm_home,
     change_home,
+    set_place,
+    set_place_by_support,
+    put_place,
   ] { @home == old @home }
   // Only support, or the device's removal, changes a device's exception.
   claim every method except [grant_exception, revoke_exception, remove_device] {
@@ -105,6 +112,11 @@ pub type Refusal =
   | unused_network
   | no_corrections_left
   | no_exception
+  | no_such_place
+  | no_home
+  | is_home
+  | place_exists
+  | no_place_changes_left
 
 // Whether a device may watch, and the reason for its status.
 // `is_protected` means that it's watching a live event, which its status can't interrupt.
@@ -140,6 +152,7 @@ pub fn Household.remove_device(edit self, id: Str) {
   }
 
   removed = @devices.swap_remove(id) else fail Refusal.no_such_device
+  @places.forget_device(id)
   if @home is some(current) and removed.trail.latest_day_on(current.network) is some(day) {
     @removed_device_home_day = max(day, @removed_device_home_day else day)
   }
@@ -319,7 +332,8 @@ pub fn Household.set_home_by_support(edit self, network: Network, now: Moment) {
   @change_home(Home { network, since: now, source: :support })
 }
 
-// Every new home is set here. Its last 60 days of evidence count as days at home.
+// Every new home is set here. Its last 60 days of evidence count as days at home, and it stops
+// being a second place.
 fn Household.change_home(edit self, take new_home: Home) {
   today = evidence.day_of(new_home.since)
   for _, edit device in @devices {
@@ -328,6 +342,7 @@ fn Household.change_home(edit self, take new_home: Home) {
     }
   }
 
+  @places.forget_network(new_home.network)
   @home = new_home
 }
 
@@ -352,6 +367,50 @@ fn Household.check_is_used(self, network: Str, now: Moment) {
       or device.trail.last_day_on(network, today) is not none
   )
   if not is_used { fail Refusal.unused_network }
+}
+
+// ## Second places
+
+// Keeping a place's network costs nothing.
+pub fn Household.set_place(edit self, number: PlaceNumber, take place: SecondPlace, now: Moment) {
+  @check_place(number, place, now)
+  is_free = @places.get(number)?.network == place.network
+  if not is_free and not @place_changes.spend(policy.place_changes_per_year, now) {
+    fail Refusal.no_place_changes_left
+  }
+
+  @put_place(number, place)
+}
+
+pub fn Household.set_place_by_support(
+  edit self,
+  number: PlaceNumber,
+  take place: SecondPlace,
+  now: Moment,
+) {
+  @check_place(number, place, now)
+  @put_place(number, place)
+}
+
+pub fn Household.remove_place(edit self, number: PlaceNumber) {
+  if @places.get(number) is none { fail Refusal.no_such_place }
+  @places.set(number, none)
+}
+
+fn Household.check_place(self, number: PlaceNumber, place: SecondPlace, now: Moment) {
+  if place.device is some(id) and not @devices.has(id) { fail Refusal.no_such_device }
+  if @places.get(number)?.network == place.network { return }
+
+  current = @home else fail Refusal.no_home
+  if place.network == current.network { fail Refusal.is_home }
+  if @places.has(place.network) { fail Refusal.place_exists }
+  @check_is_used(place.network, now)
+}
+
+// Naming the old home confirms the move, so no report can take the home back to a second place.
+fn Household.put_place(edit self, number: PlaceNumber, take place: SecondPlace) {
+  if @home?.previous == place.network { @confirm_home() }
+  @places.set(number, place)
 }
 
 // ## Exceptions
@@ -678,6 +737,7 @@ fn Household.infer_home(edit self, id: Str, network: Network, now: Moment) {
   today = evidence.day_of(now)
   if @home is some(current) {
     if network != current.network
+        and not @places.has(network)
         and current.has_moved_to(@devices, @removed_device_home_day, id, network, today) {
       previous = copy current.network
       @leave_behind(previous)

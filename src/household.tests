@@ -433,6 +433,82 @@ test "taking a move back counts the days at the old home in between" {
   expect household.membership_end("phone", 30) == 141
 }
 
+// ## Naming a second place
+
+// The phone was at the dorm on day 1, and it's place 1.
+fn with_dorm(kept: Text? = none) -> Household {
+  var household = settled()
+  _ = household.watch("phone", "dorm", 1)
+  household.set_place(1, SecondPlace { network: "dorm", device: kept }, on(1))
+  household
+}
+
+test "a place's device can be changed with no changes left, and long after it was last used" {
+  var household = with_dorm()
+  for network in ["p", "q"] {
+    _ = household.watch("phone", network, 1)
+    household.set_place(2, SecondPlace { network }, on(1))
+  }
+
+  for kept in [some("tv"), some("friend"), some("friend"), none] {
+    household.set_place(1, SecondPlace { network: "dorm", device: kept }, on(200))
+    expect household.places.first?.device == kept and household.place_changes.uses.size == 3
+  }
+}
+
+test "a place change comes back after exactly 365 days" {
+  var household = with_dorm()
+  for _ in 0..2 {
+    household.remove_place(1)
+    household.set_place(1, SecondPlace { network: "dorm" }, on(2))
+  }
+
+  _ = household.watch("phone", "flat", 2)
+  flat = SecondPlace { network: "flat" }
+  expect household.set_place(2, flat, on(366) - 1ms) fails :no_place_changes_left
+  household.set_place(2, flat, on(366))
+}
+
+test "removing a kept device leaves each of its places with none" {
+  var household = with_dorm("friend")
+  _ = household.watch("friend", "cottage", 1)
+  household.set_place(2, SecondPlace { network: "cottage", device: "friend" }, on(1))
+  household.remove_device("tv")
+  expect household.places.first?.device == "friend"
+  household.remove_device("friend")
+  expect household.places
+    == Places { first: SecondPlace { network: "dorm" }, second: SecondPlace { network: "cottage" } }
+}
+
+test "no report moves the home to a second place, until it's deleted" {
+  var household = with_dorm()
+  household.stay(["tv", "phone"], "dorm", 2, 100)
+  expect household.home?.network == "house"
+  household.remove_place(1)
+  expect household.watch("phone", "dorm", 100) == :on_home_network
+}
+
+test "a second place that's made the home stops being a place" {
+  var household = with_dorm()
+  if each(false, true) {
+    household.set_home_by_support("dorm", on(2))
+  } else {
+    household.correct_home("dorm", on(2))
+  }
+
+  expect household.places == Places {} and household.place_changes.uses.size == 1
+}
+
+test "only naming the old home confirms a move, and deleting that place doesn't undo it" {
+  network = each("house", "hotel")
+  var household = wrongly_moved()
+  _ = household.watch("phone", "hotel", 22)
+  household.set_place(1, SecondPlace { network }, on(22))
+  household.remove_place(1)
+  _ = household.watch("tv", "house", 23)
+  expect household.home?.network == if network == "house" { "flat" } else { "house" }
+}
+
 // ## Reporting daily
 
 test "a report lasts less than 24 hours, whatever the device's status" {

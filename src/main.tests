@@ -28,6 +28,15 @@ fn set_up_customer(name: Str) -> Customer {
   expect agent.put("/support/{name}/devices/{tv.id}/exception", `{"days":1,"note":"Abroad"}`)
       .status()
     == 204
+
+  _ = old_phone.watch("{name} dorm")
+  dorm = json.object().put("network", "{name} dorm").put("device", tv.id).finish()
+  for (caller, path) in [(owner, "/household/places"), (agent, "/support/{name}/places")] {
+    expect caller.put("{path}/1", dorm).status() == 204
+    expect caller.delete("{path}/1").status() == 204
+  }
+
+  expect owner.put("/household/places/1", dorm).status() == 204
   Customer {
     staff: [admin, agent],
     staff_only: ["POST /events", "DELETE /events/:id", "/staff/*", "/support/*"],
@@ -76,6 +85,7 @@ type Secret =
   | home_from_support
   | travel_pass
   | support_note
+  | second_place
 
 test "nobody else can tell what happens in a household" {
   set_time_limit(5m)
@@ -92,6 +102,11 @@ test "nobody else can tell what happens in a household" {
     _ = (bos_tv.watch("flat"), bos_tv.watch("house"))
     expect bo.put("/household/home", `{"network":"flat"}`).status() == 204
 
+    if secret is :second_place {
+      expect ann.put("/household/home", `{"network":"house"}`).status() == 204
+      _ = tv.watch("clinic")
+    }
+
     made = worlds.secretly(
       owner: if secret is :whole_household { cy } else { ann },
       outsiders: [bo, bos_tv.client, anonymous()],
@@ -105,6 +120,7 @@ test "nobody else can tell what happens in a household" {
         :travel_pass => ann.post("/devices/{tv.id}/pass", "")
         :support_note =>
           sam.put("/support/ann/devices/{tv.id}/exception", `{"days":7,"note":"In hospital"}`)
+        :second_place => ann.put("/household/places/1", `{"network":"clinic"}`)
       },
     )
     expect made.status() < 300
@@ -112,6 +128,11 @@ test "nobody else can tell what happens in a household" {
     // These would tell if labels or devices were looked up across households.
     _ = (
       bo.put("/household/home", `{"network":"clinic"}`),
+      bo.put("/household/places/1", `{"network":"clinic"}`),
+      bo.put(
+        "/household/places/2",
+        json.object().put("network", "house").put("device", tv.id).finish(),
+      ),
       bo.post("/devices/{tv.id}/pass", ""),
       bo.delete("/devices/{tv.id}"),
       bos_tv.watch("clinic"),

@@ -42,4 +42,7 @@ pub const corrections_per_year = 2
 // A device is a member for this many days, including the last on which it watched at home.
 pub const membership_days = 120
 
+// Without a limit, a second place could follow a member from one friend's home to the next.
+pub const place_changes_per_year = 3
+
 pub const max_exception_days = 365

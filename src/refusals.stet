@@ -19,5 +19,13 @@ pub fn to_error(refusal: Refusal) -> error.Error {
     )
     :no_exception => error.new(404, "This device has no exception.", code: "no_exception")
     :too_many_devices => error.conflict("Remove a device first.", code: "too_many_devices")
+    :no_such_place => error.not_found("That place isn't set.")
+    :no_home => error.conflict("We're still learning where home is.", code: "no_home")
+    :is_home => error.conflict("That network is the home.", code: "is_home")
+    :place_exists => error.conflict("That network is the other place.", code: "place_exists")
+    :no_place_changes_left => error.conflict(
+      "Only support can name another place this year.",
+      code: "no_place_changes_left",
+    )
   }
 }

@@ -8,6 +8,7 @@ import server/verbs { Verbs }
 import ./access
 import ./device { DeviceName }
 import ./evidence { Network }
+import ./places { PlaceNumber, SecondPlace }
 import ./replies
 import ./state { database }
 import ./views { HouseholdView }
@@ -15,6 +16,8 @@ import ./views { HouseholdView }
 pub fn add_routes(edit router: http.Router<Text>) {
   router.read("GET /household", show_household)
   router.write("PUT /household/home", correct_home)
+  router.write("PUT /household/places/:number", set_place)
+  router.write("DELETE /household/places/:number", remove_place)
   router.with(members.slow, group => group.write("POST /devices", add_device))
   router.write("DELETE /devices/:id", remove_device)
   router.write("POST /devices/:id/pass", give_pass)
@@ -32,6 +35,30 @@ fn correct_home(caller: SignedIn<Text>, request: Request, new: NewHome) -> Respo
   database.write(request, caller, (state, tx) => {
     access.for_owners_change(tx)
       .change(edit state, household => household.correct_home(new.network, tx.now))
+    http.empty(204)
+  })
+}
+
+data NewPlace is Json { network: Network, device: Text? = none }
+
+fn set_place(
+  caller: SignedIn<Text>,
+  request: Request,
+  number: PlaceNumber,
+  new: NewPlace,
+) -> Response {
+  access.limit_changes(caller)
+  database.write(request, caller, (state, tx) => {
+    place = SecondPlace { network: new.network, device: new.device }
+    access.for_owners_change(tx)
+      .change(edit state, household => household.set_place(number, place, tx.now))
+    http.empty(204)
+  })
+}
+
+fn remove_place(caller: SignedIn<Text>, request: Request, number: PlaceNumber) -> Response {
+  database.write(request, caller, (state, tx) => {
+    access.for_owners_change(tx).change(edit state, household => household.remove_place(number))
     http.empty(204)
   })
 }

@@ -5,6 +5,7 @@ import server/verbs { Verbs }
 import ./access
 import ./device { Exception, Note }
 import ./evidence { Network }
+import ./places { PlaceNumber, SecondPlace }
 import ./policy
 import ./replies
 import ./state { database }
@@ -13,6 +14,8 @@ import ./views { HouseholdView }
 pub fn add_routes(edit router: http.Router<Text>) {
   router.read("GET /support/:subscriber", show_household)
   router.write("PUT /support/:subscriber/home", set_home)
+  router.write("PUT /support/:subscriber/places/:number", set_place)
+  router.write("DELETE /support/:subscriber/places/:number", remove_place)
   router.write("PUT /support/:subscriber/devices/:id/exception", grant_exception)
   router.write("DELETE /support/:subscriber/devices/:id/exception", revoke_exception)
 }
@@ -28,6 +31,36 @@ fn set_home(staff: Staff<Text>, request: Request, subscriber: Str, new: NewHome)
   database.write(request, staff, (state, tx) => {
     case = access.for_supports_change(tx, staff, subscriber)
     case.change(edit state, household => household.set_home_by_support(new.network, tx.now))
+    http.empty(204)
+  })
+}
+
+data NewPlace is Json { network: Network, device: Text? = none }
+
+fn set_place(
+  staff: Staff<Text>,
+  request: Request,
+  subscriber: Str,
+  number: PlaceNumber,
+  new: NewPlace,
+) -> Response {
+  database.write(request, staff, (state, tx) => {
+    place = SecondPlace { network: new.network, device: new.device }
+    case = access.for_supports_change(tx, staff, subscriber)
+    case.change(edit state, household => household.set_place_by_support(number, place, tx.now))
+    http.empty(204)
+  })
+}
+
+fn remove_place(
+  staff: Staff<Text>,
+  request: Request,
+  subscriber: Str,
+  number: PlaceNumber,
+) -> Response {
+  database.write(request, staff, (state, tx) => {
+    case = access.for_supports_change(tx, staff, subscriber)
+    case.change(edit state, household => household.remove_place(number))
     http.empty(204)
   })
 }

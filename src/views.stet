@@ -6,6 +6,7 @@ import ./device { Device }
 import ./evidence { Day, Network }
 import ./home { Home }
 import ./household { Decision, Household }
+import ./places { PlaceNumber, Places }
 import ./policy
 import ./standing { Reason, Status }
 
@@ -84,6 +85,17 @@ fn of_home(current: Home, now: Moment) -> HomeView {
   }
 }
 
+pub data PlaceView { number: Int, network: Text, device: Text? }
+pub PlaceView is Json { writes_null = true }
+
+fn of_places(named: Places) -> List<PlaceView> {
+  numbers: [PlaceNumber; 2] = [1, 2]
+  numbers.filter_map(number => {
+    place = try named.get(number)
+    PlaceView { number, network: place.network, device: place.device }
+  })
+}
+
 pub data NetworkView { network: Text, days: Int, shared_days: Int }
 
 pub data HouseholdView {
@@ -92,6 +104,8 @@ pub data HouseholdView {
   networks: List<NetworkView>,
   passes: AllowanceView,
   corrections: AllowanceView,
+  places: List<PlaceView>,
+  place_changes: AllowanceView,
 }
 
 pub HouseholdView is Json { writes_null = true }
@@ -103,6 +117,8 @@ pub fn of_household(household: Household, now: Moment) -> HouseholdView {
     networks: busiest_networks(household, evidence.day_of(now)),
     passes: of_allowance(household.passes, policy.passes_per_year, now),
     corrections: of_allowance(household.corrections, policy.corrections_per_year, now),
+    places: of_places(household.places),
+    place_changes: of_allowance(household.place_changes, policy.place_changes_per_year, now),
   }
 }
 
