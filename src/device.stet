@@ -48,6 +48,8 @@ pub fn Device.member_until(self, today: Day) -> Int? {
   if today < end { end } else { none }
 }
 
+pub fn Device.is_member(self, today: Day) -> Bool { @member_until(today) is not none }
+
 // This never shortens a membership.
 pub fn Device.count_day_at_home(edit self, day: Day) {
   @last_day_at_home = max(day, @last_day_at_home else day)

@@ -6,9 +6,16 @@ import ./household { Household }
 import ./standing { Reason }
 
 // The device may watch there without a new pass.
-pub spec fn is_covered(household: Household, device: Device, network: Str?, now: Moment) -> Bool {
+pub spec fn is_covered(
+  household: Household,
+  id: Str,
+  device: Device,
+  network: Str?,
+  now: Moment,
+) -> Bool {
   home = household.home else return true
   network == home.network
+    or (network is some(label) and is_welcome(household, id, device, label, now))
     or has_exception(device, now)
     or has_pass(device, now)
     or was_there_within(device, home.network, 3, now)
@@ -17,19 +24,26 @@ pub spec fn is_covered(household: Household, device: Device, network: Str?, now:
 // The device needs a pass to watch there, and gets one without the subscriber's asking.
 pub spec fn is_due_a_pass(
   household: Household,
+  id: Str,
   device: Device,
   network: Str?,
   now: Moment,
 ) -> Bool {
   home = household.home else return false
-  not is_covered(household, device, network, now)
+  not is_covered(household, id, device, network, now)
     and is_back_from_last_trip(device, home.network, now)
     and household.passes.used_lately(now) < 10
 }
 
-pub spec fn is_outside(household: Household, device: Device, network: Str?, now: Moment) -> Bool {
-  not is_covered(household, device, network, now)
-    and not is_due_a_pass(household, device, network, now)
+pub spec fn is_outside(
+  household: Household,
+  id: Str,
+  device: Device,
+  network: Str?,
+  now: Moment,
+) -> Bool {
+  not is_covered(household, id, device, network, now)
+    and not is_due_a_pass(household, id, device, network, now)
 }
 
 // The device's report from there takes back the move that it stayed behind in.
@@ -41,16 +55,59 @@ pub spec fn takes_home_back(household: Household, id: Str, network: Str, now: Mo
 }
 
 // The table of reasons, row by row.
-pub spec fn reason_for(household: Household, device: Device, now: Moment) -> Reason {
+pub spec fn reason_for(household: Household, id: Str, device: Device, now: Moment) -> Reason {
   home = household.home else return :learning
   if device.last_report?.network == home.network { return :on_home_network }
+  if device.last_report is some(report) and is_welcome(household, id, device, report.network, now) {
+    return :second_place
+  }
+
   if has_exception(device, now) { return :support_exception }
   if has_pass(device, now) { return :travel_pass }
   if was_there_within(device, home.network, 3, now) { return :short_trip }
-  if not was_there_within(device, home.network, 60, now) { return :not_seen_at_home }
+  if not was_there_within(device, home.network, 60, now) {
+    is_at_own_place =
+      device.last_report is some(report) and is_kept_at(household, id, report.network)
+    return if is_at_own_place { :needs_member } else { :not_seen_at_home }
+  }
+
   if not is_back_from_last_trip(device, home.network, now) { return :pass_expired }
   if household.passes.used_lately(now) >= 10 { return :no_passes_left }
   :pass_available
+}
+
+// That network is a second place, and it lets the device watch.
+pub spec fn is_welcome(
+  household: Household,
+  id: Str,
+  device: Device,
+  network: Str,
+  now: Moment,
+) -> Bool {
+  (is_place(household, network) and is_member(device, now))
+    or (is_kept_at(household, id, network) and member_was_there(household, network, now))
+}
+
+pub spec fn is_place(household: Household, network: Str) -> Bool {
+  (household.places.first is some(first) and first.network == network)
+    or (household.places.second is some(second) and second.network == network)
+}
+
+pub spec fn is_kept_at(household: Household, id: Str, network: Str) -> Bool {
+  (household.places.first is some(first) and first.network == network and first.device == id)
+    or (household.places.second is some(second)
+      and second.network == network
+      and second.device == id)
+}
+
+pub spec fn is_member(device: Device, now: Moment) -> Bool {
+  device.last_day_at_home is some(day) and day >= evidence.day_of(now) - 119
+}
+
+pub spec fn member_was_there(household: Household, network: Str, now: Moment) -> Bool {
+  any _, device in household.devices {
+    is_member(device, now) and was_there_within(device, network, 14, now)
+  }
 }
 
 pub spec fn has_pass(device: Device, now: Moment) -> Bool {
@@ -96,7 +153,7 @@ pub proof fn depends_on_days_at_home(
           one.trail.shows(home.network, day) == other.trail.shows(home.network, day)
         }
       }) {
-    is_covered(a, one, network, now) == is_covered(b, other, network, now)
-      and is_due_a_pass(a, one, network, now) == is_due_a_pass(b, other, network, now)
+    is_covered(a, id, one, network, now) == is_covered(b, id, other, network, now)
+      and is_due_a_pass(a, id, one, network, now) == is_due_a_pass(b, id, other, network, now)
   }
 }

@@ -238,34 +238,53 @@ proof fn one_new_pass_at_most(earlier: Household, later: Household, id: Str) {
 
 // ## Standing
 
-pub fn Household.standing(self, device: Device, now: Moment) -> Reason {
-  claim result == entitlement.reason_for(self, device, now)
+pub fn Household.standing(self, id: Str, device: Device, now: Moment) -> Reason {
+  claim result == entitlement.reason_for(self, id, device, now)
   claim (result.status is :outside)
-    == entitlement.is_outside(self, device, device.last_report?.network, now)
+    == entitlement.is_outside(self, id, device, device.last_report?.network, now)
   claim (result is :pass_available)
-    == entitlement.is_due_a_pass(self, device, device.last_report?.network, now)
+    == entitlement.is_due_a_pass(self, id, device, device.last_report?.network, now)
   claim (result.status is :home) == (@home is none or @home?.network == device.last_report?.network)
 
   standing.classify(
-    @whereabouts(device, now),
+    @whereabouts(id, device, now),
     device.has_exception(now),
     device.has_pass(now),
     @passes_left(now) > 0,
   )
 }
 
-fn Household.whereabouts(self, device: Device, now: Moment) -> Whereabouts {
+fn Household.whereabouts(self, id: Str, device: Device, now: Moment) -> Whereabouts {
   Home { network, .. } = @home else return :no_home_yet
   if device.last_report?.network == network { return :at_home }
 
   today = evidence.day_of(now)
-  last_day_home = device.trail.last_day_on(network, today) else return :stranger
+  var is_kept_there = false
+  if device.last_report is some(report) and @places.has(report.network) {
+    is_kept_there = @places.keeps(id, report.network)
+    if device.is_member(today) or (is_kept_there and @member_has_visited(report.network, today)) {
+      return :at_second_place
+    }
+  }
+
+  last_day_home = device.trail.last_day_on(network, today) else {
+    return if is_kept_there { :kept_alone } else { :stranger }
+  }
+
   if today - last_day_home <= policy.short_trip_days { return :just_left }
   if device.last_pass is some(pass) and last_day_home < evidence.day_of(pass.starts) {
     return :not_back
   }
 
   :on_new_trip
+}
+
+fn Household.member_has_visited(self, network: Str, today: Day) -> Bool {
+  @devices.any(
+    (_, device) => device.is_member(today)
+      and device.trail.last_day_on(network, today) is some(day)
+      and today - day < policy.visit_days
+  )
 }
 
 // ## Passes
@@ -528,19 +547,20 @@ pub fn Household.start_watching(
     result.is_allowed
       == (@home?.network == network
         or (wanted is :live(_) and device.playback == wanted)
-        or not entitlement.is_outside(old self, device, network, now))
+        or not entitlement.is_outside(old self, id, device, network, now))
   }
 
   // A pass is spent if and only if it's due, and goes to this device.
   claim if (old @devices).get(id) is some(device) {
-    if @home?.network != network and entitlement.is_due_a_pass(old self, device, network, now) {
+    if @home?.network != network and entitlement.is_due_a_pass(old self, id, device, network, now) {
       @devices[id].last_pass?.starts == now and @passes.uses == old @passes.uses + [now]
     } else {
       @devices[id].last_pass == device.last_pass and @passes.uses == old @passes.uses
     }
   }
 
-  // A device that has never been home gets no pass, and no way in, by reporting somewhere else.
+  // A device that has never been home gets no pass, and no way in, by reporting somewhere else,
+  // unless a second place lets it watch there.
   claim if succeeds
       and @home is some(current)
       and current.network != network
@@ -550,12 +570,13 @@ pub fn Household.start_watching(
       and (device.last_pass is not none
         or device.exception is not none
         or device.playback is some(:live(_))
+        or entitlement.is_welcome(old self, id, device, network, now)
         or not result.is_allowed)
   }
 
   claim if succeeds {
     @report_of(id) == Report { network, at: now }
-      and result.reason == entitlement.reason_for(self, @devices[id], now)
+      and result.reason == entitlement.reason_for(self, id, @devices[id], now)
       and result.is_protected == (result.is_allowed and wanted is :live(_))
   }
 
@@ -582,13 +603,13 @@ pub fn Household.start_watching(
 
   proof entitlement.depends_on_days_at_home(old self, self, id, network, now)
 
-  on_arrival = @standing(@device(id), now)
+  on_arrival = @standing(id, @device(id), now)
   is_allowed = is_rejoining or on_arrival.status is not :outside
   if on_arrival is :pass_available { @issue_pass(id, now) }
   if is_allowed { @set_playback(id, wanted) }
 
   proof one_new_pass_at_most(old self, self, id)
-  reason = @standing(@device(id), now)
+  reason = @standing(id, @device(id), now)
   Decision { is_allowed, is_protected: is_allowed and wanted is :live(_), reason }
 }
 
@@ -623,17 +644,17 @@ pub fn Household.check_playback(self, id: Str, on_air: Schedule, now: Moment) ->
   }
 
   claim if succeeds and @devices.get(id) is some(device) {
-    result.reason == entitlement.reason_for(self, device, now)
+    result.reason == entitlement.reason_for(self, id, device, now)
       and result.is_allowed
         == (result.is_protected
-          or not entitlement.is_outside(self, device, device.last_report?.network, now))
+          or not entitlement.is_outside(self, id, device, device.last_report?.network, now))
   }
 
   device = @device(id)
   playback = device.playback else fail Refusal.not_watching
   is_protected = playback is :live(event) and on_air.has(event)
   if not is_protected and not device.has_fresh_report(now) { fail Refusal.report_again }
-  reason = @standing(device, now)
+  reason = @standing(id, device, now)
   Decision { is_allowed: is_protected or reason.status is not :outside, is_protected, reason }
 }
 

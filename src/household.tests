@@ -509,6 +509,43 @@ test "only naming the old home confirms a move, and deleting that place doesn't 
   expect household.home?.network == if network == "house" { "flat" } else { "house" }
 }
 
+// ## Watching at a second place
+
+test "a kept device needs a visitor that's still a member" {
+  var household = with_dorm("friend")
+  _ = household.watch("phone", "dorm", 118)
+  expect household.watch("friend", "dorm", 119) == :second_place
+  expect household.watch("friend", "dorm", 120) == :needs_member
+
+  // The phone's visit counts again once it has been home.
+  _ = household.watch("phone", "house", 121)
+  expect household.watch("friend", "dorm", 121) == :second_place
+}
+
+test "a device that's kept at one place is a stranger at the other" {
+  var household = with_dorm("friend")
+  _ = household.watch("tv", "cottage", 1)
+  household.set_place(2, SecondPlace { network: "cottage" }, on(1))
+  expect household.watch("friend", "cottage", 1) == :not_seen_at_home
+}
+
+test "a second place comes before a pass, which a kept device can use when no member has visited" {
+  var household = with_dorm("friend")
+  household.issue_pass("friend", on(10))
+  expect household.watch("friend", "dorm", 14) == :second_place
+  expect household.watch("friend", "dorm", 15) == :travel_pass
+  expect household.watch("friend", "dorm", 31) == :needs_member
+}
+
+test "watching at a second place doesn't hold the home in place" {
+  var household = with_dorm()
+  for day in 1..=21 {
+    _ = (household.watch("phone", "dorm", day), household.watch("tv", "flat", day))
+  }
+
+  expect household.home?.network == "flat" and household.places.has("dorm")
+}
+
 // ## Reporting daily
 
 test "a report lasts less than 24 hours, whatever the device's status" {

@@ -20,6 +20,11 @@ pub fn Places.has(self, network: Str) -> Bool {
   @first?.network == network or @second?.network == network
 }
 
+pub fn Places.keeps(self, id: Str, network: Str) -> Bool {
+  (@first?.network == network and @first?.device == id)
+    or (@second?.network == network and @second?.device == id)
+}
+
 pub fn Places.forget_network(edit self, network: Str) {
   if @first?.network == network { @first = none }
   if @second?.network == network { @second = none }

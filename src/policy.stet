@@ -42,6 +42,10 @@ pub const corrections_per_year = 2
 // A device is a member for this many days, including the last on which it watched at home.
 pub const membership_days = 120
 
+// A member's visit to a second place lets its kept device watch for this many days, including that
+// one.
+pub const visit_days = 14
+
 // Without a limit, a second place could follow a member from one friend's home to the next.
 pub const place_changes_per_year = 3
 

@@ -1,5 +1,6 @@
 // Helpers for tests that run the real server on a simulated network, disk and clock.
 import json
+import time
 import server/scenarios { Reply, TestClient, anonymous, as_user, day, move_clock }
 import ./main
 
@@ -88,4 +89,10 @@ pub fn is_allowed_as(reply: Reply, reason: Str) -> Bool {
 
 pub fn is_refused_as(reply: Reply, reason: Str) -> Bool {
   reply.json_at("allowed") == "false" and reply.text_at("reason") == reason
+}
+
+// The server's clock is a few milliseconds from the scene's, either way.
+pub fn is_noon(page: Reply, path: Str, day_number: Int) -> Bool {
+  time.parse(page.text_at(path)) is some(moment)
+    and noon(day_number) - 1s < moment < noon(day_number) + 1s
 }

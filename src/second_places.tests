@@ -2,9 +2,10 @@
 import json
 import tasks
 import time
-import server/scenarios { Reply }
+import server/scenarios { Reply, kill, start, wait }
 import ./scenes {
-  anns_page, log_in, new_player, noon, settled_by_day_0, sign_up, skip_to, with_server,
+  Player, Players, anns_page, is_allowed_as, is_noon, is_refused_as, log_in, new_player,
+  new_support_agent, noon, settled_by_day_0, sign_up, skip_to, watch_at_noon, with_server,
 }
 
 with scenarios
@@ -37,10 +38,7 @@ test "the subscriber has three place changes a year, and support needs none" {
     expect set_place(2, "q").status() == 204 and set_place(1, "r").status() == 204
     spent = anns_page()
     expect spent.int_at("place_changes.left") == 0
-
-    // The server's clock is a few milliseconds from the scene's, either way.
-    expect time.parse(spent.text_at("place_changes.next_at")) is some(next_at)
-      and noon(366) - 1s < next_at < noon(366) + 1s
+    expect is_noon(spent, "place_changes.next_at", 366)
 
     expect delete_place(2).status() == 204
     expect is_conflict(set_place(2, "s"), "no_place_changes_left")
@@ -86,5 +84,182 @@ test "of two requests that race for the last place change, or for one network, o
     )
     expect replies.count(it => it.status() == 204) == 1 and replies.any(it => is_conflict(it, code))
     expect anns_page().int_at("place_changes.left") == 0
+  })
+}
+
+// Phone A starts at the dorm on day 1, and the subscriber makes it place 1.
+fn with_dorm_named() -> Players {
+  players = settled_by_day_0()
+  watch_at_noon([players.a], "dorm", 1)
+  expect set_place(1, "dorm").status() == 204
+  players
+}
+
+fn new_device(name: Str) -> Player { new_player(log_in("ann"), name) }
+
+fn is_at_second_place(reply: Reply) -> Bool {
+  is_allowed_as(reply, "second_place") and reply.text_at("status") == "traveling"
+}
+
+// The day at whose start the device's membership ends.
+fn member_until(player: Player) -> Int? {
+  page = json.parse(anns_page().body)
+  for device in page.at("devices").items() {
+    if device.at("id").text() != player.id { continue }
+    if device.at("member_until").json() == "null" { return none }
+    end = time.parse(device.at("member_until").text()) else panic("that isn't a time")
+    seconds = (end - (noon(0) - 12h)).seconds()
+    expect seconds % 86_400 == 0
+    return seconds / 86_400
+  }
+
+  panic("the device isn't on the page")
+}
+
+test "a student watches at the dorm for 120 days after leaving home, even after a restart" {
+  with_server(() => {
+    (a, c) = (with_dorm_named().a, new_device("C"))
+    expect anns_page().json_at("places") == `[{"number":1,"network":"dorm","device":null}]`
+    expect anns_page().json_at("place_changes") == `{"left":2,"next_at":null}`
+    expect member_until(a) == 120 and member_until(c) is none
+    kill()
+    start([])
+
+    for day in 2..=119 {
+      wait(2s)  // Only time that really passes refills a caller's rate limit.
+      skip_to(noon(day))
+      expect is_at_second_place(a.watch("dorm"))
+    }
+
+    expect anns_page().text_at("home.network") == "house"
+      and anns_page().int_at("passes.left") == 10
+    skip_to(noon(120))
+    expect is_refused_as(a.watch("dorm"), "not_seen_at_home") and member_until(a) is none
+
+    watch_at_noon([a], "house", 121)
+    skip_to(noon(125))
+    expect is_at_second_place(a.watch("dorm"))
+  })
+}
+
+test "the cottage's TV watches there for 14 days after a member has" {
+  with_server(() => {
+    (a, c, d) = (settled_by_day_0().a, new_device("C"), new_device("D"))
+    skip_to(noon(1))
+    expect is_refused_as(c.watch("cottage"), "not_seen_at_home")
+    expect set_place(1, "cottage", c.id).status() == 204
+    refused = c.watch("cottage")
+    expect is_refused_as(refused, "needs_member") and refused.text_at("status") == "outside"
+    expect refused.text_at("explanation").contains("Watch there first on a device from home")
+
+    skip_to(noon(5))
+    expect is_at_second_place(a.watch("cottage")) and is_at_second_place(c.watch("cottage"))
+    expect is_refused_as(d.watch("cottage"), "not_seen_at_home")
+    expect is_refused_as(c.watch("hotel"), "not_seen_at_home")
+
+    skip_to(noon(18))
+    expect is_at_second_place(c.watch("cottage"))
+    skip_to(noon(19))
+    expect is_refused_as(c.watch("cottage"), "needs_member")
+  })
+}
+
+test "a kept device stops when the member that visited is removed" {
+  with_server(() => {
+    (a, c) = (with_dorm_named().a, new_device("C"))
+    expect set_place(1, "dorm", c.id).status() == 204
+    expect anns_page().int_at("place_changes.left") == 2
+    expect anns_page().text_at("places.0.device") == c.id
+
+    skip_to(noon(2))
+    expect is_at_second_place(c.watch("dorm"))
+    expect log_in("ann").delete("/devices/{a.id}").status() == 204
+    expect is_refused_as(c.check(), "needs_member")
+    expect log_in("ann").delete("/devices/{c.id}").status() == 204
+    expect anns_page().json_at("places.0.device") == "null"
+  })
+}
+
+test "watching at a second place earns no short trip and no new pass" {
+  with_server(() => {
+    a = with_dorm_named().a
+    watch_at_noon([a], "dorm", 10)
+    expect is_allowed_as(a.watch("train"), "travel_pass")
+    expect anns_page().int_at("passes.left") == 9
+
+    for day in [11, 32] {
+      skip_to(noon(day))
+      expect is_at_second_place(a.watch("dorm"))
+    }
+
+    expect is_refused_as(a.watch("train"), "pass_expired")
+  })
+}
+
+test "deleting a place doesn't interrupt a live event there, but stops anything else" {
+  with_server(() => {
+    Players { a, b, .. } = with_dorm_named()
+    skip_to(noon(70))
+    final = new_support_agent("sam").post("/events", `{"title":"The final"}`).text_at("id")
+    expect is_at_second_place(a.watch_live("dorm", final)) and is_at_second_place(b.watch("dorm"))
+    expect delete_place(1).status() == 204
+
+    answer = a.check()
+    expect is_allowed_as(answer, "not_seen_at_home")
+    expect answer.json_at("protected") == "true" and answer.text_at("status") == "outside"
+    expect is_refused_as(b.check(), "not_seen_at_home")
+  })
+}
+
+test "a place and a membership outlast a move, and the place can be made the home" {
+  with_server(() => {
+    Players { tv, a, b } = with_dorm_named()
+    for day in 1..=21 { watch_at_noon([tv, b], "flat", day) }
+    expect anns_page().text_at("home.network") == "flat" and is_noon(anns_page(), "home.since", 21)
+
+    skip_to(noon(100))
+    expect is_at_second_place(a.watch("dorm"))
+    expect member_until(a) == 120 and member_until(b) == 141
+
+    expect log_in("ann").put("/household/home", `{"network":"dorm"}`).status() == 204
+    expect anns_page().json_at("places") == "[]" and anns_page().int_at("place_changes.left") == 2
+    expect member_until(a) == 220
+  })
+}
+
+test "naming the old home confirms the move, and the TV that stayed there watches on" {
+  with_server(() => {
+    Players { tv, a, b } = settled_by_day_0()
+    for day in [1, 22, 23, 24, 25, 26, 27] { watch_at_noon([a, b], "cottage", day) }
+    expect anns_page().text_at("home.previous.network") == "house"
+    expect set_place(1, "house").status() == 204
+    expect anns_page().json_at("home.previous") == "null"
+
+    skip_to(noon(28))
+    expect is_at_second_place(tv.watch("house"))
+    expect anns_page().text_at("home.network") == "cottage"
+  })
+}
+
+test "when the old home is named as the TV takes it back, it's the home or a place, and not both" {
+  with_server(() => {
+    Players { tv, a, b } = settled_by_day_0()
+    for day in [1, 22, 23, 24, 25, 26, 27] { watch_at_noon([a, b], "cottage", day) }
+    ann = log_in("ann")
+    (named, started) = simulate(
+      only: [],
+      () => tasks.all(
+        () => ann.put("/household/places/1", naming("house")),
+        () => tv.watch("house"),
+      ),
+    )
+
+    page = anns_page()
+    if named.status() == 204 {
+      expect is_at_second_place(started) and page.text_at("home.network") == "cottage"
+    } else {
+      expect is_conflict(named, "is_home") and is_allowed_as(started, "on_home_network")
+      expect page.json_at("places") == "[]"
+    }
   })
 }

@@ -48,7 +48,7 @@ pub data DeviceView {
 pub DeviceView is Json { writes_null = true }
 
 fn of_device(household: Household, id: Str, device: Device, now: Moment) -> DeviceView {
-  reason = household.standing(device, now)
+  reason = household.standing(id, device, now)
   DeviceView {
     id,
     name: device.name,

@@ -1,9 +1,8 @@
 // Taking back a move that the household never made.
 import tasks
-import time
-import server/scenarios { Reply, kill, start }
+import server/scenarios { kill, start }
 import ./scenes {
-  Players, anns_page, is_allowed_as, is_refused_as, log_in, new_support_agent, noon,
+  Players, anns_page, is_allowed_as, is_noon, is_refused_as, log_in, new_support_agent, noon,
   settled_by_day_0, skip_to, watch_at_noon, with_server,
 }
 
@@ -23,11 +22,6 @@ fn expect_home(network: Str, source: Str, since_day: Int) {
   expect page.text_at("home.network") == network and page.text_at("home.source") == source
   expect is_noon(page, "home.since", since_day)
   expect page.int_at("passes.left") == 8 and page.int_at("corrections.left") == 2
-}
-
-// The server's clock is a few milliseconds from the scene's, either way.
-fn is_noon(page: Reply, path: Str, day: Int) -> Bool {
-  time.parse(page.text_at(path)) is some(moment) and noon(day) - 1s < moment < noon(day) + 1s
 }
 
 test "the TV that never left takes the home back from the cottage, even after a restart" {
