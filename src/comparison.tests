@@ -2,7 +2,8 @@
 import json
 import time
 import ./model {
-  Answer, Chosen, Days, DeviceRow, Gadget, Left, Model, NetworkRow, Page, Place, Request, Show,
+  Answer, Chosen, Days, DeviceRow, Gadget, Left, Model, NetworkRow, Page, Place, PlaceRow, Request,
+  Show,
 }
 
 // One household that has a device for each `Gadget`, with every `Show` on air.
@@ -76,6 +77,19 @@ fn page_of(text: Str) -> Page {
     })
   }
 
+  var places = List<PlaceRow>()
+  for it in doc.at("places").items() {
+    var kept: Gadget? = none
+    for device in doc.at("devices").items() {
+      if it.at("device").opt_text() == device.at("id").text() {
+        kept = Gadget.from_name(device.at("name").text())
+      }
+    }
+
+    expect (kept is none) == (it.at("device").json() == "null")
+    places.push(PlaceRow { number: it.at("number").int(), network: it.at("network").text(), kept })
+  }
+
   home = doc.at("home")
   Page {
     home: if hour_of(home.at("since")) is some(since) {
@@ -92,6 +106,8 @@ fn page_of(text: Str) -> Page {
     networks: networks.sorted_by(it => it.network[..]),
     passes: left_of(doc.at("passes")),
     corrections: left_of(doc.at("corrections")),
+    places,
+    place_changes: left_of(doc.at("place_changes")),
   }
 }
 
@@ -123,6 +139,16 @@ fn hour_of(moment: json.Node) -> Int? {
 
 // The phone moves the home to the flat, while the TV and the tablet stay at the house.
 pub fn wrong_move() -> List<Step> { [:stay(Gadget.all, :house, 3), :stay([:phone], :flat, 21)] }
+
+// The flat is a second place. The phone has been there, and the tablet, which has never been home,
+// is kept there.
+pub fn second_place() -> List<Step> {
+  [
+    :stay([:tv, :phone], :house, 3),
+    :stay([:phone, :tablet], :flat, 1),
+    :send(:name_place(:subscriber, 1, :flat, :tablet)),
+  ]
+}
 
 // Generated steps seldom reach a limit or land on a deadline, so these do.
 pub fn long_stories() -> List<List<Step>> {
@@ -253,5 +279,38 @@ pub fn long_stories() -> List<List<Step>> {
     ],
     // A membership ends at midnight, long after the evidence for it has been forgotten.
     settle + [:leave(3), :watch(:tablet, :hotel, none), :rest(29), :wait(14), :wait(1)],
+    // A member's visit runs out at midnight, and later so does the visitor's membership.
+    second_place() + [
+      :stay([:tablet], :flat, 13),
+      :wait(14),
+      :wait(1),
+      :leave(3),
+      :stay([:phone, :tablet], :flat, 14),
+      :wait(23),
+      :wait(1),
+    ],
+    // The place changes run out, support steps in, and the first comes back after exactly 365 days.
+    second_place() + [
+      :wait(1),
+      :watch(:tv, :hotel, none),
+      :send(:name_place(:subscriber, 2, :hotel, :tablet)),
+      :send(:delete_place(:support, 1)),
+      :send(:name_place(:subscriber, 1, :flat, none)),
+      :send(:delete_place(:subscriber, 1)),
+      :send(:name_place(:support, 1, :flat, :tv)),
+      :send(:name_place(:subscriber, 1, :flat, :phone)),
+      :send(:replace(:phone)),
+      :send(:delete_place(:subscriber, 2)),
+      :leave(12),
+      :rest(4),
+      :wait(22),
+      :send(:name_place(:subscriber, 2, :hotel, none)),
+      :wait(1),
+      :send(:name_place(:subscriber, 2, :hotel, none)),
+    ],
+    // The family moves to its second place, and support has to make it the home.
+    second_place() + [:stay(Gadget.all, :flat, 30), :send(:set_home(:flat))],
+    // Support names the old home, which confirms the move.
+    wrong_move() + [:send(:name_place(:support, 2, :house, none)), :watch(:tv, :house, none)],
   ]
 }

@@ -4,6 +4,7 @@ import ./comparison { Steps, Subject }
 import ./device { Exception, Playback }
 import ./household { Decision, Household }
 import ./model { Answer, Gadget, Request, Show, Told }
+import ./places { SecondPlace }
 import ./schedule { LiveEvent, Schedule }
 import ./views
 
@@ -55,6 +56,14 @@ fn Real.send(edit self, request: Request) -> Answer {
     :give_pass(gadget) => @household.issue_pass(gadget.name, @now)
     :correct(place) => @household.correct_home(place.name, @now)
     :set_home(place) => @household.set_home_by_support(place.name, @now)
+    :name_place(caller, number, place, kept) => {
+      named = SecondPlace { network: place.name, device: kept.map(it => copy it.name) }
+      match caller {
+        :subscriber => @household.set_place(number, named, @now)
+        :support => @household.set_place_by_support(number, named, @now)
+      }
+    }
+    :delete_place(_, number) => @household.remove_place(number)
     :grant(gadget, days) => @household.grant_exception(gadget.name, Exception {
       ends: @now + 24h * days,
       note: "Abroad",
@@ -69,7 +78,9 @@ fn Real.send(edit self, request: Request) -> Answer {
 
 Real is Subject {
   fn answer(edit self, request: Request) -> Answer {
-    @send(request) catch refusal { :refused(refusal.name) }
+    @send(request) catch refusal {
+      :refused(if refusal is :no_such_place { "not_found" } else { refusal.name })
+    }
   }
 
   fn page_json(edit self) -> Text { json.encode(views.of_household(@household, @now)) }
@@ -84,6 +95,11 @@ test "a household agrees with the plain model" (steps: Steps) {
 test "a household agrees with the plain model after a wrong move" (steps: Steps) {
   var real = Real.new()
   comparison.compare(edit real, comparison.wrong_move() + steps)
+}
+
+test "a household agrees with the plain model once it has a second place" (steps: Steps) {
+  var real = Real.new()
+  comparison.compare(edit real, comparison.second_place() + steps)
 }
 
 test "a household agrees with the plain model at its limits and deadlines" {

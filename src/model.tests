@@ -4,6 +4,8 @@
 pub type Gadget = tv | phone | tablet
 pub type Place = house | flat | hotel
 pub type Show = final | derby
+pub type Number = Int where 1 <= it <= 2
+pub type Caller = subscriber | support
 pub type Days = Int where 1 <= it <= 30
 
 pub type Request =
@@ -14,6 +16,8 @@ pub type Request =
   | give_pass(Gadget)
   | correct(Place)
   | set_home(Place)
+  | name_place(Caller, Number, Place, Gadget?)
+  | delete_place(Caller, Number)
   | grant(Gadget, Days)
   | revoke(Gadget)
   | toggle(Show)  // Staff end it, or put it on air again as a new event.
@@ -29,8 +33,11 @@ pub data Page {
   networks: List<NetworkRow>,
   passes: Left,
   corrections: Left,
+  places: List<PlaceRow>,
+  place_changes: Left,
 }
 
+pub data PlaceRow { number: Int, network: Text, kept: Gadget? }
 pub data Chosen { network: Text, since: Int, source: Text }
 pub data NetworkRow { network: Text, days: Int, shared_days: Int }
 pub data Left { left: Int, next_at: Int? }
@@ -70,6 +77,8 @@ pub type Model {
   move: Move? = none,  // only if it's the latest change of home
   passes: List<Int> = [],
   corrections: List<Int> = [],
+  places: List<PlaceRow> = [],
+  place_changes: List<Int> = [],
   on_air: Set<Show> = Set.of(Show.all),
 }
 
@@ -93,6 +102,7 @@ fn shared_day_count(seen: [Seen]) -> Int {
 }
 
 fn Model.becomes_home(self, gadget: Gadget, place: Place) -> Bool {
+  if @places.any(it => it.network == place.name) { return false }
   here = @recent(place.name)
   home = @home else return shared_day_count(here) >= 3 or day_count(here) >= 7
 
@@ -148,6 +158,12 @@ fn Model.count_evidence_at_home(edit self) {
   for seen in @recent(home.network) { _ = @seen_at_home.push_unique(seen) }
 }
 
+// The second place that the device last reported.
+fn Model.second_place_of(self, gadget: Gadget) -> PlaceRow? {
+  (last, _) = try @owned[Int(gadget)].last_report
+  @places.first_where(it => it.network == last.name)
+}
+
 // Returns the device's status and its reason.
 fn Model.standing(self, gadget: Gadget) -> (Text, Text) {
   owned = @owned[Int(gadget)]
@@ -156,12 +172,24 @@ fn Model.standing(self, gadget: Gadget) -> (Text, Text) {
     return ("home", "on_home_network")
   }
 
+  if @second_place_of(gadget) is some(place) {
+    visitors = @recent(place.network).filter(it => @today() - it.day < 14).map(it => it.gadget)
+    if @member_until(gadget) is not none
+        or (place.kept == gadget and visitors.any(it => @member_until(it) is not none)) {
+      return ("traveling", "second_place")
+    }
+  }
+
   if @has_exception(gadget) { return ("traveling", "support_exception") }
   if @has_pass(gadget) { return ("traveling", "travel_pass") }
 
   at_home = @recent(home.network).filter(it => it.gadget == gadget)
   if at_home.any(it => @today() - it.day <= 2) { return ("traveling", "short_trip") }
-  if at_home.is_empty() { return ("outside", "not_seen_at_home") }
+  if at_home.is_empty() {
+    is_kept = @second_place_of(gadget)?.kept == gadget
+    return ("outside", if is_kept { "needs_member" } else { "not_seen_at_home" })
+  }
+
   if owned.pass_starts is some(starts) and at_home.all(it => it.day < starts / day) {
     return ("outside", "pass_expired")
   }
@@ -215,14 +243,17 @@ fn Model.check(self, gadget: Gadget) -> Answer {
   :told(Told { allowed: protected or status != "outside", protected, status, reason })
 }
 
+fn Model.is_unused(self, place: Place) -> Bool {
+  @recent(place.name).is_empty() and @last_seen_on(place.name).is_empty()
+}
+
 fn Model.choose_home(edit self, place: Place, source: Str) -> Answer {
   if @home?.network == place.name {
     @move = none
     return :done
   }
 
-  is_last_reported = @owned.any(it => it.last_report is some((last, _)) and last == place)
-  if @recent(place.name).is_empty() and not is_last_reported { return :refused("unused_network") }
+  if @is_unused(place) { return :refused("unused_network") }
   if source == "subscriber" {
     if @left(@corrections, 2).left == 0 { return :refused("no_corrections_left") }
     @corrections.push(@now)
@@ -231,6 +262,25 @@ fn Model.choose_home(edit self, place: Place, source: Str) -> Answer {
   @home = Chosen { network: place.name, since: @now, source }
   @move = none
   @count_evidence_at_home()
+  @places.retain(it => it.network != place.name)
+  :done
+}
+
+fn Model.name_place(edit self, caller: Caller, number: Int, place: Place, kept: Gadget?) -> Answer {
+  if not @places.any(it => it.number == number and it.network == place.name) {
+    home = @home else return :refused("no_home")
+    if home.network == place.name { return :refused("is_home") }
+    if @places.any(it => it.network == place.name) { return :refused("place_exists") }
+    if @is_unused(place) { return :refused("unused_network") }
+    if caller is :subscriber {
+      if @left(@place_changes, 3).left == 0 { return :refused("no_place_changes_left") }
+      @place_changes.push(@now)
+    }
+  }
+
+  if @open_move()?.from == place.name { @move = none }
+  @places.retain(it => it.number != number)
+  @places.push(PlaceRow { number, network: place.name, kept })
   :done
 }
 
@@ -252,11 +302,20 @@ pub fn Model.answer(edit self, request: Request) -> Answer {
       @seen.retain(it => it.gadget != gadget)
       @seen_at_home.retain(it => it.gadget != gadget)
       @owned[Int(gadget)] = Owned {}
+      for edit place in @places {
+        if place.kept == gadget { place.kept = none }
+      }
+
       @no_longer_behind(gadget)
     }
     :give_pass(gadget) => return @give_pass(gadget)
     :correct(place) => return @choose_home(place, "subscriber")
     :set_home(place) => return @choose_home(place, "support")
+    :name_place(caller, number, place, kept) => return @name_place(caller, number, place, kept)
+    :delete_place(_, number) => {
+      if not @places.any(it => it.number == number) { return :refused("not_found") }
+      @places.retain(it => it.number != number)
+    }
     :grant(gadget, days) => @owned[Int(gadget)].exception_ends = @now + days * day
     :revoke(gadget) => {
       if not @has_exception(gadget) { return :refused("no_exception") }
@@ -296,5 +355,7 @@ pub fn Model.page(self) -> Page {
     networks: networks.filter(it => it.days > 0).sorted_by(it => it.network[..]),
     passes: @left(@passes, 10),
     corrections: @left(@corrections, 2),
+    places: @places.sorted_by(it => it.number),
+    place_changes: @left(@place_changes, 3),
   }
 }

@@ -2,7 +2,7 @@
 import json
 import server/scenarios { Reply, TestClient, day, kill, move_clock, start, wait }
 import ./comparison { Steps, Subject }
-import ./model { Answer, Gadget, Place, Request, Show, Told }
+import ./model { Answer, Caller, Gadget, Place, Request, Show, Told }
 import ./scenes { Player, log_in, new_player, new_support_agent, sign_up, with_server }
 
 with scenarios
@@ -30,6 +30,14 @@ fn Server.exception_path(self, gadget: Gadget) -> Text {
   "/support/ann/devices/{@player(gadget).id}/exception"
 }
 
+fn Server.client(self, caller: Caller) -> read TestClient {
+  if caller is :subscriber { @ann } else { @sam }
+}
+
+fn place_path(caller: Caller, number: Int) -> Text {
+  if caller is :subscriber { "/household/places/{number}" } else { "/support/ann/places/{number}" }
+}
+
 fn naming(place: Place) -> Text { json.object().put("network", place.name).finish() }
 
 fn Server.send(edit self, request: Request) -> Reply {
@@ -47,6 +55,14 @@ fn Server.send(edit self, request: Request) -> Reply {
     :give_pass(gadget) => @ann.post("/devices/{@player(gadget).id}/pass", "")
     :correct(place) => @ann.put("/household/home", naming(place))
     :set_home(place) => @sam.put("/support/ann/home", naming(place))
+    :name_place(caller, number, place, kept) => @client(caller).put(
+      place_path(caller, number),
+      json.object()
+        .put("network", place.name)
+        .put("device", kept.map(it => copy @player(it).id))
+        .finish(),
+    )
+    :delete_place(caller, number) => @client(caller).delete(place_path(caller, number))
     :grant(gadget, days) => @sam.put(
       @exception_path(gadget),
       json.object().put("days", days).put("note", "Abroad").finish(),
