@@ -2,6 +2,7 @@
 // household before and after, and don't call the code that made the change.
 import ./home { Home }
 import ./household { Household }
+import ./places { SecondPlace }
 
 pub data Change {
   before: read Household,
@@ -82,4 +83,25 @@ pub fn Change.home_changes_for_a_reason(self) -> Bool {
 pub fn Change.corrections_stay_spent(self) -> Bool {
   if @is_deletion or @after.corrections.uses == @before.corrections.uses { return true }
   @is_by_owner and @after.corrections.uses.size > @before.corrections.uses.size
+}
+
+pub fn Change.only_people_change_places(self) -> Bool {
+  @is_by_owner or @is_by_staff or @after.places == @before.places
+}
+
+// Each network that the subscriber names uses up a place change. Nobody else can use one, or give
+// one back.
+pub fn Change.each_place_change_is_counted(self) -> Bool {
+  if @is_deletion { return true }
+  if not @is_by_owner {
+    return @after.place_changes.uses == @before.place_changes.uses
+  }
+
+  named = Int(is_new_network(@before.places.first, @after.places.first))
+    + Int(is_new_network(@before.places.second, @after.places.second))
+  @after.place_changes.uses.size >= @before.place_changes.uses.size + named
+}
+
+fn is_new_network(before: SecondPlace?, after: SecondPlace?) -> Bool {
+  after is some(place) and before?.network != place.network
 }

@@ -58,6 +58,8 @@ fn report(
   claim household.has_same_exceptions(before)
   claim household.passes.uses.size >= before.passes.uses.size + household.new_passes(before)
   claim household.corrections.uses == before.corrections.uses
+  claim household.places == before.places
+  claim household.place_changes.uses == before.place_changes.uses
   claim if succeeds and household.home != before.home {
     household.home?.source is some(:learned | :moved | :returned)
       and household.home?.network == household.devices.get(id)?.last_report?.network

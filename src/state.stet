@@ -65,6 +65,14 @@ pub State is saved_state.Stored {
       tx.keeps_rule("only its subscriber can use a correction, and none is given back", spent)
     proved require kept_spent
 
+    by_people = each_change(before, after, tx, change => change.only_people_change_places())
+    kept_by_people = tx.keeps_rule("only its subscriber and staff can change a place", by_people)
+    proved require kept_by_people
+
+    paid_for = each_change(before, after, tx, change => change.each_place_change_is_counted())
+    kept_paid_for = tx.keeps_rule("each place change is counted, and none is given back", paid_for)
+    proved require kept_paid_for
+
     by_support = each_change(before, after, tx, change => change.only_support_changes_exceptions())
     kept_by_support =
       tx.keeps_rule("only staff can change an exception, and not their own", by_support)

@@ -2,6 +2,7 @@
 // would notice if a rule were weakened or removed.
 
 import ./device
+import ./places { SecondPlace }
 
 // Ann has a TV and a phone.
 fn starting_state() -> State {
@@ -199,6 +200,35 @@ test "a home isn't forgotten, and a correction isn't given back" {
   )
   expect not is_allowed_from(corrected, "sam", state => restore_anns(edit state, by_support))
   expect is_allowed_from(corrected, "ann", state => state.households.remove("ann"))
+}
+
+// The house is the home, and the flat could be named.
+fn settled() -> State {
+  var state = nearly_settled()
+  change_anns(edit state, household => household.correct_home("house", Moment.epoch()))
+  state
+}
+
+const flat = SecondPlace { network: "flat" }
+
+test "only its subscriber and staff can change a place, and only staff for free" {
+  (user, now) = (each("key:tv", "ann", "sam"), Moment.epoch())
+  var paid = settled(), free = settled()
+  change_anns(edit paid, household => household.set_place(1, flat, now))
+  change_anns(edit free, household => household.set_place_by_support(2, flat, now))
+  expect is_allowed_from(settled(), user, state => restore_anns(edit state, paid))
+    == (user == "ann")
+  expect is_allowed_from(settled(), user, state => restore_anns(edit state, free))
+    == (user == "sam")
+  expect is_allowed_from(free, user, state => restore_anns(edit state, settled()))
+    == (user != "key:tv")
+}
+
+test "a place change isn't given back" {
+  var paid = settled()
+  change_anns(edit paid, household => household.set_place(1, flat, Moment.epoch()))
+  expect not is_allowed_from(paid, each("ann", "sam"), state => restore_anns(edit state, settled()))
+  expect is_allowed_from(paid, "ann", state => state.households.remove("ann"))
 }
 
 fn restore_anns(edit state: State, from: State) {
