@@ -2,6 +2,7 @@
 // calls none of the code that decides, so that one slip can't change both.
 import ./device { Device }
 import ./evidence
+import ./home { was_there }
 import ./household { Household }
 import ./standing { Reason }
 
@@ -133,7 +134,30 @@ spec fn is_back_from_last_trip(device: Device, home: Str, now: Moment) -> Bool {
   }
 }
 
-// Evidence from other networks, and evidence that no longer counts, entitle a device to nothing.
+// A device's own evidence from a second place doesn't let it in. It's a member, or it takes one.
+pub proof fn own_report_earns_no_welcome(
+  a: Household,
+  b: Household,
+  id: Str,
+  network: Str,
+  now: Moment,
+) {
+  spec today = evidence.day_of(now)
+  claim if a.places == b.places
+      and b.has_same_memberships(a)
+      and a.devices.get(id) is some(one)
+      and b.devices.get(id) is some(other)
+      and every visitor: Text, day: Int {
+        if visitor != id and day >= today - 59 {
+          was_there(a.devices, visitor, network, day) == was_there(b.devices, visitor, network, day)
+        }
+      } {
+    is_welcome(a, id, one, network, now) == is_welcome(b, id, other, network, now)
+  }
+}
+
+// Second places aside, evidence from other networks, and evidence that no longer counts, entitle a
+// device to nothing.
 pub proof fn depends_on_days_at_home(
   a: Household,
   b: Household,
@@ -148,6 +172,7 @@ pub proof fn depends_on_days_at_home(
       and b.devices.get(id) is some(other)
       and one.last_pass == other.last_pass
       and one.exception == other.exception
+      and is_welcome(a, id, one, network, now) == is_welcome(b, id, other, network, now)
       and (if a.home is some(home) {
         every day in today - 59..today + 1 {
           one.trail.shows(home.network, day) == other.trail.shows(home.network, day)

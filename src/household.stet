@@ -24,6 +24,13 @@ pub type Household {
   pub readonly places: Places = Places {},
   pub readonly place_changes: Allowance = Allowance.new(),
 }
+  // The home is never also a second place, and nor is the old home that a report could go back to.
+  claim if @home is some(current) {
+    not @places.has(current.network)
+      and not (current.previous is some(old_home) and @places.has(old_home))
+  } else {
+    @places.first is none and @places.second is none
+  }
   // Only a removal changes that day.
   claim every method except [remove_device] {
     @removed_device_home_day == old @removed_device_home_day
@@ -42,7 +49,38 @@ pub type Household {
   claim every method except [start_watching, record, infer_home, leave_behind, remove_device] {
     @has_same_stayed_behind(old self)
   }
-  // Only a report, a correction or support changes the home.
+  // Only a report, a new home or the device's removal changes a membership.
+  claim every method except [
+    start_watching,
+    record_day_at_home,
+    infer_home,
+    correct_home,
+    set_home_by_support,
+    change_home,
+    remove_device,
+  ] { @has_same_memberships(old self) }
+  // Only the device's removal shortens one.
+  claim every method except [remove_device] { @has_kept_memberships(old self) }
+  // No report changes a place.
+  claim every method except [
+    set_place,
+    set_place_by_support,
+    put_place,
+    remove_place,
+    correct_home,
+    set_home_by_support,
+    change_home,
+    remove_device,
+  ] { @places == old @places }
+  // Only the subscriber's naming a place uses up a place change.
+  claim every method except [set_place] { @place_changes.uses == old @place_changes.uses }
+  // None is given back, and no year has more than three.
+  claim every method {
+    @place_changes.has_kept(old @place_changes) and every start: Moment {
+      if (old @place_changes).used_in_year(start) <= 3 { @place_changes.used_in_year(start) <= 3 }
+    }
+  }
+  // Only a report, a correction or support changes the home, though naming a place can confirm it.
   claim every method except [
     start_watching,
     infer_home,
@@ -125,6 +163,7 @@ pub data Decision { is_allowed: Bool, is_protected: Bool, reason: Reason }
 pub fn Household.new() -> Household {
   // The type's claims keep a household within its allowances, if it starts within them.
   claim result.passes.uses.is_empty() and result.corrections.uses.is_empty()
+  claim result.place_changes.uses.is_empty()
 
   Household {}
 }
@@ -142,6 +181,9 @@ pub fn Household.remove_device(edit self, id: Str) {
   claim every other: Text {
     other == id or identical(@devices.get(other), (old @devices).get(other))
   }
+
+  // The places stay, and so does any other device that's kept at one.
+  claim if succeeds { @places.is_without_device(old @places, id) } else { @places == old @places }
 
   // Every day that a removed device spent at home still holds the home in place.
   claim every day: Int {
@@ -183,6 +225,47 @@ spec fn Household.has_same_evidence(self, earlier: Household) -> Bool {
   }
 }
 
+pub spec fn Household.has_same_memberships(self, earlier: Household) -> Bool {
+  opaque
+
+  every id: Text { @last_day_at_home(id) == earlier.last_day_at_home(id) }
+}
+
+spec fn Household.has_kept_memberships(self, earlier: Household) -> Bool {
+  opaque
+
+  every id: Text {
+    if earlier.last_day_at_home(id) is some(day) { @was_at_home_since(id, day) }
+  }
+}
+
+// The last 60 days of evidence from `network` now count as days at home, and nothing else is new.
+spec fn Household.has_counted(self, earlier: Household, network: Str, today: Day) -> Bool {
+  opaque
+
+  (every id: Text, day: Int {
+    if today - 59 <= day <= today and @has_evidence(id, network, day) {
+      @was_at_home_since(id, day)
+    }
+  })
+    and every id: Text {
+      @last_day_at_home(id) == earlier.last_day_at_home(id)
+        or (@last_day_at_home(id) is some(day)
+          and today - 59 <= day <= today
+          and @has_evidence(id, network, day))
+    }
+}
+
+// No day at home is new, unless it's this device's today.
+spec fn Household.has_counted_only(self, earlier: Household, id: Str, today: Day) -> Bool {
+  opaque
+
+  every other: Text {
+    @last_day_at_home(other) == earlier.last_day_at_home(other)
+      or (other == id and @last_day_at_home(id) == today)
+  }
+}
+
 pub spec fn Household.has_same_devices(self, earlier: Household) -> Bool {
   opaque
 
@@ -212,6 +295,12 @@ pub spec fn Household.has_stayed_behind(self, id: Str) -> Bool {
   @devices.get(id) is some(device) and device.has_stayed_behind
 }
 
+pub spec fn Household.last_day_at_home(self, id: Str) -> Day? { @devices.get(id)?.last_day_at_home }
+
+spec fn Household.was_at_home_since(self, id: Str, day: Int) -> Bool {
+  @last_day_at_home(id) is some(last_day) and day <= last_day
+}
+
 spec fn Household.has_evidence(self, id: Str, network: Str, day: Int) -> Bool {
   home.was_there(@devices, id, network, day)
 }
@@ -234,6 +323,36 @@ proof fn one_new_pass_at_most(earlier: Household, later: Household, id: Str) {
   require every other: Text { other == id or later.keeps_device(earlier, other) }
   claim later.new_passes(earlier)
     <= Int(later.devices.get(id)?.last_pass != earlier.devices.get(id)?.last_pass)
+}
+
+// A report is recorded, may change the home, may be a day at home, and is then answered.
+proof fn memberships_after_a_report(
+  earlier: Household,
+  recorded: Household,
+  housed: Household,
+  arrived: Household,
+  later: Household,
+  id: Str,
+  network: Str,
+  today: Day,
+) {
+  require recorded.has_same_memberships(earlier)
+  require later.has_same_memberships(arrived) and later.has_same_evidence(arrived)
+  claim if housed.has_same_memberships(recorded) and arrived.has_counted_only(housed, id, today) {
+    later.has_counted_only(earlier, id, today)
+  }
+
+  claim if housed.has_counted(recorded, network, today)
+      and arrived.has_counted_only(housed, id, today)
+      and arrived.has_kept_memberships(housed)
+      and arrived.was_at_home_since(id, today)
+      and every other: Text, label: Text, day: Int {
+        arrived.has_evidence(other, label, day)
+          == (housed.has_evidence(other, label, day)
+            or (other == id and label == network and day == today))
+      } {
+    later.has_counted(earlier, network, today)
+  }
 }
 
 // ## Standing
@@ -262,7 +381,7 @@ fn Household.whereabouts(self, id: Str, device: Device, now: Moment) -> Whereabo
   var is_kept_there = false
   if device.last_report is some(report) and @places.has(report.network) {
     is_kept_there = @places.keeps(id, report.network)
-    if device.is_member(today) or (is_kept_there and @member_has_visited(report.network, today)) {
+    if device.is_member(today) or (is_kept_there and @member_has_visited(report.network, now)) {
       return :at_second_place
     }
   }
@@ -279,7 +398,10 @@ fn Household.whereabouts(self, id: Str, device: Device, now: Moment) -> Whereabo
   :on_new_trip
 }
 
-fn Household.member_has_visited(self, network: Str, today: Day) -> Bool {
+fn Household.member_has_visited(self, network: Str, now: Moment) -> Bool {
+  claim result == entitlement.member_was_there(self, network, now)
+
+  today = evidence.day_of(now)
   @devices.any(
     (_, device) => device.is_member(today)
       and device.trail.last_day_on(network, today) is some(day)
@@ -330,6 +452,13 @@ pub fn Household.correct_home(edit self, network: Network, now: Moment) {
       and if succeeds { home.is_confirmed(old @home, @home) } else { @home == old @home }
   }
 
+  claim if succeeds and (old @home)?.network != network {
+    @has_counted(old self, network, evidence.day_of(now))
+      and @places.is_without_network(old @places, network)
+  } else {
+    @has_same_memberships(old self) and @places == old @places
+  }
+
   if @home?.network == network { return @confirm_home() }
   @check_is_used(network, now)
   if not @corrections.spend(policy.corrections_per_year, now) { fail Refusal.no_corrections_left }
@@ -346,6 +475,13 @@ pub fn Household.set_home_by_support(edit self, network: Network, now: Moment) {
     @home == old @home
   }
 
+  claim if succeeds and (old @home)?.network != network {
+    @has_counted(old self, network, evidence.day_of(now))
+      and @places.is_without_network(old @places, network)
+  } else {
+    @has_same_memberships(old self) and @places == old @places
+  }
+
   if @home?.network == network { return @confirm_home() }
   @check_is_used(network, now)
   @change_home(Home { network, since: now, source: :support })
@@ -354,6 +490,12 @@ pub fn Household.set_home_by_support(edit self, network: Network, now: Moment) {
 // Every new home is set here. Its last 60 days of evidence count as days at home, and it stops
 // being a second place.
 fn Household.change_home(edit self, take new_home: Home) {
+  proved require not (new_home.previous is some(old_home) and @places.has(old_home))
+  claim @home == old new_home
+  claim @places.is_without_network(old @places, (old new_home).network)
+  claim @has_counted(old self, (old new_home).network, evidence.day_of((old new_home).since))
+  claim every id: Text { @keeps_device(old self, id) }
+
   today = evidence.day_of(new_home.since)
   for _, edit device in @devices {
     if device.trail.last_day_on(new_home.network, today) is some(day) {
@@ -392,6 +534,18 @@ fn Household.check_is_used(self, network: Str, now: Moment) {
 
 // Keeping a place's network costs nothing.
 pub fn Household.set_place(edit self, number: PlaceNumber, take place: SecondPlace, now: Moment) {
+  spec is_new = (old @places).get(number)?.network != (old place).network
+  claim succeeds
+    == ((old self).may_name(number, old place, now)
+      and (not is_new or (old @place_changes).used_lately(now) < 3))
+  claim @place_changes.uses
+    == if succeeds and is_new { old @place_changes.uses + [now] } else { old @place_changes.uses }
+  claim if succeeds {
+    @has_named(old self, number, old place)
+  } else {
+    @home == old @home and @places == old @places
+  }
+
   @check_place(number, place, now)
   is_free = @places.get(number)?.network == place.network
   if not is_free and not @place_changes.spend(policy.place_changes_per_year, now) {
@@ -407,16 +561,52 @@ pub fn Household.set_place_by_support(
   take place: SecondPlace,
   now: Moment,
 ) {
+  claim succeeds == (old self).may_name(number, old place, now)
+  claim if succeeds {
+    @has_named(old self, number, old place)
+  } else {
+    @home == old @home and @places == old @places
+  }
+
   @check_place(number, place, now)
   @put_place(number, place)
 }
 
 pub fn Household.remove_place(edit self, number: PlaceNumber) {
+  claim succeeds == ((old @places).get(number) is not none)
+  claim @places.is_changed_at(old @places, number, none)
+
   if @places.get(number) is none { fail Refusal.no_such_place }
   @places.set(number, none)
 }
 
+spec fn Household.may_name(self, number: PlaceNumber, place: SecondPlace, now: Moment) -> Bool {
+  (if place.device is some(id) { @devices.has(id) })
+    and (@places.get(number)?.network == place.network
+      or (@home is some(current)
+        and current.network != place.network
+        and not entitlement.is_place(self, place.network)
+        and @uses(place.network, now)))
+}
+
+// The place is set, and the home is as it was, or confirmed if this is the old one.
+spec fn Household.has_named(
+  self,
+  earlier: Household,
+  number: PlaceNumber,
+  place: SecondPlace,
+) -> Bool {
+  @places.is_changed_at(earlier.places, number, place)
+    and if earlier.home?.previous == place.network {
+      home.is_confirmed(earlier.home, @home)
+    } else {
+      @home == earlier.home
+    }
+}
+
 fn Household.check_place(self, number: PlaceNumber, place: SecondPlace, now: Moment) {
+  claim succeeds == @may_name(number, place, now)
+
   if place.device is some(id) and not @devices.has(id) { fail Refusal.no_such_device }
   if @places.get(number)?.network == place.network { return }
 
@@ -428,6 +618,9 @@ fn Household.check_place(self, number: PlaceNumber, place: SecondPlace, now: Mom
 
 // Naming the old home confirms the move, so no report can take the home back to a second place.
 fn Household.put_place(edit self, number: PlaceNumber, take place: SecondPlace) {
+  proved require @home is some(current) and current.network != place.network
+  claim @has_named(old self, number, old place)
+
   if @home?.previous == place.network { @confirm_home() }
   @places.set(number, place)
 }
@@ -515,6 +708,20 @@ pub fn Household.start_watching(
     @home == old @home or @home == home.inferred(old @home, network, now)
   }
 
+  // A report from a second place never changes the home.
+  claim if entitlement.is_place(old self, network) { @home == old @home }
+
+  // Only a report from the home makes anyone a member. That's this device, and if the home is new,
+  // those that have been there in the last 60 days.
+  claim if succeeds and @home?.network == network {
+    @was_at_home_since(id, today)
+  } else {
+    @has_same_memberships(old self)
+  }
+
+  claim if @home != old @home { @has_counted(old self, network, today) }
+  claim if @home == old @home { @has_counted_only(old self, id, today) }
+
   // The devices that stay behind in a move are those that last reported the old home. Each is
   // behind until its own next report.
   claim not @has_stayed_behind(id)
@@ -585,13 +792,16 @@ pub fn Household.start_watching(
   is_returning = @device(id).has_stayed_behind and @home?.way_back(now)?.network == network
 
   @record(id, network, now)
+  spec recorded = self
   if is_returning {
     @change_home(Home { network, since: now, source: :returned })
   } else {
     @infer_home(id, network, now)
   }
 
+  spec housed = self
   if @home?.network == network { @record_day_at_home(id, network, now) }
+  spec arrived = self
 
   // Away from home, the report makes no difference to what the device is entitled to.
   prove if @home is some(current) and current.network != network {
@@ -601,13 +811,36 @@ pub fn Household.start_watching(
     }
   }
 
-  proof entitlement.depends_on_days_at_home(old self, self, id, network, now)
+  prove @report_of(id) == Report { network, at: now }
+  prove @keeps_device(old self, id) and @passes.uses == old @passes.uses
+  prove @has_kept_memberships(old self)
+  prove if @home?.network != network {
+    entitlement.is_welcome(self, id, @devices[id], network, now)
+      == entitlement.is_welcome(old self, id, (old @devices)[id], network, now)
+  } by {
+    entitlement.own_report_earns_no_welcome(old self, self, id, network, now)
+  }
+
+  prove if @home?.network != network {
+    entitlement.is_covered(self, id, @devices[id], network, now)
+        == entitlement.is_covered(old self, id, (old @devices)[id], network, now)
+      and entitlement.is_due_a_pass(self, id, @devices[id], network, now)
+        == entitlement.is_due_a_pass(old self, id, (old @devices)[id], network, now)
+  } by {
+    entitlement.depends_on_days_at_home(old self, self, id, network, now)
+  }
 
   on_arrival = @standing(id, @device(id), now)
+  prove (on_arrival is :pass_available)
+    == (@home?.network != network
+      and entitlement.is_due_a_pass(old self, id, (old @devices)[id], network, now))
   is_allowed = is_rejoining or on_arrival.status is not :outside
   if on_arrival is :pass_available { @issue_pass(id, now) }
   if is_allowed { @set_playback(id, wanted) }
 
+  prove @report_of(id) == Report { network, at: now }
+  prove @has_same_memberships(arrived)
+  proof memberships_after_a_report(old self, recorded, housed, arrived, self, id, network, today)
   proof one_new_pass_at_most(old self, self, id)
   reason = @standing(id, @device(id), now)
   Decision { is_allowed, is_protected: is_allowed and wanted is :live(_), reason }
@@ -728,6 +961,9 @@ fn Household.record_day_at_home(edit self, id: Str, network: Network, now: Momen
         or (succeeds and other == id and label == network and day == evidence.day_of(now)))
   }
 
+  claim if succeeds { @was_at_home_since(id, evidence.day_of(now)) }
+  claim @has_counted_only(old self, id, evidence.day_of(now))
+
   edit device = @devices.get(id) else fail Refusal.no_such_device
   device.trail.add(network, evidence.day_of(now))
   device.count_day_at_home(evidence.day_of(now))
@@ -753,6 +989,12 @@ fn Household.infer_home(edit self, id: Str, network: Network, now: Moment) {
       } else {
         (old self).has_stayed_behind(other)
       }
+  }
+
+  claim if @home == old @home {
+    @has_same_memberships(old self)
+  } else {
+    @has_counted(old self, network, evidence.day_of(now))
   }
 
   today = evidence.day_of(now)

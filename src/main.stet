@@ -16,6 +16,7 @@ import ./event_routes
 import ./player_routes
 import ./privacy
 import ./roles
+import ./second_homes
 import ./state { database }
 import ./subscriber_routes
 import ./support_routes

@@ -5,7 +5,7 @@ import ./household { Decision, Household }
 
 pub data Start { id: Text, network: Network, wanted: Playback, at: Moment }
 
-fn Start.send(self, edit household: Household) -> Decision {
+pub fn Start.send(self, edit household: Household) -> Decision {
   household.start_watching(@id, @network, @wanted, @at)
 }
 
