@@ -813,7 +813,6 @@ pub fn Household.start_watching(
 
   prove @report_of(id) == Report { network, at: now }
   prove @keeps_device(old self, id) and @passes.uses == old @passes.uses
-  prove @has_kept_memberships(old self)
   prove if @home?.network != network {
     entitlement.is_welcome(self, id, @devices[id], network, now)
       == entitlement.is_welcome(old self, id, (old @devices)[id], network, now)
@@ -827,6 +826,7 @@ pub fn Household.start_watching(
       and entitlement.is_due_a_pass(self, id, @devices[id], network, now)
         == entitlement.is_due_a_pass(old self, id, (old @devices)[id], network, now)
   } by {
+    // The prover doesn't need this lemma, but it's the reason.
     entitlement.depends_on_days_at_home(old self, self, id, network, now)
   }
 
@@ -839,7 +839,6 @@ pub fn Household.start_watching(
   if is_allowed { @set_playback(id, wanted) }
 
   prove @report_of(id) == Report { network, at: now }
-  prove @has_same_memberships(arrived)
   proof memberships_after_a_report(old self, recorded, housed, arrived, self, id, network, today)
   proof one_new_pass_at_most(old self, self, id)
   reason = @standing(id, @device(id), now)
