@@ -1,6 +1,6 @@
 # Household and travel passes
 
-An HTTP service, written in Stet, that decides which devices may watch on a streaming subscription. It learns each household's home network, classifies every device as home, traveling or outside, issues travel passes, and never cuts off a live event because a status changed.
+An HTTP service, written in Stet, that decides which devices may watch on a streaming subscription. It learns each household's home network, classifies every device as home, traveling or outside, issues travel passes, lets a household name second places, and never cuts off a live event because a status changed.
 
 ## Running it
 
@@ -21,7 +21,7 @@ It listens on 127.0.0.1:8080 and keeps its data in data/. HOST, PORT and DATA ch
 
 **The first home** is the first network with 3 shared days, or 7 days of any use.
 
-**The home moves** to a network that has 7 shared days, or 14 of any use, since the old home was chosen or was last used, even by a device that has been removed. That use has to span 21 days. Only *residents* count, which are the household's devices that have watched at the old home in the last 60 days. If there are none, as when they've all been removed, every device counts.
+**The home moves** to a network that has 7 shared days, or 14 of any use, since the old home was chosen or was last used, even by a device that has been removed. That use has to span 21 days. Only *residents* count, which are the household's devices that have watched at the old home in the last 60 days. If there are none, as when they've all been removed, every device counts. It never moves to a second place.
 
 **A wrong move can be taken back,** since reports can't tell a long holiday from a move. When the home moves by itself, each device whose last report was from the old home has *stayed behind*, until it next reports. If that report is from the old home, less than 90 times 24 hours after the move, the old home is the home again at once, whoever is watching at the new one. Its `source` is then `returned`. That spends no pass or correction, and gives none back. Only the latest change of home can be taken back, and only if it was such a move. The subscriber or support can *confirm* a move by naming the current home, and it then can't be taken back. That costs nothing, and leaves `since` and `source` alone.
 
@@ -33,9 +33,11 @@ It doesn't help if no device stayed behind. And after a real move, a device that
 |-|-|-|
 | home | `learning` | There's no home yet |
 | home | `on_home_network` | It's on the home network |
+| traveling | `second_place` | It's at a second place, and may watch there (below) |
 | traveling | `support_exception` | Support has made an exception for it |
 | traveling | `travel_pass` | It has a pass |
 | traveling | `short_trip` | It watched at home today, or in the two days before |
+| outside | `needs_member` | It hasn't watched at home in 60 days, and is at a second place where it's kept |
 | outside | `not_seen_at_home` | It hasn't watched at home in 60 days |
 | outside | `pass_expired` | It hasn't watched at home on or after the day that its last pass began |
 | outside | `no_passes_left` | The household has used up its passes |
@@ -44,6 +46,36 @@ It doesn't help if no device stayed behind. And after a real move, a device that
 **A pass** covers one device anywhere for 21 days, and a household gets 10 in any 365 days. The subscriber can spend one on any device, and can correct the home twice in 365 days.
 
 **A live event** that a device was allowed to start is protected until staff end the event, the device stops or starts something else, or the subscriber removes the device.
+
+## Second places
+
+Passes suit holidays. For somewhere that people go back to, such as a dorm or a cottage, a household can name up to two *second places*, numbered 1 and 2. Each is a network, and can have one *kept device*, such as the cottage's TV.
+
+**A device is a member** if it watched at home on one of the last 120 days, including today. When a network becomes the home, its last 60 days of evidence count for this, and a change of home never shortens a membership. Devices from before there were memberships go by the evidence that they have.
+
+**A device may watch at a second place,** and spends no pass, if:
+- it's a member, or
+- it's that place's kept device, and a device that's a member now has evidence there from one of the last 14 days, including today.
+
+Otherwise the rest of the table applies. A kept device that's refused as `needs_member` can watch once a device from home has watched there. Watching at a second place is evidence, but isn't watching at home. It earns no short trip, new pass or membership, and doesn't hold the home in place.
+
+**Setting a place** replaces the whole of it, so leaving out `device` leaves it with none. Keeping its network and changing only its device is always allowed, and free. Anything else uses one of 3 *place changes* in any 365 days, and nothing gives one back, not even deleting the place. Support needs and uses none. Any other number, an unknown device, or deleting a place that isn't set gets 404. A new network is refused with 409, changing nothing, for the first of these that fits:
+
+| Error | When |
+|-|-|
+| `no_home` | There's no home yet |
+| `is_home` | It's the home |
+| `place_exists` | It's the other place |
+| `unused_network` | No device last reported it, or has used it in the last 60 days |
+| `no_place_changes_left` | The subscriber has used all 3 |
+
+**Places and the home:**
+- No report moves the home to a network while that's a second place. It can still move elsewhere, and the places stay.
+- If the subscriber or support makes a second place the home, it stops being a place.
+- Naming the old home as a place confirms a move that could still be taken back.
+- Removing a kept device leaves its place with none.
+
+**It has limits.** We can't tell a student from a friend who visits every four months. And a household that moves to its second place has to correct its home, or it's refused there once its memberships end.
 
 ## Routes
 
@@ -54,8 +86,9 @@ Bodies are JSON, and callers send a bearer token. An error is `{"error": CODE, "
 | Anyone | `POST /join`, `POST /login` | `name`, `password` | Returns a `token` |
 | | `GET /events?from=` | | The live events that are on air, 100 at a time. `from` is the last page's `next` |
 | | `GET /healthz` | | |
-| Subscriber | `GET /household` | | The home, each device's status and reason, the evidence, and the passes and corrections left |
+| Subscriber | `GET /household` | | The home, each device's status and reason, the evidence, the second places, and the passes, corrections and place changes left |
 | | `PUT /household/home` | `network` | Corrects the home, or confirms a move |
+| | `PUT /household/places/:number` | `network`, and an optional `device` id | Sets a second place. `DELETE` removes it |
 | | `POST /devices` | `name` | Returns the device's `id`, and its `key`, which is shown only once |
 | | `DELETE /devices/:id` | | Stops it at once |
 | | `POST /devices/:id/pass` | | Gives it a pass |
@@ -66,11 +99,14 @@ Bodies are JSON, and callers send a bearer token. An error is `{"error": CODE, "
 | | `DELETE /playback` | | Stops watching |
 | Support | `GET /support/:subscriber` | | The household of the subscriber with that name |
 | | `PUT /support/:subscriber/home` | `network` | Sets the home or confirms a move, and uses no correction |
+| | `PUT /support/:subscriber/places/:number` | `network`, and an optional `device` id | Sets a second place, and uses no place change. `DELETE` removes it |
 | | `PUT /support/:subscriber/devices/:id/exception` | `days` (1 to 365), `note` | `DELETE` revokes it |
 | | `POST /events`, `DELETE /events/:id` | `title` | Puts a live event on air, and ends it |
 | Admin | `PUT /staff/:name`, `DELETE /staff/:name` | | Appoints a member to support, and dismisses them |
 
 On a household's page, `home` has `network`, `since`, `source` and `previous`. For the 90 days after a move, unless it's been confirmed, `previous` is `{"network": the old home, "until": when they end}`, whether or not a device stayed behind. Otherwise it's null.
+
+`places` is a list of `{"number", "network", "device"}` in order of number, with null for no device. `place_changes` has `left` and `next_at`, as `corrections` does. Each device has `member_until`, the midnight (UTC) at which its membership ends, or null if it isn't a member.
 
 Ten minutes after logging in, `POST /devices` and `DELETE /me` also need `password`.
 
@@ -89,19 +125,24 @@ Both questions from a device get 200 with `allowed`, `protected`, `status`, `rea
 - A device that's watching a live event which is still on air is always told to go on, and may always rejoin it. Nothing else is protected. Only its own start or stop, or its removal, changes what it's watching, and a refused start doesn't.
 - A removed device is refused, even during a live event.
 - A device's status and reason are those in the table above. Playback that isn't protected gets `report_again` if and only if the device's last report is 24 hours old or more. Until then it's told to stop when the device is outside, and only then. Every start, allowed or refused, is a report.
-- A device that reports the home network is allowed to start, and so is any device until there's a home. Anywhere else, it's allowed if and only if it's rejoining its live event, or before that report it had an unexpired pass or exception, had been at home in the last three days, or was due a pass.
+- A device that reports the home network is allowed to start, and so is any device until there's a home. Anywhere else, it's allowed if and only if it's rejoining its live event, or before that report a second place let it watch there, or it had an unexpired pass or exception, had been at home in the last three days, or was due a pass.
 - A report spends a pass if and only if the device is due one, as in the table's last row. A device that has never been home gets none that way.
 - Every pass lasts 21 days and is counted. No 365 days have more than 10 passes or 2 corrections, even if the clock is reset. Within those limits, the subscriber can always give a pass to a device that has none, or correct the home to a network that's in use.
 - A report can add only one fact to the evidence: this device, this network, today in UTC. It does add that for the home, or if the device has used fewer than 8 networks that day, and it keeps all the evidence from the last 60 days. Nothing else changes a device's evidence, except its removal. A network's tally counts each day once, and counts it as shared only if two devices were there.
-- Only a report, a correction or support changes the home. Unless it takes a move back, a report never moves it if it was chosen in the last 21 days, or if anyone started watching there in them, even on a device that has been removed. There's only ever one home, since a household has one field for it.
+- Only a report, a correction or support changes the home, though naming a place can confirm it. Unless it takes a move back, a report never moves it if it was chosen in the last 21 days, or if anyone started watching there in them, even on a device that has been removed. There's only ever one home, since a household has one field for it.
 - Apart from taking a move back, no single trip of under 21 days moves the home. A move takes a resident's report from the new network, and a resident's evidence there from 20 or more days earlier. If there are no residents, any device will do.
 - A report takes a move back if and only if it's from the old home, by a device that stayed behind, within the 90 days. It's allowed, and spends no pass or correction. The devices that stay behind are exactly those that last reported the old home, and only its own report, its removal or another move changes that for a device. Whatever other devices report, such a device can start at the old home, unless the home has changed again (src/wrong_moves.stet).
 - Only a move leaves an old home to go back to. Naming the current home forgets that old home, and changes nothing else about the home or the corrections.
+- A device is let in as `second_place` if and only if it last reported one, and is a member, or is that place's kept device and a member has evidence there from the last 14 days. Starts at second places can't keep that going: they leave the home alone, and 120 days after anyone last watched at home, none is let in that way (src/second_homes.stet).
+- A membership begins or is extended only by the device's start at home, or by its last 60 days of evidence from a network that becomes the home. Both always count, and only the device's removal shortens one.
+- The home is never also a second place, and nor is an old home that could be taken back. No report changes a place, or makes one the home. Making one the home removes just that place, and removing a device clears it from its places and leaves the rest alone.
+- Setting a place succeeds if and only if none of the refusals above fits. It changes only that place, and confirms a move if and only if it names the old home. It uses a place change if and only if the subscriber gave it a new network. None is given back, and no 365 days have more than 3, even if the clock is reset.
 
 **Proved for every route,** and also checked on each write (src/state.stet):
 - Only the subscriber, their devices and staff change a household. Only the subscriber adds or removes a device, and only a device changes its playback.
 - The home changes only to a network that the calling device has reported, or by the subscriber's using up a correction, or by staff in someone else's household. A home that has moved names the one before it, and the subscriber or staff can also confirm it.
 - No pass goes uncounted, and the numbers of passes and corrections ever spent never fall, unless the subscriber deletes the whole household.
+- Only the subscriber and staff change a place. Each network that the subscriber names uses a place change, and the number ever used never falls, unless they delete the whole household.
 - Only staff change live events, and exceptions other than their own.
 
 **Proved of privacy** (src/privacy.stet): nothing in another household makes any difference to a household's page, to the answer to `GET /playback` or its refusal, or to the household that a write starts from. That says nothing of timing, or of the replies to writes.
@@ -109,8 +150,9 @@ Both questions from a device get 200 with `allowed`, `protected`, `status`, `rea
 The proofs are about calls that return. A start, a rejoin or a removal has to be saved, so it can still fail if the disk is full, and a start can get 429. The proofs trust the server library to store rows, and to say who is calling and whose device a key is.
 
 **Only tested:**
-- That the routes pass those functions the right values, and save and send their answers, including the household's page and its `previous`. And that a home is learned and a move is recognized exactly when they should be. The household's functions and the running routes are both compared with a plain model (src/model.tests), which has live events, moves that are taken back, daily reports, exceptions, corrections, support's changes, reasons and times to the hour.
-- That each caller reaches the right household, and that no reply to another subscriber, their device or a stranger depends on a household's devices, labels, playback, home, passes or support's notes.
+- That the routes pass those functions the right values, and save and send their answers, including the household's page with its `previous`, `places` and `member_until`. And that a home is learned and a move is recognized exactly when they should be. The household's functions and the running routes are both compared with a plain model (src/model.tests), which has live events, moves that are taken back, daily reports, second places, exceptions, corrections, support's changes, reasons and times to the hour.
+- Which error a refused place gets, and the memberships that existing devices start with (src/old_rows.stet).
+- That each caller reaches the right household, and that no reply to another subscriber, their device or a stranger depends on a household's devices, labels, playback, home, places, passes or support's notes.
 - The limits on devices, labels and requests, and that one caller can't use up another's.
 - Races, crashes and a full disk.
 
