@@ -1,7 +1,7 @@
 # Notes
 
 ## Open questions
-None.
+- Should a pass that a device has already watched on be given back? The ticket on taking back a pass doesn't refuse that, but it would break rule 6: by taking a pass back and giving it again each day, a subscriber could let any device watch anywhere for ever, and spend none. So we keep the rule, and refuse with 409 `pass_used`, after the ticket's own refusals. README.md says what counts as used. Allowing it would take a change to rule 6, such as a yearly limit on those refunds.
 
 ## Rules that must always hold
 1. A live event that I'm already watching is never cut off because my status changed.
@@ -17,6 +17,8 @@ None.
 11. A second place never becomes a second home. It lets a device watch only there, and only if it's a member, or is the one kept device and a member has been there in the last 14 days.
 12. Our home is never also a second place, and no report makes a second place the home.
 13. I never make more than 3 place changes in any 365 days.
+14. Taking back a pass returns that one pass and no more, and leaves every other device's pass as it was.
+15. Only I can take back my household's passes.
 
 ## Other rules
 - The spec gives no numbers, so ours are in src/policy.stet. The claims and the model repeat them on purpose, so change those too.
@@ -29,6 +31,8 @@ None.
 - Removing a device deletes its evidence, its membership, its pass and its exception. The pass stays spent, and the date on which it last watched at home is kept. Removing every device before there's a home starts the learning again.
 - A removed device's last day at home delays a move for 21 days, or replacing the only TV could hand the home to a phone that's away. So removing someone who stayed on at the old home doesn't move it at once, though a correction does.
 - A device can't be given a pass while it has one, and coming home doesn't end or refund it.
+- We don't keep when a live event ended. So in judging whether a pass was used, one that has ended is taken to have ended just after the household last changed.
+- A pass from before passes could be taken back also counts as used if its device has reported since it began, and has evidence from away on or after that day. The pass before it wasn't kept, so taking it back leaves `pass_ends_at` null.
 - Evidence has no time of day. So a device that's given a pass on the day that it leaves counts as having been home since, and spends a second pass 21 days later.
 - A move gives no passes back. So a move or a new router can cost each device a pass, unless the subscriber corrects the home within two days.
 - A household that moves with all new devices is refused until the move is recognized, unless the subscriber corrects the home or gives them passes. That takes 21 days if the old devices are removed, and 60 if they aren't. If just one old phone comes along, it has to watch there on 14 days, since new devices don't count.
@@ -45,13 +49,13 @@ None.
 - A member's visit counts for a kept device even if it was refused, or came before the place was named or before the visitor was a member.
 - Evidence from a second place counts toward a move once the place is deleted or replaced. So if nobody has watched at home for 21 days, the next report from there can move the home.
 - A device that was there before memberships were kept goes by its evidence from the home, and from the old home before a move that hasn't been confirmed. Nothing says which other networks were once the home, and evidence that had been forgotten is gone.
-- A change of home or of a place by the subscriber or by support, or a revoked exception, doesn't interrupt a live event either. Deleting the account does.
+- A change of home or of a place by the subscriber or by support, a revoked exception, or a pass that's taken back, doesn't interrupt a live event either. Deleting the account does.
 - A live event has no longest length. It's protected until staff end it, so one that they forget lets its viewers watch it anywhere for ever. An outside device that stops at half time can't come back.
 - A device that's told to stop keeps its playback, and may go on if its status recovers within 24 hours of its last report.
 - On a full disk every start gets 507, even at home, despite rules 5 and 8, and so does a rejoin. Whatever is playing goes on, since a player that's asked to report again keeps playing through a 507.
 - Staff can't act as support for their own household, or add or remove anyone's devices. An exception outlasts the dismissal of whoever granted it, and the subscriber can read its note.
 - The last admin can delete their account, and it then takes a restart with a new ADMIN_NAME to get another.
 - A new password leaves devices signed in.
-- A device may start or stop 60 times a minute, and a subscriber may add a device, correct the home or set a place as often. Each device may have 8 requests open at once, and each person 64. More get 429, and no caller can use up another's share.
+- A device may start or stop 60 times a minute, and a subscriber may add a device, correct the home, set a place or take back a pass as often. Each device may have 8 requests open at once, and each person 64. More get 429, and no caller can use up another's share.
 - A household's page lists its 50 busiest networks of the last 60 days.
-- If the clock jumps ahead, a household's next report forgets the evidence that then looks too old, and putting the clock right doesn't restore it. A report, a move or a day at home that was dated ahead keeps that date, and its 24 hours, 90 days or 120 days of membership run from then.
+- If the clock jumps ahead, a household's next report forgets the evidence that then looks too old, and putting the clock right doesn't restore it. A report, a pass, a move or a day at home that was dated ahead keeps that date, and its 24 hours, 90 days or 120 days of membership run from then.
