@@ -12,6 +12,10 @@ pub type Playback = on_demand | live(event: Text)
 
 pub data Pass { starts: Moment, ends: Moment }
 
+// Whether a device has needed its pass in order to watch. It's unknown if the pass is from before
+// we kept track.
+pub type PassUse = unknown | unused(as_of: Moment) | used
+
 pub type Note = Text where not it.is_blank() and it.size <= 500
 
 // Lets a device watch anywhere. `granted_by` is the id of a member of staff.
@@ -30,6 +34,10 @@ pub data Device {
 
   // Its latest day at any of the household's homes. Membership outlasts both evidence and homes.
   last_day_at_home: Day? = none,
+
+  // The pass that `last_pass` replaced, and the use that's been made of `last_pass`.
+  earlier_pass: Pass? = none,
+  pass_use: PassUse = :unknown,
 }
 
 pub fn Device.has_pass(self, now: Moment) -> Bool { @last_pass is some(pass) and now < pass.ends }

@@ -366,14 +366,30 @@ pub fn Household.standing(self, id: Str, device: Device, now: Moment) -> Reason 
   claim (result.status is :home) == (@home is none or @home?.network == device.last_report?.network)
 
   standing.classify(
-    @whereabouts(id, device, now),
+    @whereabouts(id, device, device.last_pass, now),
     device.has_exception(now),
     device.has_pass(now),
     @passes_left(now) > 0,
   )
 }
 
-fn Household.whereabouts(self, id: Str, device: Device, now: Moment) -> Whereabouts {
+// What its standing would be if it had never had its last pass, so the household had that to spend.
+fn Household.standing_without_pass(self, id: Str, device: Device, now: Moment) -> Reason {
+  standing.classify(
+    @whereabouts(id, device, device.earlier_pass, now),
+    device.has_exception(now),
+    has_pass: false,
+    has_passes_left: true,
+  )
+}
+
+fn Household.whereabouts(
+  self,
+  id: Str,
+  device: Device,
+  last_pass: Pass?,
+  now: Moment,
+) -> Whereabouts {
   Home { network, .. } = @home else return :no_home_yet
   if device.last_report?.network == network { return :at_home }
 
@@ -391,9 +407,7 @@ fn Household.whereabouts(self, id: Str, device: Device, now: Moment) -> Whereabo
   }
 
   if today - last_day_home <= policy.short_trip_days { return :just_left }
-  if device.last_pass is some(pass) and last_day_home < evidence.day_of(pass.starts) {
-    return :not_back
-  }
+  if last_pass is some(pass) and last_day_home < evidence.day_of(pass.starts) { return :not_back }
 
   :on_new_trip
 }
@@ -423,6 +437,8 @@ pub fn Household.issue_pass(edit self, id: Str, now: Moment) {
     identical(@devices[id], Device {
       ..(old @devices)[id],
       last_pass: Pass { starts: now, ends: now + 24h * 21 },
+      earlier_pass: (old @devices)[id].last_pass,
+      pass_use: :unused(as_of: now),
     })
   }
 
@@ -434,7 +450,18 @@ pub fn Household.issue_pass(edit self, id: Str, now: Moment) {
   edit device = @devices.get(id) else fail Refusal.no_such_device
   if device.has_pass(now) { fail Refusal.has_pass }
   if not @passes.spend(policy.passes_per_year, now) { fail Refusal.no_passes_left }
+  device.earlier_pass = device.last_pass
   device.last_pass = Pass { starts: now, ends: now + policy.pass_length }
+  device.pass_use = :unused(as_of: now)
+}
+
+// A start uses the device's pass if, without it, the device would be refused or would spend one.
+fn Household.note_start_on_pass(edit self, id: Str, is_rejoining: Bool, now: Moment) {
+  if not @device(id).has_pass(now) { return }
+  otherwise = @standing_without_pass(id, @device(id), now)
+  if otherwise is :pass_available or (otherwise.status is :outside and not is_rejoining) {
+    @devices[id].pass_use = :used
+  }
 }
 
 // ## Corrections
@@ -836,6 +863,7 @@ pub fn Household.start_watching(
       and entitlement.is_due_a_pass(old self, id, (old @devices)[id], network, now))
   is_allowed = is_rejoining or on_arrival.status is not :outside
   if on_arrival is :pass_available { @issue_pass(id, now) }
+  @note_start_on_pass(id, is_rejoining, now)
   if is_allowed { @set_playback(id, wanted) }
 
   prove @report_of(id) == Report { network, at: now }

@@ -170,6 +170,52 @@ test "setting the clock back gives no passes back" {
   expect household.passes_left(on(-1000)) == 0
 }
 
+// ## Using a pass
+
+fn Household.is_pass_used(self, id: Str) -> Bool { @devices[id].pass_use is :used }
+
+test "a pass that a start spends is used at once" {
+  var household = settled()
+  expect household.watch("phone", "hotel", 3) == :travel_pass and household.is_pass_used("phone")
+}
+
+test "a start uses a pass only if the device needs one" {
+  (id, network, day, is_used) = each(
+    ("friend", "hotel", 1, true),
+    ("friend", "house", 1, false),
+    ("phone", "hotel", 2, false),
+    ("phone", "hotel", 3, true),
+  )
+  var household = settled()
+  household.issue_pass(id, on(day))
+  _ = household.watch(id, network, day)
+  expect household.is_pass_used(id) == is_used
+
+  // Coming home doesn't undo it.
+  _ = household.watch(id, "house", day)
+  expect household.is_pass_used(id) == is_used
+}
+
+test "a start under an exception, or at a second place, doesn't use a pass" {
+  var household = settled()
+  household.grant_exception("friend", Exception { ends: on(9), note: "Abroad", granted_by: "sam" })
+  _ = household.watch("phone", "dorm", 1)
+  household.set_place(1, SecondPlace { network: "dorm" }, on(1))
+  id = each("friend", "phone")
+  household.issue_pass(id, on(5))
+  expect household.watch(id, "dorm", 5).status == :traveling and not household.is_pass_used(id)
+}
+
+test "an outside device doesn't use a pass by rejoining its live event" {
+  var household = settled()
+  household.issue_pass("friend", on(0))
+  _ = household.start_watching("friend", "flat", :live("final"), on(21) - 1h)
+  household.issue_pass("friend", on(21))
+  event = each("final", "derby")
+  expect household.start_watching("friend", "flat", :live(event), on(21)).is_allowed
+  expect household.is_pass_used("friend") == (event == "derby")
+}
+
 // ## Moving
 
 test "a family that moves is never refused, and its new home counts on the 21st day" {
