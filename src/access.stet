@@ -88,9 +88,11 @@ pub fn Access.household(self, state: State) -> Household {
 pub fn Access.change<T: Owned>(
   self,
   edit state: State,
+  now: Moment,
   make_edit: fn(edit Household) -> T fails Refusal,
 ) -> T {
   var household = @household(state)
+  household.note_passes_in_use(state.on_air, now)
   outcome = make_edit(edit household) catch refusal { fail refusals.to_error(refusal) }
   state.households.put(@reader.owner, Private(@reader.owner, household))
   outcome

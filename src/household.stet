@@ -464,6 +464,52 @@ fn Household.note_start_on_pass(edit self, id: Str, is_rejoining: Bool, now: Mom
   }
 }
 
+// A device can also use a pass by going on with what it was watching. Asking saves nothing, so call
+// this before every change, while the household still shows what each device would have been told.
+pub fn Household.note_passes_in_use(edit self, on_air: Schedule, now: Moment) {
+  for id in @devices.keys() {
+    is_used = @has_used_pass(id, @devices[id], on_air, now)
+    @devices[id].pass_use = if is_used { :used } else { :unused(as_of: now) }
+  }
+}
+
+fn Household.has_used_pass(self, id: Str, device: Device, on_air: Schedule, now: Moment) -> Bool {
+  pass = device.last_pass else return false
+  match device.pass_use {
+    :used => true
+    :unused(as_of) => @needed_pass_to_go_on(id, device, on_air, as_of, now)
+    :unknown => @may_have_started_away(device, pass.starts)
+      or @needed_pass_to_go_on(id, device, on_air, pass.starts, now)
+  }
+}
+
+// Whether only its pass kept the device from being told to stop, at any time from `since` to `now`.
+fn Household.needed_pass_to_go_on(
+  self,
+  id: Str,
+  device: Device,
+  on_air: Schedule,
+  since: Moment,
+  now: Moment,
+) -> Bool {
+  playback = device.playback else return false
+  report = device.last_report else return false
+  is_protected = playback is :live(event) and on_air.has(event)
+  if is_protected or not device.has_fresh_report(since) { return false }
+
+  // Between changes its other reasons to watch can only run out, so the last moment decides.
+  last_moment = min(now, report.at + policy.report_length - 1us)
+  @standing_without_pass(id, device, last_moment).status is :outside
+}
+
+// Evidence has no time of day, so all of that day's counts.
+fn Household.may_have_started_away(self, device: Device, since: Moment) -> Bool {
+  @home is some(current)
+    and device.last_report is some(report)
+    and report.at >= since
+    and device.trail.has_other_network(current.network, evidence.day_of(since))
+}
+
 // ## Corrections
 
 // Naming the current home only confirms it, and costs nothing.

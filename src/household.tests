@@ -216,6 +216,68 @@ test "an outside device doesn't use a pass by rejoining its live event" {
   expect household.is_pass_used("friend") == (event == "derby")
 }
 
+// The friend's first pass ends at noon on day 21, and another is given then.
+fn renewed_while_watching(wanted: Playback, started_at: Moment) -> Household {
+  var household = settled()
+  household.issue_pass("friend", on(0))
+  expect household.start_watching("friend", "flat", wanted, started_at).is_allowed
+  household.issue_pass("friend", on(21))
+  household
+}
+
+test "going on uses a pass, though the report has run out by the next change" {
+  (started_at, is_used) = each((on(20) + 1us, true), (on(20), false))
+  var household = renewed_while_watching(:on_demand, started_at)
+  household.note_passes_in_use(Schedule(), on(21) + each(0s, 23h))
+  expect household.is_pass_used("friend") == is_used
+}
+
+test "a device that has stopped, or whose live event is on air, doesn't use its pass" {
+  (has_stopped, is_on_air) = (each(true, false), each(true, false))
+  var household = renewed_while_watching(:live("final"), on(21) - 1h)
+  if has_stopped { household.stop_watching("friend") }
+  household.note_passes_in_use(if is_on_air { final_on_air() } else { Schedule() }, on(21) + 1h)
+  expect household.is_pass_used("friend") == not (has_stopped or is_on_air)
+}
+
+test "going on uses a pass from the moment that the device's other reason runs out" {
+  var household = settled()
+  ends = on(1) + 5h
+  household.grant_exception("friend", Exception { ends, note: "Abroad", granted_by: "sam" })
+  household.issue_pass("friend", on(1))
+  _ = household.watch("friend", "flat", 1)
+  for now in [ends - 1us, ends] {
+    household.note_passes_in_use(Schedule(), now)
+    expect household.is_pass_used("friend") == (now == ends)
+  }
+}
+
+test "a device that's due a pass may go on without one, so that doesn't use it" {
+  var household = settled()
+  household.issue_pass("phone", on(2))
+  _ = household.watch("phone", "hotel", 2)
+  household.note_passes_in_use(Schedule(), on(3) - 1h)
+  expect not household.is_pass_used("phone")
+}
+
+test "a pass from before we kept track is used if its device may have started away on it" {
+  (earlier_that_day, networks, is_used) = each(
+    ("flat", "", false),
+    ("flat", "house", true),
+    ("house", "house", false),
+    ("house", "flat", true),
+    ("house", "flat house", true),
+  )
+  var household = settled()
+  _ = household.start_watching("friend", earlier_that_day, :on_demand, on(1) - 1h)
+  household.issue_pass("friend", on(1))
+  for network in networks.words() { _ = household.watch("friend", network, 1) }
+  household.stop_watching("friend")
+  household.devices["friend"].pass_use = :unknown
+  household.note_passes_in_use(Schedule(), on(1) + 1h)
+  expect household.is_pass_used("friend") == is_used
+}
+
 // ## Moving
 
 test "a family that moves is never refused, and its new home counts on the 21st day" {

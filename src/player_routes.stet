@@ -34,6 +34,7 @@ fn start_watching(caller: SignedIn<Text>, request: Request, start: Start) -> Res
 
     decision = player.change(
       edit state,
+      tx.now,
       household => report(edit household, id, start.network, wanted, tx.now),
     )
     http.json_of(200, views.of_decision(decision))
@@ -81,7 +82,7 @@ fn stop_watching(caller: SignedIn<Text>, request: Request) -> Response {
   access.limit_changes(caller)
   database.write(request, caller, (state, tx) => {
     (player, id) = access.for_devices_change(tx, caller)
-    player.change(edit state, household => household.stop_watching(id))
+    player.change(edit state, tx.now, household => household.stop_watching(id))
     http.empty(204)
   })
 }

@@ -34,7 +34,7 @@ fn correct_home(caller: SignedIn<Text>, request: Request, new: NewHome) -> Respo
   access.limit_changes(caller)
   database.write(request, caller, (state, tx) => {
     access.for_owners_change(tx)
-      .change(edit state, household => household.correct_home(new.network, tx.now))
+      .change(edit state, tx.now, household => household.correct_home(new.network, tx.now))
     http.empty(204)
   })
 }
@@ -51,14 +51,15 @@ fn set_place(
   database.write(request, caller, (state, tx) => {
     place = SecondPlace { network: new.network, device: new.device }
     access.for_owners_change(tx)
-      .change(edit state, household => household.set_place(number, place, tx.now))
+      .change(edit state, tx.now, household => household.set_place(number, place, tx.now))
     http.empty(204)
   })
 }
 
 fn remove_place(caller: SignedIn<Text>, request: Request, number: PlaceNumber) -> Response {
   database.write(request, caller, (state, tx) => {
-    access.for_owners_change(tx).change(edit state, household => household.remove_place(number))
+    access.for_owners_change(tx)
+      .change(edit state, tx.now, household => household.remove_place(number))
     http.empty(204)
   })
 }
@@ -80,7 +81,7 @@ fn add_device(caller: SignedIn<Text>, request: Request, new: NewDevice) -> Respo
     rights: :team(caller.id),
     (state, tx, key) => {
       access.for_owners_change(tx)
-        .change(edit state, household => household.add_device(key.id, new.name))
+        .change(edit state, tx.now, household => household.add_device(key.id, new.name))
       Created(AddedDevice { id: key.id, name: new.name }).respond()
     },
   )
@@ -89,7 +90,8 @@ fn add_device(caller: SignedIn<Text>, request: Request, new: NewDevice) -> Respo
 fn remove_device(caller: SignedIn<Text>, request: Request, id: Str) -> Response {
   database.write(request, caller, (state, tx) => {
     tx.allow_when_full()
-    access.for_owners_change(tx).change(edit state, household => household.remove_device(id))
+    access.for_owners_change(tx)
+      .change(edit state, tx.now, household => household.remove_device(id))
     api_keys.revoke(edit tx, :team(tx.user_id), id)
     http.empty(204)
   })
@@ -97,7 +99,8 @@ fn remove_device(caller: SignedIn<Text>, request: Request, id: Str) -> Response 
 
 fn give_pass(caller: SignedIn<Text>, request: Request, id: Str) -> Response {
   database.write(request, caller, (state, tx) => {
-    access.for_owners_change(tx).change(edit state, household => household.issue_pass(id, tx.now))
+    access.for_owners_change(tx)
+      .change(edit state, tx.now, household => household.issue_pass(id, tx.now))
     http.empty(204)
   })
 }

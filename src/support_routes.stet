@@ -30,7 +30,7 @@ data NewHome is Json { network: Network }
 fn set_home(staff: Staff<Text>, request: Request, subscriber: Str, new: NewHome) -> Response {
   database.write(request, staff, (state, tx) => {
     case = access.for_supports_change(tx, staff, subscriber)
-    case.change(edit state, household => household.set_home_by_support(new.network, tx.now))
+    case.change(edit state, tx.now, household => household.set_home_by_support(new.network, tx.now))
     http.empty(204)
   })
 }
@@ -47,7 +47,11 @@ fn set_place(
   database.write(request, staff, (state, tx) => {
     place = SecondPlace { network: new.network, device: new.device }
     case = access.for_supports_change(tx, staff, subscriber)
-    case.change(edit state, household => household.set_place_by_support(number, place, tx.now))
+    case.change(
+      edit state,
+      tx.now,
+      household => household.set_place_by_support(number, place, tx.now),
+    )
     http.empty(204)
   })
 }
@@ -60,7 +64,7 @@ fn remove_place(
 ) -> Response {
   database.write(request, staff, (state, tx) => {
     case = access.for_supports_change(tx, staff, subscriber)
-    case.change(edit state, household => household.remove_place(number))
+    case.change(edit state, tx.now, household => household.remove_place(number))
     http.empty(204)
   })
 }
@@ -78,7 +82,7 @@ fn grant_exception(
   database.write(request, staff, (state, tx) => {
     exception = Exception { ends: tx.now + 24h * new.days, note: new.note, granted_by: tx.user_id }
     case = access.for_supports_change(tx, staff, subscriber)
-    case.change(edit state, household => household.grant_exception(id, exception))
+    case.change(edit state, tx.now, household => household.grant_exception(id, exception))
     http.empty(204)
   })
 }
@@ -86,7 +90,7 @@ fn grant_exception(
 fn revoke_exception(staff: Staff<Text>, request: Request, subscriber: Str, id: Str) -> Response {
   database.write(request, staff, (state, tx) => {
     case = access.for_supports_change(tx, staff, subscriber)
-    case.change(edit state, household => household.revoke_exception(id, tx.now))
+    case.change(edit state, tx.now, household => household.revoke_exception(id, tx.now))
     http.empty(204)
   })
 }
