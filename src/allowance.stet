@@ -2,7 +2,8 @@
 import server/store
 import ./policy
 
-// Every use is kept. They're few, and a clock that jumps ahead and back then can't lose one.
+// Every use is kept, unless it's given back. They're few, and a clock that jumps ahead and back
+// then can't lose one.
 pub type Allowance { pub readonly uses: List<Moment> = [] }
 pub Allowance is store.Row, Equal
 
@@ -47,4 +48,9 @@ pub fn Allowance.spend(edit self, limit: Int, now: Moment) -> Bool {
   if @left(limit, now) == 0 { return false }
   @uses.push(now)
   true
+}
+
+// Gives back just one use, even if others were made at the same moment.
+pub fn Allowance.give_back(edit self, used_at: Moment) {
+  @uses.remove(@uses.find(used_at) else panic("only what was spent is given back"))
 }

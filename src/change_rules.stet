@@ -36,6 +36,25 @@ pub fn Change.each_new_pass_is_counted(self) -> Bool {
   @after.passes.uses.size >= @before.passes.uses.size + new_passes
 }
 
+// One use is given back, and one device goes from an unused pass to its earlier one.
+pub fn Change.owner_takes_back_one_pass(self) -> Bool {
+  @is_by_owner
+    and @after.passes.uses.size == @before.passes.uses.size - 1
+    and @before.devices.any(
+      (id, device) => device.last_pass is not none
+        and device.pass_use is not :used
+        and @after.devices.has(id)
+        and @after.devices.get(id)?.last_pass == device.earlier_pass
+        and @keeps_other_passes(id)
+    )
+}
+
+fn Change.keeps_other_passes(self, id: Str) -> Bool {
+  @after.devices.all(
+    (other, device) => other == id or device.last_pass == @before.devices.get(other)?.last_pass
+  )
+}
+
 // A device that's been removed has no playback left to compare.
 pub fn Change.only_a_device_changes_its_playback(self) -> Bool {
   claim if @after.has_same_playback(@before) { result }

@@ -101,7 +101,7 @@ pub type Household {
   // Only a correction uses one up.
   claim every method except [correct_home] { @corrections.uses == old @corrections.uses }
   // A new pass lasts 21 days, and is counted.
-  claim every method {
+  claim every method except [take_back_pass] {
     every id, device in @devices {
       if device.last_pass is some(pass) and (old @devices).get(id)?.last_pass != pass {
         pass.ends == pass.starts + 24h * 21 and @passes.uses == old @passes.uses + [pass.starts]
@@ -109,13 +109,12 @@ pub type Household {
     }
   }
   // No two new passes share one use of the allowance.
-  claim every method {
+  claim every method except [take_back_pass] {
     @passes.uses.size >= (old @passes).uses.size + @new_passes(old self)
   }
-  // What's been spent is never forgotten.
-  claim every method {
-    @passes.has_kept(old @passes) and @corrections.has_kept(old @corrections)
-  }
+  // What's been spent is never forgotten, unless it's a pass that's taken back.
+  claim every method except [take_back_pass] { @passes.has_kept(old @passes) }
+  claim every method { @corrections.has_kept(old @corrections) }
   // No year has more than ten passes, or two corrections.
   claim every method {
     every start: Moment {
@@ -147,6 +146,9 @@ pub type Refusal =
   | report_again
   | no_passes_left
   | has_pass
+  | no_pass
+  | too_late
+  | pass_used
   | unused_network
   | no_corrections_left
   | no_exception
@@ -453,6 +455,20 @@ pub fn Household.issue_pass(edit self, id: Str, now: Moment) {
   device.earlier_pass = device.last_pass
   device.last_pass = Pass { starts: now, ends: now + policy.pass_length }
   device.pass_use = :unused(as_of: now)
+}
+
+// A pass that's been used stays spent, or one could be taken back and given again every day.
+// The caller has just called `note_passes_in_use`.
+pub fn Household.take_back_pass(edit self, id: Str, now: Moment) {
+  edit device = @devices.get(id) else fail Refusal.no_such_device
+  pass = device.last_pass else fail Refusal.no_pass
+  if not device.has_pass(now) { fail Refusal.no_pass }
+  if now - pass.starts >= policy.time_to_take_back_pass { fail Refusal.too_late }
+  if device.pass_use is not :unused(_) { fail Refusal.pass_used }
+
+  @passes.give_back(pass.starts)
+  device.last_pass = device.earlier_pass.take()
+  device.pass_use = :used  // The earlier pass stays spent, even if the clock is set back.
 }
 
 // A start uses the device's pass if, without it, the device would be refused or would spend one.

@@ -278,6 +278,38 @@ test "a pass from before we kept track is used if its device may have started aw
   expect household.is_pass_used("friend") == is_used
 }
 
+// ## Taking back a pass
+
+test "a pass can be taken back for less than 24 hours, and one from the same moment stays spent" {
+  var household = settled()
+  for id in ["phone", "friend"] { household.issue_pass(id, on(1)) }
+  expect household.take_back_pass("friend", on(22)) fails :no_pass
+  expect household.take_back_pass("friend", each(on(2), on(22) - 1us)) fails :too_late
+  household.take_back_pass("friend", on(2) - 1us)
+  expect household.passes.uses == [on(1)]
+}
+
+test "it's the device's own use that's given back, and not the latest" {
+  var household = settled()
+  household.issue_pass("friend", on(1))
+  household.issue_pass("phone", on(1) + 1h)
+  household.take_back_pass("friend", on(1) + 2h)
+  expect household.passes.uses == [on(1) + 1h]
+}
+
+test "the earlier pass comes back each time, and setting the clock back doesn't return that too" {
+  var household = settled()
+  household.issue_pass("friend", on(1))
+  for day in [22, 23] {
+    household.issue_pass("friend", on(day))
+    household.take_back_pass("friend", on(day))
+    expect household.devices["friend"].last_pass?.ends == on(22)
+  }
+
+  household.note_passes_in_use(Schedule(), on(1))
+  expect household.take_back_pass("friend", on(1)) fails :pass_used
+}
+
 // ## Moving
 
 test "a family that moves is never refused, and its new home counts on the 21st day" {

@@ -37,6 +37,8 @@ fn set_up_customer(name: Str) -> Customer {
   }
 
   expect owner.put("/household/places/1", dorm).status() == 204
+  expect owner.post("/devices/{tv.id}/pass", "").status() == 204
+  expect owner.delete("/devices/{tv.id}/pass").status() == 204
   Customer {
     staff: [admin, agent],
     staff_only: ["POST /events", "DELETE /events/:id", "/staff/*", "/support/*"],
@@ -101,6 +103,8 @@ test "nobody else can tell what happens in a household" {
     bos_tv = new_player(bo, "Bo's TV")
     _ = (bos_tv.watch("flat"), bos_tv.watch("house"))
     expect bo.put("/household/home", `{"network":"flat"}`).status() == 204
+    expect bo.post("/devices/{bos_tv.id}/pass", "").status() == 204
+    expect bo.delete("/devices/{bos_tv.id}/pass").status() == 204
 
     if secret is :second_place {
       expect ann.put("/household/home", `{"network":"house"}`).status() == 204
@@ -134,6 +138,7 @@ test "nobody else can tell what happens in a household" {
         json.object().put("network", "house").put("device", tv.id).finish(),
       ),
       bo.post("/devices/{tv.id}/pass", ""),
+      bo.delete("/devices/{tv.id}/pass"),
       bo.delete("/devices/{tv.id}"),
       bos_tv.watch("clinic"),
       bos_tv.watch_live("house", final),

@@ -33,6 +33,9 @@ pub const report_length = 24h
 pub const year = 24h * 365
 pub const pass_length = 24h * 21
 
+// The subscriber has this long to take back a pass that hasn't been used.
+pub const time_to_take_back_pass = 24h
+
 // For the whole household, so that removing a device and adding it again gains nothing.
 pub const passes_per_year = 10
 

@@ -11,6 +11,9 @@ pub fn to_error(refusal: Refusal) -> error.Error {
     :no_passes_left =>
       error.conflict("All of the year's travel passes are used.", code: "no_passes_left")
     :has_pass => error.conflict("This device already has a travel pass.", code: "has_pass")
+    :no_pass => error.conflict("This device has no travel pass.", code: "no_pass")
+    :too_late => error.conflict("This pass began 24 hours ago or more.", code: "too_late")
+    :pass_used => error.conflict("This pass has already let the device watch.", code: "pass_used")
     :unused_network =>
       error.conflict("Start watching on that network first.", code: "unused_network")
     :no_corrections_left => error.conflict(

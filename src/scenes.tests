@@ -91,6 +91,10 @@ pub fn is_refused_as(reply: Reply, reason: Str) -> Bool {
   reply.json_at("allowed") == "false" and reply.text_at("reason") == reason
 }
 
+pub fn is_conflict(reply: Reply, code: Str) -> Bool {
+  reply.status() == 409 and reply.text_at("error") == code
+}
+
 // The server's clock is a few milliseconds from the scene's, either way.
 pub fn is_noon(page: Reply, path: Str, day_number: Int) -> Bool {
   time.parse(page.text_at(path)) is some(moment)

@@ -4,8 +4,9 @@ import tasks
 import time
 import server/scenarios { Reply, kill, start, wait }
 import ./scenes {
-  Player, Players, anns_page, is_allowed_as, is_noon, is_refused_as, log_in, new_player,
-  new_support_agent, noon, settled_by_day_0, sign_up, skip_to, watch_at_noon, with_server,
+  Player, Players, anns_page, is_allowed_as, is_conflict, is_noon, is_refused_as, log_in,
+  new_player, new_support_agent, noon, settled_by_day_0, sign_up, skip_to, watch_at_noon,
+  with_server,
 }
 
 with scenarios
@@ -19,10 +20,6 @@ fn set_place(number: Int, network: Str, device: Text? = none) -> Reply {
 }
 
 fn delete_place(number: Int) -> Reply { log_in("ann").delete("/household/places/{number}") }
-
-fn is_conflict(reply: Reply, code: Str) -> Bool {
-  reply.status() == 409 and reply.text_at("error") == code
-}
 
 test "the subscriber has three place changes a year, and support needs none" {
   with_server(() => {

@@ -51,8 +51,14 @@ pub State is saved_state.Stored {
     kept_uninterrupted = tx.keeps_rule("only a device can change what it's watching", uninterrupted)
     proved require kept_uninterrupted
 
-    counted = each_change(before, after, tx, change => change.each_new_pass_is_counted())
-    kept_counted = tx.keeps_rule("each pass is counted, and none is given back", counted)
+    counted = each_change(
+      before,
+      after,
+      tx,
+      change => change.each_new_pass_is_counted() or change.owner_takes_back_one_pass(),
+    )
+    kept_counted =
+      tx.keeps_rule("each pass is counted, unless its subscriber takes it back unused", counted)
     proved require kept_counted
 
     for_a_reason = each_change(before, after, tx, change => change.home_changes_for_a_reason())

@@ -69,7 +69,7 @@ test "a removed member's household is deleted, and nobody else's is" {
   expect state.households.all().keys() == ["bo"]
 }
 
-test "each pass is counted, and none is given back" {
+test "each pass is counted, and none is forgotten" {
   var before = starting_state()
   change_anns(edit before, household => {
     for day in 0..7 {
@@ -90,6 +90,22 @@ test "each pass is counted, and none is given back" {
     "ann",
     state => state.households.put("ann", Private("ann", Household.new())),
   )
+}
+
+test "only its subscriber can take back a pass, one at a time, and not once it's used" {
+  (user, now) = (each("ann", "bo", "key:phone", "sam"), Moment.epoch())
+  var one = settled()
+  change_anns(edit one, household => household.issue_pass("phone", now))
+  var two = copy one, used = copy one
+  change_anns(edit two, household => household.issue_pass("tv", now))
+  change_anns(edit used, household => {
+    _ = household.start_watching("phone", "hotel", :on_demand, now)
+  })
+
+  expect is_allowed_from(one, user, state => restore_anns(edit state, settled())) == (user == "ann")
+  expect is_allowed_from(two, user, state => restore_anns(edit state, one)) == (user == "ann")
+  expect not is_allowed_from(two, user, state => restore_anns(edit state, settled()))
+  expect not is_allowed_from(used, user, state => restore_anns(edit state, settled()))
 }
 
 test "only staff can start or end a live event" {

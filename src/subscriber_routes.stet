@@ -21,6 +21,7 @@ pub fn add_routes(edit router: http.Router<Text>) {
   router.with(members.slow, group => group.write("POST /devices", add_device))
   router.write("DELETE /devices/:id", remove_device)
   router.write("POST /devices/:id/pass", give_pass)
+  router.write("DELETE /devices/:id/pass", take_back_pass)
 }
 
 fn show_household(caller: SignedIn<Text>, request: Request) -> HouseholdView {
@@ -101,6 +102,15 @@ fn give_pass(caller: SignedIn<Text>, request: Request, id: Str) -> Response {
   database.write(request, caller, (state, tx) => {
     access.for_owners_change(tx)
       .change(edit state, tx.now, household => household.issue_pass(id, tx.now))
+    http.empty(204)
+  })
+}
+
+fn take_back_pass(caller: SignedIn<Text>, request: Request, id: Str) -> Response {
+  access.limit_changes(caller)
+  database.write(request, caller, (state, tx) => {
+    access.for_owners_change(tx)
+      .change(edit state, tx.now, household => household.take_back_pass(id, tx.now))
     http.empty(204)
   })
 }

@@ -1,0 +1,152 @@
+// A subscriber has a day in which to take back a pass.
+import server/scenarios { Reply, kill, start }
+import ./scenes {
+  Player, Players, anns_page, is_allowed_as, is_conflict, is_noon, is_refused_as, log_in,
+  new_player, new_support_agent, noon, settled_by_day_0, sign_up, skip_to, with_server,
+}
+
+with scenarios
+
+// C and D haven't watched anywhere.
+data Devices { tv: Player, a: Player, b: Player, c: Player, d: Player }
+
+fn on_day_1() -> Devices {
+  Players { tv, a, b } = settled_by_day_0()
+  ann = log_in("ann")
+  (c, d) = (new_player(ann, "C"), new_player(ann, "D"))
+  skip_to(noon(1))
+  Devices { tv, a, b, c, d }
+}
+
+fn pass_path(player: Player) -> Text { "/devices/{player.id}/pass" }
+
+fn give(player: Player) {
+  expect log_in("ann").post(pass_path(player), "").status() == 204
+}
+
+fn take_back(player: Player) -> Reply { log_in("ann").delete(pass_path(player)) }
+
+fn passes_left() -> Int { anns_page().int_at("passes.left") }
+
+// Where the page has this device's `pass_ends_at`.
+fn ends_at(player: Player) -> Text {
+  page = anns_page()
+  for at in 0..page.int_at("devices.size") {
+    if page.text_at("devices.{at}.id") == player.id { return "devices.{at}.pass_ends_at" }
+  }
+
+  panic("the device isn't on the page")
+}
+
+fn pass_ends_on(player: Player, day: Int) -> Bool { is_noon(anns_page(), ends_at(player), day) }
+
+test "a pass that's taken back is returned once, and lets the device watch no more" {
+  with_server(() => {
+    c = on_day_1().c
+    give(c)
+    expect passes_left() == 9
+    expect take_back(c).status() == 204
+    expect passes_left() == 10 and anns_page().json_at(ends_at(c)) == "null"
+
+    kill()
+    start([])
+    expect is_refused_as(c.watch("hotel"), "not_seen_at_home")
+    expect is_conflict(take_back(c), "no_pass") and passes_left() == 10
+  })
+}
+
+test "after 24 hours it's too late" {
+  with_server(() => {
+    Devices { c, d, .. } = on_day_1()
+    for player in [c, d] { give(player) }
+    skip_to(noon(2) - 1s)
+    expect take_back(c).status() == 204 and passes_left() == 9
+
+    skip_to(noon(2) + 1s)  // src/household.tests tries the very moment.
+    before = anns_page().body
+    expect is_conflict(take_back(d), "too_late") and anns_page().body == before
+    expect passes_left() == 9 and pass_ends_on(d, 22)
+  })
+}
+
+test "a device that watched at home on its pass goes on, and gets another when it travels" {
+  with_server(() => {
+    a = on_day_1().a
+    give(a)
+    _ = a.watch("house")
+    expect take_back(a).status() == 204 and passes_left() == 10
+    expect is_allowed_as(a.check(), "on_home_network")
+
+    skip_to(noon(10))
+    expect is_allowed_as(a.watch("hotel"), "travel_pass")
+    expect pass_ends_on(a, 31) and passes_left() == 9
+  })
+}
+
+test "a device goes back to its earlier pass" {
+  with_server(() => {
+    a = on_day_1().a
+    skip_to(noon(5))
+    expect is_allowed_as(a.watch("hotel"), "travel_pass")
+    skip_to(noon(26) + 1s)
+    expect is_conflict(take_back(a), "no_pass")
+    give(a)
+    expect passes_left() == 8
+
+    kill()
+    start([])
+    expect take_back(a).status() == 204 and passes_left() == 9 and pass_ends_on(a, 26)
+    expect is_refused_as(a.watch("hotel"), "pass_expired")
+  })
+}
+
+test "a household that had no passes left has one again, and the others' passes stay" {
+  with_server(() => {
+    Devices { tv, a, b, c, d } = on_day_1()
+    for moment in [noon(1), noon(22) + 500ms] {
+      skip_to(moment)
+      for player in [tv, a, b, c, d] { give(player) }
+    }
+
+    expect passes_left() == 0 and is_noon(anns_page(), "passes.next_at", 366)
+    expect take_back(d).status() == 204
+    expect anns_page().json_at("passes") == `{"left":1,"next_at":null}`
+    expect pass_ends_on(d, 22)
+    for player in [tv, a, b, c] { expect pass_ends_on(player, 43) }
+  })
+}
+
+test "only the subscriber can take back a pass" {
+  with_server(() => {
+    c = on_day_1().c
+    give(c)
+    sam = new_support_agent("sam")
+    expect c.client.delete(pass_path(c)).status() == 401
+    expect sign_up("bo").delete(pass_path(c)).status() == 404
+    expect sam.delete(pass_path(c)).status() == 404
+    expect sam.delete("/support/ann{pass_path(c)}").status() == 404
+    expect log_in("ann").delete("/devices/nothing/pass").status() == 404
+    expect passes_left() == 9 and pass_ends_on(c, 22)
+  })
+}
+
+test "a pass that's been watched on stays, whether it was given or a start spent it" {
+  with_server(() => {
+    Devices { a, c, .. } = on_day_1()
+    skip_to(noon(5))
+    give(c)
+    for player in [a, c] {
+      expect is_allowed_as(player.watch("hotel"), "travel_pass")
+      expect player.client.delete("/playback").status() == 204
+    }
+
+    kill()
+    start([])
+    for (day, code) in [(5, "pass_used"), (6, "too_late"), (26, "no_pass")] {
+      skip_to(noon(day) + 1h)
+      before = anns_page().body
+      for player in [a, c] { expect is_conflict(take_back(player), code) }
+      expect anns_page().body == before
+    }
+  })
+}
