@@ -57,7 +57,7 @@ fn send<S: Subject>(edit real: S, edit model: Model, request: Request) {
 
 fn pass_hours<S: Subject>(edit real: S, edit model: Model, hours: Int) {
   real.pass_hours(hours)
-  model.now += hours
+  model.pass_hours(hours)
 }
 
 fn page_of(text: Str) -> Page {
@@ -149,6 +149,9 @@ pub fn second_place() -> List<Step> {
     :send(:name_place(:subscriber, 1, :flat, :tablet)),
   ]
 }
+
+// The tablet is watching at the second place, and has a new pass that it doesn't need there.
+pub fn spare_pass() -> List<Step> { second_place() + [:wait(2), :send(:give_pass(:tablet))] }
 
 // Generated steps seldom reach a limit or land on a deadline, so these do.
 pub fn long_stories() -> List<List<Step>> {
@@ -312,5 +315,31 @@ pub fn long_stories() -> List<List<Step>> {
     second_place() + [:stay(Gadget.all, :flat, 30), :send(:set_home(:flat))],
     // Support names the old home, which confirms the move.
     wrong_move() + [:send(:name_place(:support, 2, :house, none)), :watch(:tv, :house, none)],
+    // A pass is taken back in its last hour, and then one is an hour too late.
+    spare_pass() + [
+      :wait(23),
+      :send(:take_back_pass(:tablet)),
+      :send(:give_pass(:tablet)),
+      :wait(24),
+      :send(:take_back_pass(:tablet)),
+    ],
+    // The tablet needs its pass while another device has a turn at being kept.
+    spare_pass() + [
+      :send(:name_place(:subscriber, 1, :flat, :tv)),
+      :wait(5),
+      :send(:name_place(:subscriber, 1, :flat, :tablet)),
+      :send(:take_back_pass(:tablet)),
+    ],
+    // It doesn't if its report has run out first.
+    spare_pass() + [:wait(22), :send(:delete_place(:support, 1)), :send(:take_back_pass(:tablet))],
+    // Nor does it during the final, which goes on, but it does once that's over.
+    spare_pass() + [
+      :watch(:tablet, :flat, :final),
+      :send(:delete_place(:subscriber, 1)),
+      :send(:take_back_pass(:tablet)),
+      :send(:give_pass(:tablet)),
+      :send(:toggle(:final)),
+      :send(:take_back_pass(:tablet)),
+    ],
   ]
 }

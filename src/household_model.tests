@@ -1,6 +1,6 @@
 // Compares a Household with the plain model. It needs no server, so it can try many steps.
 import json
-import ./comparison { Steps, Subject }
+import ./comparison { Step, Steps, Subject }
 import ./device { Exception, Playback }
 import ./household { Decision, Household }
 import ./model { Answer, Gadget, Request, Show, Told }
@@ -54,6 +54,7 @@ fn Real.send(edit self, request: Request) -> Answer {
       @household.add_device(gadget.name, gadget.name)
     }
     :give_pass(gadget) => @household.issue_pass(gadget.name, @now)
+    :take_back_pass(gadget) => @household.take_back_pass(gadget.name, @now)
     :correct(place) => @household.correct_home(place.name, @now)
     :set_home(place) => @household.set_home_by_support(place.name, @now)
     :name_place(caller, number, place, kept) => {
@@ -78,7 +79,13 @@ fn Real.send(edit self, request: Request) -> Answer {
 
 Real is Subject {
   fn answer(edit self, request: Request) -> Answer {
+    // As in `Access.change`, the note is saved only if the change is.
+    saved = copy @household
+    if request.is_change() { @household.note_passes_in_use(@on_air, @now) }
+    noted = copy @household
     @send(request) catch refusal {
+      expect @household == noted
+      @household = saved
       :refused(if refusal is :no_such_place { "not_found" } else { refusal.name })
     }
   }
@@ -100,6 +107,20 @@ test "a household agrees with the plain model after a wrong move" (steps: Steps)
 test "a household agrees with the plain model once it has a second place" (steps: Steps) {
   var real = Real.new()
   comparison.compare(edit real, comparison.second_place() + steps)
+}
+
+type Pause = Int where 0 <= it <= 8
+type BusyDay = List<(Pause, Request)> where it.size <= 8
+
+test "a household agrees with the plain model on which passes can be taken back" (day: BusyDay) {
+  var real = Real.new(), steps = comparison.spare_pass() + [Step.send(:give_pass(:phone))]
+  for (pause, request) in day {
+    if pause > 0 { steps.push(:wait(pause)) }
+    steps.push(:send(request))
+  }
+
+  for gadget in Gadget.all { steps.push(:send(:take_back_pass(gadget))) }
+  comparison.compare(edit real, steps)
 }
 
 test "a household agrees with the plain model at its limits and deadlines" {

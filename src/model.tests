@@ -14,6 +14,7 @@ pub type Request =
   | stop(Gadget)
   | replace(Gadget)  // The subscriber removes it, and adds a new one.
   | give_pass(Gadget)
+  | take_back_pass(Gadget)
   | correct(Place)
   | set_home(Place)
   | name_place(Caller, Number, Place, Gadget?)
@@ -57,12 +58,22 @@ data Seen { gadget: Gadget, place: Place, day: Int }
 // `ended` is a live event that's over.
 type Watching = on_demand | live(Show) | ended
 
+data Given {
+  starts: Int,
+  was_needed: Bool = false,
+
+  // Since the household last changed, it would have been needed but for a live event.
+  was_spared: Bool = false,
+}
+
 data Owned {
   last_report: (Place, Int)? = none,
   watching: Watching? = none,
-  pass_starts: Int? = none,
+  passes: List<Given> = [],
   exception_ends: Int? = none,
 }
+
+fn Owned.pass_starts(self) -> Int? { @passes.last()?.starts }
 
 // A change of home that the model made by itself.
 data Move { from: Text, at: Int, stayed_behind: List<Gadget> }
@@ -141,7 +152,7 @@ fn Model.left(self, uses: [Int], limit: Int) -> Left {
 }
 
 fn Model.has_pass(self, gadget: Gadget) -> Bool {
-  @owned[Int(gadget)].pass_starts is some(starts) and @now - starts < 21 * day
+  @owned[Int(gadget)].pass_starts() is some(starts) and @now - starts < 21 * day
 }
 
 fn Model.has_exception(self, gadget: Gadget) -> Bool {
@@ -190,7 +201,7 @@ fn Model.standing(self, gadget: Gadget) -> (Text, Text) {
     return ("outside", if is_kept { "needs_member" } else { "not_seen_at_home" })
   }
 
-  if owned.pass_starts is some(starts) and at_home.all(it => it.day < starts / day) {
+  if owned.pass_starts() is some(starts) and at_home.all(it => it.day < starts / day) {
     return ("outside", "pass_expired")
   }
 
@@ -202,8 +213,50 @@ fn Model.give_pass(edit self, gadget: Gadget) -> Answer {
   if @has_pass(gadget) { return :refused("has_pass") }
   if @left(@passes, 10).left == 0 { return :refused("no_passes_left") }
   @passes.push(@now)
-  @owned[Int(gadget)].pass_starts = @now
+  @owned[Int(gadget)].passes.push(Given { starts: @now })
   :done
+}
+
+fn Model.take_back_pass(edit self, gadget: Gadget) -> Answer {
+  if not @has_pass(gadget) { return :refused("no_pass") }
+  if not @has_new_pass(gadget) { return :refused("too_late") }
+  if @last_pass(gadget).was_needed { return :refused("pass_used") }
+  self = @without_pass(gadget)
+  :done
+}
+
+fn Model.has_new_pass(self, gadget: Gadget) -> Bool {
+  @owned[Int(gadget)].pass_starts() is some(starts) and @now - starts < day
+}
+
+fn Model.last_pass(self, gadget: Gadget) -> edit Given {
+  @owned[Int(gadget)].passes.last() else panic("it has had no pass")
+}
+
+// The household as if the device had never had its last pass.
+fn Model.without_pass(self, gadget: Gadget) -> Model {
+  var other = copy self
+  _ = other.owned[Int(gadget)].passes.pop()
+  other.passes.remove(@passes.find(@last_pass(gadget).starts) else panic("it wasn't counted"))
+  other
+}
+
+// Asks what each device would be told now, if it had never had its new pass.
+fn Model.ask_without_passes(edit self) {
+  for gadget in Gadget.all {
+    if not @has_new_pass(gadget) { continue }
+    :told(told) = @without_pass(gadget).check(gadget) else continue
+    if not told.allowed { @last_pass(gadget).was_needed = true }
+    if told.protected and told.status == "outside" { @last_pass(gadget).was_spared = true }
+  }
+}
+
+// A start needs a new pass if, without it, it would be refused or would spend one.
+fn Model.start_without_pass(edit self, gadget: Gadget, place: Place, show: Show?) {
+  if not @has_new_pass(gadget) { return }
+  var other = @without_pass(gadget)
+  :told(told) = other.watch(gadget, place, show) else return
+  if not told.allowed or other.has_pass(gadget) { @last_pass(gadget).was_needed = true }
 }
 
 fn Model.watch(edit self, gadget: Gadget, place: Place, show: Show?) -> Answer {
@@ -227,7 +280,11 @@ fn Model.watch(edit self, gadget: Gadget, place: Place, show: Show?) -> Answer {
   @no_longer_behind(gadget)
   @count_evidence_at_home()
 
-  if @standing(gadget).1 == "pass_available" { _ = @give_pass(gadget) }
+  if @standing(gadget).1 == "pass_available" {
+    _ = @give_pass(gadget)
+    @last_pass(gadget).was_needed = true
+  }
+
   (status, reason) = @standing(gadget)
   allowed = status != "outside" or (show is not none and @owned[Int(gadget)].watching == wanted)
   if allowed { @owned[Int(gadget)].watching = wanted }
@@ -288,11 +345,36 @@ fn Model.toggle(edit self, show: Show) {
   if @on_air.add(show) { return }
   @on_air.retain(it => it != show)
   for edit owned in @owned {
-    if owned.watching == Watching.live(show) { owned.watching = :ended }
+    if owned.watching == Watching.live(show) {
+      owned.watching = :ended
+      if edit owned.passes.last() is some(pass) and pass.was_spared { pass.was_needed = true }
+    }
   }
 }
 
+pub fn Model.pass_hours(edit self, hours: Int) {
+  for _ in 0..hours {
+    @now += 1
+    @ask_without_passes()
+  }
+}
+
+pub fn Request.is_change(self) -> Bool { not (self is :check(_) | :toggle(_)) }
+
 pub fn Model.answer(edit self, request: Request) -> Answer {
+  if request is :watch(gadget, place, show) { @start_without_pass(gadget, place, show) }
+  answer = @carry_out(request)
+  if request.is_change() and answer is not :refused(_) {
+    for edit owned in @owned {
+      for edit pass in owned.passes { pass.was_spared = false }
+    }
+  }
+
+  @ask_without_passes()
+  answer
+}
+
+fn Model.carry_out(edit self, request: Request) -> Answer {
   match request {
     :watch(gadget, place, show) => return @watch(gadget, place, show)
     :check(gadget) => return @check(gadget)
@@ -309,6 +391,7 @@ pub fn Model.answer(edit self, request: Request) -> Answer {
       @no_longer_behind(gadget)
     }
     :give_pass(gadget) => return @give_pass(gadget)
+    :take_back_pass(gadget) => return @take_back_pass(gadget)
     :correct(place) => return @choose_home(place, "subscriber")
     :set_home(place) => return @choose_home(place, "support")
     :name_place(caller, number, place, kept) => return @name_place(caller, number, place, kept)
@@ -334,7 +417,7 @@ fn Model.row_of(self, gadget: Gadget) -> DeviceRow {
     status,
     reason,
     last_report: if owned.last_report is some((place, at)) { (place.name, at) } else { none },
-    pass_ends: owned.pass_starts.map(starts => starts + 21 * day),
+    pass_ends: owned.pass_starts().map(starts => starts + 21 * day),
     exception_ends: owned.exception_ends,
     is_live: owned.watching is some(:live(_) | :ended),
     member_until: @member_until(gadget),

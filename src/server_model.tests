@@ -53,6 +53,7 @@ fn Server.send(edit self, request: Request) -> Reply {
       removed
     }
     :give_pass(gadget) => @ann.post("/devices/{@player(gadget).id}/pass", "")
+    :take_back_pass(gadget) => @ann.delete("/devices/{@player(gadget).id}/pass")
     :correct(place) => @ann.put("/household/home", naming(place))
     :set_home(place) => @sam.put("/support/ann/home", naming(place))
     :name_place(caller, number, place, kept) => @client(caller).put(
