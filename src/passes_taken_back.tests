@@ -1,4 +1,5 @@
 // A subscriber has a day in which to take back a pass.
+import tasks
 import server/scenarios { Reply, kill, start }
 import ./scenes {
   Player, Players, anns_page, is_allowed_as, is_conflict, is_noon, is_refused_as, log_in,
@@ -148,5 +149,97 @@ test "a pass that's been watched on stays, whether it was given or a start spent
       for player in [a, c] { expect is_conflict(take_back(player), code) }
       expect anns_page().body == before
     }
+  })
+}
+
+test "a device can't watch for ever on passes that are taken back every day" {
+  only_goes_on = each(true, false)
+  with_server(() => {
+    c = on_day_1().c
+    give(c)
+    _ = c.watch("flat")
+
+    // To go on, it reports just before it's given the pass, and never starts on it.
+    var days_watched = 0
+    for day in 23..53 {
+      skip_to(noon(day))
+      ann = log_in("ann")
+      if only_goes_on { _ = c.watch("flat") }
+      _ = ann.post(pass_path(c), "")
+      if not only_goes_on { _ = c.watch("flat") }
+      if is_allowed_as(c.check(), "travel_pass") { days_watched += 1 }
+      skip_to(noon(day) + 23h)
+      _ = ann.delete(pass_path(c))
+    }
+
+    expect days_watched == 30 and passes_left() == 7
+  })
+}
+
+// C's first pass has just ended, in the middle of something that it started an hour before.
+fn renewed_while_watching(is_live: Bool) -> Player {
+  c = on_day_1().c
+  give(c)
+  skip_to(noon(22) - 1h)
+  final = log_in("admin").post("/events", `{"title":"The final"}`).text_at("id")
+  _ = if is_live { c.watch_live("flat", final) } else { c.watch("flat") }
+  skip_to(noon(22) + 1s)
+  give(c)
+  c
+}
+
+test "a device that went on with its pass can't hide that by stopping or coming home" {
+  comes_home = each(true, false)
+  with_server(() => {
+    c = renewed_while_watching(is_live: false)
+    expect is_allowed_as(c.check(), "travel_pass")
+    _ = if comes_home { c.watch("house") } else { c.client.delete("/playback") }
+    expect is_conflict(take_back(c), "pass_used") and passes_left() == 8
+  })
+}
+
+test "taking back a pass doesn't interrupt a live event" {
+  with_server(() => {
+    c = renewed_while_watching(is_live: true)
+    expect take_back(c).status() == 204
+    expect is_allowed_as(c.check(), "not_seen_at_home")
+  })
+}
+
+test "a repeated request returns only one pass" {
+  with_server(() => {
+    Devices { c, d, .. } = on_day_1()
+    for player in [c, d] { give(player) }
+    ann = log_in("ann")
+    statuses = simulate(only: [], () => tasks.map_index(2, _ => ann.delete(pass_path(c)).status()))
+    expect statuses.sorted() == [204, 409] and passes_left() == 9
+  })
+}
+
+test "when a device starts as its pass is taken back, it's watched on or returned, and not both" {
+  with_server(() => {
+    c = on_day_1().c
+    give(c)
+    ann = log_in("ann")
+    (taken, started) =
+      simulate(only: [], () => tasks.all(() => ann.delete(pass_path(c)), () => c.watch("hotel")))
+    if taken.status() == 204 {
+      expect is_refused_as(started, "not_seen_at_home") and passes_left() == 10
+    } else {
+      expect is_conflict(taken, "pass_used")
+      expect is_allowed_as(started, "travel_pass") and passes_left() == 9
+    }
+  })
+}
+
+test "taking back a pass counts toward the subscriber's changes a minute" {
+  with_server(() => {
+    (c, ann) = (on_day_1().c, log_in("ann"))
+    statuses = List.filled_by(100, _ => {
+      _ = ann.post(pass_path(c), "")
+      ann.delete(pass_path(c)).status()
+    })
+
+    expect statuses[..50].all(status => status == 204) and statuses.has(429)
   })
 }
