@@ -9,6 +9,7 @@ import server/saved_state { Tx }
 import ./household { Household, Refusal }
 import ./refusals
 import ./roles
+import ./schedule { Schedule }
 import ./state { State }
 
 // The right to work with one household.
@@ -92,10 +93,40 @@ pub fn Access.change<T: Owned>(
   make_edit: fn(edit Household) -> T fails Refusal,
 ) -> T {
   var household = @household(state)
-  household.note_passes_in_use(state.on_air, now)
+  spec stored = household
+  note_passes_in_use(edit household, state.on_air, now)
+  spec noted = household
   outcome = make_edit(edit household) catch refusal { fail refusals.to_error(refusal) }
+  proof noting_hides_no_change(stored, noted, household)
   state.households.put(@reader.owner, Private(@reader.owner, household))
   outcome
+}
+
+// This is here for its claims. The proofs of the store's rules get lost among those of the method.
+fn note_passes_in_use(edit household: Household, on_air: Schedule, now: Moment) {
+  spec before = old household
+  claim household.differs_only_in_pass_use(before)
+  claim household.home == before.home and household.places == before.places
+  claim household.passes.uses == before.passes.uses
+  claim household.corrections.uses == before.corrections.uses
+  claim household.place_changes.uses == before.place_changes.uses
+
+  household.note_passes_in_use(on_air, now)
+}
+
+// An edit starts from the noted household, and the store's rules compare it with the stored one.
+proof fn noting_hides_no_change(stored: Household, noted: Household, edited: Household) {
+  require noted.differs_only_in_pass_use(stored)
+  claim edited.has_same_devices(noted) == edited.has_same_devices(stored)
+  claim edited.has_same_playback(noted) == edited.has_same_playback(stored)
+  claim edited.has_same_exceptions(noted) == edited.has_same_exceptions(stored)
+  claim edited.new_passes(noted) == edited.new_passes(stored)
+  claim if edited.has_one_pass_less(noted) { edited.has_one_pass_less(stored) }
+  claim every id: Text {
+    noted.devices.has(id) == stored.devices.has(id)
+      and noted.playback_of(id) == stored.playback_of(id)
+      and noted.exception_of(id) == stored.exception_of(id)
+  }
 }
 
 const changes_per_caller = rate.Rate { name: "changes", n: 60, per: 1m }

@@ -22,6 +22,10 @@ pub spec fn Allowance.has_kept(self, earlier: Allowance) -> Bool {
   @uses.size >= earlier.uses.size and every i, used_at in earlier.uses { @uses[i] == used_at }
 }
 
+pub spec fn Allowance.is_without(self, earlier: Allowance, used_at: Moment) -> Bool {
+  earlier.uses.find(used_at) is some(at) and @uses == earlier.uses[..at] + earlier.uses[at + 1..]
+}
+
 // A use that's dated after `now`, because the clock was set back, counts too.
 pub fn Allowance.left(self, limit: Int, now: Moment) -> Int {
   claim result == max(limit - @used_lately(now), 0)
@@ -52,5 +56,11 @@ pub fn Allowance.spend(edit self, limit: Int, now: Moment) -> Bool {
 
 // Gives back just one use, even if others were made at the same moment.
 pub fn Allowance.give_back(edit self, used_at: Moment) {
+  claim @is_without(old self, used_at)
+  claim every start: Moment { @used_in_year(start) <= (old self).used_in_year(start) }
+  claim every now: Moment {
+    @used_lately(now) == (old self).used_lately(now) - Int(now - used_at < 24h * 365)
+  }
+
   @uses.remove(@uses.find(used_at) else panic("only what was spent is given back"))
 }

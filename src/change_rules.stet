@@ -38,6 +38,10 @@ pub fn Change.each_new_pass_is_counted(self) -> Bool {
 
 // One use is given back, and one device goes from an unused pass to its earlier one.
 pub fn Change.owner_takes_back_one_pass(self) -> Bool {
+  claim if @after.has_one_pass_less(@before) {
+    result == (@is_by_owner and @after.passes.uses.size == @before.passes.uses.size - 1)
+  }
+
   @is_by_owner
     and @after.passes.uses.size == @before.passes.uses.size - 1
     and @before.devices.any(

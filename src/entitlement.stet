@@ -47,6 +47,27 @@ pub spec fn is_outside(
     and not is_due_a_pass(household, id, device, network, now)
 }
 
+// The device would be covered where it last reported, even with no pass.
+pub spec fn needs_no_pass(household: Household, id: Str, device: Device, now: Moment) -> Bool {
+  is_covered(household, id, Device { ..device, last_pass: none }, device.last_report?.network, now)
+}
+
+// If it had never had its last pass, it would be neither covered nor due one.
+pub spec fn is_outside_without_pass(
+  household: Household,
+  id: Str,
+  device: Device,
+  now: Moment,
+) -> Bool {
+  home = household.home else return false
+  not needs_no_pass(household, id, device, now)
+    and not is_back_from_last_trip(
+      Device { ..device, last_pass: device.earlier_pass },
+      home.network,
+      now,
+    )
+}
+
 // The device's report from there takes back the move that it stayed behind in.
 pub spec fn takes_home_back(household: Household, id: Str, network: Str, now: Moment) -> Bool {
   household.home is some(home)
@@ -180,5 +201,24 @@ pub proof fn depends_on_days_at_home(
       }) {
     is_covered(a, id, one, network, now) == is_covered(b, id, other, network, now)
       and is_due_a_pass(a, id, one, network, now) == is_due_a_pass(b, id, other, network, now)
+  }
+}
+
+pub proof fn waiting_lets_nobody_in(
+  household: Household,
+  id: Str,
+  device: Device,
+  earlier: Moment,
+  later: Moment,
+) {
+  require earlier <= later and identical(household.devices.get(id), some(device))
+  require household.has_no_evidence_after(evidence.day_of(earlier))
+  require is_outside_without_pass(household, id, device, earlier)
+  claim is_outside_without_pass(household, id, device, later)
+
+  prove evidence.day_of(earlier) <= evidence.day_of(later)
+  prove if device.last_report is some(report)
+      and member_was_there(household, report.network, later) {
+    member_was_there(household, report.network, earlier)
   }
 }

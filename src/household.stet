@@ -1,7 +1,7 @@
 // One subscription's household. Nothing here knows about HTTP, the store or the clock.
 import server/store
 import ./allowance { Allowance }
-import ./device { Device, DeviceName, Exception, Pass, Playback, Report }
+import ./device { Device, DeviceName, Exception, Pass, PassUse, Playback, Report }
 import ./entitlement
 import ./evidence { Day, Network }
 import ./home { Home }
@@ -108,6 +108,8 @@ pub type Household {
       }
     }
   }
+  // A new pass remembers the one before it, and a pass that's been used stays used.
+  claim every method except [take_back_pass] { @has_kept_pass_history(old self) }
   // No two new passes share one use of the allowance.
   claim every method except [take_back_pass] {
     @passes.uses.size >= (old @passes).uses.size + @new_passes(old self)
@@ -307,12 +309,73 @@ spec fn Household.has_evidence(self, id: Str, network: Str, day: Int) -> Bool {
   home.was_there(@devices, id, network, day)
 }
 
+pub spec fn Household.has_no_evidence_after(self, today: Day) -> Bool {
+  every id: Text, network: Text, day: Int {
+    if @has_evidence(id, network, day) { day <= today }
+  }
+}
+
 // The device is still here, or still isn't, and has the same playback, pass and exception.
 spec fn Household.keeps_device(self, earlier: Household, id: Str) -> Bool {
   @devices.has(id) == earlier.devices.has(id)
     and @playback_of(id) == earlier.playback_of(id)
     and @devices.get(id)?.last_pass == earlier.devices.get(id)?.last_pass
     and @exception_of(id) == earlier.exception_of(id)
+}
+
+// Only the device's `pass_use` may differ, and a used pass is still used.
+spec fn Household.keeps_all_but_pass_use(self, earlier: Household, id: Str) -> Bool {
+  was = earlier.devices.get(id) else return not @devices.has(id)
+  @devices.get(id) is some(device)
+    and identical(device, Device { ..was, pass_use: device.pass_use })
+    and (if was.last_pass is not none and was.pass_use is :used { device.pass_use is :used })
+}
+
+// If the device has a pass, and nothing else covers it, that pass is used.
+spec fn Household.has_noted_need(self, id: Str, now: Moment) -> Bool {
+  opaque
+
+  device = @devices.get(id) else return false
+  device.pass_use is :used
+    or not entitlement.has_pass(device, now)
+    or entitlement.needs_no_pass(self, id, device, now)
+}
+
+spec fn Household.has_kept_pass_history(self, earlier: Household) -> Bool {
+  opaque
+
+  every id: Text {
+    if @devices.get(id) is some(device) and earlier.devices.get(id) is some(was) {
+      // At the very end of time a pass has no length, so a new one can equal the last.
+      if device.last_pass == was.last_pass
+          and not (was.last_pass is some(pass) and pass.starts == pass.ends) {
+        device.earlier_pass == was.earlier_pass
+          and (if was.last_pass is not none and was.pass_use is :used { device.pass_use is :used })
+      } else {
+        device.last_pass == was.last_pass or device.earlier_pass == was.last_pass
+      }
+    }
+  }
+}
+
+pub spec fn Household.differs_only_in_pass_use(self, earlier: Household) -> Bool {
+  opaque
+
+  @devices.size == earlier.devices.size and every id: Text { @keeps_all_but_pass_use(earlier, id) }
+}
+
+pub spec fn Household.has_one_pass_less(self, earlier: Household) -> Bool {
+  opaque
+
+  any id, was in earlier.devices {
+    was.last_pass is not none
+      and was.pass_use is not :used
+      and @devices.has(id)
+      and every other: Text {
+        @devices.get(other)?.last_pass
+          == if other == id { was.earlier_pass } else { earlier.devices.get(other)?.last_pass }
+      }
+  }
 }
 
 pub spec fn Household.new_passes(self, earlier: Household) -> Int {
@@ -377,6 +440,10 @@ pub fn Household.standing(self, id: Str, device: Device, now: Moment) -> Reason 
 
 // What its standing would be if it had never had its last pass, so the household had that to spend.
 fn Household.standing_without_pass(self, id: Str, device: Device, now: Moment) -> Reason {
+  claim (result.status is :outside) == entitlement.is_outside_without_pass(self, id, device, now)
+  claim (result.status is :outside or result is :pass_available)
+    == not entitlement.needs_no_pass(self, id, device, now)
+
   standing.classify(
     @whereabouts(id, device, device.earlier_pass, now),
     device.has_exception(now),
@@ -460,6 +527,46 @@ pub fn Household.issue_pass(edit self, id: Str, now: Moment) {
 // A pass that's been used stays spent, or one could be taken back and given again every day.
 // The caller has just called `note_passes_in_use`.
 pub fn Household.take_back_pass(edit self, id: Str, now: Moment) {
+  claim if (old @devices).get(id) is some(device) {
+    if not entitlement.has_pass(device, now) {
+      fails :no_pass
+    } else if device.last_pass is some(pass) and now - pass.starts >= 24h {
+      fails :too_late
+    } else if device.pass_use is :unused(_) {
+      succeeds
+    } else {
+      fails :pass_used
+    }
+  } else {
+    fails :no_such_device
+  }
+
+  claim if fails { identical(self, old self) }
+  claim if succeeds and (old @devices).get(id) is some(device) {
+    identical(@devices[id], Device {
+      ..device,
+      last_pass: device.earlier_pass,
+      earlier_pass: none,
+      pass_use: :used,
+    })
+  }
+
+  // That one pass comes back and no more, and every other device is as it was.
+  claim if succeeds {
+    (old @devices)[id].last_pass is some(pass)
+      and @passes.is_without(old @passes, pass.starts)
+      and @passes.used_lately(now) == (old @passes).used_lately(now) - 1
+  }
+
+  claim every other: Text {
+    other == id or identical(@devices.get(other), (old @devices).get(other))
+  }
+
+  // This follows, but the store's proofs need it here.
+  claim if succeeds {
+    @has_one_pass_less(old self) and @passes.uses.size == (old @passes).uses.size - 1
+  }
+
   edit device = @devices.get(id) else fail Refusal.no_such_device
   pass = device.last_pass else fail Refusal.no_pass
   if not device.has_pass(now) { fail Refusal.no_pass }
@@ -473,6 +580,10 @@ pub fn Household.take_back_pass(edit self, id: Str, now: Moment) {
 
 // A start uses the device's pass if, without it, the device would be refused or would spend one.
 fn Household.note_start_on_pass(edit self, id: Str, is_rejoining: Bool, now: Moment) {
+  claim succeeds == (old @devices).has(id)
+  claim every other: Text { @keeps_all_but_pass_use(old self, other) }
+  claim if succeeds and not is_rejoining { @has_noted_need(id, now) }
+
   if not @device(id).has_pass(now) { return }
   otherwise = @standing_without_pass(id, @device(id), now)
   if otherwise is :pass_available or (otherwise.status is :outside and not is_rejoining) {
@@ -483,9 +594,21 @@ fn Household.note_start_on_pass(edit self, id: Str, is_rejoining: Bool, now: Mom
 // A device can also use a pass by going on with what it was watching. Asking saves nothing, so call
 // this before every change, while the household still shows what each device would have been told.
 pub fn Household.note_passes_in_use(edit self, on_air: Schedule, now: Moment) {
-  for id in @devices.keys() {
-    is_used = @has_used_pass(id, @devices[id], on_air, now)
-    @devices[id].pass_use = if is_used { :used } else { :unused(as_of: now) }
+  claim every id: Text { @keeps_all_but_pass_use(old self, id) }
+  claim every id, device in old @devices {
+    if device.last_pass is not none and device.pass_use is :unused(as_of) {
+      @devices[id].pass_use
+        == if (old self).needed_pass_to_go_on(id, device, on_air, as_of, now) {
+          PassUse.used
+        } else {
+          PassUse.unused(as_of: now)
+        }
+    }
+  }
+
+  used = @devices.keys().filter(id => @has_used_pass(id, @devices[id], on_air, now))
+  for id, edit device in @devices {
+    device.pass_use = if used.has(id) { :used } else { :unused(as_of: now) }
   }
 }
 
@@ -508,6 +631,20 @@ fn Household.needed_pass_to_go_on(
   since: Moment,
   now: Moment,
 ) -> Bool {
+  // It misses no moment at which the device could have asked, unless evidence is dated ahead.
+  claim every asked_at: Moment {
+    if since <= asked_at <= now
+        and identical(@devices.get(id), some(device))
+        and device.playback is some(watching)
+        and not (watching is :live(event) and on_air.has(event))
+        and device.last_report is some(last)
+        and asked_at < last.at + 24h
+        and entitlement.is_outside_without_pass(self, id, device, asked_at)
+        and @has_no_evidence_after(evidence.day_of(asked_at)) {
+      result
+    }
+  }
+
   playback = device.playback else return false
   report = device.last_report else return false
   is_protected = playback is :live(event) and on_air.has(event)
@@ -515,6 +652,17 @@ fn Household.needed_pass_to_go_on(
 
   // Between changes its other reasons to watch can only run out, so the last moment decides.
   last_moment = min(now, report.at + policy.report_length - 1us)
+  prove every asked_at: Moment {
+    if asked_at <= last_moment
+        and identical(@devices.get(id), some(device))
+        and @has_no_evidence_after(evidence.day_of(asked_at))
+        and entitlement.is_outside_without_pass(self, id, device, asked_at) {
+      entitlement.is_outside_without_pass(self, id, device, last_moment)
+    }
+  } by {
+    entitlement.waiting_lets_nobody_in(self, id, device, asked_at, last_moment)
+  }
+
   @standing_without_pass(id, device, last_moment).status is :outside
 }
 
@@ -855,6 +1003,11 @@ pub fn Household.start_watching(
     }
   }
 
+  // A start that only a pass allows uses that pass.
+  claim if succeeds and not (wanted is :live(_) and (old self).playback_of(id) == wanted) {
+    @has_noted_need(id, now)
+  }
+
   // A device that has never been home gets no pass, and no way in, by reporting somewhere else,
   // unless a second place lets it watch there.
   claim if succeeds
@@ -925,8 +1078,8 @@ pub fn Household.start_watching(
       and entitlement.is_due_a_pass(old self, id, (old @devices)[id], network, now))
   is_allowed = is_rejoining or on_arrival.status is not :outside
   if on_arrival is :pass_available { @issue_pass(id, now) }
-  @note_start_on_pass(id, is_rejoining, now)
   if is_allowed { @set_playback(id, wanted) }
+  @note_start_on_pass(id, is_rejoining, now)
 
   prove @report_of(id) == Report { network, at: now }
   proof memberships_after_a_report(old self, recorded, housed, arrived, self, id, network, today)
