@@ -660,6 +660,7 @@ fn Household.needed_pass_to_go_on(
       entitlement.is_outside_without_pass(self, id, device, last_moment)
     }
   } by {
+    // The prover doesn't need this lemma, but it's the reason.
     entitlement.waiting_lets_nobody_in(self, id, device, asked_at, last_moment)
   }
 
