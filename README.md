@@ -47,6 +47,25 @@ It doesn't help if no device stayed behind. And after a real move, a device that
 
 **A live event** that a device was allowed to start is protected until staff end the event, the device stops or starts something else, or the subscriber removes the device.
 
+## Taking back a pass
+
+The subscriber has a day in which to change their mind, by `DELETE /devices/:id/pass`, which answers 204. The household gets that pass back at once, and the device is treated as if it had never had it. Its `pass_ends_at` is what it was before, the table gives its status, and it can get another pass in the usual ways. It isn't a report, and leaves the evidence, the home, the second places and any exception alone. Support has no such route.
+
+It's refused, changing nothing, for the first of these that fits:
+
+| Error | When |
+|-|-|
+| 404 | The household has no such device |
+| 409 `no_pass` | The device has no pass, or its pass has ended |
+| 409 `too_late` | The pass began 24 hours ago or more |
+| 409 `pass_used` | The pass has already let the device watch |
+
+**A used pass stays spent,** or one could be taken back and given again every day, and would never run out. A pass is used once, without it, the device:
+- would have been refused a start, or would have spent a pass on one. So a pass that a start spends is used at once.
+- would have been told to stop what it was watching. Asking saves nothing, so this counts whether or not it asked: a device is watching until it sends `DELETE /playback`, or its last report is 24 hours old.
+
+So a pass isn't used by watching at home, on a short trip, under an exception or at a second place that lets the device in, or by going on with a live event that's still on air.
+
 ## Second places
 
 Passes suit holidays. For somewhere that people go back to, such as a dorm or a cottage, a household can name up to two *second places*, numbered 1 and 2. Each is a network, and can have one *kept device*, such as the cottage's TV.
@@ -92,6 +111,7 @@ Bodies are JSON, and callers send a bearer token. An error is `{"error": CODE, "
 | | `POST /devices` | `name` | Returns the device's `id`, and its `key`, which is shown only once |
 | | `DELETE /devices/:id` | | Stops it at once |
 | | `POST /devices/:id/pass` | | Gives it a pass |
+| | `DELETE /devices/:id/pass` | | Takes back its pass, if that's under 24 hours old and unused |
 | | `POST /password` | `password`, `new_password` | Ends every session, and returns a new `token` |
 | | `POST /logout`, `DELETE /me` | | |
 | Device | `POST /playback` | `network`, and an optional `live_event` id | Asks to start watching |
@@ -127,7 +147,9 @@ Both questions from a device get 200 with `allowed`, `protected`, `status`, `rea
 - A device's status and reason are those in the table above. Playback that isn't protected gets `report_again` if and only if the device's last report is 24 hours old or more. Until then it's told to stop when the device is outside, and only then. Every start, allowed or refused, is a report.
 - A device that reports the home network is allowed to start, and so is any device until there's a home. Anywhere else, it's allowed if and only if it's rejoining its live event, or before that report a second place let it watch there, or it had an unexpired pass or exception, had been at home in the last three days, or was due a pass.
 - A report spends a pass if and only if the device is due one, as in the table's last row. A device that has never been home gets none that way.
-- Every pass lasts 21 days and is counted. No 365 days have more than 10 passes or 2 corrections, even if the clock is reset. Within those limits, the subscriber can always give a pass to a device that has none, or correct the home to a network that's in use.
+- Every pass lasts 21 days and is counted until it's taken back. No 365 days have more than 10 counted passes or 2 corrections, even if the clock is reset. Within those limits, the subscriber can always give a pass to a device that has none, or correct the home to a network that's in use.
+- Taking back a pass returns that one pass and no more, gives the device the pass that it had before, and leaves every other device as it was. It's refused exactly as its table says, going by the household's record of whether the pass was used.
+- A start on a pass that nothing else covers is recorded as a use, unless it rejoins a live event. So is any moment since the last change at which only the pass let the device go on, unless evidence is dated ahead of that moment. A pass that's recorded as used stays so.
 - A report can add only one fact to the evidence: this device, this network, today in UTC. It does add that for the home, or if the device has used fewer than 8 networks that day, and it keeps all the evidence from the last 60 days. Nothing else changes a device's evidence, except its removal. A network's tally counts each day once, and counts it as shared only if two devices were there.
 - Only a report, a correction or support changes the home, though naming a place can confirm it. Unless it takes a move back, a report never moves it if it was chosen in the last 21 days, or if anyone started watching there in them, even on a device that has been removed. There's only ever one home, since a household has one field for it.
 - Apart from taking a move back, no single trip of under 21 days moves the home. A move takes a resident's report from the new network, and a resident's evidence there from 20 or more days earlier. If there are no residents, any device will do.
@@ -141,7 +163,7 @@ Both questions from a device get 200 with `allowed`, `protected`, `status`, `rea
 **Proved for every route,** and also checked on each write (src/state.stet):
 - Only the subscriber, their devices and staff change a household. Only the subscriber adds or removes a device, and only a device changes its playback.
 - The home changes only to a network that the calling device has reported, or by the subscriber's using up a correction, or by staff in someone else's household. A home that has moved names the one before it, and the subscriber or staff can also confirm it.
-- No pass goes uncounted, and the numbers of passes and corrections ever spent never fall, unless the subscriber deletes the whole household.
+- No pass goes uncounted, and the numbers of passes and corrections ever spent never fall, unless the subscriber deletes the whole household or takes back a pass. Nobody else can take one back. That returns just one, which isn't recorded as used, and changes no other device's pass.
 - Only the subscriber and staff change a place. Each network that the subscriber names uses a place change, and the number ever used never falls, unless they delete the whole household.
 - Only staff change live events, and exceptions other than their own.
 
@@ -150,8 +172,9 @@ Both questions from a device get 200 with `allowed`, `protected`, `status`, `rea
 The proofs are about calls that return. A start, a rejoin or a removal has to be saved, so it can still fail if the disk is full, and a start can get 429. The proofs trust the server library to store rows, and to say who is calling and whose device a key is.
 
 **Only tested:**
-- That the routes pass those functions the right values, and save and send their answers, including the household's page with its `previous`, `places` and `member_until`. And that a home is learned and a move is recognized exactly when they should be. The household's functions and the running routes are both compared with a plain model (src/model.tests), which has live events, moves that are taken back, daily reports, second places, exceptions, corrections, support's changes, reasons and times to the hour.
+- That the routes pass those functions the right values, and save and send their answers, including the household's page with its `previous`, `places` and `member_until`. And that a home is learned and a move is recognized exactly when they should be. The household's functions and the running routes are both compared with a plain model (src/model.tests), which has live events, moves and passes that are taken back, daily reports, second places, exceptions, corrections, support's changes, reasons and times to the hour.
 - Which error a refused place gets, and the memberships that existing devices start with (src/old_rows.stet).
+- That every change first records which passes are in use, that a pass which wasn't needed isn't recorded as used, when a rejoin uses one, and how a pass from before that record is judged.
 - That each caller reaches the right household, and that no reply to another subscriber, their device or a stranger depends on a household's devices, labels, playback, home, places, passes or support's notes.
 - The limits on devices, labels and requests, and that one caller can't use up another's.
 - Races, crashes and a full disk.
