@@ -141,40 +141,63 @@ Both questions from a device get 200 with `allowed`, `protected`, `status`, `rea
 
 ## What's proved and what's tested
 
-**Proved of the functions that decide,** for any household and any time:
-- A device that's watching a live event which is still on air is always told to go on, and may always rejoin it. Nothing else is protected. Only its own start or stop, or its removal, changes what it's watching, and a refused start doesn't.
+**Proved of the functions that decide,** for any household and any time. Days of evidence, membership and trips are dates in UTC, and "the last 21 days" includes today. So a trip of just over 19 times 24 hours can count as 21 days.
+
+*Watching*
+- A device that's watching a live event which is still on air is always told to go on, and may always rejoin it. Nothing else is protected.
+- Only a device's own start or stop, or its removal, changes what it's watching. A refused start doesn't.
 - A removed device is refused, even during a live event.
-- A device's status and reason are those in the table above. Playback that isn't protected gets `report_again` if and only if the device's last report is 24 hours old or more. Until then it's told to stop when the device is outside, and only then. Every start, allowed or refused, is a report.
-- A device that reports the home network is allowed to start, and so is any device until there's a home. Anywhere else, it's allowed if and only if it's rejoining its live event, or before that report a second place let it watch there, or it had an unexpired pass or exception, had been at home in the last three days, or was due a pass.
-- A report spends a pass if and only if the device is due one, as in the table's last row. A device that has never been home gets none that way.
-- Every pass lasts 21 days and is counted until it's taken back. No 365 days have more than 10 counted passes or 2 corrections, even if the clock is reset. Within those limits, the subscriber can always give a pass to a device that has none, or correct the home to a network that's in use.
-- Taking back a pass returns that one pass and no more, gives the device the pass that it had before, and leaves every other device as it was. It's refused exactly as its table says, going by the household's record of whether the pass was used.
-- A start on a pass that nothing else covers is recorded as a use, unless it rejoins a live event. So is any moment since the last change at which only the pass let the device go on, unless evidence is dated ahead of that moment. A pass that's recorded as used stays so.
-- A report can add only one fact to the evidence: this device, this network, today in UTC. It does add that for the home, or if the device has used fewer than 8 networks that day, and it keeps all the evidence from the last 60 days. Nothing else changes a device's evidence, except its removal. A network's tally counts each day once, and counts it as shared only if two devices were there.
-- Only a report, a correction or support changes the home, though naming a place can confirm it. Unless it takes a move back, a report never moves it if it was chosen in the last 21 days, or if anyone started watching there in them, even on a device that has been removed. There's only ever one home, since a household has one field for it.
-- Apart from taking a move back, no single trip of under 21 days moves the home. A move takes a resident's report from the new network, and a resident's evidence there from 20 or more days earlier. If there are no residents, any device will do.
-- A report takes a move back if and only if it's from the old home, by a device that stayed behind, within the 90 days. It's allowed, and spends no pass or correction. The devices that stay behind are exactly those that last reported the old home, and only its own report, its removal or another move changes that for a device. Whatever other devices report, such a device can start at the old home, unless the home has changed again (src/wrong_moves.stet).
+- A device's status and reason are those in the table of statuses.
+- Playback that isn't protected gets `report_again` if and only if the device's last report is 24 hours old or more. Until then it's told to stop when the device is outside, and only then. Every start, allowed or refused, is a report.
+- Any device may start at home, on a network that its report makes the home, or anywhere until there's a home. Otherwise it may start if and only if it's rejoining its live event, a second place lets it in, it has a pass or an exception, it watched at home in the last three days, or it's due a pass.
+
+*Passes and corrections*
+- A start spends a pass if and only if the device is due one (`pass_available`). A device that has never been home gets none that way.
+- Every pass lasts 21 days and is counted, unless it's taken back. No 365 days have more than 10 counted passes or 2 corrections, even if the clock is reset.
+- Within those limits, the subscriber can always give a pass to a device that has none, or correct the home to a network that's in use.
+- Taking back a pass returns that one pass and no more, gives the device the pass that it had before, and leaves every other device as it was.
+- Taking one back is refused exactly as its table says, where `pass_used` means that the pass is *marked* as used. A marked pass stays marked.
+- A pass is marked if the device needed it to start, other than to rejoin a live event. It's also marked if the device needed it to go on, unless a wrong clock has dated evidence in the future.
+
+*Evidence and the home*
+- A report can add only one fact to the evidence: this device, this network, today. It does add that for the home, or if the device has used fewer than 8 networks that day.
+- Evidence from the last 60 days is kept, unless its device is removed. A network's tally counts each day once, and counts it as shared only if two devices were there.
+- Only a report, a correction or support changes the home, though naming a place can confirm it. There's only ever one home, since a household has one field for it.
+- Unless it takes a move back, a report never moves a home that was chosen in the last 21 days, or where anyone started watching in them, even on a device that has been removed.
+- One trip of under 21 days never moves the home, though two short trips to one network can. A move takes a resident's report from there, and any resident's evidence there from 20 or more days earlier. If there are no residents, any device will do.
+- A report takes a move back if and only if it's from the old home, by a device that stayed behind, within the 90 days, and the move hasn't been confirmed. That start is allowed, and spends no pass or correction.
+- The devices that stay behind are exactly those that last reported the old home. Each is behind until it reports or is removed, or the home moves again. Other devices' reports can't lock it out of the old home, unless they change the home again (src/wrong_moves.stet).
 - Only a move leaves an old home to go back to. Naming the current home forgets that old home, and changes nothing else about the home or the corrections.
-- A device is let in as `second_place` if and only if it last reported one, and is a member, or is that place's kept device and a member has evidence there from the last 14 days. Starts at second places can't keep that going: they leave the home alone, and 120 days after anyone last watched at home, none is let in that way (src/second_homes.stet).
-- A membership begins or is extended only by the device's start at home, or by its last 60 days of evidence from a network that becomes the home. Both always count, and only the device's removal shortens one.
-- The home is never also a second place, and nor is an old home that could be taken back. No report changes a place, or makes one the home. Making one the home removes just that place, and removing a device clears it from its places and leaves the rest alone.
-- Setting a place succeeds if and only if none of the refusals above fits. It changes only that place, and confirms a move if and only if it names the old home. It uses a place change if and only if the subscriber gave it a new network. None is given back, and no 365 days have more than 3, even if the clock is reset.
+
+*Second places*
+- A device is let in as `second_place` if and only if it last reported one, and is a member, or is that place's kept device and a member has evidence there from the last 14 days.
+- Starts at second places can't keep that going by themselves. They leave the home alone, and 120 days after anyone last watched at home, nobody is let in that way (src/second_homes.stet).
+- A membership begins or is extended only by the device's start at home, or by its last 60 days of evidence from a network that becomes the home, even a second place. Both always count, and only the device's removal shortens one.
+- The home is never also a second place, and nor is an old home that could be taken back. No report changes a place, or makes one the home.
+- Making a place the home removes just that place. Removing a device clears it from its places, and leaves the rest alone.
+- Setting a place succeeds if and only if none of its refusals fits. It changes only that place, and confirms a move if and only if it names the old home.
+- Setting a place uses a place change if and only if the subscriber gave it a new network. None is given back, and no 365 days have more than 3, even if the clock is reset.
+
+**Not proved, and not true today** (REVIEWS.md has the cases):
+- That a long trip always costs a pass. The proofs limit the passes that are counted, but a device that's due one may go on without spending it, and taking back other devices' passes can keep that up for weeks.
+- That a pass which nobody watched on can be taken back within its 24 hours. Some are marked as used all the same.
 
 **Proved for every route,** and also checked on each write (src/state.stet):
 - Only the subscriber, their devices and staff change a household. Only the subscriber adds or removes a device, and only a device changes its playback.
-- The home changes only to a network that the calling device has reported, or by the subscriber's using up a correction, or by staff in someone else's household. A home that has moved names the one before it, and the subscriber or staff can also confirm it.
-- No pass goes uncounted, and the numbers of passes and corrections ever spent never fall, unless the subscriber deletes the whole household or takes back a pass. Nobody else can take one back. That returns just one, which isn't recorded as used, and changes no other device's pass.
-- Only the subscriber and staff change a place. Each network that the subscriber names uses a place change, and the number ever used never falls, unless they delete the whole household.
-- Only staff change live events, and exceptions other than their own.
+- The home changes only to a network that the calling device has reported, or by the subscriber's using up a correction, or by staff in someone else's household. A move records the old home, and only the subscriber or staff can confirm it.
+- Every new pass is counted. Only the subscriber can get one back: one at a time, not marked as used, and with no other device's pass changed.
+- Only the subscriber and staff change a place. Each new network that the subscriber names uses a place change.
+- Apart from a pass that's taken back, the numbers of passes, corrections and place changes ever used never fall, unless the whole household is deleted.
+- Only staff start or end a live event. Only staff grant or revoke an exception, and never in their own household.
 
 **Proved of privacy** (src/privacy.stet): nothing in another household makes any difference to a household's page, to the answer to `GET /playback` or its refusal, or to the household that a write starts from. That says nothing of timing, or of the replies to writes.
 
-The proofs are about calls that return. A start, a rejoin or a removal has to be saved, so it can still fail if the disk is full, and a start can get 429. The proofs trust the server library to store rows, and to say who is calling and whose device a key is.
+The proofs are about calls that return. Every change has to be saved, so even a start, a rejoin or a removal can fail if the disk is full, and any request can get 429. The proofs trust the server library to store rows, and to say who is calling and whose device a key is.
 
 **Only tested:**
 - That the routes pass those functions the right values, and save and send their answers, including the household's page with its `previous`, `places` and `member_until`. And that a home is learned and a move is recognized exactly when they should be. The household's functions and the running routes are both compared with a plain model (src/model.tests), which has live events, moves and passes that are taken back, daily reports, second places, exceptions, corrections, support's changes, reasons and times to the hour.
 - Which error a refused place gets, and the memberships that existing devices start with (src/old_rows.stet).
-- That every change first records which passes are in use, that a pass which wasn't needed isn't recorded as used, when a rejoin uses one, and how a pass from before that record is judged.
+- That every change first marks the passes that devices needed to go on. Also the usual cases in which a pass isn't marked, when a rejoin marks one, and how a pass from before there were marks is judged.
 - That each caller reaches the right household, and that no reply to another subscriber, their device or a stranger depends on a household's devices, labels, playback, home, places, passes or support's notes.
 - The limits on devices, labels and requests, and that one caller can't use up another's.
 - Races, crashes and a full disk.
