@@ -45,3 +45,31 @@ Cases that span days, and the full disk, ran through the real routes on a simula
 - A kill during a live event, a power loss, and data from the builds before second places and before take-backs.
 - Taking back a pass just before and just after an exception ends.
 - The largest household: 20 devices with 8 new 64-byte labels a day for 61 days, and then a restart. I didn't time that on the built server.
+
+## 2027-01-07, of 74e5713
+
+A second look at the same code, in places that the review above left out. I found no new bug. Its two bugs haven't been fixed, and I didn't try them again.
+
+### For the owner to decide
+These follow from rules or limits in README.md or NOTES.md, or from the server library's. I saw each, and each could hurt someone. The home is `house` from day 0, unless a case says otherwise.
+- **Someone who knows the password can block their own removal.** A second session held 64 unfinished requests open, sending a byte on each every 20 seconds. The owner, freshly logged in, got 429 from `DELETE /devices/:id`, `POST /password` and `DELETE /me`, and the device played on. That lasted until I closed them, after 200 seconds. Support has no route to remove a device or end a session. Is that within rule 2?
+- **A weekend away can become a new subscriber's first home.** With no home yet, the TV watched alone at `house` on days 0 to 5, and two phones at `hotel` on days 6 to 8. The hotel became the home, with no `previous`. The TV was refused at `house` every day from 9 to 67, since nobody corrected it.
+- **A light viewer's move is never recognized.** One TV moved to `flat` and started there every fifth day, or once a week. It was refused from the end of its pass, and after 400 days the home was still `house`. NOTES.md mentions only the delay for someone who watches every third day.
+- **A new router can use up the year's passes in a day.** Eleven devices reported the new label daily. On day 3, ten spent a pass and the last was refused as `no_passes_left`. After a correction that same day, none were left, and taking one back got `pass_used`.
+- **One start at the old home locks out a family that has moved.** A and B watched at `flat` daily from day 1, and nobody confirmed the move. The TV that they'd left started once at `house` on day 110. A was then refused as `not_seen_at_home` until day 170.
+- **Reconnecting to a final costs a pass.** A and B started it at `hotel` at 23:00 on day 2. At 00:05 A rejoined, which spent a pass that couldn't be taken back, though a rejoin is allowed without one. B stayed connected, and spent none.
+- **Two homes can share a subscription with true labels, and spend no pass.**
+  - With one device's key in both homes, a start at `house` each day kept `flat` allowed as `short_trip` for all 130 days that I tried.
+  - With one TV in each and no home yet, removing and adding them every six days kept the household `learning` for all 120 days.
+- **Deleting the account resets the passes.** A household with none left joined again under the same name, and was `learning` with 10. Billing would have to catch that.
+- **Devices' idempotency keys can fill the memory, within their rate limits.** With `STET_MEMORY=64M`, 600 devices that each sent a new key every second filled it in three minutes, after about 100,000 starts. Another subscriber's login then got 503, and so did a sign-up, though that subscriber's TV could still start at home. I didn't try a larger limit.
+- **The page goes on showing what has ended.** On day 100 a device still showed an `exception` that ended on day 1, with its note, and a `live_event` that ended on day 0. Revoking the exception got `no_exception`.
+
+### What else I tried, and found sound
+Cases that span days or move the clock ran through the real routes on a simulated clock. The rest ran on the built server.
+- Requests whose body was still arriving when the device was removed, the member of staff dismissed, the password changed or the account deleted. Each was refused. A dismissal left that person's own live event playing.
+- Eight strangers' households holding 1,792 unfinished requests. Another household's calls still took under 0.1 s.
+- The largest household on the built server, with its 60 days of data written by a scratch copy that backdates reports. The page, a start and a removal each took about 20 ms. With all 20 devices starting or asking flat out, another household's start took at most 0.31 s.
+- A data file that was cut short, emptied, deleted or partly overwritten, a second server on the same data, and an old build on new data. Each refused to start, and said why. Data reached through a link worked, and so did data from the first saved layout (18fa2d5).
+- Support's lookup of names with spaces, `%2F`, `?`, `#`, `key:`, accents or another case. Public routes with a device's key or an ended session. Misspelled and repeated fields, broken UTF-8 and odd cursors.
+- The clock set back an hour across midnight, and then a kill. A live event stayed protected, and an unused pass could be taken back.
