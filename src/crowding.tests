@@ -1,7 +1,7 @@
 // However one caller loads the server, every other caller is still served.
 import tasks
 import server/scenarios { TestClient, wait }
-import ./scenes { Family, new_support_agent, settled_family, with_server }
+import ./scenes { Family, log_in, new_support_agent, settled_family, with_server }
 
 with scenarios
 
@@ -10,6 +10,8 @@ type Load = slow_writes | quick_writes | reads
 
 // It's more than any one caller's limit.
 const calls = 100
+
+const new_password = `{"password":"ann password","new_password":"a better one"}`
 
 fn Hog.client(self, ann: Family, bo: Family) -> TestClient {
   match self {
@@ -75,5 +77,30 @@ test "a device may have 8 requests open at once, and a person 64" {
       )
       expect status == if open < limit { 200 } else { 429 }
     }
+  })
+}
+
+test "a subscriber can remove a device while their other sessions hold requests open" {
+  with_server(() => {
+    (ann, bo) = (settled_family("ann"), settled_family("bo"))
+    final = log_in("admin").post("/events", `{"title":"The final"}`).text_at("id")
+    expect ann.tv.watch_live("house", final).json_at("protected") == "true"
+    others = List.filled_by(3, _ => log_in("ann"))
+
+    _ = tasks.all(
+      () => tasks.map_index(3 * 70, i => Hog.subscriber.send(others[i % 3], :slow_writes)),
+      () => {
+        wait(10s)
+        owner = log_in("ann")
+        expect owner.get("/household").status() == 200
+        expect owner.delete("/devices/{ann.tv.id}").status() == 204
+        expect ann.tv.check().status() == 401
+        expect owner.post("/password", new_password).status() == 200
+      },
+      () => for _ in 0..5 {
+        wait(4s)
+        expect bo.tv.watch("house").status() == 200 and bo.owner.get("/household").status() == 200
+      },
+    )
   })
 }
