@@ -1,7 +1,7 @@
 // However one caller loads the server, every other caller is still served.
 import tasks
-import server/scenarios { TestClient, wait }
-import ./scenes { Family, log_in, new_support_agent, settled_family, with_server }
+import server/scenarios { TestClient, fill_in_path, served_routes, wait }
+import ./scenes { Family, Player, log_in, new_support_agent, settled_family, with_server }
 
 with scenarios
 
@@ -100,6 +100,52 @@ test "a subscriber can remove a device while their other sessions hold requests 
       () => for _ in 0..5 {
         wait(4s)
         expect bo.tv.watch("house").status() == 200 and bo.owner.get("/household").status() == 200
+      },
+    )
+  })
+}
+
+// What a subscriber needs in order to get their account back.
+type Remedy = see_household | remove_device | change_password | delete_account
+
+fn Remedy.works(self, owner: TestClient, device: Player) -> Bool {
+  match self {
+    :see_household => owner.get("/household").status() == 200
+    :remove_device => owner.delete("/devices/{device.id}").status() == 204
+    :change_password => owner.post("/password", new_password).status() == 200
+    :delete_account => owner.delete("/me").status() == 204
+  }
+}
+
+// An account keeps 20 sessions, but one that has ended can still have requests open.
+type Sessions = Int where 1 <= it <= 25
+
+// Each is a position among all of the server's routes.
+type Routes = List<u8> where 1 <= it.size <= 4
+
+test "whatever other sessions hold open, the subscriber and other households are served" (
+  sessions: Sessions,
+  held: Routes,
+  remedy: Remedy,
+) {
+  set_time_limit(5m)
+  with_server(() => {
+    (ann, bo) = (settled_family("ann"), settled_family("bo"))
+    routes = served_routes()
+    _ = tasks.all(
+      () => tasks.map_index(sessions, session => {
+        wait(200ms * session)
+        other = log_in("ann").with_slow_body(20s)
+        tasks.map_index(70, i => {
+          (method, pattern) = routes[Int(held[i % held.size]) % routes.size]
+          other.call(method, fill_in_path(pattern, ["1"])[0], `{"network":"house"}`).end
+        })
+      }),
+      () => {
+        wait(10s)
+        expect log_in("bo").get("/household").status() == 200
+        expect bo.tv.watch("house").status() == 200
+        expect remedy.works(log_in("ann"), ann.tv)
       },
     )
   })
