@@ -19,6 +19,7 @@
 13. I never make more than 3 place changes in any 365 days.
 14. Taking back a pass returns that one pass and no more, and leaves every other device's pass as it was.
 15. Only I can take back my household's passes.
+16. Requests that my other sessions hold open can't stop me removing a device.
 
 ## Other rules
 - The spec gives no numbers, so ours are in src/policy.stet. The claims and the model repeat them on purpose, so change those too.
@@ -56,6 +57,8 @@
 - Staff can't act as support for their own household, or add or remove anyone's devices. An exception outlasts the dismissal of whoever granted it, and the subscriber can read its note.
 - The last admin can delete their account, and it then takes a restart with a new ADMIN_NAME to get another.
 - A new password leaves devices signed in.
-- A device may start or stop 60 times a minute, and a subscriber may add a device, correct the home, set a place or take back a pass as often. Each device may have 8 requests open at once, and each person 64. More get 429, and no caller can use up another's share.
+- A device may start or stop 60 times a minute, and a subscriber may add a device, correct the home, set a place or take back a pass as often. More get 429.
+- Each device and each session may have 8 requests open at once. More get 429, and none can use up another's share.
+- An account keeps 20 sessions, and a further login ends the one that was used least recently. Its sessions share one limit on wrong passwords, so one that keeps guessing can hold up a change of password, though not the removal of a device.
 - A household's page lists its 50 busiest networks of the last 60 days.
 - If the clock jumps ahead, a household's next report forgets the evidence that then looks too old, and putting the clock right doesn't restore it. A report, a pass, a move or a day at home that was dated ahead keeps that date, and its 24 hours, 90 days or 120 days of membership run from then.

@@ -199,7 +199,7 @@ The proofs are about calls that return. Every change has to be saved, so even a 
 - Which error a refused place gets, and the memberships that existing devices start with (src/old_rows.stet).
 - That every change first marks the passes that devices needed to go on. Also the usual cases in which a pass isn't marked, when a rejoin marks one, and how a pass from before there were marks is judged.
 - That each caller reaches the right household, and that no reply to another subscriber, their device or a stranger depends on a household's devices, labels, playback, home, places, passes or support's notes.
-- The limits on devices, labels and requests, and that one caller can't use up another's.
+- The limits on devices, labels and requests, and that one device or session can't use up another's open requests. So whatever an account's other sessions hold open, a subscriber can see the household, remove a device, change the password or delete the account, and other households are served.
 - Races, crashes and a full disk.
 
 Start reading at src/household.stet. src/policy.stet has the numbers, and NOTES.md has the smaller rules and the known limits.

@@ -62,8 +62,8 @@ test "no caller can crowd out another" {
   })
 }
 
-test "a device may have 8 requests open at once, and a person 64" {
-  (hog, limit) = each((Hog.own_device, 8), (Hog.subscriber, 64))
+test "a device or a session may have 8 requests open at once" {
+  (hog, limit) = (each(Hog.own_device, Hog.subscriber), 8)
   with_server(() => {
     ann = settled_family("ann")
     client = hog.client(ann, ann)

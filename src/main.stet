@@ -1,6 +1,7 @@
 // Household and travel passes: decides which devices may watch on a streaming subscription.
 // NOTES.md lists the rules that must always hold, and README.md says what checks each one.
 
+import codec
 import cores
 import settings
 import system
@@ -42,16 +43,18 @@ fn add_routes(edit router: http.Router<Text>) {
   router.health("/healthz", () => true)
 }
 
-// A device may have one share of open calls, which is small because a household has many devices.
-const calls_per_share = 8
-const shares_per_person = 8
+// This is small, because an account can have 20 sessions and 20 devices, and together they mustn't
+// fill the server.
+const open_calls_per_token = 8
 
-// Each device is a tenant of its own. The library would count a household's together, and one could
-// then lock the others out.
+// Each session and each device is a tenant of its own. The library would count an account's
+// together, and one could then lock the others out. A tenant's name may be logged, so it has only
+// part of the token's hash.
 fn sign_in(request: http.SignInRequest) -> auth.SignIn<Text> {
-  members.identify_caller(request, database.members())
-    .limit_by_tenant(id => id)
-    .with_tenant_size(id => if roles.device_of(id) is none { shares_per_person } else { 1 })
+  members.identify_caller(request, database.members()).limit_by_tenant(id => {
+    token = request.bearer() else panic("only a bearer token signs a caller in")
+    "{id}/{codec.hex(token.hash()[..8])}"
+  })
 }
 
 // HOSTS lists the names that the server answers to, and DATA is the folder for its data.
@@ -63,7 +66,7 @@ fn main() {
   http_config = http.Config {
     max_body: 65_536,
     staff_role: roles.support,
-    calls_per_tenant: calls_per_share,
+    calls_per_tenant: open_calls_per_token,
     logged_params: ["id", "subscriber", "name"],  // The log says what each write was about.
   }
 
