@@ -2,8 +2,9 @@
 import tasks
 import server/scenarios { Reply, kill, start }
 import ./scenes {
-  Player, Players, anns_page, is_allowed_as, is_conflict, is_noon, is_refused_as, log_in,
-  new_player, new_support_agent, noon, settled_by_day_0, sign_up, skip_to, with_server,
+  Player, Players, anns_page, give, is_allowed_as, is_conflict, is_noon, is_refused_as, log_in,
+  new_player, new_support_agent, noon, pass_path, passes_left, settled_by_day_0, sign_up, skip_to,
+  take_back, with_server,
 }
 
 with scenarios
@@ -18,16 +19,6 @@ fn on_day_1() -> Devices {
   skip_to(noon(1))
   Devices { tv, a, b, c, d }
 }
-
-fn pass_path(player: Player) -> Text { "/devices/{player.id}/pass" }
-
-fn give(player: Player) {
-  expect log_in("ann").post(pass_path(player), "").status() == 204
-}
-
-fn take_back(player: Player) -> Reply { log_in("ann").delete(pass_path(player)) }
-
-fn passes_left() -> Int { anns_page().int_at("passes.left") }
 
 // Where the page has this device's `pass_ends_at`.
 fn ends_at(player: Player) -> Text {

@@ -83,6 +83,16 @@ pub fn watch_at_noon(players: [Player], network: Str, day_number: Int) {
 // This logs in afresh, since a session lasts only 30 days.
 pub fn anns_page() -> Reply { log_in("ann").get("/household") }
 
+pub fn pass_path(player: Player) -> Text { "/devices/{player.id}/pass" }
+
+pub fn give(player: Player) {
+  expect log_in("ann").post(pass_path(player), "").status() == 204
+}
+
+pub fn take_back(player: Player) -> Reply { log_in("ann").delete(pass_path(player)) }
+
+pub fn passes_left() -> Int { anns_page().int_at("passes.left") }
+
 pub fn is_allowed_as(reply: Reply, reason: Str) -> Bool {
   reply.json_at("allowed") == "true" and reply.text_at("reason") == reason
 }
