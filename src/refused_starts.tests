@@ -29,3 +29,16 @@ test "a phone that was refused for want of a pass has to spend one, once there's
     expect is_refused_as(a.watch("flat"), "pass_expired")
   })
 }
+
+test "a pass can be taken back from a phone that was refused, and hasn't started since" {
+  with_server(() => {
+    a = settled_by_day_0().a
+    skip_to(noon(70))
+    expect is_refused_as(a.watch("hotel"), "not_seen_at_home")
+    skip_to(noon(70) + 5h)
+    give(a)
+    answer = a.check()
+    expect take_back(a).status() == 204 and passes_left() == 10
+    expect is_not_watching(answer)
+  })
+}
