@@ -645,6 +645,11 @@ fn Household.needed_pass_to_go_on(
     }
   }
 
+  // It takes something that's playing, and that isn't protected.
+  claim if result {
+    device.playback is some(watching) and not (watching is :live(event) and on_air.has(event))
+  }
+
   playback = device.playback else return false
   report = device.last_report else return false
   is_protected = playback is :live(event) and on_air.has(event)
@@ -897,6 +902,7 @@ pub fn Household.start_watching(
   id: Str,
   network: Network,
   wanted: Playback,
+  on_air: Schedule,
   now: Moment,
 ) -> Decision {
   claim succeeds == (old @devices).has(id)
@@ -906,7 +912,23 @@ pub fn Household.start_watching(
   }
 
   claim if succeeds {
-    @playback_of(id) == if result.is_allowed { some(wanted) } else { (old self).playback_of(id) }
+    if result.is_allowed {
+      @playback_of(id) == wanted
+    } else if (old self).playback_of(id) is some(:live(event)) and on_air.has(event) {
+      @playback_of(id) == (old self).playback_of(id)
+    } else {
+      @playback_of(id) is none
+    }
+  }
+
+  // No report buys free watching. Whatever it leaves playing, other than the live event that
+  // already was, needs no pass, or uses one, or spends one.
+  claim if @devices.get(id) is some(device)
+      and device.playback is some(playing)
+      and not (playing is :live(_) and (old self).playback_of(id) == playing) {
+    entitlement.needs_no_pass(self, id, device, now)
+      or (entitlement.has_pass(device, now) and device.pass_use is :used)
+      or @passes.uses == old @passes.uses + [now]
   }
 
   claim every other: Text { other == id or @keeps_device(old self, other) }

@@ -8,7 +8,7 @@ fn with_devices(ids: [Str]) -> Household {
 }
 
 fn Household.watch(edit self, id: Str, network: Str, day: Int) -> Reason {
-  @start_watching(id, network, :on_demand, on(day)).reason
+  @start_watching(id, network, :on_demand, Schedule(), on(day)).reason
 }
 
 // Each of `ids` watches on every day from `first` through `last`.
@@ -122,7 +122,7 @@ test "a longer trip gets one pass, which lasts 21 days" {
   household.stay(["phone"], "hotel", 3, 10)
   expect household.watch("phone", "beach", 11) == :travel_pass
   expect household.passes_left(on(11)) == 9
-  _ = household.start_watching("phone", "beach", :on_demand, on(24) - 1h)
+  _ = household.start_watching("phone", "beach", :on_demand, Schedule(), on(24) - 1h)
   expect household.check_playback("phone", Schedule(), on(24) - 1ms).is_allowed
   expect household.check_playback("phone", Schedule(), on(24)).reason == :pass_expired
   expect household.watch("phone", "beach", 24) == :pass_expired
@@ -209,10 +209,10 @@ test "a start under an exception, or at a second place, doesn't use a pass" {
 test "an outside device doesn't use a pass by rejoining its live event" {
   var household = settled()
   household.issue_pass("friend", on(0))
-  _ = household.start_watching("friend", "flat", :live("final"), on(21) - 1h)
+  _ = household.start_watching("friend", "flat", :live("final"), final_on_air(), on(21) - 1h)
   household.issue_pass("friend", on(21))
   event = each("final", "derby")
-  expect household.start_watching("friend", "flat", :live(event), on(21)).is_allowed
+  expect household.start_watching("friend", "flat", :live(event), final_on_air(), on(21)).is_allowed
   expect household.is_pass_used("friend") == (event == "derby")
 }
 
@@ -220,7 +220,7 @@ test "an outside device doesn't use a pass by rejoining its live event" {
 fn renewed_while_watching(wanted: Playback, started_at: Moment) -> Household {
   var household = settled()
   household.issue_pass("friend", on(0))
-  expect household.start_watching("friend", "flat", wanted, started_at).is_allowed
+  expect household.start_watching("friend", "flat", wanted, final_on_air(), started_at).is_allowed
   household.issue_pass("friend", on(21))
   household
 }
@@ -269,7 +269,7 @@ test "a pass from before we kept track is used if its device may have started aw
     ("house", "flat house", true),
   )
   var household = settled()
-  _ = household.start_watching("friend", earlier_that_day, :on_demand, on(1) - 1h)
+  _ = household.start_watching("friend", earlier_that_day, :on_demand, Schedule(), on(1) - 1h)
   household.issue_pass("friend", on(1))
   for network in networks.words() { _ = household.watch("friend", network, 1) }
   household.stop_watching("friend")
@@ -427,7 +427,8 @@ fn wrongly_moved() -> Household {
 test "a move can be taken back for less than 90 times 24 hours" {
   now = each(on(21), on(111) - 1ms, on(111))
   var household = wrongly_moved()
-  expect household.start_watching("tv", "house", :on_demand, now).is_allowed == (now < on(111))
+  expect household.start_watching("tv", "house", :on_demand, Schedule(), now).is_allowed
+    == (now < on(111))
   expect household.home
     == if now < on(111) {
       Home { network: "house", since: now, source: :returned }
@@ -692,7 +693,7 @@ test "a report lasts less than 24 hours, whatever the device's status" {
   (id, network) = each(("tv", "house"), ("phone", "hotel"), ("friend", "hotel"))
   var household = settled()
   _ = household.watch(id, "house", if id == "friend" { -70 } else { 0 })
-  is_allowed = household.start_watching(id, network, :on_demand, on(1)).is_allowed
+  is_allowed = household.start_watching(id, network, :on_demand, Schedule(), on(1)).is_allowed
   expect is_allowed == (id != "friend")
   expect household.check_playback(id, Schedule(), on(2) - 1ms).is_allowed == is_allowed
   expect household.check_playback(id, Schedule(), on(2)) fails :report_again
@@ -717,7 +718,7 @@ fn final_on_air() -> Schedule {
 test "a move doesn't interrupt a live event at the old home, but anything else has to report" {
   wanted = each(Playback.on_demand, Playback.live("final"))
   var household = settled()
-  expect household.start_watching("friend", "house", wanted, on(0)).is_allowed
+  expect household.start_watching("friend", "house", wanted, final_on_air(), on(0)).is_allowed
   household.stay(["tv", "phone"], "flat", 1, 21)
 
   if wanted is :on_demand {
@@ -733,7 +734,13 @@ test "a move doesn't interrupt a live event at the old home, but anything else h
 test "a live event is no way in for a device that's outside" {
   var household = settled()
   for _ in 0..2 {
-    expect not household.start_watching("friend", "flat", :live("final"), on(0)).is_allowed
+    expect not household.start_watching(
+      "friend",
+      "flat",
+      :live("final"),
+      final_on_air(),
+      on(0),
+    ).is_allowed
   }
 
   expect household.check_playback("friend", final_on_air(), on(0)) fails :not_watching
@@ -741,7 +748,19 @@ test "a live event is no way in for a device that's outside" {
 
 test "stopping a live event gives up its protection" {
   var household = settled()
-  expect household.start_watching("friend", "house", :live("final"), on(0)).is_protected
+  expect household.start_watching(
+    "friend",
+    "house",
+    :live("final"),
+    final_on_air(),
+    on(0),
+  ).is_protected
   household.stop_watching("friend")
-  expect not household.start_watching("friend", "flat", :live("final"), on(60)).is_allowed
+  expect not household.start_watching(
+    "friend",
+    "flat",
+    :live("final"),
+    final_on_air(),
+    on(60),
+  ).is_allowed
 }

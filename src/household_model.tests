@@ -45,7 +45,7 @@ fn Real.send(edit self, request: Request) -> Answer {
     :watch(gadget, place, show) => {
       wanted: Playback = if show is some(live) { :live(@event_of(live)) } else { :on_demand }
       if wanted is :live(event) and not @on_air.has(event) { return :refused("not_on_air") }
-      return told(@household.start_watching(gadget.name, place.name, wanted, @now))
+      return told(@household.start_watching(gadget.name, place.name, wanted, @on_air, @now))
     }
     :check(gadget) => return told(@household.check_playback(gadget.name, @on_air, @now))
     :stop(gadget) => @household.stop_watching(gadget.name)

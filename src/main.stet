@@ -16,6 +16,7 @@ import ./accounts
 import ./event_routes
 import ./player_routes
 import ./privacy
+import ./refused_starts
 import ./roles
 import ./second_homes
 import ./state { database }

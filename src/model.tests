@@ -287,7 +287,12 @@ fn Model.watch(edit self, gadget: Gadget, place: Place, show: Show?) -> Answer {
 
   (status, reason) = @standing(gadget)
   allowed = status != "outside" or (show is not none and @owned[Int(gadget)].watching == wanted)
-  if allowed { @owned[Int(gadget)].watching = wanted }
+  if allowed {
+    @owned[Int(gadget)].watching = wanted
+  } else if @owned[Int(gadget)].watching is not some(:live(_)) {
+    @owned[Int(gadget)].watching = none
+  }
+
   :told(Told { allowed, protected: allowed and show is not none, status, reason })
 }
 

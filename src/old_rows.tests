@@ -1,4 +1,5 @@
 import ./household { Household }
+import ./schedule
 
 // Noon on the given day.
 fn on(day: Int) -> Moment { Moment.from_seconds(1_800_014_400) + 24h * day }
@@ -24,7 +25,7 @@ test "an existing device goes by its evidence from the home" {
 
 test "an existing device stays a member once that evidence is forgotten" {
   var saved = reopened(house(), [("house", 9)])
-  _ = saved.start_watching("tv", "hotel", :on_demand, on(100))
+  _ = saved.start_watching("tv", "hotel", :on_demand, schedule.Schedule(), on(100))
   expect last_day_at_home(saved) == 9
 }
 

@@ -8,6 +8,7 @@ import ./device { Playback }
 import ./evidence { Network }
 import ./household { Decision, Household }
 import ./replies
+import ./schedule { Schedule }
 import ./state { database }
 import ./views { DecisionView }
 
@@ -28,14 +29,15 @@ fn start_watching(caller: SignedIn<Text>, request: Request, start: Start) -> Res
   database.write(request, caller, (state, tx) => {
     (player, id) = access.for_devices_change(tx, caller)
     wanted: Playback = if start.live_event is some(event) { :live(event) } else { :on_demand }
-    if wanted is :live(event) and not state.on_air.has(event) {
+    on_air = copy state.on_air
+    if wanted is :live(event) and not on_air.has(event) {
       fail error.new(404, "No such event is on air.", code: "not_on_air")
     }
 
     decision = player.change(
       edit state,
       tx.now,
-      household => report(edit household, id, start.network, wanted, tx.now),
+      household => report(edit household, id, start.network, wanted, on_air, tx.now),
     )
     http.json_of(200, views.of_decision(decision))
   })
@@ -48,6 +50,7 @@ fn report(
   id: Str,
   network: Network,
   wanted: Playback,
+  on_air: Schedule,
   now: Moment,
 ) -> Decision {
   spec before = old household
@@ -69,7 +72,7 @@ fn report(
       })
   }
 
-  household.start_watching(id, network, wanted, now)
+  household.start_watching(id, network, wanted, on_air, now)
 }
 
 // This saves nothing, so a full disk can't interrupt anyone.

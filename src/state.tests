@@ -42,11 +42,11 @@ fn is_allowed_from(before: State, user_id: Str, make_edit: fn(edit State)) -> Bo
 test "only its subscriber, its devices and staff can change a household" {
   now = Moment.epoch()
   expect may_change_anns("key:tv", household => {
-    _ = household.start_watching("tv", "house", :on_demand, now)
+    _ = household.start_watching("tv", "house", :on_demand, Schedule(), now)
   })
 
   expect not may_change_anns(each("bo", "key:other", ""), household => {
-    _ = household.start_watching("tv", "house", :on_demand, now)
+    _ = household.start_watching("tv", "house", :on_demand, Schedule(), now)
   })
 }
 
@@ -73,11 +73,22 @@ test "each pass is counted, and none is forgotten" {
   var before = starting_state()
   change_anns(edit before, household => {
     for day in 0..7 {
-      _ = household.start_watching("phone", "house", :on_demand, Moment.epoch() + 24h * day)
+      _ = household.start_watching(
+        "phone",
+        "house",
+        :on_demand,
+        Schedule(),
+        Moment.epoch() + 24h * day,
+      )
     }
 
-    expect household.start_watching("phone", "hotel", :on_demand, Moment.epoch() + 240h).reason
-      == :travel_pass
+    expect household.start_watching(
+      "phone",
+      "hotel",
+      :on_demand,
+      Schedule(),
+      Moment.epoch() + 240h,
+    ).reason == :travel_pass
   })
 
   expect is_allowed_from(
@@ -99,7 +110,7 @@ test "only its subscriber can take back a pass, one at a time, and not once it's
   var two = copy one, used = copy one
   change_anns(edit two, household => household.issue_pass("tv", now))
   change_anns(edit used, household => {
-    _ = household.start_watching("phone", "hotel", :on_demand, now)
+    _ = household.start_watching("phone", "hotel", :on_demand, Schedule(), now)
   })
 
   expect is_allowed_from(one, user, state => restore_anns(edit state, settled())) == (user == "ann")
@@ -121,7 +132,7 @@ test "only staff can start or end a live event" {
 test "only a device can change what it's watching" {
   var before = starting_state()
   change_anns(edit before, household => {
-    _ = household.start_watching("tv", "house", :live("final"), Moment.epoch())
+    _ = household.start_watching("tv", "house", :live("final"), Schedule(), Moment.epoch())
   })
 
   user = each("key:tv", "key:phone", "ann", "sam")
@@ -149,9 +160,15 @@ test "only staff can change an exception, and not their own" {
 fn nearly_settled() -> State {
   var state = starting_state()
   change_anns(edit state, household => {
-    _ = household.start_watching("phone", "flat", :on_demand, Moment.epoch())
+    _ = household.start_watching("phone", "flat", :on_demand, Schedule(), Moment.epoch())
     for day in 0..6 {
-      _ = household.start_watching("tv", "house", :on_demand, Moment.epoch() + 24h * day)
+      _ = household.start_watching(
+        "tv",
+        "house",
+        :on_demand,
+        Schedule(),
+        Moment.epoch() + 24h * day,
+      )
     }
   })
 
@@ -165,7 +182,8 @@ fn may_change_nearly_settled<E>(user_id: Str, make_edit: fn(edit Household) fail
 test "only a report, a correction or support can change the home" {
   (user, now) = (each("key:tv", "key:phone", "ann", "sam"), Moment.epoch() + 24h * 6)
   may_report = may_change_nearly_settled(user, household => {
-    expect household.start_watching("tv", "house", :on_demand, now).reason == :on_home_network
+    expect household.start_watching("tv", "house", :on_demand, Schedule(), now).reason
+      == :on_home_network
   })
 
   expect may_report == (user == "key:tv")
@@ -181,7 +199,13 @@ test "only the subscriber or staff can confirm a move" {
   change_anns(edit moved, household => {
     for day in 6..=27 {
       network = if day == 6 { "house" } else { "flat" }
-      _ = household.start_watching("tv", network, :on_demand, Moment.epoch() + 24h * day)
+      _ = household.start_watching(
+        "tv",
+        network,
+        :on_demand,
+        Schedule(),
+        Moment.epoch() + 24h * day,
+      )
     }
 
     expect household.home?.previous == "house"
@@ -198,7 +222,7 @@ test "only the subscriber or staff can confirm a move" {
 test "staff can't set their own home for free" {
   var sams = Household.new()
   sams.add_device("tv", "TV")
-  _ = sams.start_watching("tv", "house", :on_demand, Moment.epoch())
+  _ = sams.start_watching("tv", "house", :on_demand, Schedule(), Moment.epoch())
   sams.stop_watching("tv")
   expect is_allowed("sam", state => state.households.put("sam", Private("sam", sams)))
   sams.set_home_by_support("house", Moment.epoch())

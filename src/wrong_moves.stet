@@ -2,11 +2,12 @@
 import ./device { Playback }
 import ./evidence { Network }
 import ./household { Decision, Household }
+import ./schedule { Schedule }
 
-pub data Start { id: Text, network: Network, wanted: Playback, at: Moment }
+pub data Start { id: Text, network: Network, wanted: Playback, on_air: Schedule, at: Moment }
 
 pub fn Start.send(self, edit household: Household) -> Decision {
-  household.start_watching(@id, @network, @wanted, @at)
+  household.start_watching(@id, @network, @wanted, @on_air, @at)
 }
 
 // One device's report moves the home, and others then start whatever they like, wherever they like.
