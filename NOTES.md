@@ -20,6 +20,7 @@
 14. Taking back a pass returns that one pass and no more, and leaves every other device's pass as it was.
 15. Only I can take back my household's passes.
 16. Requests that my other sessions hold open can't stop me removing a device.
+17. After a refused start, a device isn't told to go on until a start is allowed, unless it was watching a live event that was then on air.
 
 ## Other rules
 - The spec gives no numbers, so ours are in src/policy.stet. The claims and the model repeat them on purpose, so change those too.
@@ -27,7 +28,7 @@
 - One account is one subscription and one household. Billing, and how many may watch at once, are someone else's job.
 - A household has at most 20 devices. A label has 1 to 64 bytes, a device's name 100, an event's title 200 and an exception's note 500.
 - We take a device's word for its label, so labels should be made where a subscriber can't forge them. A tampered player that sends the home's label from elsewhere counts as home. One that never repeats a label keeps its household learning, as does removing and adding the devices every two days.
-- A refused report is still evidence. A start for an event that isn't on air gets 404, and isn't a report at all.
+- A refused report is still evidence. A start for an event that isn't on air gets 404, isn't a report at all, and ends nothing.
 - Only a device's first 8 networks of a day are evidence, but the home always is, even in the report that makes it the home. A second place isn't, so a member's ninth network of the day does nothing for a kept device. A correction doesn't bring back a report that wasn't kept.
 - Removing a device deletes its evidence, its membership, its pass and its exception. The pass stays spent, and the date on which it last watched at home is kept. Removing every device before there's a home starts the learning again.
 - A removed device's last day at home delays a move for 21 days, or replacing the only TV could hand the home to a phone that's away. So removing someone who stayed on at the old home doesn't move it at once, though a correction does.
@@ -52,7 +53,8 @@
 - A device that was there before memberships were kept goes by its evidence from the home, and from the old home before a move that hasn't been confirmed. Nothing says which other networks were once the home, and evidence that had been forgotten is gone.
 - A change of home or of a place by the subscriber or by support, a revoked exception, or a pass that's taken back, doesn't interrupt a live event either. Deleting the account does.
 - A live event has no longest length. It's protected until staff end it, so one that they forget lets its viewers watch it anywhere for ever. An outside device that stops at half time can't come back.
-- A device that's told to stop keeps its playback, and may go on if its status recovers within 24 hours of its last report.
+- A live event that outlasts a refused start is ordinary playback once it ends, and its 24 hours run from that refusal.
+- We don't keep whether a report was refused. So playback that outlasted a refusal, before refusals ended it, may go on or use a pass until that report is 24 hours old.
 - On a full disk every start gets 507, even at home, despite rules 5 and 8, and so does a rejoin. Whatever is playing goes on, since a player that's asked to report again keeps playing through a 507.
 - Staff can't act as support for their own household, or add or remove anyone's devices. An exception outlasts the dismissal of whoever granted it, and the subscriber can read its note.
 - The last admin can delete their account, and it then takes a restart with a new ADMIN_NAME to get another.

@@ -132,7 +132,11 @@ Ten minutes after logging in, `POST /devices` and `DELETE /me` also need `passwo
 
 ## For makers of players
 
-Both questions from a device get 200 with `allowed`, `protected`, `status`, `reason` and `explanation`. The player is what stops the picture, so it should ask regularly. It stops on `"allowed": false`, or on a 401, which means that it's been removed. But a refused start refuses only what it asked for, so a live event that's playing goes on. It should keep playing through a 429, a 5xx or a lost connection.
+Both questions from a device get 200 with `allowed`, `protected`, `status`, `reason` and `explanation`. The player is what stops the picture, so it should ask regularly. It stops on `"allowed": false`, or on a 401, which means that it's been removed. It should keep playing through a 429, a 5xx or a lost connection.
+
+**A refused start ends what the device was watching.** After `POST /playback` answers `"allowed": false`, `GET /playback` answers 404 `not_watching` until a start is allowed, even if the device's status recovers. So stop the picture, and send a new start to resume.
+- A live event that's playing, and is still on air, is the exception. Only the new start is refused, and the event goes on.
+- A device that's only told to stop when it asks keeps its playback, and may go on if its status recovers within 24 hours of its last report.
 
 **A player has to report every day.** Once 24 hours have passed since a device's last report, allowed or refused, `GET /playback` answers 409 `report_again`, whatever the device's status. Keep playing, send `POST /playback` with the network that the device is on now, and stop only if that's refused. It's an ordinary start, so it's evidence and may spend a pass.
 - A device that's watching a live event which is still on air never gets this answer. So leave `live_event` out of that start, since an event that has ended gets 404.
@@ -145,7 +149,8 @@ Both questions from a device get 200 with `allowed`, `protected`, `status`, `rea
 
 *Watching*
 - A device that's watching a live event which is still on air is always told to go on, and may always rejoin it. Nothing else is protected.
-- Only a device's own start or stop, or its removal, changes what it's watching. A refused start doesn't.
+- Only a device's own start or stop, or its removal, changes what it's watching.
+- A refused start ends what the device was watching, unless that's a live event which is still on air. It then gets `not_watching` until a start is allowed.
 - A removed device is refused, even during a live event.
 - A device's status and reason are those in the table of statuses.
 - Playback that isn't protected gets `report_again` if and only if the device's last report is 24 hours old or more. Until then it's told to stop when the device is outside, and only then. Every start, allowed or refused, is a report.
@@ -153,11 +158,13 @@ Both questions from a device get 200 with `allowed`, `protected`, `status`, `rea
 
 *Passes and corrections*
 - A start spends a pass if and only if the device is due one (`pass_available`). A device that has never been home gets none that way.
+- Whatever a start leaves playing needs no pass, or uses or spends one, unless it's the live event that was already playing.
 - Every pass lasts 21 days and is counted, unless it's taken back. No 365 days have more than 10 counted passes or 2 corrections, even if the clock is reset.
 - Within those limits, the subscriber can always give a pass to a device that has none, or correct the home to a network that's in use.
 - Taking back a pass returns that one pass and no more, gives the device the pass that it had before, and leaves every other device as it was.
 - Taking one back is refused exactly as its table says, where `pass_used` means that the pass is *marked* as used. A marked pass stays marked.
 - A pass is marked if the device needed it to start, other than to rejoin a live event. It's also marked if the device needed it to go on, unless a wrong clock has dated evidence in the future.
+- If a refused start leaves a device watching nothing, and it's then given a pass, waiting doesn't mark that pass (src/refused_starts.stet).
 
 *Evidence and the home*
 - A report can add only one fact to the evidence: this device, this network, today. It does add that for the home, or if the device has used fewer than 8 networks that day.
@@ -177,10 +184,6 @@ Both questions from a device get 200 with `allowed`, `protected`, `status`, `rea
 - Making a place the home removes just that place. Removing a device clears it from its places, and leaves the rest alone.
 - Setting a place succeeds if and only if none of its refusals fits. It changes only that place, and confirms a move if and only if it names the old home.
 - Setting a place uses a place change if and only if the subscriber gave it a new network. None is given back, and no 365 days have more than 3, even if the clock is reset.
-
-**Not proved, and not true today** (REVIEWS.md has the cases):
-- That a long trip always costs a pass. The proofs limit the passes that are counted, but a device that's due one may go on without spending it, and taking back other devices' passes can keep that up for weeks.
-- That a pass which nobody watched on can be taken back within its 24 hours. Some are marked as used all the same.
 
 **Proved for every route,** and also checked on each write (src/state.stet):
 - Only the subscriber, their devices and staff change a household. Only the subscriber adds or removes a device, and only a device changes its playback.

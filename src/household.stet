@@ -896,7 +896,7 @@ pub fn Household.revoke_exception(edit self, id: Str, now: Moment) {
 // ## Watching
 
 // The caller has checked that a live event is on air. The report is evidence even if the device is
-// refused, and a refusal leaves alone whatever it was already watching.
+// refused. A refusal ends what it was watching, unless that's a live event which is still on air.
 pub fn Household.start_watching(
   edit self,
   id: Str,
@@ -1101,10 +1101,22 @@ pub fn Household.start_watching(
       and entitlement.is_due_a_pass(old self, id, (old @devices)[id], network, now))
   is_allowed = is_rejoining or on_arrival.status is not :outside
   if on_arrival is :pass_available { @issue_pass(id, now) }
-  if is_allowed { @set_playback(id, wanted) }
+  if is_allowed {
+    @set_playback(id, wanted)
+  } else if not (@device(id).playback is some(:live(event)) and on_air.has(event)) {
+    @set_playback(id, none)
+  }
+
   @note_start_on_pass(id, is_rejoining, now)
 
   prove @report_of(id) == Report { network, at: now }
+  prove if on_arrival.status is not :outside and on_arrival is not :pass_available {
+    entitlement.is_covered(self, id, @devices[id], network, now)
+  } by {
+    entitlement.own_report_earns_no_welcome(arrived, self, id, network, now)
+    entitlement.depends_on_days_at_home(arrived, self, id, network, now)
+  }
+
   proof memberships_after_a_report(old self, recorded, housed, arrived, self, id, network, today)
   proof one_new_pass_at_most(old self, self, id)
   reason = @standing(id, @device(id), now)

@@ -692,8 +692,11 @@ test "watching at a second place doesn't hold the home in place" {
 test "a report lasts less than 24 hours, whatever the device's status" {
   (id, network) = each(("tv", "house"), ("phone", "hotel"), ("friend", "hotel"))
   var household = settled()
-  _ = household.watch(id, "house", if id == "friend" { -70 } else { 0 })
-  is_allowed = household.start_watching(id, network, :on_demand, Schedule(), on(1)).is_allowed
+  started_at = on(if id == "friend" { -70 } else { 0 })
+  _ = household.start_watching(id, "house", :live("final"), final_on_air(), started_at)
+
+  // The final outlasts the friend's refusal, and then ends.
+  is_allowed = household.start_watching(id, network, :on_demand, final_on_air(), on(1)).is_allowed
   expect is_allowed == (id != "friend")
   expect household.check_playback(id, Schedule(), on(2) - 1ms).is_allowed == is_allowed
   expect household.check_playback(id, Schedule(), on(2)) fails :report_again

@@ -2,9 +2,9 @@
 import tasks
 import server/scenarios { Reply, kill, start }
 import ./scenes {
-  Player, Players, anns_page, give, is_allowed_as, is_conflict, is_noon, is_refused_as, log_in,
-  new_player, new_support_agent, noon, pass_path, passes_left, settled_by_day_0, sign_up, skip_to,
-  take_back, with_server,
+  Player, Players, anns_page, give, is_allowed_as, is_conflict, is_noon, is_not_watching,
+  is_refused_as, log_in, new_player, new_support_agent, noon, pass_path, passes_left,
+  settled_by_day_0, sign_up, skip_to, take_back, with_server,
 }
 
 with scenarios
@@ -150,20 +150,21 @@ test "a device can't watch for ever on passes that are taken back every day" {
     give(c)
     _ = c.watch("flat")
 
-    // To go on, it reports just before it's given the pass, and never starts on it.
-    var days_watched = 0
+    // To go on, it reports just before it's given the pass, and never starts on it. That report is
+    // refused, which leaves it nothing to go on with.
     for day in 23..53 {
       skip_to(noon(day))
       ann = log_in("ann")
       if only_goes_on { _ = c.watch("flat") }
       _ = ann.post(pass_path(c), "")
       if not only_goes_on { _ = c.watch("flat") }
-      if is_allowed_as(c.check(), "travel_pass") { days_watched += 1 }
+      told = c.check()
+      expect if only_goes_on { is_not_watching(told) } else { is_allowed_as(told, "travel_pass") }
       skip_to(noon(day) + 23h)
       _ = ann.delete(pass_path(c))
     }
 
-    expect days_watched == 30 and passes_left() == 7
+    expect passes_left() == if only_goes_on { 9 } else { 7 }
   })
 }
 

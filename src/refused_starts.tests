@@ -1,15 +1,11 @@
 // A refused start ends what the device was watching, unless that's a live event which is on air.
 import server/scenarios { Reply, kill, start }
 import ./scenes {
-  give, is_allowed_as, is_refused_as, log_in, new_player, noon, passes_left, settled_by_day_0,
-  skip_days, skip_to, take_back, with_server,
+  Player, give, is_allowed_as, is_conflict, is_not_watching, is_protected_as, is_refused_as, log_in,
+  new_player, noon, passes_left, settled_by_day_0, skip_days, skip_to, take_back, with_server,
 }
 
 with scenarios
-
-fn is_not_watching(reply: Reply) -> Bool {
-  reply.status() == 404 and reply.text_at("error") == "not_watching"
-}
 
 test "a phone that was refused for want of a pass has to spend one, once there's one to spend" {
   with_server(() => {
@@ -40,5 +36,44 @@ test "a pass can be taken back from a phone that was refused, and hasn't started
     answer = a.check()
     expect take_back(a).status() == 204 and passes_left() == 10
     expect is_not_watching(answer)
+  })
+}
+
+// It's 11:00 on day 26, and the pass that phone A spent at the hotel has an hour left.
+fn in_last_hour_of_pass() -> Player {
+  a = settled_by_day_0().a
+  skip_to(noon(5))
+  expect is_allowed_as(a.watch("hotel"), "travel_pass")
+  skip_to(noon(26) - 1h)
+  a
+}
+
+test "a refused start ends a live event only once it's off air" {
+  with_server(() => {
+    (a, admin) = (in_last_hour_of_pass(), log_in("admin"))
+    final = admin.post("/events", `{"title":"The final"}`).text_at("id")
+    expect is_protected_as(a.watch_live("hotel", final), "travel_pass")
+
+    skip_to(noon(26) + 1h)
+    expect is_refused_as(a.watch("hotel"), "pass_expired")
+    expect is_protected_as(a.check(), "pass_expired")
+
+    expect admin.delete("/events/{final}").status() == 204
+    expect is_refused_as(a.check(), "pass_expired")
+    expect is_refused_as(a.watch("hotel"), "pass_expired")
+    expect is_not_watching(a.check())
+  })
+}
+
+test "a phone that's only told to stop keeps its playback, and uses a pass by going on" {
+  with_server(() => {
+    a = in_last_hour_of_pass()
+    expect is_allowed_as(a.watch("hotel"), "travel_pass")
+
+    skip_to(noon(26) + 1h)
+    expect is_refused_as(a.check(), "pass_expired")
+    give(a)
+    expect is_allowed_as(a.check(), "travel_pass")
+    expect is_conflict(take_back(a), "pass_used") and passes_left() == 8
   })
 }

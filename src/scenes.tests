@@ -97,8 +97,16 @@ pub fn is_allowed_as(reply: Reply, reason: Str) -> Bool {
   reply.json_at("allowed") == "true" and reply.text_at("reason") == reason
 }
 
+pub fn is_protected_as(reply: Reply, reason: Str) -> Bool {
+  is_allowed_as(reply, reason) and reply.json_at("protected") == "true"
+}
+
 pub fn is_refused_as(reply: Reply, reason: Str) -> Bool {
   reply.json_at("allowed") == "false" and reply.text_at("reason") == reason
+}
+
+pub fn is_not_watching(reply: Reply) -> Bool {
+  reply.status() == 404 and reply.text_at("error") == "not_watching"
 }
 
 pub fn is_conflict(reply: Reply, code: Str) -> Bool {
