@@ -2,13 +2,11 @@
 // the longest labels at once, and then a kill in the middle of a live event.
 import exec
 import json { Json }
-import settings
 import tasks
 import unix
 import web
+import ./built_server { Added, client, signed_in, start }
 
-data Session is Json { token: Text }
-data Added is Json { id: Text, key: Text }
 data Event is Json { id: Text }
 data Decision is Json { allowed: Bool, protected: Bool }
 data Network is Json { days: Int, shared_days: Int }
@@ -16,36 +14,6 @@ data Household is Json { networks: List<Network> }
 
 const devices = 20
 const networks = 8
-
-// Starts the server, and waits until it says that it's ready.
-fn start() -> exec.Child {
-  program = settings.program("PROGRAM") else panic("PROGRAM isn't set")
-  options = exec.Start {
-    output: :pipe,
-    error: :inherit,
-    settings: [
-      exec.EnvVar { name: "ADMIN_NAME", value: "admin" },
-      exec.EnvVar { name: "ADMIN_PASSWORD", value: "the admin password" },
-    ],
-    overrides: exec.any_environment(),
-  }
-
-  :started(server) = exec.start(program, options) else panic("the server didn't start")
-  if Exec.stream(server, :output)?.next() is none { panic("the server didn't start") }
-  server
-}
-
-fn client(token: Text? = none) -> web.Client {
-  url = settings.url("URL") else panic("URL isn't set")
-  var api = web.Client { site: web.site(url) }
-  if token is some(secret) { api.auth = web.bearer_from_secret(copy secret, url) }
-  api
-}
-
-fn signed_in(path: Url, name: Str, password: Str) -> web.Client {
-  login = json.object().put("name", name).put("password", password).finish()
-  client(client().post_json<Session>(path, login).token)
-}
 
 fn watch_on_every_network(device: Added, event: Event) {
   player = client(device.key)
