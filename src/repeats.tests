@@ -1,0 +1,42 @@
+// A device's idempotency keys are ignored, and a person's are kept.
+import server/scenarios { TestClient, fill_in_path, served_routes, stored_rows }
+import ./scenes { Player, is_conflict, is_not_watching, pass_path, settled_family, with_server }
+
+with scenarios
+
+fn with_key(client: TestClient, key: Str) -> TestClient {
+  client.with_header("idempotency-key", key)
+}
+
+test "a device's keys add nothing to the store, on any route" {
+  with_server(() => {
+    tv = settled_family("ann").tv
+    rows = stored_rows().size
+    for at, (method, pattern) in served_routes() {
+      _ = with_key(tv.client, "key-{at}")
+        .call(method, fill_in_path(pattern, ["1"])[0], `{"network":"house"}`)
+      expect stored_rows().size == rows
+    }
+  })
+}
+
+test "a device's repeat is just another start or stop" {
+  with_server(() => {
+    phone = settled_family("ann").phone
+    keyed = Player { ..phone, client: with_key(phone.client, "same") }
+    for network in ["house", "house", "hotel"] {
+      expect keyed.watch(network).body == phone.check().body
+      expect keyed.client.delete("/playback").status() == 204 and is_not_watching(phone.check())
+    }
+  })
+}
+
+test "a person's repeat gets the first answer, and isn't done again" {
+  with_server(() => {
+    ann = settled_family("ann")
+    keyed = with_key(ann.owner, "same")
+    for _ in 0..2 { expect keyed.post(pass_path(ann.phone), "").status() == 204 }
+    expect is_conflict(keyed.post(pass_path(ann.tv), ""), "key_reused")
+    expect ann.owner.get("/household").int_at("passes.left") == 9
+  })
+}
