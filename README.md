@@ -130,6 +130,8 @@ On a household's page, `home` has `network`, `since`, `source` and `previous`. F
 
 Ten minutes after logging in, `POST /devices` and `DELETE /me` also need `password`.
 
+A person's write may have an `idempotency-key` header. For a day, a repeat of one that succeeded isn't done again, and gets the first answer, or 409 `already_done` if that held a secret. A different request with that key gets 409 `key_reused`. Each person may use 100,000 keys a day, and more get 429. They're kept in memory, at 300 to 500 bytes each, so allow for them in STET_MEMORY.
+
 ## For makers of players
 
 Both questions from a device get 200 with `allowed`, `protected`, `status`, `reason` and `explanation`. The player is what stops the picture, so it should ask regularly. It stops on `"allowed": false`, or on a 401, which means that it's been removed. It should keep playing through a 429, a 5xx or a lost connection.
@@ -142,6 +144,8 @@ Both questions from a device get 200 with `allowed`, `protected`, `status`, `rea
 - A device that's watching a live event which is still on air never gets this answer. So leave `live_event` out of that start, since an event that has ended gets 404.
 - A player may report sooner. During a live event it has to send `live_event` again, or it has started something else and is no longer protected.
 - A removed device still gets 401, and one that isn't watching 404. Asking saves nothing.
+
+**A repeat is just another start or stop,** since a device's `idempotency-key` is ignored. It's safe to retry, and a retry spends no second pass. But it's judged afresh, so don't retry an old request after sending a newer one. There's no limit on keys, but a device may start or stop only 60 times a minute.
 
 ## What's proved and what's tested
 
@@ -203,6 +207,7 @@ The proofs are about calls that return. Every change has to be saved, so even a 
 - That every change first marks the passes that devices needed to go on. Also the usual cases in which a pass isn't marked, when a rejoin marks one, and how a pass from before there were marks is judged.
 - That each caller reaches the right household, and that no reply to another subscriber, their device or a stranger depends on a household's devices, labels, playback, home, places, passes or support's notes.
 - The limits on devices, labels and requests, and that one device or session can't use up another's open requests. So whatever an account's other sessions hold open, a subscriber can see the household, remove a device, change the password or delete the account, and other households are served.
+- That a device's idempotency keys aren't stored, and a person's are. slow/key_flood.stet tries 600 devices for five minutes.
 - Races, crashes and a full disk.
 
 Start reading at src/household.stet. src/policy.stet has the numbers, and NOTES.md has the smaller rules and the known limits.

@@ -2,6 +2,7 @@
 import error
 import json { Json }
 import server/http { Request, Response, SignedIn }
+import server/rules
 import server/verbs { Verbs }
 import ./access
 import ./device { Playback }
@@ -20,13 +21,19 @@ pub fn add_routes(edit router: http.Router<Text>) {
   })
 }
 
+// The store would keep each idempotency key in memory for a day, and devices write often enough to
+// fill it. A start or a stop is safe to do again.
+fn ignoring_keys(caller: SignedIn<Text>) -> rules.Actor<Text> {
+  rules.caller(caller).ignore_idempotency_key()
+}
+
 data Start is Json { network: Network, live_event: Text? = none }
 
 // A device that may not watch gets 200 too, since its report is saved. That's how a move is
 // noticed.
 fn start_watching(caller: SignedIn<Text>, request: Request, start: Start) -> Response {
   access.limit_changes(caller)
-  database.write(request, caller, (state, tx) => {
+  database.write(request, ignoring_keys(caller), (state, tx) => {
     (player, id) = access.for_devices_change(tx, caller)
     wanted: Playback = if start.live_event is some(event) { :live(event) } else { :on_demand }
     on_air = copy state.on_air
@@ -83,7 +90,7 @@ fn check_playback(caller: SignedIn<Text>) -> DecisionView {
 
 fn stop_watching(caller: SignedIn<Text>, request: Request) -> Response {
   access.limit_changes(caller)
-  database.write(request, caller, (state, tx) => {
+  database.write(request, ignoring_keys(caller), (state, tx) => {
     (player, id) = access.for_devices_change(tx, caller)
     player.change(edit state, tx.now, household => household.stop_watching(id))
     http.empty(204)
