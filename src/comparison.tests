@@ -153,6 +153,18 @@ pub fn second_place() -> List<Step> {
 // The tablet is watching at the second place, and has a new pass that it doesn't need there.
 pub fn spare_pass() -> List<Step> { second_place() + [:wait(2), :send(:give_pass(:tablet))] }
 
+// The phone and the TV are watching the final at the hotel, and their short trip has just ended.
+pub fn late_final() -> List<Step> {
+  [
+    :stay([:tv, :phone], :house, 3),
+    :rest(2),
+    :wait(14),
+    :watch(:phone, :hotel, :final),
+    :watch(:tv, :hotel, :final),
+    :wait(1),
+  ]
+}
+
 // Generated steps seldom reach a limit or land on a deadline, so these do.
 pub fn long_stories() -> List<List<Step>> {
   settle: List<Step> = [:stay([:tv, :phone], :house, 3)]
@@ -340,6 +352,18 @@ pub fn long_stories() -> List<List<Step>> {
       :send(:give_pass(:tablet)),
       :send(:toggle(:final)),
       :send(:take_back_pass(:tablet)),
+    ],
+    // A rejoin is free, with a pass or without, but not after stopping, or for a new showing.
+    late_final() + [
+      :send(:give_pass(:tv)),
+      :watch(:tv, :flat, :final),
+      :watch(:phone, :flat, :final),
+      :send(:take_back_pass(:tv)),
+      :send(:stop(:tv)),
+      :watch(:tv, :flat, :final),
+      :send(:toggle(:final)),
+      :send(:toggle(:final)),
+      :watch(:phone, :flat, :final),
     ],
   ]
 }

@@ -315,11 +315,13 @@ pub spec fn Household.has_no_evidence_after(self, today: Day) -> Bool {
   }
 }
 
-// The device is still here, or still isn't, and has the same playback, pass and exception.
+// The device is still here, or still isn't, and has the same playback, pass, use of that pass and
+// exception.
 spec fn Household.keeps_device(self, earlier: Household, id: Str) -> Bool {
   @devices.has(id) == earlier.devices.has(id)
     and @playback_of(id) == earlier.playback_of(id)
     and @devices.get(id)?.last_pass == earlier.devices.get(id)?.last_pass
+    and @devices.get(id)?.pass_use == earlier.devices.get(id)?.pass_use
     and @exception_of(id) == earlier.exception_of(id)
 }
 
@@ -582,6 +584,7 @@ pub fn Household.take_back_pass(edit self, id: Str, now: Moment) {
 fn Household.note_start_on_pass(edit self, id: Str, is_rejoining: Bool, now: Moment) {
   claim succeeds == (old @devices).has(id)
   claim every other: Text { @keeps_all_but_pass_use(old self, other) }
+  claim every other: Text { other == id or @keeps_device(old self, other) }
   claim if succeeds and not is_rejoining { @has_noted_need(id, now) }
 
   if not @device(id).has_pass(now) { return }
@@ -907,8 +910,12 @@ pub fn Household.start_watching(
 ) -> Decision {
   claim succeeds == (old @devices).has(id)
   claim if succeeds and @home?.network == network { result.is_allowed }
-  claim if wanted is :live(_) and (old self).playback_of(id) == wanted {
-    succeeds and result.is_allowed
+
+  // A device may always rejoin its live event, and that costs the household nothing.
+  spec rejoins = wanted is :live(_) and (old self).playback_of(id) == wanted
+  claim if rejoins { succeeds and result.is_allowed }
+  claim if rejoins {
+    @passes.uses == old @passes.uses and every other: Text { @keeps_device(old self, other) }
   }
 
   claim if succeeds {
@@ -1017,9 +1024,11 @@ pub fn Household.start_watching(
         or not entitlement.is_outside(old self, id, device, network, now))
   }
 
-  // A pass is spent if and only if it's due, and goes to this device.
+  // A pass is spent if and only if it's due and this isn't a rejoin, and goes to this device.
   claim if (old @devices).get(id) is some(device) {
-    if @home?.network != network and entitlement.is_due_a_pass(old self, id, device, network, now) {
+    if not rejoins
+        and @home?.network != network
+        and entitlement.is_due_a_pass(old self, id, device, network, now) {
       @devices[id].last_pass?.starts == now and @passes.uses == old @passes.uses + [now]
     } else {
       @devices[id].last_pass == device.last_pass and @passes.uses == old @passes.uses
@@ -1027,9 +1036,7 @@ pub fn Household.start_watching(
   }
 
   // A start that only a pass allows uses that pass.
-  claim if succeeds and not (wanted is :live(_) and (old self).playback_of(id) == wanted) {
-    @has_noted_need(id, now)
-  }
+  claim if succeeds and not rejoins { @has_noted_need(id, now) }
 
   // A device that has never been home gets no pass, and no way in, by reporting somewhere else,
   // unless a second place lets it watch there.

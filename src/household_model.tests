@@ -109,6 +109,12 @@ test "a household agrees with the plain model once it has a second place" (steps
   comparison.compare(edit real, comparison.second_place() + steps)
 }
 
+test "a household agrees with the plain model after rejoining a live event" (steps: Steps) {
+  var real = Real.new()
+  rejoin: List<Step> = [:watch(:phone, :hotel, :final)]
+  comparison.compare(edit real, comparison.late_final() + rejoin + steps)
+}
+
 type Pause = Int where 0 <= it <= 8
 type BusyDay = List<(Pause, Request)> where it.size <= 8
 

@@ -280,13 +280,14 @@ fn Model.watch(edit self, gadget: Gadget, place: Place, show: Show?) -> Answer {
   @no_longer_behind(gadget)
   @count_evidence_at_home()
 
-  if @standing(gadget).1 == "pass_available" {
+  is_rejoining = show is not none and @owned[Int(gadget)].watching == wanted
+  if @standing(gadget).1 == "pass_available" and not is_rejoining {
     _ = @give_pass(gadget)
     @last_pass(gadget).was_needed = true
   }
 
   (status, reason) = @standing(gadget)
-  allowed = status != "outside" or (show is not none and @owned[Int(gadget)].watching == wanted)
+  allowed = status != "outside" or is_rejoining
   if allowed {
     @owned[Int(gadget)].watching = wanted
   } else if @owned[Int(gadget)].watching is not some(:live(_)) {
