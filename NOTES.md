@@ -21,6 +21,7 @@
 15. Only I can take back my household's passes.
 16. Requests that my other sessions hold open can't stop me removing a device.
 17. After a refused start, a device isn't told to go on until a start is allowed, unless it was watching a live event that was then on air.
+18. Once I'm watching a live event, rejoining it costs nothing, and a refused start doesn't interrupt it.
 
 ## Other rules
 - The spec gives no numbers, so ours are in src/policy.stet. The claims and the model repeat them on purpose, so change those too.
@@ -53,7 +54,7 @@
 - A device that was there before memberships were kept goes by its evidence from the home, and from the old home before a move that hasn't been confirmed. Nothing says which other networks were once the home, and evidence that had been forgotten is gone.
 - A change of home or of a place by the subscriber or by support, a revoked exception, or a pass that's taken back, doesn't interrupt a live event either. Deleting the account does.
 - A live event has no longest length. It's protected until staff end it, so one that they forget lets its viewers watch it anywhere for ever. An outside device that stops at half time can't come back.
-- A live event that outlasts a refused start is ordinary playback once it ends, and its 24 hours run from that refusal.
+- A live event that has ended is ordinary playback, so going on with it can use a pass. Its 24 hours run from the device's last report, even if that was a rejoin or a refused start.
 - We don't keep whether a report was refused. So playback that outlasted a refusal, before refusals ended it, may go on or use a pass until that report is 24 hours old.
 - On a full disk every start gets 507, even at home, despite rules 5 and 8, and so does a rejoin. Whatever is playing goes on, since a player that's asked to report again keeps playing through a 507.
 - Staff can't act as support for their own household, or add or remove anyone's devices. An exception outlasts the dismissal of whoever granted it, and the subscriber can read its note.

@@ -41,11 +41,11 @@ It doesn't help if no device stayed behind. And after a real move, a device that
 | outside | `not_seen_at_home` | It hasn't watched at home in 60 days |
 | outside | `pass_expired` | It hasn't watched at home on or after the day that its last pass began |
 | outside | `no_passes_left` | The household has used up its passes |
-| traveling | `pass_available` | Otherwise. It gets a pass when it next starts watching away from home |
+| traveling | `pass_available` | Otherwise. It gets a pass when it next starts watching away from home, unless it's rejoining a live event |
 
 **A pass** covers one device anywhere for 21 days, and a household gets 10 in any 365 days. The subscriber can spend one on any device, and can correct the home twice in 365 days.
 
-**A live event** that a device was allowed to start is protected until staff end the event, the device stops or starts something else, or the subscriber removes the device.
+**A live event** that a device was allowed to start is protected until staff end the event, the device stops or starts something else, or the subscriber removes the device. Until then it can *rejoin*, by starting the same event again, which never spends a pass or makes one used. That's still a report, and the table gives its reason.
 
 ## Taking back a pass
 
@@ -64,7 +64,7 @@ It's refused, changing nothing, for the first of these that fits:
 - would have been refused a start, or would have spent a pass on one. So a pass that a start spends is used at once.
 - would have been told to stop what it was watching. Asking saves nothing, so this counts whether or not it asked: a device is watching until it sends `DELETE /playback`, or its last report is 24 hours old.
 
-So a pass isn't used by watching at home, on a short trip, under an exception or at a second place that lets the device in, or by going on with a live event that's still on air.
+So a pass isn't used by watching at home, on a short trip, under an exception or at a second place that lets the device in, or by rejoining or going on with a live event that's still on air.
 
 ## Second places
 
@@ -153,6 +153,7 @@ Both questions from a device get 200 with `allowed`, `protected`, `status`, `rea
 
 *Watching*
 - A device that's watching a live event which is still on air is always told to go on, and may always rejoin it. Nothing else is protected.
+- A rejoin spends no pass, and marks none as used.
 - Only a device's own start or stop, or its removal, changes what it's watching.
 - A refused start ends what the device was watching, unless that's a live event which is still on air. It then gets `not_watching` until a start is allowed.
 - A removed device is refused, even during a live event.
@@ -161,7 +162,7 @@ Both questions from a device get 200 with `allowed`, `protected`, `status`, `rea
 - Any device may start at home, on a network that its report makes the home, or anywhere until there's a home. Otherwise it may start if and only if it's rejoining its live event, a second place lets it in, it has a pass or an exception, it watched at home in the last three days, or it's due a pass.
 
 *Passes and corrections*
-- A start spends a pass if and only if the device is due one (`pass_available`). A device that has never been home gets none that way.
+- A start spends a pass if and only if the device is due one (`pass_available`), and isn't rejoining its live event. A device that has never been home gets none that way.
 - Whatever a start leaves playing needs no pass, or uses or spends one, unless it's the live event that was already playing.
 - Every pass lasts 21 days and is counted, unless it's taken back. No 365 days have more than 10 counted passes or 2 corrections, even if the clock is reset.
 - Within those limits, the subscriber can always give a pass to a device that has none, or correct the home to a network that's in use.
@@ -204,7 +205,7 @@ The proofs are about calls that return. Every change has to be saved, so even a 
 **Only tested:**
 - That the routes pass those functions the right values, and save and send their answers, including the household's page with its `previous`, `places` and `member_until`. And that a home is learned and a move is recognized exactly when they should be. The household's functions and the running routes are both compared with a plain model (src/model.tests), which has live events, moves and passes that are taken back, daily reports, second places, exceptions, corrections, support's changes, reasons and times to the hour.
 - Which error a refused place gets, and the memberships that existing devices start with (src/old_rows.stet).
-- That every change first marks the passes that devices needed to go on. Also the usual cases in which a pass isn't marked, when a rejoin marks one, and how a pass from before there were marks is judged.
+- That every change first marks the passes that devices needed to go on. Also the usual cases in which a pass isn't marked, and how a pass from before there were marks is judged.
 - That each caller reaches the right household, and that no reply to another subscriber, their device or a stranger depends on a household's devices, labels, playback, home, places, passes or support's notes.
 - The limits on devices, labels and requests, and that one device or session can't use up another's open requests. So whatever an account's other sessions hold open, a subscriber can see the household, remove a device, change the password or delete the account, and other households are served.
 - That a device's idempotency keys aren't stored, and a person's are. slow/key_flood.stet tries 600 devices for five minutes.

@@ -581,17 +581,15 @@ pub fn Household.take_back_pass(edit self, id: Str, now: Moment) {
 }
 
 // A start uses the device's pass if, without it, the device would be refused or would spend one.
-fn Household.note_start_on_pass(edit self, id: Str, is_rejoining: Bool, now: Moment) {
+fn Household.note_start_on_pass(edit self, id: Str, now: Moment) {
   claim succeeds == (old @devices).has(id)
   claim every other: Text { @keeps_all_but_pass_use(old self, other) }
   claim every other: Text { other == id or @keeps_device(old self, other) }
-  claim if succeeds and not is_rejoining { @has_noted_need(id, now) }
+  claim if succeeds { @has_noted_need(id, now) }
 
   if not @device(id).has_pass(now) { return }
   otherwise = @standing_without_pass(id, @device(id), now)
-  if otherwise is :pass_available or (otherwise.status is :outside and not is_rejoining) {
-    @devices[id].pass_use = :used
-  }
+  if otherwise is :pass_available or otherwise.status is :outside { @devices[id].pass_use = :used }
 }
 
 // A device can also use a pass by going on with what it was watching. Asking saves nothing, so call
@@ -1107,14 +1105,14 @@ pub fn Household.start_watching(
     == (@home?.network != network
       and entitlement.is_due_a_pass(old self, id, (old @devices)[id], network, now))
   is_allowed = is_rejoining or on_arrival.status is not :outside
-  if on_arrival is :pass_available { @issue_pass(id, now) }
+  if on_arrival is :pass_available and not is_rejoining { @issue_pass(id, now) }
   if is_allowed {
     @set_playback(id, wanted)
   } else if not (@device(id).playback is some(:live(event)) and on_air.has(event)) {
     @set_playback(id, none)
   }
 
-  @note_start_on_pass(id, is_rejoining, now)
+  if not is_rejoining { @note_start_on_pass(id, now) }
 
   prove @report_of(id) == Report { network, at: now }
   prove if on_arrival.status is not :outside and on_arrival is not :pass_available {
