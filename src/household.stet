@@ -1119,7 +1119,6 @@ pub fn Household.start_watching(
     entitlement.is_covered(self, id, @devices[id], network, now)
   } by {
     entitlement.own_report_earns_no_welcome(arrived, self, id, network, now)
-    entitlement.depends_on_days_at_home(arrived, self, id, network, now)
   }
 
   proof memberships_after_a_report(old self, recorded, housed, arrived, self, id, network, today)
