@@ -130,7 +130,7 @@ On a household's page, `home` has `network`, `since`, `source` and `previous`. F
 
 Ten minutes after logging in, `POST /devices` and `DELETE /me` also need `password`.
 
-A person's write may have an `idempotency-key` header. For a day, a repeat of one that succeeded isn't done again, and gets the first answer, or 409 `already_done` if that held a secret. A different request with that key gets 409 `key_reused`. Each person may use 100,000 keys a day, and more get 429. They're kept in memory, at 300 to 500 bytes each, so allow for them in STET_MEMORY.
+A person's write may have an `idempotency-key` header. For a day, a repeat of one that succeeded isn't done again, and gets the first answer, or 409 `already_done` if that held a secret. A different request with that key gets 409 `key_reused`. Each person may use 100,000 keys a day, and more get 429. They're kept in memory, at 300 to 500 bytes each, and logins fail if that fills up, so allow for them in STET_MEMORY.
 
 ## For makers of players
 
