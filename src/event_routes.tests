@@ -28,3 +28,18 @@ test "only the admin appoints and dismisses support staff" {
     expect sam.post("/events", `{"title":"The final"}`).status() == 403
   })
 }
+
+test "events are listed 100 at a time" {
+  with_server(() => {
+    sam = new_support_agent("sam")
+    ids = List.filled_by(101, _ => sam.post("/events", `{"title":"The final"}`).text_at("id"))
+    first = anonymous().get("/events")
+    rest = anonymous().get("/events?from={first.text_at("next")}")
+    expect first.int_at("events.size") == 100
+    expect rest.int_at("events.size") == 1 and rest.json_at("next") == "null"
+
+    listed =
+      List.filled_by(100, i => first.text_at("events.{i}.id")) + [rest.text_at("events.0.id")]
+    expect listed.sorted() == ids.sorted()
+  })
+}

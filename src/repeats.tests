@@ -1,6 +1,9 @@
 // A device's idempotency keys are ignored, and a person's are kept.
 import server/scenarios { TestClient, fill_in_path, served_routes, stored_rows }
-import ./scenes { Player, is_conflict, is_not_watching, pass_path, settled_family, with_server }
+import ./scenes {
+  Player, is_conflict, is_not_watching, log_in, pass_path, settled_family, settled_without_b,
+  with_server,
+}
 
 with scenarios
 
@@ -38,5 +41,15 @@ test "a person's repeat gets the first answer, and isn't done again" {
     for _ in 0..2 { expect keyed.post(pass_path(ann.phone), "").status() == 204 }
     expect is_conflict(keyed.post(pass_path(ann.tv), ""), "key_reused")
     expect ann.owner.get("/household").int_at("passes.left") == 9
+  })
+}
+
+test "a repeat of a new device doesn't add another, or show its key again" {
+  with_server(() => {
+    _ = settled_without_b()
+    keyed = with_key(log_in("ann"), "same")
+    expect keyed.post("/devices", `{"name":"D"}`).status() == 201
+    expect is_conflict(keyed.post("/devices", `{"name":"D"}`), "already_done")
+    expect log_in("ann").get("/household").int_at("devices.size") == 4
   })
 }

@@ -67,12 +67,28 @@ pub fn skip_to(moment: Moment) { move_clock(moment - Clock.now()) }
 // Ann's TV and her two phones.
 pub data Players { tv: Player, a: Player, b: Player }
 
-// They all watch at "house" at noon on days -2, -1 and 0, which makes it the home.
-pub fn settled_by_day_0() -> Players {
+fn new_players() -> Players {
   ann = sign_up("ann")
   (tv, a, b) = (new_player(ann, "TV"), new_player(ann, "Phone A"), new_player(ann, "Phone B"))
-  for day_number in -2..=0 { watch_at_noon([tv, a, b], "house", day_number) }
   Players { tv, a, b }
+}
+
+// They watch at "house" at noon on days -2, -1 and 0, which makes it the home.
+fn settle(players: [Player]) {
+  for day_number in -2..=0 { watch_at_noon(players, "house", day_number) }
+}
+
+pub fn settled_by_day_0() -> Players {
+  players = new_players()
+  settle([players.tv, players.a, players.b])
+  players
+}
+
+// Phone B hasn't watched anywhere.
+pub fn settled_without_b() -> Players {
+  players = new_players()
+  settle([players.tv, players.a])
+  players
 }
 
 pub fn watch_at_noon(players: [Player], network: Str, day_number: Int) {

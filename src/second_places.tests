@@ -5,8 +5,8 @@ import time
 import server/scenarios { Reply, kill, start, wait }
 import ./scenes {
   Player, Players, anns_page, is_allowed_as, is_conflict, is_noon, is_refused_as, log_in,
-  new_player, new_support_agent, noon, settled_by_day_0, sign_up, skip_to, watch_at_noon,
-  with_server,
+  new_player, new_support_agent, noon, settled_by_day_0, settled_without_b, sign_up, skip_to,
+  watch_at_noon, with_server,
 }
 
 with scenarios
@@ -158,6 +158,21 @@ test "the cottage's TV watches there for 14 days after a member has" {
     expect is_at_second_place(c.watch("cottage"))
     skip_to(noon(19))
     expect is_refused_as(c.watch("cottage"), "needs_member")
+  })
+}
+
+test "a member's ninth network of the day does nothing for the device that's kept there" {
+  with_server(() => {
+    Players { a, b, .. } = settled_without_b()
+    skip_to(noon(1))
+    expect is_refused_as(b.watch("cottage"), "not_seen_at_home")
+    expect set_place(1, "cottage", b.id).status() == 204
+    for train in 0..8 { expect is_allowed_as(a.watch("train {train}"), "short_trip") }
+    expect is_at_second_place(a.watch("cottage"))
+    expect is_refused_as(b.watch("cottage"), "needs_member")
+
+    skip_to(noon(2))
+    expect is_at_second_place(a.watch("cottage")) and is_at_second_place(b.watch("cottage"))
   })
 }
 

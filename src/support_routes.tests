@@ -1,5 +1,8 @@
 import server/scenarios { move_clock }
-import ./scenes { new_player, new_support_agent, settled_family, skip_days, with_server }
+import ./scenes {
+  anns_page, is_allowed_as, is_refused_as, log_in, new_player, new_support_agent, noon,
+  settled_family, settled_without_b, skip_days, skip_to, with_server,
+}
 
 with scenarios
 
@@ -68,5 +71,22 @@ test "a device that belongs to a member of staff isn't staff" {
     expect tv.get("/support/ann").status() == 401
     expect tv.put("/support/ann/devices/{ann.tv.id}/exception", for_a_week).status() == 401
     expect tv.post("/events", `{"title":"My film night"}`).status() == 401
+  })
+}
+
+test "an exception outlasts the dismissal of whoever granted it, and its note outlasts it" {
+  with_server(() => {
+    b = settled_without_b().b
+    skip_to(noon(1))
+    (sam, path) = (new_support_agent("sam"), "/support/ann/devices/{b.id}/exception")
+    expect sam.put(path, for_a_week).status() == 204
+    expect log_in("admin").delete("/staff/sam").status() == 204
+    expect sam.delete(path).status() == 403
+
+    skip_to(noon(7))
+    expect is_allowed_as(b.watch("ward"), "support_exception")
+    skip_to(noon(9))
+    expect is_refused_as(b.watch("ward"), "not_seen_at_home")
+    expect anns_page().text_at("devices.2.exception.note") == "In hospital"
   })
 }
