@@ -1,6 +1,7 @@
 // One of a household's devices.
 import ./evidence { Day, Network, Trail }
 import ./policy
+import ./schedule { Schedule }
 
 pub type DeviceName = Text where not it.is_blank() and it.size <= 100
 
@@ -48,6 +49,16 @@ pub fn Device.has_exception(self, now: Moment) -> Bool {
 
 pub fn Device.has_fresh_report(self, now: Moment) -> Bool {
   @last_report is some(report) and now - report.at < policy.report_length
+}
+
+// It's watching a live event that's still on air, which its status can't interrupt.
+pub fn Device.is_protected(self, on_air: Schedule) -> Bool {
+  @playback is some(:live(event)) and on_air.has(event)
+}
+
+// A player that has crashed or lost its connection starts its live event again.
+pub fn Device.is_rejoining(self, wanted: Playback) -> Bool {
+  wanted is :live(_) and @playback == wanted
 }
 
 // The first day on which it's no longer a member, or none if it isn't one today.

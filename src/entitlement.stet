@@ -1,9 +1,10 @@
 // Who may watch, as README.md says it. Only claims use this. It repeats the policy's numbers and
 // calls none of the code that decides, so that one slip can't change both.
-import ./device { Device }
+import ./device { Device, Playback }
 import ./evidence
 import ./home { was_there }
 import ./household { Household }
+import ./schedule { Schedule }
 import ./standing { Reason }
 
 // The device may watch there without a new pass.
@@ -66,6 +67,16 @@ pub spec fn is_outside_without_pass(
       home.network,
       now,
     )
+}
+
+// What's playing is a live event that's still on air.
+pub spec fn is_protected(playing: Playback?, on_air: Schedule) -> Bool {
+  playing is some(:live(event)) and on_air.has(event)
+}
+
+// What's wanted is the live event that's already playing.
+pub spec fn is_rejoining(playing: Playback?, wanted: Playback) -> Bool {
+  wanted is :live(_) and playing == wanted
 }
 
 // The device's report from there takes back the move that it stayed behind in.

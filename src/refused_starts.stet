@@ -1,5 +1,6 @@
 // Proves that a device which was refused can't lose a pass by doing nothing. Nothing calls this
 // code.
+import ./entitlement
 import ./household { Household }
 import ./schedule { Schedule }
 import ./wrong_moves { Start }
@@ -13,12 +14,10 @@ pub fn a_refused_device_uses_no_pass(
   on_air_later: Schedule,
   taken_back_at: Moment,
 ) -> Bool fails nothing {
-  claim result
+  claim result or entitlement.is_protected((old household).playback_of(start.id), start.on_air)
 
-  was_protected =
-    household.devices.get(start.id)?.playback is some(:live(event)) and start.on_air.has(event)
   decision = start.send(edit household) catch _ { return true }
-  if decision.is_allowed or was_protected { return true }
+  if decision.is_allowed { return true }
 
   household.issue_pass(start.id, given_at) catch _ { return true }
   household.note_passes_in_use(on_air_later, taken_back_at)

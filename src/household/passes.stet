@@ -145,8 +145,8 @@ fn Household.needed_pass_to_go_on(
   claim every asked_at: Moment {
     if since <= asked_at <= now
         and identical(@devices.get(id), some(device))
-        and device.playback is some(watching)
-        and not (watching is :live(event) and on_air.has(event))
+        and device.playback is not none
+        and not entitlement.is_protected(device.playback, on_air)
         and device.last_report is some(last)
         and asked_at < last.at + 24h
         and entitlement.is_outside_without_pass(self, id, device, asked_at)
@@ -157,13 +157,12 @@ fn Household.needed_pass_to_go_on(
 
   // It takes something that's playing, and that isn't protected.
   claim if result {
-    device.playback is some(watching) and not (watching is :live(event) and on_air.has(event))
+    device.playback is not none and not entitlement.is_protected(device.playback, on_air)
   }
 
-  playback = device.playback else return false
+  if device.playback is none or device.is_protected(on_air) { return false }
   report = device.last_report else return false
-  is_protected = playback is :live(event) and on_air.has(event)
-  if is_protected or not device.has_fresh_report(since) { return false }
+  if not device.has_fresh_report(since) { return false }
 
   // Between changes its other reasons to watch can only run out, so the last moment decides.
   last_moment = min(now, report.at + policy.report_length - 1us)

@@ -19,7 +19,7 @@ pub fn Household.start_watching(
   claim if succeeds and @home?.network == network { result.is_allowed }
 
   // A device may always rejoin its live event, and that costs the household nothing.
-  spec rejoins = wanted is :live(_) and (old self).playback_of(id) == wanted
+  spec rejoins = entitlement.is_rejoining((old self).playback_of(id), wanted)
   claim if rejoins { succeeds and result.is_allowed }
   claim if rejoins {
     @passes.uses == old @passes.uses and every other: Text { @keeps_device(old self, other) }
@@ -28,7 +28,7 @@ pub fn Household.start_watching(
   claim if succeeds {
     if result.is_allowed {
       @playback_of(id) == wanted
-    } else if (old self).playback_of(id) is some(:live(event)) and on_air.has(event) {
+    } else if entitlement.is_protected((old self).playback_of(id), on_air) {
       @playback_of(id) == (old self).playback_of(id)
     } else {
       @playback_of(id) is none
@@ -39,7 +39,7 @@ pub fn Household.start_watching(
   // already was, needs no pass, or uses one, or spends one.
   claim if @devices.get(id) is some(device)
       and device.playback is some(playing)
-      and not (playing is :live(_) and (old self).playback_of(id) == playing) {
+      and not entitlement.is_rejoining((old self).playback_of(id), playing) {
     entitlement.needs_no_pass(self, id, device, now)
       or (entitlement.has_pass(device, now) and device.pass_use is :used)
       or @passes.uses == old @passes.uses + [now]
@@ -127,7 +127,7 @@ pub fn Household.start_watching(
   claim if succeeds and (old @devices).get(id) is some(device) {
     result.is_allowed
       == (@home?.network == network
-        or (wanted is :live(_) and device.playback == wanted)
+        or rejoins
         or not entitlement.is_outside(old self, id, device, network, now))
   }
 
@@ -166,8 +166,7 @@ pub fn Household.start_watching(
       and result.is_protected == (result.is_allowed and wanted is :live(_))
   }
 
-  // A player that has crashed or lost its connection starts its event again.
-  is_rejoining = wanted is :live(_) and @device(id).playback == wanted
+  is_rejoining = @device(id).is_rejoining(wanted)
   is_returning = @device(id).has_stayed_behind and @home?.way_back(now)?.network == network
 
   @record(id, network, now)
@@ -217,7 +216,7 @@ pub fn Household.start_watching(
   if on_arrival is :pass_available and not is_rejoining { @issue_pass(id, now) }
   if is_allowed {
     @set_playback(id, wanted)
-  } else if not (@device(id).playback is some(:live(event)) and on_air.has(event)) {
+  } else if not @device(id).is_protected(on_air) {
     @set_playback(id, none)
   }
 
@@ -238,34 +237,24 @@ pub fn Household.start_watching(
 
 // Whether a device may go on with what it's watching.
 pub fn Household.check_playback(self, id: Str, on_air: Schedule, now: Moment) -> Decision {
+  spec protected = entitlement.is_protected(@playback_of(id), on_air)
+  spec has_fresh_report = @report_of(id) is some(report) and now - report.at < 24h
+
   // Nothing else about the household, or the time, can interrupt a live event.
-  claim if @playback_of(id) is some(:live(event)) and on_air.has(event) {
-    succeeds and result.is_allowed
-  }
+  claim if protected { succeeds and result.is_allowed }
 
   // Nothing else is told to go on, on the word of a report that's a day old.
-  claim if succeeds and result.is_allowed {
-    (@playback_of(id) is some(:live(event)) and on_air.has(event))
-      or (@report_of(id) is some(report) and now - report.at < 24h)
-  }
+  claim if succeeds and result.is_allowed { protected or has_fresh_report }
 
   claim if not @devices.has(id) { fails }
   claim if @devices.has(id) and @playback_of(id) is none { fails :not_watching }
-  claim if @playback_of(id) is some(watching) {
-    if (watching is :live(event) and on_air.has(event))
-        or (@report_of(id) is some(report) and now - report.at < 24h) {
-      succeeds
-    } else {
-      fails :report_again
-    }
+  claim if @playback_of(id) is not none {
+    if protected or has_fresh_report { succeeds } else { fails :report_again }
   }
 
   // Only a live event that's still on air is protected. Anything else stops once the device is
   // outside, and not before.
-  claim if succeeds {
-    result.is_protected == (@playback_of(id) is some(:live(event)) and on_air.has(event))
-  }
-
+  claim if succeeds { result.is_protected == protected }
   claim if succeeds and @devices.get(id) is some(device) {
     result.reason == entitlement.reason_for(self, id, device, now)
       and result.is_allowed
@@ -274,8 +263,8 @@ pub fn Household.check_playback(self, id: Str, on_air: Schedule, now: Moment) ->
   }
 
   device = @device(id)
-  playback = device.playback else fail Refusal.not_watching
-  is_protected = playback is :live(event) and on_air.has(event)
+  if device.playback is none { fail Refusal.not_watching }
+  is_protected = device.is_protected(on_air)
   if not is_protected and not device.has_fresh_report(now) { fail Refusal.report_again }
   reason = @standing(id, device, now)
   Decision { is_allowed: is_protected or reason.status is not :outside, is_protected, reason }
