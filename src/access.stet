@@ -85,7 +85,8 @@ pub fn Access.household(self, state: State) -> Household {
   stored.read(@reader) else panic("a household is stored under its subscriber's id")
 }
 
-// Saves what `make_edit` does to the household, and returns its result.
+// Marks the passes that devices have needed in order to go on watching, and then calls `make_edit`.
+// Saves both and returns its result, or saves neither if it's refused.
 pub fn Access.change<T: Owned>(
   self,
   edit state: State,
@@ -94,16 +95,16 @@ pub fn Access.change<T: Owned>(
 ) -> T {
   var household = @household(state)
   spec stored = household
-  note_passes_in_use(edit household, state.on_air, now)
-  spec noted = household
+  mark_passes_in_use(edit household, state.on_air, now)
+  spec marked = household
   outcome = make_edit(edit household) catch refusal { fail refusals.to_error(refusal) }
-  proof noting_hides_no_change(stored, noted, household)
+  proof marking_hides_no_change(stored, marked, household)
   state.households.put(@reader.owner, Private(@reader.owner, household))
   outcome
 }
 
 // This is here for its claims. The proofs of the store's rules get lost among those of the method.
-fn note_passes_in_use(edit household: Household, on_air: Schedule, now: Moment) {
+fn mark_passes_in_use(edit household: Household, on_air: Schedule, now: Moment) {
   spec before = old household
   claim household.differs_only_in_pass_use(before)
   claim household.home == before.home and household.places == before.places
@@ -111,21 +112,21 @@ fn note_passes_in_use(edit household: Household, on_air: Schedule, now: Moment) 
   claim household.corrections.uses == before.corrections.uses
   claim household.place_changes.uses == before.place_changes.uses
 
-  household.note_passes_in_use(on_air, now)
+  household.mark_passes_in_use(on_air, now)
 }
 
-// An edit starts from the noted household, and the store's rules compare it with the stored one.
-proof fn noting_hides_no_change(stored: Household, noted: Household, edited: Household) {
-  require noted.differs_only_in_pass_use(stored)
-  claim edited.has_same_devices(noted) == edited.has_same_devices(stored)
-  claim edited.has_same_playback(noted) == edited.has_same_playback(stored)
-  claim edited.has_same_exceptions(noted) == edited.has_same_exceptions(stored)
-  claim edited.new_passes(noted) == edited.new_passes(stored)
-  claim if edited.has_one_pass_less(noted) { edited.has_one_pass_less(stored) }
+// An edit starts from the marked household, and the store's rules compare it with the stored one.
+proof fn marking_hides_no_change(stored: Household, marked: Household, edited: Household) {
+  require marked.differs_only_in_pass_use(stored)
+  claim edited.has_same_devices(marked) == edited.has_same_devices(stored)
+  claim edited.has_same_playback(marked) == edited.has_same_playback(stored)
+  claim edited.has_same_exceptions(marked) == edited.has_same_exceptions(stored)
+  claim edited.new_passes(marked) == edited.new_passes(stored)
+  claim if edited.has_one_pass_less(marked) { edited.has_one_pass_less(stored) }
   claim every id: Text {
-    noted.devices.has(id) == stored.devices.has(id)
-      and noted.playback_of(id) == stored.playback_of(id)
-      and noted.exception_of(id) == stored.exception_of(id)
+    marked.devices.has(id) == stored.devices.has(id)
+      and marked.playback_of(id) == stored.playback_of(id)
+      and marked.exception_of(id) == stored.exception_of(id)
   }
 }
 

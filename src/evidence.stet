@@ -40,7 +40,7 @@ pub fn Trail.has(self, network: Str, day: Int) -> Bool {
 }
 
 // The latest day that still counts on which the device used `network`.
-pub fn Trail.last_day_on(self, network: Str, today: Day) -> Int? {
+pub fn Trail.last_counted_day_on(self, network: Str, today: Day) -> Int? {
   claim if result is some(day) { today - 59 <= day <= today and @shows(network, day) }
   claim every day in today - 59..today + 1 {
     if @shows(network, day) { result is some(last_day) and day <= last_day }
@@ -54,7 +54,7 @@ pub fn Trail.last_day_on(self, network: Str, today: Day) -> Int? {
 }
 
 // The latest day in the trail on which the device used `network`, whether or not it still counts.
-pub fn Trail.latest_day_on(self, network: Str) -> Day? {
+pub fn Trail.last_stored_day_on(self, network: Str) -> Day? {
   claim if result is some(day) { @shows(network, day) }
   claim every day: Int {
     if @shows(network, day) { result is some(latest) and day <= latest }

@@ -13,8 +13,8 @@ pub data Home { network: Network, since: Moment, source: Source, previous: Netwo
 pub data WayBack { network: Network, until: Moment }
 
 pub fn Home.way_back(self, now: Moment) -> WayBack? {
-  if now - @since >= policy.time_to_take_back { return none }
-  WayBack { network: try @previous, until: @since + policy.time_to_take_back }
+  if now - @since >= policy.time_to_take_back_move { return none }
+  WayBack { network: try @previous, until: @since + policy.time_to_take_back_move }
 }
 
 // The home that's learned or moved to when a report makes `network` the home in place of `was`.
@@ -76,14 +76,14 @@ pub spec fn Home.is_abandoned(self, devices: Map<Text, Device>, today: Day) -> B
 }
 
 // The device has watched at this home in the last 60 days, or else none has.
-pub spec fn Home.has_say(self, devices: Map<Text, Device>, id: Str, today: Day) -> Bool {
+pub spec fn Home.is_resident(self, devices: Map<Text, Device>, id: Str, today: Day) -> Bool {
   (any day in today - 59..today + 1 { was_there(devices, id, @network, day) })
     or every other: Text, day: Int {
       if today - 59 <= day <= today { not was_there(devices, other, @network, day) }
     }
 }
 
-// A device that has a say was on that network 20 or more days ago, in the days that still count.
+// A resident was on that network 20 or more days ago, in the days that still count.
 pub spec fn Home.was_left_weeks_ago(
   self,
   devices: Map<Text, Device>,
@@ -93,7 +93,7 @@ pub spec fn Home.was_left_weeks_ago(
   any id: Text, day: Int {
     today - 59 <= day <= today - 20
       and was_there(devices, id, network, day)
-      and @has_say(devices, id, today)
+      and @is_resident(devices, id, today)
   }
 }
 
@@ -110,30 +110,30 @@ pub fn Home.has_moved_to(
   claim if result { @is_abandoned(devices, today) }
   claim if result and removed_day is some(day) { day <= today - 21 }
   claim if result { evidence.day_of(@since) <= today - 21 }
-  claim if result { @has_say(devices, reporter, today) }
+  claim if result { @is_resident(devices, reporter, today) }
   claim if result { @was_left_weeks_ago(devices, network, today) }
 
   first_day = @first_unused_day(devices, removed_day, today)
   settled_by = today - policy.days_to_settle + 1
   if first_day > settled_by { return false }
 
-  movers = @movers(devices, today)
-  use = tally(movers, network, first_day, today)
+  residents = @residents(devices, today)
+  use = tally(residents, network, first_day, today)
   is_well_used = use.shared_days >= policy.shared_days_for_move or use.days >= policy.days_for_move
-  is_lasting = tally(movers, network, first_day, settled_by).days > 0
+  is_lasting = tally(residents, network, first_day, settled_by).days > 0
   prove if is_lasting {
-    any day in today - 59..today - 19 { devices_there(movers, network, day) >= 1 }
+    any day in today - 59..today - 19 { devices_there(residents, network, day) >= 1 }
   }
 
   prove every day: Int {
-    if devices_there(movers, network, day) >= 1 {
-      any id: Text { was_there(movers, id, network, day) }
+    if devices_there(residents, network, day) >= 1 {
+      any id: Text { was_there(residents, id, network, day) }
     }
   } by {
-    prove any id, device in movers { device.trail.shows(network, day) }
+    prove any id, device in residents { device.trail.shows(network, day) }
   }
 
-  is_well_used and is_lasting and movers.has(reporter)
+  is_well_used and is_lasting and residents.has(reporter)
 }
 
 // Evidence for a move starts the day after the home was last used, or was chosen.
@@ -147,7 +147,7 @@ fn Home.first_unused_day(self, devices: Map<Text, Device>, removed_day: Day?, to
   var first_day = max(evidence.first_counted_day(today), evidence.day_of(@since) + 1)
   if removed_day is some(day) { first_day = max(first_day, day + 1) }
   for _, device in devices {
-    if device.trail.last_day_on(@network, today) is some(day) {
+    if device.trail.last_counted_day_on(@network, today) is some(day) {
       first_day = max(first_day, day + 1)
     }
   }
@@ -158,13 +158,14 @@ fn Home.first_unused_day(self, devices: Map<Text, Device>, removed_day: Day?, to
 // The devices that count toward a move. They're those from this home, or a friend's could take the
 // home while the family visits or is away. If none is known to be from here, as when they've all
 // been replaced, any will do.
-fn Home.movers(self, devices: Map<Text, Device>, today: Day) -> Map<Text, Device> {
+fn Home.residents(self, devices: Map<Text, Device>, today: Day) -> Map<Text, Device> {
   claim every id: Text {
     if result.has(id) {
-      @has_say(devices, id, today) and identical(result.get(id), devices.get(id))
+      @is_resident(devices, id, today) and identical(result.get(id), devices.get(id))
     }
   }
 
-  residents = devices.filter((_, device) => device.trail.last_day_on(@network, today) is not none)
-  if residents.is_empty() { devices } else { residents }
+  seen_here =
+    devices.filter((_, device) => device.trail.last_counted_day_on(@network, today) is not none)
+  if seen_here.is_empty() { devices } else { seen_here }
 }

@@ -228,7 +228,7 @@ fn renewed_while_watching(wanted: Playback, started_at: Moment) -> Household {
 test "going on uses a pass, though the report has run out by the next change" {
   (started_at, is_used) = each((on(20) + 1us, true), (on(20), false))
   var household = renewed_while_watching(:on_demand, started_at)
-  household.note_passes_in_use(Schedule(), on(21) + each(0s, 23h))
+  household.mark_passes_in_use(Schedule(), on(21) + each(0s, 23h))
   expect household.is_pass_used("friend") == is_used
 }
 
@@ -236,7 +236,7 @@ test "a device that has stopped, or whose live event is on air, doesn't use its 
   (has_stopped, is_on_air) = (each(true, false), each(true, false))
   var household = renewed_while_watching(:live("final"), on(21) - 1h)
   if has_stopped { household.stop_watching("friend") }
-  household.note_passes_in_use(if is_on_air { final_on_air() } else { Schedule() }, on(21) + 1h)
+  household.mark_passes_in_use(if is_on_air { final_on_air() } else { Schedule() }, on(21) + 1h)
   expect household.is_pass_used("friend") == not (has_stopped or is_on_air)
 }
 
@@ -247,7 +247,7 @@ test "going on uses a pass from the moment that the device's other reason runs o
   household.issue_pass("friend", on(1))
   _ = household.watch("friend", "flat", 1)
   for now in [ends - 1us, ends] {
-    household.note_passes_in_use(Schedule(), now)
+    household.mark_passes_in_use(Schedule(), now)
     expect household.is_pass_used("friend") == (now == ends)
   }
 }
@@ -256,7 +256,7 @@ test "a device that's due a pass may go on without one, so that doesn't use it" 
   var household = settled()
   household.issue_pass("phone", on(2))
   _ = household.watch("phone", "hotel", 2)
-  household.note_passes_in_use(Schedule(), on(3) - 1h)
+  household.mark_passes_in_use(Schedule(), on(3) - 1h)
   expect not household.is_pass_used("phone")
 }
 
@@ -274,7 +274,7 @@ test "a pass from before we kept track is used if its device may have started aw
   for network in networks.words() { _ = household.watch("friend", network, 1) }
   household.stop_watching("friend")
   household.devices["friend"].pass_use = :unknown
-  household.note_passes_in_use(Schedule(), on(1) + 1h)
+  household.mark_passes_in_use(Schedule(), on(1) + 1h)
   expect household.is_pass_used("friend") == is_used
 }
 
@@ -306,7 +306,7 @@ test "the earlier pass comes back each time, and setting the clock back doesn't 
     expect household.devices["friend"].last_pass?.ends == on(22)
   }
 
-  household.note_passes_in_use(Schedule(), on(1))
+  household.mark_passes_in_use(Schedule(), on(1))
   expect household.take_back_pass("friend", on(1)) fails :pass_used
 }
 

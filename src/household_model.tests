@@ -79,12 +79,12 @@ fn Real.send(edit self, request: Request) -> Answer {
 
 Real is Subject {
   fn answer(edit self, request: Request) -> Answer {
-    // As in `Access.change`, the note is saved only if the change is.
+    // As in `Access.change`, the marks are saved only if the change is.
     saved = copy @household
-    if request.is_change() { @household.note_passes_in_use(@on_air, @now) }
-    noted = copy @household
+    if request.is_change() { @household.mark_passes_in_use(@on_air, @now) }
+    marked = copy @household
     @send(request) catch refusal {
-      expect @household == noted
+      expect @household == marked
       @household = saved
       :refused(if refusal is :no_such_place { "not_found" } else { refusal.name })
     }

@@ -20,14 +20,14 @@ pub fn HouseholdV1.infer_memberships(edit self) {
   Home { network, since, previous, .. } = @home else return
   for _, edit device in @devices {
     // Evidence that was already too old when this became the home may not have been forgotten yet.
-    if device.trail.latest_day_on(network) is some(day)
+    if device.trail.last_stored_day_on(network) is some(day)
         and day >= evidence.first_counted_day(evidence.day_of(since)) {
       device.count_day_at_home(day)
     }
 
     // The old home was the home until the move, and had gone unused on the day of it.
     if previous is some(old_home)
-        and device.trail.last_day_on(old_home, evidence.day_of(since - 24h)) is some(day) {
+        and device.trail.last_counted_day_on(old_home, evidence.day_of(since - 24h)) is some(day) {
       device.count_day_at_home(day)
     }
   }

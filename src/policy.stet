@@ -22,7 +22,7 @@ pub const days_to_settle = 21
 
 // Reports can't tell a long holiday from a move, so a device that stayed behind has this long to
 // take one back.
-pub const time_to_take_back = 24h * 90
+pub const time_to_take_back_move = 24h * 90
 
 // A device needs no pass until this many days after the last day that it watched at home.
 pub const short_trip_days = 2

@@ -20,7 +20,7 @@ pub fn a_refused_device_uses_no_pass(
   if decision.is_allowed { return true }
 
   household.issue_pass(start.id, given_at) catch _ { return true }
-  household.note_passes_in_use(on_air_later, taken_back_at)
+  household.mark_passes_in_use(on_air_later, taken_back_at)
   household.take_back_pass(start.id, taken_back_at) catch refusal {
     return refusal is not :pass_used
   }

@@ -28,7 +28,7 @@ pub fn Household.remove_device(edit self, id: Str) {
 
   removed = @devices.swap_remove(id) else fail Refusal.no_such_device
   @places.forget_device(id)
-  if @home is some(current) and removed.trail.latest_day_on(current.network) is some(day) {
+  if @home is some(current) and removed.trail.last_stored_day_on(current.network) is some(day) {
     @removed_device_home_day = max(day, @removed_device_home_day else day)
   }
 }

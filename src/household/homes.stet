@@ -12,7 +12,7 @@ fn Household.change_home(edit self, take new_home: Home) {
 
   today = evidence.day_of(new_home.since)
   for _, edit device in @devices {
-    if device.trail.last_day_on(new_home.network, today) is some(day) {
+    if device.trail.last_counted_day_on(new_home.network, today) is some(day) {
       device.count_day_at_home(day)
     }
   }
@@ -35,7 +35,7 @@ fn Household.infer_home(edit self, id: Str, network: Network, now: Moment) {
     was.is_abandoned(old @devices, evidence.day_of(now))
       and not (@removed_device_home_day is some(day) and day > evidence.day_of(now) - 21)
       and evidence.day_of(was.since) <= evidence.day_of(now) - 21
-      and was.has_say(old @devices, id, evidence.day_of(now))
+      and was.is_resident(old @devices, id, evidence.day_of(now))
       and was.was_left_weeks_ago(old @devices, network, evidence.day_of(now))
       and was.network != network
   }
@@ -144,7 +144,7 @@ fn Household.check_is_used(self, network: Str, now: Moment) {
   today = evidence.day_of(now)
   is_used = @devices.any(
     (_, device) => device.last_report?.network == network
-      or device.trail.last_day_on(network, today) is not none
+      or device.trail.last_counted_day_on(network, today) is not none
   )
   if not is_used { fail Refusal.unused_network }
 }

@@ -34,7 +34,7 @@ pub fn Household.issue_pass(edit self, id: Str, now: Moment) {
 }
 
 // A pass that's been used stays spent, or one could be taken back and given again every day.
-// The caller has just called `note_passes_in_use`.
+// The caller has just called `mark_passes_in_use`.
 pub fn Household.take_back_pass(edit self, id: Str, now: Moment) {
   claim if (old @devices).get(id) is some(device) {
     if not entitlement.has_pass(device, now) {
@@ -90,11 +90,11 @@ pub fn Household.take_back_pass(edit self, id: Str, now: Moment) {
 // ## Marking one as used
 
 // A start uses the device's pass if, without it, the device would be refused or would spend one.
-fn Household.note_start_on_pass(edit self, id: Str, now: Moment) {
+fn Household.mark_pass_if_needed(edit self, id: Str, now: Moment) {
   claim succeeds == (old @devices).has(id)
   claim every other: Text { @keeps_all_but_pass_use(old self, other) }
   claim every other: Text { other == id or @keeps_device(old self, other) }
-  claim if succeeds { @has_noted_need(id, now) }
+  claim if succeeds { @has_marked_pass_if_needed(id, now) }
 
   if not @device(id).has_pass(now) { return }
   otherwise = @standing_without_pass(id, @device(id), now)
@@ -103,7 +103,7 @@ fn Household.note_start_on_pass(edit self, id: Str, now: Moment) {
 
 // A device can also use a pass by going on with what it was watching. Asking saves nothing, so call
 // this before every change, while the household still shows what each device would have been told.
-pub fn Household.note_passes_in_use(edit self, on_air: Schedule, now: Moment) {
+pub fn Household.mark_passes_in_use(edit self, on_air: Schedule, now: Moment) {
   claim every id: Text { @keeps_all_but_pass_use(old self, id) }
   claim every id, device in old @devices {
     if device.last_pass is not none and device.pass_use is :unused(as_of) {

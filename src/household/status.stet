@@ -50,7 +50,7 @@ fn Household.whereabouts(
     }
   }
 
-  last_day_home = device.trail.last_day_on(network, today) else {
+  last_day_home = device.trail.last_counted_day_on(network, today) else {
     return if is_kept_there { :kept_alone } else { :stranger }
   }
 
@@ -66,7 +66,7 @@ fn Household.member_has_visited(self, network: Str, now: Moment) -> Bool {
   today = evidence.day_of(now)
   @devices.any(
     (_, device) => device.is_member(today)
-      and device.trail.last_day_on(network, today) is some(day)
+      and device.trail.last_counted_day_on(network, today) is some(day)
       and today - day < policy.visit_days
   )
 }

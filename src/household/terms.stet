@@ -141,7 +141,7 @@ pub spec fn Household.differs_only_in_pass_use(self, earlier: Household) -> Bool
 }
 
 // If the device has a pass, and nothing else covers it, that pass is used.
-spec fn Household.has_noted_need(self, id: Str, now: Moment) -> Bool {
+spec fn Household.has_marked_pass_if_needed(self, id: Str, now: Moment) -> Bool {
   opaque
 
   device = @devices.get(id) else return false

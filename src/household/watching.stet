@@ -120,7 +120,8 @@ pub fn Household.start_watching(
   // No trip of under three weeks moves the home, whatever a device that doesn't live there reports.
   // It takes one that does to be at the new network today, and one to have been there weeks ago.
   claim if (old @home) is some(was) and @home != was and not takes_home_back {
-    was.has_say(old @devices, id, today) and was.was_left_weeks_ago(old @devices, network, today)
+    was.is_resident(old @devices, id, today)
+      and was.was_left_weeks_ago(old @devices, network, today)
   }
 
   // Away from home, it's let in if and only if it had a reason before this report.
@@ -143,7 +144,7 @@ pub fn Household.start_watching(
   }
 
   // A start that only a pass allows uses that pass.
-  claim if succeeds and not rejoins { @has_noted_need(id, now) }
+  claim if succeeds and not rejoins { @has_marked_pass_if_needed(id, now) }
 
   // A device that has never been home gets no pass, and no way in, by reporting somewhere else,
   // unless a second place lets it watch there.
@@ -220,7 +221,7 @@ pub fn Household.start_watching(
     @set_playback(id, none)
   }
 
-  if not is_rejoining { @note_start_on_pass(id, now) }
+  if not is_rejoining { @mark_pass_if_needed(id, now) }
 
   prove @report_of(id) == Report { network, at: now }
   prove if on_arrival.status is not :outside and on_arrival is not :pass_available {
