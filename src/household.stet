@@ -16,7 +16,7 @@ part household/watching, household/reports, household/status, household/passes
 part household/homes, household/second_places, household/devices, household/exceptions
 
 // Only claims and proofs use these.
-part household/terms, household/lemmas
+part household/terms, household/start_rules, household/lemmas
 
 pub type Household {
   pub readonly home: Home? = none,
@@ -47,18 +47,30 @@ pub type Household {
     @has_same_playback(old self)
   }
   // Only a report, or the device's removal, changes a device's evidence.
-  claim every method except [start_watching, record, record_day_at_home, remove_device] {
-    @has_same_evidence(old self)
-  }
+  claim every method except [
+    start_watching,
+    take_report,
+    record,
+    record_day_at_home,
+    remove_device,
+  ] { @has_same_evidence(old self) }
   // Only a report, or the device's removal, changes where a device is taken to be.
-  claim every method except [start_watching, record, remove_device] { @has_same_reports(old self) }
-  // Only a report, or the device's removal, changes whether a device has stayed behind.
-  claim every method except [start_watching, record, infer_home, leave_behind, remove_device] {
-    @has_same_stayed_behind(old self)
+  claim every method except [start_watching, take_report, record, remove_device] {
+    @has_same_reports(old self)
   }
+  // Only a report, or the device's removal, changes whether a device has stayed behind.
+  claim every method except [
+    start_watching,
+    take_report,
+    record,
+    infer_home,
+    leave_behind,
+    remove_device,
+  ] { @has_same_stayed_behind(old self) }
   // Only a report, a new home or the device's removal changes a membership.
   claim every method except [
     start_watching,
+    take_report,
     record_day_at_home,
     infer_home,
     correct_home,
@@ -90,6 +102,7 @@ pub type Household {
   // Only a report, a correction or support changes the home, though naming a place can confirm it.
   claim every method except [
     start_watching,
+    take_report,
     infer_home,
     correct_home,
     set_home_by_support,
