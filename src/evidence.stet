@@ -63,11 +63,6 @@ pub fn Trail.last_stored_day_on(self, network: Str) -> Day? {
   (try @days.get(network)).keys().max()
 }
 
-// Whether the device used any network but this one, on or after `first_day`.
-pub fn Trail.has_other_network(self, network: Str, first_day: Day) -> Bool {
-  @days.any((other, days) => other != network and days.any(day => day >= first_day))
-}
-
 pub spec fn Trail.networks_on(self, day: Day) -> Int { @days.count((_, days) => days.has(day)) }
 
 pub fn Trail.has_room_on(self, day: Day) -> Bool {
@@ -100,4 +95,11 @@ pub fn Trail.forget_before(edit self, first_day: Int) {
 
   for _, edit days in @days { days.retain(day => day >= first_day) }
   @days.retain((_, days) => not days.is_empty())
+}
+
+// ## Only for passes that an older version saved (src/old_rows.stet)
+
+// Whether the device used any network but this one, on or after `first_day`.
+pub fn Trail.has_other_network(self, network: Str, first_day: Day) -> Bool {
+  @days.any((other, days) => other != network and days.any(day => day >= first_day))
 }

@@ -1,10 +1,11 @@
-// Households as they were saved before memberships were kept.
+// Works out what older versions didn't save.
 import server/store
 import ./allowance { Allowance }
 import ./device { Device }
 import ./evidence { Day }
 import ./home { Home }
 
+// A household as it was saved before memberships were kept.
 pub data HouseholdV1 {
   home: Home? = none,
   devices: Map<Text, Device> = Map(),
@@ -31,4 +32,13 @@ pub fn HouseholdV1.infer_memberships(edit self) {
       device.count_day_at_home(day)
     }
   }
+}
+
+// A pass that was saved before passes were marked has a `pass_use` of `unknown`. This says whether
+// a start may have used it. Evidence has no time of day, so all of the first day's counts.
+pub fn may_have_started_away(home: Home?, device: Device, since: Moment) -> Bool {
+  home is some(current)
+    and device.last_report is some(report)
+    and report.at >= since
+    and device.trail.has_other_network(current.network, evidence.day_of(since))
 }

@@ -1,9 +1,9 @@
 // Proves that a device which was refused can't lose a pass by doing nothing. Nothing calls this
 // code.
+import ./any_start { Start }
 import ./entitlement
 import ./household { Household }
 import ./schedule { Schedule }
-import ./wrong_moves { Start }
 
 // A device that has no live event on air is refused a start, and is then given a pass. However long
 // it waits, and whatever is on air by then, that pass isn't used.

@@ -1,7 +1,7 @@
 // Proves that a second place can't keep itself going, as a home does. Nothing calls this code.
+import ./any_start { Start }
 import ./evidence { Day }
 import ./household { Household }
-import ./wrong_moves { Start }
 
 // The household's devices start whatever they like at its second places, for as long as they like.
 // The home stays where it was, and 120 days after anyone last watched at home, those places let

@@ -7,9 +7,9 @@ import server/members
 import server/verbs { Verbs }
 import ./access
 import ./device { DeviceName }
-import ./evidence { Network }
-import ./places { PlaceNumber, SecondPlace }
+import ./places { PlaceNumber }
 import ./replies
+import ./request_bodies { NewHome, NewPlace }
 import ./state { database }
 import ./views { HouseholdView }
 
@@ -29,8 +29,6 @@ fn show_household(caller: SignedIn<Text>, request: Request) -> HouseholdView {
   database.read(request, state => replies.household_page(state, access.for_owner(caller), now))
 }
 
-data NewHome is Json { network: Network }
-
 fn correct_home(caller: SignedIn<Text>, request: Request, new: NewHome) -> Response {
   access.limit_changes(caller)
   database.write(request, caller, (state, tx) => {
@@ -40,8 +38,6 @@ fn correct_home(caller: SignedIn<Text>, request: Request, new: NewHome) -> Respo
   })
 }
 
-data NewPlace is Json { network: Network, device: Text? = none }
-
 fn set_place(
   caller: SignedIn<Text>,
   request: Request,
@@ -50,7 +46,7 @@ fn set_place(
 ) -> Response {
   access.limit_changes(caller)
   database.write(request, caller, (state, tx) => {
-    place = SecondPlace { network: new.network, device: new.device }
+    place = new.place()
     access.for_owners_change(tx)
       .change(edit state, tx.now, household => household.set_place(number, place, tx.now))
     http.empty(204)

@@ -4,10 +4,10 @@ import server/http { Request, Response, Staff }
 import server/verbs { Verbs }
 import ./access
 import ./device { Exception, Note }
-import ./evidence { Network }
-import ./places { PlaceNumber, SecondPlace }
+import ./places { PlaceNumber }
 import ./policy
 import ./replies
+import ./request_bodies { NewHome, NewPlace }
 import ./state { database }
 import ./views { HouseholdView }
 
@@ -25,8 +25,6 @@ fn show_household(staff: Staff<Text>, request: Request, subscriber: Str) -> Hous
   database.read(request, state => replies.household_page(state, case, now))
 }
 
-data NewHome is Json { network: Network }
-
 fn set_home(staff: Staff<Text>, request: Request, subscriber: Str, new: NewHome) -> Response {
   database.write(request, staff, (state, tx) => {
     case = access.for_supports_change(tx, staff, subscriber)
@@ -34,8 +32,6 @@ fn set_home(staff: Staff<Text>, request: Request, subscriber: Str, new: NewHome)
     http.empty(204)
   })
 }
-
-data NewPlace is Json { network: Network, device: Text? = none }
 
 fn set_place(
   staff: Staff<Text>,
@@ -45,7 +41,7 @@ fn set_place(
   new: NewPlace,
 ) -> Response {
   database.write(request, staff, (state, tx) => {
-    place = SecondPlace { network: new.network, device: new.device }
+    place = new.place()
     case = access.for_supports_change(tx, staff, subscriber)
     case.change(
       edit state,

@@ -1,14 +1,6 @@
 // Proves that a move doesn't lock out a device that never left. Nothing calls this code.
-import ./device { Playback }
-import ./evidence { Network }
-import ./household { Decision, Household }
-import ./schedule { Schedule }
-
-pub data Start { id: Text, network: Network, wanted: Playback, on_air: Schedule, at: Moment }
-
-pub fn Start.send(self, edit household: Household) -> Decision {
-  household.start_watching(@id, @network, @wanted, @on_air, @at)
-}
+import ./any_start { Start }
+import ./household { Household }
 
 // One device's report moves the home, and others then start whatever they like, wherever they like.
 // Unless they change the home again, a device that was last at the old home can start there for 90

@@ -127,7 +127,7 @@ fn Household.has_used_pass(self, id: Str, device: Device, on_air: Schedule, now:
   match device.pass_use {
     :used => true
     :unused(as_of) => @needed_pass_to_go_on(id, device, on_air, as_of, now)
-    :unknown => @may_have_started_away(device, pass.starts)
+    :unknown => old_rows.may_have_started_away(@home, device, pass.starts)
       or @needed_pass_to_go_on(id, device, on_air, pass.starts, now)
   }
 }
@@ -179,12 +179,4 @@ fn Household.needed_pass_to_go_on(
   }
 
   @standing_without_pass(id, device, last_moment).status is :outside
-}
-
-// Evidence has no time of day, so all of that day's counts.
-fn Household.may_have_started_away(self, device: Device, since: Moment) -> Bool {
-  @home is some(current)
-    and device.last_report is some(report)
-    and report.at >= since
-    and device.trail.has_other_network(current.network, evidence.day_of(since))
 }
