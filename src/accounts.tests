@@ -1,7 +1,7 @@
 import server/scenarios { anonymous }
 import ./scenes {
-  Players, give, is_allowed_as, is_protected_as, new_support_agent, settled_without_b, sign_up,
-  with_server,
+  Players, give, is_allowed_as, is_protected_as, new_support_agent, put_on_air, settled_without_b,
+  sign_up, with_server,
 }
 
 with scenarios
@@ -9,7 +9,7 @@ with scenarios
 test "a new password replaces the old one, and leaves the devices watching" {
   with_server(() => {
     Players { tv, a, .. } = settled_without_b()
-    final = new_support_agent("sam").post("/events", `{"title":"The final"}`).text_at("id")
+    final = put_on_air(new_support_agent("sam"))
     _ = tv.watch_live("house", final)
     change = `{"password":"ann password","new_password":"a better one"}`
     expect scenes.log_in("ann").post("/password", change).status() == 200
@@ -25,7 +25,7 @@ test "deleting the account ends a live event, and joining again makes a new hous
   with_server(() => {
     Players { tv, b, .. } = settled_without_b()
     give(b)
-    final = new_support_agent("sam").post("/events", `{"title":"The final"}`).text_at("id")
+    final = put_on_air(new_support_agent("sam"))
     expect is_protected_as(tv.watch_live("house", final), "on_home_network")
     expect scenes.log_in("ann").delete("/me").status() == 204
     expect tv.check().status() == 401

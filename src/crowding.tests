@@ -1,7 +1,10 @@
 // However one caller loads the server, every other caller is still served.
 import tasks
 import server/scenarios { TestClient, fill_in_path, served_routes, wait }
-import ./scenes { Family, Player, log_in, new_support_agent, settled_family, with_server }
+import ./scenes {
+  Family, Player, is_protected_as, log_in, new_support_agent, put_on_air, settled_family,
+  with_server,
+}
 
 with scenarios
 
@@ -39,7 +42,7 @@ test "no caller can crowd out another" {
   with_server(() => {
     (ann, bo) = (settled_family("ann"), settled_family("bo"))
     sam = new_support_agent("sam")
-    final = sam.post("/events", `{"title":"The final"}`).text_at("id")
+    final = put_on_air(sam)
     client = hog.client(ann, bo)
 
     (statuses, _) = tasks.all(
@@ -83,8 +86,8 @@ test "a device or a session may have 8 requests open at once" {
 test "a subscriber can remove a device while their other sessions hold requests open" {
   with_server(() => {
     (ann, bo) = (settled_family("ann"), settled_family("bo"))
-    final = log_in("admin").post("/events", `{"title":"The final"}`).text_at("id")
-    expect ann.tv.watch_live("house", final).json_at("protected") == "true"
+    final = put_on_air(log_in("admin"))
+    expect is_protected_as(ann.tv.watch_live("house", final), "on_home_network")
     others = List.filled_by(3, _ => log_in("ann"))
 
     _ = tasks.all(

@@ -1,15 +1,13 @@
 // A player has to say where it is every day.
 import server/scenarios { Reply, set_disk_fault }
 import ./scenes {
-  Players, anns_page, is_allowed_as, log_in, new_support_agent, noon, settled_by_day_0, skip_to,
-  watch_at_noon, with_server,
+  Players, anns_page, is_allowed_as, is_conflict, is_protected_as, log_in, new_support_agent, noon,
+  put_on_air, settled_by_day_0, skip_to, watch_at_noon, with_server,
 }
 
 with scenarios
 
-fn is_asked_to_report(reply: Reply) -> Bool {
-  reply.status() == 409 and reply.text_at("error") == "report_again"
-}
+fn is_asked_to_report(reply: Reply) -> Bool { is_conflict(reply, "report_again") }
 
 test "a phone that plays on at a hotel is asked where it is, and spends a pass" {
   with_server(() => {
@@ -50,12 +48,11 @@ test "a live event needs no report until it ends" {
     Players { tv, .. } = settled_by_day_0()
     skip_to(noon(1))
     sam = new_support_agent("sam")
-    final = sam.post("/events", `{"title":"The final"}`).text_at("id")
+    final = put_on_air(sam)
     _ = tv.watch_live("house", final)
 
     skip_to(noon(4))
-    answer = tv.check()
-    expect answer.json_at("allowed") == "true" and answer.json_at("protected") == "true"
+    expect is_protected_as(tv.check(), "on_home_network")
     expect sam.delete("/events/{final}").status() == 204
     expect is_asked_to_report(tv.check())
     expect is_allowed_as(tv.watch("house"), "on_home_network")

@@ -1,5 +1,5 @@
 import server/scenarios { anonymous }
-import ./scenes { log_in, new_support_agent, sign_up, with_server }
+import ./scenes { log_in, new_support_agent, put_on_air, sign_up, with_server }
 
 with scenarios
 
@@ -32,7 +32,7 @@ test "only the admin appoints and dismisses support staff" {
 test "events are listed 100 at a time" {
   with_server(() => {
     sam = new_support_agent("sam")
-    ids = List.filled_by(101, _ => sam.post("/events", `{"title":"The final"}`).text_at("id"))
+    ids = List.filled_by(101, _ => put_on_air(sam))
     first = anonymous().get("/events")
     rest = anonymous().get("/events?from={first.text_at("next")}")
     expect first.int_at("events.size") == 100

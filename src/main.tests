@@ -1,10 +1,11 @@
 // Tests of the whole server, which find each route by themselves.
-import json
 import server/access_test { Customer }
 import server/request_search
 import server/scenarios { TestClient, anonymous, day, wait }
 import server/two_worlds
-import ./scenes { new_player, new_support_agent, log_in, sign_up, with_server }
+import ./scenes {
+  home_body, log_in, new_player, new_support_agent, place_body, put_on_air, sign_up, with_server,
+}
 
 with scenarios
 
@@ -21,16 +22,14 @@ fn set_up_customer(name: Str) -> Customer {
   (tv, old_phone) = (new_player(owner, "{name} TV"), new_player(owner, "{name} phone"))
   _ = tv.watch("{name} house")
   (admin, agent) = (log_in("admin"), new_support_agent("{name}-agent"))
-  _ = tv.watch_live("{name} house", agent.post("/events", `{"title":"The final"}`).text_at("id"))
-  expect owner.put("/household/home", json.object().put("network", "{name} house").finish())
-      .status()
-    == 204
+  _ = tv.watch_live("{name} house", put_on_air(agent))
+  expect owner.put("/household/home", home_body("{name} house")).status() == 204
   expect agent.put("/support/{name}/devices/{tv.id}/exception", `{"days":1,"note":"Abroad"}`)
       .status()
     == 204
 
   _ = old_phone.watch("{name} dorm")
-  dorm = json.object().put("network", "{name} dorm").put("device", tv.id).finish()
+  dorm = place_body("{name} dorm", tv.id)
   for (caller, path) in [(owner, "/household/places"), (agent, "/support/{name}/places")] {
     expect caller.put("{path}/1", dorm).status() == 204
     expect caller.delete("{path}/1").status() == 204
@@ -94,7 +93,7 @@ test "nobody else can tell what happens in a household" {
   secret = each(Secret.all)
   two_worlds.run(with_server, worlds => {
     (ann, cy, sam) = (sign_up("ann"), sign_up("cy"), new_support_agent("sam"))
-    final = sam.post("/events", `{"title":"The final"}`).text_at("id")
+    final = put_on_air(sam)
     tv = new_player(ann, "TV")
     _ = tv.watch("house")
 
@@ -133,10 +132,7 @@ test "nobody else can tell what happens in a household" {
     _ = (
       bo.put("/household/home", `{"network":"clinic"}`),
       bo.put("/household/places/1", `{"network":"clinic"}`),
-      bo.put(
-        "/household/places/2",
-        json.object().put("network", "house").put("device", tv.id).finish(),
-      ),
+      bo.put("/household/places/2", place_body("house", tv.id)),
       bo.post("/devices/{tv.id}/pass", ""),
       bo.delete("/devices/{tv.id}/pass"),
       bo.delete("/devices/{tv.id}"),

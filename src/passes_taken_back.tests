@@ -2,9 +2,9 @@
 import tasks
 import server/scenarios { Reply, kill, start }
 import ./scenes {
-  Player, Players, anns_page, give, is_allowed_as, is_conflict, is_noon, is_not_watching,
-  is_refused_as, log_in, new_player, new_support_agent, noon, pass_path, passes_left,
-  settled_by_day_0, sign_up, skip_to, take_back, with_server,
+  Player, Players, anns_page, device_field, give, is_allowed_as, is_conflict, is_noon,
+  is_not_watching, is_refused_as, log_in, new_player, new_support_agent, noon, pass_path,
+  passes_left, put_on_air, settled_by_day_0, sign_up, skip_to, take_back, with_server,
 }
 
 with scenarios
@@ -20,17 +20,10 @@ fn on_day_1() -> Devices {
   Devices { tv, a, b, c, d }
 }
 
-// Where the page has this device's `pass_ends_at`.
-fn ends_at(player: Player) -> Text {
+fn pass_ends_on(player: Player, day: Int) -> Bool {
   page = anns_page()
-  for at in 0..page.int_at("devices.size") {
-    if page.text_at("devices.{at}.id") == player.id { return "devices.{at}.pass_ends_at" }
-  }
-
-  panic("the device isn't on the page")
+  is_noon(page, device_field(page, player, "pass_ends_at"), day)
 }
-
-fn pass_ends_on(player: Player, day: Int) -> Bool { is_noon(anns_page(), ends_at(player), day) }
 
 test "a pass that's taken back is returned once, and lets the device watch no more" {
   with_server(() => {
@@ -38,7 +31,8 @@ test "a pass that's taken back is returned once, and lets the device watch no mo
     give(c)
     expect passes_left() == 9
     expect take_back(c).status() == 204
-    expect passes_left() == 10 and anns_page().json_at(ends_at(c)) == "null"
+    page = anns_page()
+    expect passes_left() == 10 and page.json_at(device_field(page, c, "pass_ends_at")) == "null"
 
     kill()
     start([])
@@ -173,7 +167,7 @@ fn renewed_while_watching(is_live: Bool) -> Player {
   c = on_day_1().c
   give(c)
   skip_to(noon(22) - 1h)
-  final = log_in("admin").post("/events", `{"title":"The final"}`).text_at("id")
+  final = put_on_air(log_in("admin"))
   _ = if is_live { c.watch_live("flat", final) } else { c.watch("flat") }
   skip_to(noon(22) + 1s)
   give(c)

@@ -1,7 +1,8 @@
 import tasks
 import server/scenarios { day, move_clock, power_loss, set_disk_fault, start, wait }
 import ./scenes {
-  log_in, new_player, new_support_agent, settled_family, sign_up, skip_days, with_server,
+  is_allowed_as, is_not_watching, is_protected_as, is_refused_as, log_in, new_player,
+  new_support_agent, put_on_air, settled_family, sign_up, skip_days, with_server,
 }
 
 with scenarios
@@ -62,8 +63,8 @@ test "once home is known, a device that has never been there is refused, and tol
     ann = settled_family("ann")
     friend = new_player(ann.owner, "Friend's TV")
     refused = friend.watch("elsewhere")
-    expect refused.json_at("allowed") == "false" and refused.text_at("status") == "outside"
-    expect friend.check().text_at("error") == "not_watching"
+    expect is_refused_as(refused, "not_seen_at_home") and refused.text_at("status") == "outside"
+    expect is_not_watching(friend.check())
 
     shown = ann.owner.get("/household")
     expect shown.text_at("home.network") == "house"
@@ -76,10 +77,10 @@ test "once home is known, a device that has never been there is refused, and tol
 test "a playback goes on until the device stops it" {
   with_server(() => {
     tv = new_player(sign_up("ann"), "TV")
-    expect tv.watch("house").text_at("reason") == "learning"
-    expect tv.check().json_at("allowed") == "true"
+    expect is_allowed_as(tv.watch("house"), "learning")
+    expect is_allowed_as(tv.check(), "learning")
     expect tv.client.delete("/playback").status() == 204
-    expect tv.check().status() == 404
+    expect is_not_watching(tv.check())
   })
 }
 
@@ -89,9 +90,7 @@ test "two devices that race for the last pass don't both get it" {
     players = List.filled_by(11, i => new_player(ann.owner, "Tablet {i}"))
     for player in players { _ = player.watch("house") }
     skip_days(3)
-    for player in players[..9] {
-      expect player.watch("hotel").text_at("reason") == "travel_pass"
-    }
+    for player in players[..9] { expect is_allowed_as(player.watch("hotel"), "travel_pass") }
 
     reasons = simulate(
       only: [],
@@ -114,9 +113,7 @@ test "whatever fails, a pass that was granted is kept, and a retry doesn't spend
       if reply.end is :status(200) { expect shown.text_at("devices.{i}.reason") == "travel_pass" }
     }
 
-    for player in [ann.tv, ann.phone] {
-      expect player.watch("hotel").text_at("reason") == "travel_pass"
-    }
+    for player in [ann.tv, ann.phone] { expect is_allowed_as(player.watch("hotel"), "travel_pass") }
 
     expect ann.owner.get("/household").int_at("passes.left") == 8
   })
@@ -126,31 +123,30 @@ test "a pass that ends during the final doesn't cut it off, whatever else happen
   with_server(() => {
     (ann, sam) = (settled_family("ann"), new_support_agent("sam"))
     skip_days(3)
-    expect ann.phone.watch("hotel").text_at("reason") == "travel_pass"
+    expect is_allowed_as(ann.phone.watch("hotel"), "travel_pass")
 
     move_clock(day * 21 - 1h)
-    final = sam.post("/events", `{"title":"The final"}`).text_at("id")
-    other = sam.post("/events", `{"title":"Another match"}`).text_at("id")
-    expect ann.phone.watch_live("hotel", final).json_at("protected") == "true"
+    final = put_on_air(sam)
+    other = put_on_air(sam)
+    expect is_protected_as(ann.phone.watch_live("hotel", final), "travel_pass")
 
     move_clock(2h)
-    expect ann.phone.check().text_at("reason") == "pass_expired"
-    expect ann.phone.check().json_at("allowed") == "true"
+    expect is_protected_as(ann.phone.check(), "pass_expired")
 
     // It can rejoin from another network, but can't start anything else.
-    expect ann.phone.watch_live("mobile", final).json_at("allowed") == "true"
-    expect ann.phone.watch("hotel").json_at("allowed") == "false"
-    expect ann.phone.watch_live("hotel", other).json_at("allowed") == "false"
+    expect is_protected_as(ann.phone.watch_live("mobile", final), "pass_expired")
+    expect is_refused_as(ann.phone.watch("hotel"), "pass_expired")
+    expect is_refused_as(ann.phone.watch_live("hotel", other), "pass_expired")
 
     power_loss()
     start([])
     set_disk_fault(:full)
     expect ann.tv.watch("house").status() == 507
-    expect ann.phone.check().json_at("allowed") == "true"
+    expect is_protected_as(ann.phone.check(), "pass_expired")
     set_disk_fault(:ok)
 
     expect sam.delete("/events/{final}").status() == 204
-    expect ann.phone.check().json_at("allowed") == "false"
+    expect is_refused_as(ann.phone.check(), "pass_expired")
     expect ann.phone.watch_live("hotel", final).text_at("error") == "not_on_air"
   })
 }
@@ -158,8 +154,8 @@ test "a pass that ends during the final doesn't cut it off, whatever else happen
 test "the owner's removal ends a live event, even as the device rejoins it" {
   with_server(() => {
     ann = settled_family("ann")
-    final = new_support_agent("sam").post("/events", `{"title":"The final"}`).text_at("id")
-    expect ann.tv.watch_live("house", final).json_at("protected") == "true"
+    final = put_on_air(new_support_agent("sam"))
+    expect is_protected_as(ann.tv.watch_live("house", final), "on_home_network")
 
     (removed, _) = simulate(
       only: [],

@@ -2,7 +2,8 @@
 import server/scenarios { Reply, kill, start }
 import ./scenes {
   Player, give, is_allowed_as, is_conflict, is_not_watching, is_protected_as, is_refused_as, log_in,
-  new_player, noon, passes_left, settled_by_day_0, skip_days, skip_to, take_back, with_server,
+  new_player, noon, passes_left, put_on_air, settled_by_day_0, skip_days, skip_to, take_back,
+  with_server,
 }
 
 with scenarios
@@ -51,7 +52,7 @@ fn in_last_hour_of_pass() -> Player {
 test "a refused start ends a live event only once it's off air" {
   with_server(() => {
     (a, admin) = (in_last_hour_of_pass(), log_in("admin"))
-    final = admin.post("/events", `{"title":"The final"}`).text_at("id")
+    final = put_on_air(admin)
     expect is_protected_as(a.watch_live("hotel", final), "travel_pass")
 
     skip_to(noon(26) + 1h)

@@ -23,6 +23,17 @@ pub fn new_support_agent(name: Str) -> TestClient {
   agent
 }
 
+// Returns the new event's id.
+pub fn put_on_air(staff: TestClient) -> Text {
+  staff.post("/events", `{"title":"The final"}`).text_at("id")
+}
+
+pub fn home_body(network: Str) -> Text { json.object().put("network", network).finish() }
+
+pub fn place_body(network: Str, device: Text? = none) -> Text {
+  json.object().put("network", network).put("device", device).finish()
+}
+
 pub data Player { id: Text, client: TestClient }
 
 pub fn new_player(owner: TestClient, name: Str) -> Player {
@@ -127,6 +138,15 @@ pub fn is_not_watching(reply: Reply) -> Bool {
 
 pub fn is_conflict(reply: Reply, code: Str) -> Bool {
   reply.status() == 409 and reply.text_at("error") == code
+}
+
+// The path of one of this device's fields on its household's page.
+pub fn device_field(page: Reply, player: Player, field: Str) -> Text {
+  for at in 0..page.int_at("devices.size") {
+    if page.text_at("devices.{at}.id") == player.id { return "devices.{at}.{field}" }
+  }
+
+  panic("the device isn't on the page")
 }
 
 // The server's clock is a few milliseconds from the scene's, either way.

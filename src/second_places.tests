@@ -1,22 +1,17 @@
 // Naming a second place, and watching there.
-import json
 import tasks
 import time
 import server/scenarios { Reply, kill, start, wait }
 import ./scenes {
-  Player, Players, anns_page, is_allowed_as, is_conflict, is_noon, is_refused_as, log_in,
-  new_player, new_support_agent, noon, settled_by_day_0, settled_without_b, sign_up, skip_to,
-  watch_at_noon, with_server,
+  Player, Players, anns_page, device_field, is_allowed_as, is_conflict, is_noon, is_protected_as,
+  is_refused_as, log_in, new_player, new_support_agent, noon, place_body, put_on_air,
+  settled_by_day_0, settled_without_b, sign_up, skip_to, watch_at_noon, with_server,
 }
 
 with scenarios
 
-fn naming(network: Str, device: Text? = none) -> Text {
-  json.object().put("network", network).put("device", device).finish()
-}
-
 fn set_place(number: Int, network: Str, device: Text? = none) -> Reply {
-  log_in("ann").put("/household/places/{number}", naming(network, device))
+  log_in("ann").put("/household/places/{number}", place_body(network, device))
 }
 
 fn delete_place(number: Int) -> Reply { log_in("ann").delete("/household/places/{number}") }
@@ -39,7 +34,7 @@ test "the subscriber has three place changes a year, and support needs none" {
 
     expect delete_place(2).status() == 204
     expect is_conflict(set_place(2, "s"), "no_place_changes_left")
-    expect log_in("admin").put("/support/ann/places/2", naming("s")).status() == 204
+    expect log_in("admin").put("/support/ann/places/2", place_body("s")).status() == 204
     page = anns_page()
     expect page.json_at("places")
       == `[{"number":1,"network":"r","device":null},{"number":2,"network":"s","device":null}]`
@@ -54,13 +49,13 @@ test "another number, someone else's device and a place that isn't set get 404, 
     (caller, bos_tv) = (log_in(name), new_player(sign_up("bo"), "TV"))
     before = anns_page().body
     for number in ["0", "3", "-1", "one"] {
-      expect caller.put("{path}/{number}", naming("dorm")).status() == 404
+      expect caller.put("{path}/{number}", place_body("dorm")).status() == 404
       expect caller.delete("{path}/{number}").status() == 404
     }
 
-    expect caller.put("{path}/1", naming("dorm", bos_tv.id)).status() == 404
+    expect caller.put("{path}/1", place_body("dorm", bos_tv.id)).status() == 404
     expect caller.delete("{path}/1").status() == 404
-    expect is_conflict(caller.put("{path}/1", naming("dorm")), "no_home")
+    expect is_conflict(caller.put("{path}/1", place_body("dorm")), "no_home")
     expect anns_page().body == before
   })
 }
@@ -76,7 +71,7 @@ test "of two requests that race for the last place change, or for one network, o
       only: [],
       () => tasks.map(
         [(1, "r"), (2, other)],
-        ((number, at)) => ann.put("/household/places/{number}", naming(at)),
+        ((number, at)) => ann.put("/household/places/{number}", place_body(at)),
       ),
     )
     expect replies.count(it => it.status() == 204) == 1 and replies.any(it => is_conflict(it, code))
@@ -100,17 +95,14 @@ fn is_at_second_place(reply: Reply) -> Bool {
 
 // The day at whose start the device's membership ends.
 fn member_until(player: Player) -> Int? {
-  page = json.parse(anns_page().body)
-  for device in page.at("devices").items() {
-    if device.at("id").text() != player.id { continue }
-    if device.at("member_until").json() == "null" { return none }
-    end = time.parse(device.at("member_until").text()) else panic("that isn't a time")
-    seconds = (end - (noon(0) - 12h)).seconds()
-    expect seconds % 86_400 == 0
-    return seconds / 86_400
-  }
+  page = anns_page()
+  field = device_field(page, player, "member_until")
+  if page.json_at(field) == "null" { return none }
 
-  panic("the device isn't on the page")
+  end = time.parse(page.text_at(field)) else panic("that isn't a time")
+  seconds = (end - (noon(0) - 12h)).seconds()
+  expect seconds % 86_400 == 0
+  seconds / 86_400
 }
 
 test "a student watches at the dorm for 120 days after leaving home, even after a restart" {
@@ -212,13 +204,12 @@ test "deleting a place doesn't interrupt a live event there, but stops anything 
   with_server(() => {
     Players { a, b, .. } = with_dorm_named()
     skip_to(noon(70))
-    final = new_support_agent("sam").post("/events", `{"title":"The final"}`).text_at("id")
+    final = put_on_air(new_support_agent("sam"))
     expect is_at_second_place(a.watch_live("dorm", final)) and is_at_second_place(b.watch("dorm"))
     expect delete_place(1).status() == 204
 
     answer = a.check()
-    expect is_allowed_as(answer, "not_seen_at_home")
-    expect answer.json_at("protected") == "true" and answer.text_at("status") == "outside"
+    expect is_protected_as(answer, "not_seen_at_home") and answer.text_at("status") == "outside"
     expect is_refused_as(b.check(), "not_seen_at_home")
   })
 }
@@ -261,7 +252,7 @@ test "when the old home is named as the TV takes it back, it's the home or a pla
     (named, started) = simulate(
       only: [],
       () => tasks.all(
-        () => ann.put("/household/places/1", naming("house")),
+        () => ann.put("/household/places/1", place_body("house")),
         () => tv.watch("house"),
       ),
     )

@@ -3,7 +3,10 @@ import json
 import server/scenarios { Reply, TestClient, day, kill, move_clock, start, wait }
 import ./comparison { Steps, Subject }
 import ./model { Answer, Caller, Gadget, Place, Request, Show, Told }
-import ./scenes { Player, log_in, new_player, new_support_agent, sign_up, with_server }
+import ./scenes {
+  Player, home_body, log_in, new_player, new_support_agent, place_body, put_on_air, sign_up,
+  with_server,
+}
 
 with scenarios
 
@@ -18,11 +21,9 @@ data Server {
 fn Server.new() -> Server {
   (ann, sam) = (sign_up("ann"), new_support_agent("sam"))
   players = Gadget.all.map(gadget => new_player(ann, gadget.name))
-  events = Show.all.map(_ => new_event(sam))
+  events = Show.all.map(_ => put_on_air(sam))
   Server { ann, sam, players, events }
 }
-
-fn new_event(staff: TestClient) -> Text { staff.post("/events", `{"title":"Live"}`).text_at("id") }
 
 fn Server.player(self, gadget: Gadget) -> read Player { @players[Int(gadget)] }
 
@@ -38,8 +39,6 @@ fn place_path(caller: Caller, number: Int) -> Text {
   if caller is :subscriber { "/household/places/{number}" } else { "/support/ann/places/{number}" }
 }
 
-fn naming(place: Place) -> Text { json.object().put("network", place.name).finish() }
-
 fn Server.send(edit self, request: Request) -> Reply {
   match request {
     :watch(gadget, place, none) => @player(gadget).watch(place.name)
@@ -54,15 +53,10 @@ fn Server.send(edit self, request: Request) -> Reply {
     }
     :give_pass(gadget) => @ann.post("/devices/{@player(gadget).id}/pass", "")
     :take_back_pass(gadget) => @ann.delete("/devices/{@player(gadget).id}/pass")
-    :correct(place) => @ann.put("/household/home", naming(place))
-    :set_home(place) => @sam.put("/support/ann/home", naming(place))
-    :name_place(caller, number, place, kept) => @client(caller).put(
-      place_path(caller, number),
-      json.object()
-        .put("network", place.name)
-        .put("device", kept.map(it => copy @player(it).id))
-        .finish(),
-    )
+    :correct(place) => @ann.put("/household/home", home_body(place.name))
+    :set_home(place) => @sam.put("/support/ann/home", home_body(place.name))
+    :name_place(caller, number, place, kept) => @client(caller)
+      .put(place_path(caller, number), place_body(place.name, kept.map(it => copy @player(it).id)))
     :delete_place(caller, number) => @client(caller).delete(place_path(caller, number))
     :grant(gadget, days) => @sam.put(
       @exception_path(gadget),
@@ -71,7 +65,7 @@ fn Server.send(edit self, request: Request) -> Reply {
     :revoke(gadget) => @sam.delete(@exception_path(gadget))
     :toggle(show) => {
       ended = @sam.delete("/events/{@events[Int(show)]}")
-      if ended.status() == 404 { @events[Int(show)] = new_event(@sam) }
+      if ended.status() == 404 { @events[Int(show)] = put_on_air(@sam) }
       ended
     }
   }

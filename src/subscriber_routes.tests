@@ -1,6 +1,6 @@
 import tasks
 import server/scenarios { day, kill, start, wait }
-import ./scenes { new_player, settled_family, sign_up, with_server }
+import ./scenes { is_allowed_as, new_player, settled_family, sign_up, with_server }
 
 with scenarios
 
@@ -71,7 +71,7 @@ test "a repeated request for a pass spends only one" {
       () => tasks.map_index(2, _ => ann.owner.post("/devices/{tablet.id}/pass", "").status()),
     )
     expect statuses.sorted() == [204, 409]
-    expect tablet.watch("hotel").text_at("reason") == "travel_pass"
+    expect is_allowed_as(tablet.watch("hotel"), "travel_pass")
     expect ann.owner.get("/household").int_at("passes.left") == 9
   })
 }

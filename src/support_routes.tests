@@ -1,7 +1,7 @@
 import server/scenarios { move_clock }
 import ./scenes {
-  anns_page, is_allowed_as, is_refused_as, log_in, new_player, new_support_agent, noon,
-  settled_family, settled_without_b, skip_days, skip_to, with_server,
+  anns_page, is_allowed_as, is_protected_as, is_refused_as, log_in, new_player, new_support_agent,
+  noon, put_on_air, settled_family, settled_without_b, skip_days, skip_to, with_server,
 }
 
 with scenarios
@@ -18,14 +18,14 @@ test "an exception lets an outside device watch until it ends, and spends no pas
     expect sam.put(path, for_a_week).status() == 204
 
     skip_days(6)
-    expect tablet.watch("hospital").text_at("reason") == "support_exception"
+    expect is_allowed_as(tablet.watch("hospital"), "support_exception")
     expect ann.owner.get("/household").text_at("devices.2.exception.note") == "In hospital"
     expect sam.get("/support/ann").int_at("passes.left") == 10
 
     move_clock(23h)
-    expect tablet.watch("hospital").text_at("reason") == "support_exception"
+    expect is_allowed_as(tablet.watch("hospital"), "support_exception")
     move_clock(1h)
-    expect tablet.check().json_at("allowed") == "false"
+    expect is_refused_as(tablet.check(), "not_seen_at_home")
     expect sam.delete(path).text_at("error") == "no_exception"
   })
 }
@@ -36,7 +36,7 @@ test "support can't interrupt a live event, by revoking an exception or by movin
     tablet = new_player(ann.owner, "Tablet")
     path = "/support/ann/devices/{tablet.id}/exception"
     expect sam.put(path, for_a_week).status() == 204
-    final = sam.post("/events", `{"title":"The final"}`).text_at("id")
+    final = put_on_air(sam)
     _ = (
       ann.tv.watch_live("house", final),
       tablet.watch_live("hospital", final),
@@ -47,7 +47,7 @@ test "support can't interrupt a live event, by revoking an exception or by movin
     expect sam.put("/support/ann/home", `{"network":"flat"}`).status() == 204
     for player in [ann.tv, tablet] {
       expect player.check().text_at("status") == "outside"
-      expect player.check().json_at("allowed") == "true"
+      expect is_protected_as(player.check(), "not_seen_at_home")
     }
 
     expect ann.owner.get("/household").int_at("corrections.left") == 2

@@ -2,8 +2,8 @@
 import tasks
 import server/scenarios { kill, start }
 import ./scenes {
-  Players, anns_page, is_allowed_as, is_noon, is_refused_as, log_in, new_support_agent, noon,
-  settled_by_day_0, skip_to, watch_at_noon, with_server,
+  Players, anns_page, is_allowed_as, is_noon, is_protected_as, is_refused_as, log_in,
+  new_support_agent, noon, put_on_air, settled_by_day_0, skip_to, watch_at_noon, with_server,
 }
 
 with scenarios
@@ -106,13 +106,12 @@ test "taking the home back doesn't interrupt a live event at the new one, but st
     Players { tv, a, b } = after_cottage_trips()
     for day in 28..=50 { watch_at_noon([a, b], "cottage", day) }
     skip_to(noon(51))
-    final = new_support_agent("sam").post("/events", `{"title":"The final"}`).text_at("id")
+    final = put_on_air(new_support_agent("sam"))
     _ = (a.watch_live("cottage", final), b.watch("cottage"), tv.watch("house"))
     expect_home("house", "returned", 51)
 
     answer = a.check()
-    expect is_allowed_as(answer, "pass_expired")
-    expect answer.json_at("protected") == "true" and answer.text_at("status") == "outside"
+    expect is_protected_as(answer, "pass_expired") and answer.text_at("status") == "outside"
     expect is_refused_as(b.check(), "pass_expired")
   })
 }
