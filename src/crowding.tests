@@ -2,8 +2,8 @@
 import tasks
 import server/scenarios { TestClient, fill_in_path, served_routes, wait }
 import ./scenes {
-  Family, Player, is_protected_as, log_in, new_support_agent, put_on_air, settled_family,
-  with_server,
+  Family, Player, is_protected_as, log_in, new_family, new_support_agent, put_on_air, settle,
+  settled_family, with_server,
 }
 
 with scenarios
@@ -16,11 +16,17 @@ const calls = 100
 
 const new_password = `{"password":"ann password","new_password":"a better one"}`
 
+fn two_settled_families() -> (Family, Family) {
+  (ann, bo) = (new_family("ann"), new_family("bo"))
+  settle([ann.tv, ann.a, bo.tv, bo.a])
+  (ann, bo)
+}
+
 fn Hog.client(self, ann: Family, bo: Family) -> TestClient {
   match self {
-    :own_device => ann.phone.client
-    :subscriber => ann.owner
-    :other_households_device => bo.phone.client
+    :own_device => ann.a.client
+    :subscriber => ann.log_in()
+    :other_households_device => bo.a.client
   }
 }
 
@@ -40,10 +46,10 @@ fn Hog.send(self, client: TestClient, load: Load) -> Int {
 test "no caller can crowd out another" {
   (hog, load) = (each(Hog.all), each(Load.all))
   with_server(() => {
-    (ann, bo) = (settled_family("ann"), settled_family("bo"))
+    (ann, bo) = two_settled_families()
     sam = new_support_agent("sam")
     final = put_on_air(sam)
-    client = hog.client(ann, bo)
+    (client, owner) = (hog.client(ann, bo), ann.log_in())
 
     (statuses, _) = tasks.all(
       () => tasks.map_index(calls, _ => hog.send(client, load)),
@@ -56,7 +62,7 @@ test "no caller can crowd out another" {
         }
 
         expect sam.get("/support/ann").status() == 200
-        if hog is not :subscriber { expect ann.owner.get("/household").status() == 200 }
+        if hog is not :subscriber { expect owner.get("/household").status() == 200 }
       },
     )
 
@@ -85,16 +91,16 @@ test "a device or a session may have 8 requests open at once" {
 
 test "a subscriber can remove a device while their other sessions hold requests open" {
   with_server(() => {
-    (ann, bo) = (settled_family("ann"), settled_family("bo"))
+    (ann, bo) = two_settled_families()
     final = put_on_air(log_in("admin"))
     expect is_protected_as(ann.tv.watch_live("house", final), "on_home_network")
-    others = List.filled_by(3, _ => log_in("ann"))
+    (others, bos_session) = (List.filled_by(3, _ => ann.log_in()), bo.log_in())
 
     _ = tasks.all(
       () => tasks.map_index(3 * 70, i => Hog.subscriber.send(others[i % 3], :slow_writes)),
       () => {
         wait(10s)
-        owner = log_in("ann")
+        owner = ann.log_in()
         expect owner.get("/household").status() == 200
         expect owner.delete("/devices/{ann.tv.id}").status() == 204
         expect ann.tv.check().status() == 401
@@ -102,7 +108,8 @@ test "a subscriber can remove a device while their other sessions hold requests 
       },
       () => for _ in 0..5 {
         wait(4s)
-        expect bo.tv.watch("house").status() == 200 and bo.owner.get("/household").status() == 200
+        expect bo.tv.watch("house").status() == 200
+          and bos_session.get("/household").status() == 200
       },
     )
   })
@@ -133,12 +140,12 @@ test "whatever other sessions hold open, the subscriber and other households are
 ) {
   set_time_limit(5m)
   with_server(() => {
-    (ann, bo) = (settled_family("ann"), settled_family("bo"))
+    (ann, bo) = two_settled_families()
     routes = served_routes()
     _ = tasks.all(
       () => tasks.map_index(sessions, session => {
         wait(200ms * session)
-        other = log_in("ann").with_slow_body(20s)
+        other = ann.log_in().with_slow_body(20s)
         tasks.map_index(70, i => {
           (method, pattern) = routes[Int(held[i % held.size]) % routes.size]
           other.call(method, fill_in_path(pattern, ["1"])[0], `{"network":"house"}`).end
@@ -146,9 +153,9 @@ test "whatever other sessions hold open, the subscriber and other households are
       }),
       () => {
         wait(10s)
-        expect log_in("bo").get("/household").status() == 200
+        expect bo.page().status() == 200
         expect bo.tv.watch("house").status() == 200
-        expect remedy.works(log_in("ann"), ann.tv)
+        expect remedy.works(ann.log_in(), ann.tv)
       },
     )
   })

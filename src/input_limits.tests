@@ -1,7 +1,7 @@
 // The longest and shortest values that the routes take.
 import json
 import server/scenarios { Reply, TestClient }
-import ./scenes { Player, log_in, new_support_agent, settled_without_b, with_server }
+import ./scenes { Player, new_support_agent, settled_without_b, with_server }
 
 with scenarios
 
@@ -19,24 +19,24 @@ fn expect_longest(letters: Size, status: Int, send: fn(Str) -> Reply) {
 
 test "the lengths of a label, a device's name, a title and a note are in bytes" {
   with_server(() => {
-    b = settled_without_b().b
-    (owner, sam) = (log_in("ann"), new_support_agent("sam"))
-    expect_longest(32, 200, label => b.watch(label))
+    ann = settled_without_b("ann")
+    (owner, sam) = (ann.log_in(), new_support_agent("sam"))
+    expect_longest(32, 200, label => ann.b.watch(label))
     expect_longest(
       50,
       201,
       name => owner.post("/devices", json.object().put("name", name).finish()),
     )
     expect_longest(100, 201, it => sam.post("/events", json.object().put("title", it).finish()))
-    expect_longest(250, 204, note => grant_exception(sam, b, 7, note))
+    expect_longest(250, 204, note => grant_exception(sam, ann.b, 7, note))
   })
 }
 
 test "an exception lasts 1 to 365 days" {
   with_server(() => {
-    (b, sam) = (settled_without_b().b, new_support_agent("sam"))
+    (ann, sam) = (settled_without_b("ann"), new_support_agent("sam"))
     for (days, status) in [(0, 400), (1, 204), (365, 204), (366, 400)] {
-      expect grant_exception(sam, b, days, "Abroad").status() == status
+      expect grant_exception(sam, ann.b, days, "Abroad").status() == status
     }
   })
 }

@@ -1,8 +1,9 @@
 import tasks
-import server/scenarios { day, move_clock, power_loss, set_disk_fault, start, wait }
+import server/scenarios { power_loss, set_disk_fault, start, wait }
 import ./scenes {
-  is_allowed_as, is_not_watching, is_protected_as, is_refused_as, log_in, new_player,
-  new_support_agent, put_on_air, settled_family, sign_up, skip_days, with_server,
+  device_field, is_allowed_as, is_not_watching, is_protected_as, is_refused_as, log_in, new_family,
+  new_player, new_support_agent, noon, put_on_air, settled_family, sign_up, skip_to, watch_at_noon,
+  with_server,
 }
 
 with scenarios
@@ -15,7 +16,7 @@ test "many reports from one device on one day are one day's evidence" {
     expect ann.get("/household").json_at("networks")
       == `[{"network":"house","days":1,"shared_days":0}]`
 
-    skip_days(1)
+    skip_to(noon(-1))
     for _ in 0..10 { _ = (tv.watch("house"), phone.watch("house")) }
     expect ann.get("/household").json_at("networks")
       == `[{"network":"house","days":2,"shared_days":1}]`
@@ -34,11 +35,12 @@ test "devices that report at the same time are all counted, once each" {
 
 test "evidence counts for 60 days" {
   with_server(() => {
-    _ = new_player(sign_up("ann"), "TV").watch("house")
-    skip_days(59)
-    expect log_in("ann").get("/household").int_at("networks.size") == 1
-    skip_days(1)
-    expect log_in("ann").get("/household").int_at("networks.size") == 0
+    ann = new_family("ann")
+    watch_at_noon([ann.tv], "house", 0)
+    skip_to(noon(59))
+    expect ann.page().int_at("networks.size") == 1
+    skip_to(noon(60))
+    expect ann.page().int_at("networks.size") == 0
   })
 }
 
@@ -61,16 +63,17 @@ test "a device's key ends with the account" {
 test "once home is known, a device that has never been there is refused, and told why" {
   with_server(() => {
     ann = settled_family("ann")
-    friend = new_player(ann.owner, "Friend's TV")
+    friend = ann.add_device("Friend's TV")
     refused = friend.watch("elsewhere")
     expect is_refused_as(refused, "not_seen_at_home") and refused.text_at("status") == "outside"
     expect is_not_watching(friend.check())
 
-    shown = ann.owner.get("/household")
+    shown = ann.page()
     expect shown.text_at("home.network") == "house"
     expect shown.text_at("devices.0.status") == "home"
-    expect shown.text_at("devices.2.reason") == "not_seen_at_home"
-    expect shown.text_at("devices.2.explanation") == refused.text_at("explanation")
+    expect shown.text_at(device_field(shown, friend, "reason")) == "not_seen_at_home"
+    expect shown.text_at(device_field(shown, friend, "explanation"))
+      == refused.text_at("explanation")
   })
 }
 
@@ -87,9 +90,9 @@ test "a playback goes on until the device stops it" {
 test "two devices that race for the last pass don't both get it" {
   with_server(() => {
     ann = settled_family("ann")
-    players = List.filled_by(11, i => new_player(ann.owner, "Tablet {i}"))
+    players = List.filled_by(11, i => ann.add_device("Tablet {i}"))
     for player in players { _ = player.watch("house") }
-    skip_days(3)
+    skip_to(noon(3))
     for player in players[..9] { expect is_allowed_as(player.watch("hotel"), "travel_pass") }
 
     reasons = simulate(
@@ -97,7 +100,7 @@ test "two devices that race for the last pass don't both get it" {
       () => tasks.map(players[9..], player => player.watch("hotel").text_at("reason")),
     )
     expect reasons.sorted() == ["no_passes_left", "travel_pass"]
-    expect ann.owner.get("/household").int_at("passes.left") == 0
+    expect ann.page().int_at("passes.left") == 0
   })
 }
 
@@ -105,49 +108,50 @@ test "two devices that race for the last pass don't both get it" {
 test "whatever fails, a pass that was granted is kept, and a retry doesn't spend another" {
   with_server(() => {
     ann = settled_family("ann")
-    skip_days(3)
-    replies = simulate(() => tasks.map([ann.tv, ann.phone], player => player.watch("hotel")))
+    skip_to(noon(3))
+    owner = ann.log_in()
+    replies = simulate(() => tasks.map([ann.tv, ann.a], player => player.watch("hotel")))
 
-    shown = ann.owner.get("/household")
+    shown = owner.get("/household")
     for i, reply in replies {
       if reply.end is :status(200) { expect shown.text_at("devices.{i}.reason") == "travel_pass" }
     }
 
-    for player in [ann.tv, ann.phone] { expect is_allowed_as(player.watch("hotel"), "travel_pass") }
+    for player in [ann.tv, ann.a] { expect is_allowed_as(player.watch("hotel"), "travel_pass") }
 
-    expect ann.owner.get("/household").int_at("passes.left") == 8
+    expect ann.page().int_at("passes.left") == 8
   })
 }
 
 test "a pass that ends during the final doesn't cut it off, whatever else happens" {
   with_server(() => {
     (ann, sam) = (settled_family("ann"), new_support_agent("sam"))
-    skip_days(3)
-    expect is_allowed_as(ann.phone.watch("hotel"), "travel_pass")
+    skip_to(noon(3))
+    expect is_allowed_as(ann.a.watch("hotel"), "travel_pass")
 
-    move_clock(day * 21 - 1h)
+    skip_to(noon(24) - 1h)
     final = put_on_air(sam)
     other = put_on_air(sam)
-    expect is_protected_as(ann.phone.watch_live("hotel", final), "travel_pass")
+    expect is_protected_as(ann.a.watch_live("hotel", final), "travel_pass")
 
-    move_clock(2h)
-    expect is_protected_as(ann.phone.check(), "pass_expired")
+    skip_to(noon(24) + 1h)
+    expect is_protected_as(ann.a.check(), "pass_expired")
 
     // It can rejoin from another network, but can't start anything else.
-    expect is_protected_as(ann.phone.watch_live("mobile", final), "pass_expired")
-    expect is_refused_as(ann.phone.watch("hotel"), "pass_expired")
-    expect is_refused_as(ann.phone.watch_live("hotel", other), "pass_expired")
+    expect is_protected_as(ann.a.watch_live("mobile", final), "pass_expired")
+    expect is_refused_as(ann.a.watch("hotel"), "pass_expired")
+    expect is_refused_as(ann.a.watch_live("hotel", other), "pass_expired")
 
     power_loss()
     start([])
     set_disk_fault(:full)
     expect ann.tv.watch("house").status() == 507
-    expect is_protected_as(ann.phone.check(), "pass_expired")
+    expect is_protected_as(ann.a.check(), "pass_expired")
     set_disk_fault(:ok)
 
     expect sam.delete("/events/{final}").status() == 204
-    expect is_refused_as(ann.phone.check(), "pass_expired")
-    expect ann.phone.watch_live("hotel", final).text_at("error") == "not_on_air"
+    expect is_refused_as(ann.a.check(), "pass_expired")
+    expect ann.a.watch_live("hotel", final).text_at("error") == "not_on_air"
   })
 }
 
@@ -157,16 +161,17 @@ test "the owner's removal ends a live event, even as the device rejoins it" {
     final = put_on_air(new_support_agent("sam"))
     expect is_protected_as(ann.tv.watch_live("house", final), "on_home_network")
 
+    owner = ann.log_in()
     (removed, _) = simulate(
       only: [],
       () => tasks.all(
-        () => ann.owner.delete("/devices/{ann.tv.id}"),
+        () => owner.delete("/devices/{ann.tv.id}"),
         () => ann.tv.watch_live("house", final),
       ),
     )
     expect removed.status() == 204
     expect ann.tv.check().status() == 401 and ann.tv.watch_live("house", final).status() == 401
-    expect ann.owner.get("/household").int_at("devices.size") == 1
+    expect ann.page().int_at("devices.size") == 2
   })
 }
 
@@ -183,7 +188,7 @@ test "a device that floods us is slowed down, but its playback and the other dev
 test "a device that leaves its requests unfinished doesn't stop the TV at home" {
   with_server(() => {
     ann = settled_family("ann")
-    slow = ann.phone.client.with_slow_body(20s)
+    slow = ann.a.client.with_slow_body(20s)
     (_, status) = tasks.all(
       () => tasks.map_index(64, _ => slow.post("/playback", `{"network":"hotel"}`).end),
       () => {
@@ -199,14 +204,14 @@ test "the busiest networks are chosen by the days that still count" {
   with_server(() => {
     ann = sign_up("ann")
     players = List.filled_by(7, i => new_player(ann, "Phone {i}"))
-    for _ in 0..2 {
+    for day in [0, 1] {
+      skip_to(noon(day))
       for i in 0..50 { _ = players[i % 7].watch("train {i}") }
-      skip_days(1)
     }
 
-    _ = players[0].watch("house")
+    watch_at_noon(players[..1], "house", 2)
     expect ann.get("/household").int_at("networks.size") == 50
-    skip_days(59)
+    skip_to(noon(61))
     expect log_in("ann").get("/household").json_at("networks")
       == `[{"network":"house","days":1,"shared_days":0}]`
   })

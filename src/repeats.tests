@@ -1,8 +1,7 @@
 // A device's idempotency keys are ignored, and a person's are kept.
 import server/scenarios { TestClient, fill_in_path, served_routes, stored_rows }
 import ./scenes {
-  Player, is_conflict, is_not_watching, log_in, pass_path, settled_family, settled_without_b,
-  with_server,
+  Player, is_conflict, is_not_watching, pass_path, settled_family, settled_without_b, with_server,
 }
 
 with scenarios
@@ -25,7 +24,7 @@ test "a device's keys add nothing to the store, on any route" {
 
 test "a device's repeat is just another start or stop" {
   with_server(() => {
-    phone = settled_family("ann").phone
+    phone = settled_family("ann").a
     keyed = Player { ..phone, client: with_key(phone.client, "same") }
     for network in ["house", "house", "hotel"] {
       expect keyed.watch(network).body == phone.check().body
@@ -37,19 +36,19 @@ test "a device's repeat is just another start or stop" {
 test "a person's repeat gets the first answer, and isn't done again" {
   with_server(() => {
     ann = settled_family("ann")
-    keyed = with_key(ann.owner, "same")
-    for _ in 0..2 { expect keyed.post(pass_path(ann.phone), "").status() == 204 }
+    keyed = with_key(ann.log_in(), "same")
+    for _ in 0..2 { expect keyed.post(pass_path(ann.a), "").status() == 204 }
     expect is_conflict(keyed.post(pass_path(ann.tv), ""), "key_reused")
-    expect ann.owner.get("/household").int_at("passes.left") == 9
+    expect ann.page().int_at("passes.left") == 9
   })
 }
 
 test "a repeat of a new device doesn't add another, or show its key again" {
   with_server(() => {
-    _ = settled_without_b()
-    keyed = with_key(log_in("ann"), "same")
+    ann = settled_without_b("ann")
+    keyed = with_key(ann.log_in(), "same")
     expect keyed.post("/devices", `{"name":"D"}`).status() == 201
     expect is_conflict(keyed.post("/devices", `{"name":"D"}`), "already_done")
-    expect log_in("ann").get("/household").int_at("devices.size") == 4
+    expect ann.page().int_at("devices.size") == 4
   })
 }

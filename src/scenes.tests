@@ -8,6 +8,8 @@ pub fn with_server(scene: fn()) {
   scenarios.run(main.main, settings: ["ADMIN_NAME=admin", "ADMIN_PASSWORD=admin password"], scene)
 }
 
+// ## People
+
 pub fn sign_up(name: Str) -> TestClient {
   as_user(name).with_login(anonymous().post("/join", "name={name}&password={name}+password", :form))
 }
@@ -34,6 +36,8 @@ pub fn place_body(network: Str, device: Text? = none) -> Text {
   json.object().put("network", network).put("device", device).finish()
 }
 
+// ## Devices
+
 pub data Player { id: Text, client: TestClient }
 
 pub fn new_player(owner: TestClient, name: Str) -> Player {
@@ -47,78 +51,76 @@ pub fn Player.watch(self, network: Str) -> Reply {
   @client.post("/playback", json.object().put("network", network).finish())
 }
 
-// Moves the date on, without running the background work of the time between.
-pub fn skip_days(count: Int) { move_clock(day * count) }
-
 pub fn Player.watch_live(self, network: Str, event: Str) -> Reply {
   @client.post("/playback", json.object().put("network", network).put("live_event", event).finish())
 }
 
 pub fn Player.check(self) -> Reply { @client.get("/playback") }
 
-// A subscriber whose home is "house", where the TV and the phone have just watched.
-pub data Family { owner: TestClient, tv: Player, phone: Player }
+pub fn pass_path(player: Player) -> Text { "/devices/{player.id}/pass" }
 
-pub fn settled_family(name: Str) -> Family {
-  owner = sign_up(name)
-  (tv, phone) = (new_player(owner, "TV"), new_player(owner, "Phone"))
-  for _ in 0..3 {
-    skip_days(1)
-    _ = (tv.watch("house"), phone.watch("house"))
-  }
-
-  Family { owner, tv, phone }
-}
+// ## The clock
 
 // Day -2 is the day on which a scene starts.
 pub fn noon(day_number: Int) -> Moment { Moment.from_seconds(1_804_075_200) + day * day_number }
 
+// Moves the clock on, without running the background work of the time between.
 pub fn skip_to(moment: Moment) { move_clock(moment - Clock.now()) }
-
-// Ann's TV and her two phones.
-pub data Players { tv: Player, a: Player, b: Player }
-
-fn new_players() -> Players {
-  ann = sign_up("ann")
-  (tv, a, b) = (new_player(ann, "TV"), new_player(ann, "Phone A"), new_player(ann, "Phone B"))
-  Players { tv, a, b }
-}
-
-// They watch at "house" at noon on days -2, -1 and 0, which makes it the home.
-fn settle(players: [Player]) {
-  for day_number in -2..=0 { watch_at_noon(players, "house", day_number) }
-}
-
-pub fn settled_by_day_0() -> Players {
-  players = new_players()
-  settle([players.tv, players.a, players.b])
-  players
-}
-
-// Phone B hasn't watched anywhere.
-pub fn settled_without_b() -> Players {
-  players = new_players()
-  settle([players.tv, players.a])
-  players
-}
 
 pub fn watch_at_noon(players: [Player], network: Str, day_number: Int) {
   skip_to(noon(day_number))
   for player in players { expect player.watch(network).status() == 200 }
 }
 
-// This logs in afresh, since a session lasts only 30 days.
-pub fn anns_page() -> Reply { log_in("ann").get("/household") }
+// ## A family
 
-pub fn pass_path(player: Player) -> Text { "/devices/{player.id}/pass" }
+// A subscriber, their TV and their two phones.
+pub data Family { name: Text, tv: Player, a: Player, b: Player }
 
-pub fn give(player: Player) {
-  expect log_in("ann").post(pass_path(player), "").status() == 204
+pub fn new_family(name: Str) -> Family {
+  owner = sign_up(name)
+  Family {
+    name,
+    tv: new_player(owner, "TV"),
+    a: new_player(owner, "Phone A"),
+    b: new_player(owner, "Phone B"),
+  }
 }
 
-pub fn take_back(player: Player) -> Reply { log_in("ann").delete(pass_path(player)) }
+// They watch at "house" at noon on days -2, -1 and 0, which makes it their home.
+pub fn settle(players: [Player]) {
+  for day_number in -2..=0 { watch_at_noon(players, "house", day_number) }
+}
 
-pub fn passes_left() -> Int { anns_page().int_at("passes.left") }
+pub fn settled_family(name: Str) -> Family {
+  family = new_family(name)
+  settle([family.tv, family.a, family.b])
+  family
+}
+
+// Phone B hasn't watched anywhere.
+pub fn settled_without_b(name: Str) -> Family {
+  family = new_family(name)
+  settle([family.tv, family.a])
+  family
+}
+
+// The methods below each log in afresh, since a session lasts only 30 days.
+pub fn Family.log_in(self) -> TestClient { log_in(@name) }
+
+pub fn Family.page(self) -> Reply { @log_in().get("/household") }
+
+pub fn Family.passes_left(self) -> Int { @page().int_at("passes.left") }
+
+pub fn Family.add_device(self, name: Str) -> Player { new_player(@log_in(), name) }
+
+pub fn Family.give_pass(self, player: Player) {
+  expect @log_in().post(pass_path(player), "").status() == 204
+}
+
+pub fn Family.take_back_pass(self, player: Player) -> Reply { @log_in().delete(pass_path(player)) }
+
+// ## Replies
 
 pub fn is_allowed_as(reply: Reply, reason: Str) -> Bool {
   reply.json_at("allowed") == "true" and reply.text_at("reason") == reason

@@ -51,12 +51,13 @@ test "when two requests remove the same device, only one succeeds" {
 test "after a new router, the subscriber corrects the home" {
   with_server(() => {
     ann = settled_family("ann")
-    expect ann.owner.put("/household/home", `{"network":"new router"}`).text_at("error")
+    owner = ann.log_in()
+    expect owner.put("/household/home", `{"network":"new router"}`).text_at("error")
       == "unused_network"
     expect ann.tv.watch("new router").text_at("status") == "traveling"
-    expect ann.owner.put("/household/home", `{"network":"new router"}`).status() == 204
+    expect owner.put("/household/home", `{"network":"new router"}`).status() == 204
 
-    shown = ann.owner.get("/household")
+    shown = ann.page()
     expect shown.text_at("home.source") == "subscriber" and shown.int_at("corrections.left") == 1
     expect shown.text_at("devices.0.status") == "home"
   })
@@ -65,13 +66,14 @@ test "after a new router, the subscriber corrects the home" {
 test "a repeated request for a pass spends only one" {
   with_server(() => {
     ann = settled_family("ann")
-    tablet = new_player(ann.owner, "Tablet bought abroad")
+    tablet = ann.add_device("Tablet bought abroad")
+    owner = ann.log_in()
     statuses = simulate(
       only: [],
-      () => tasks.map_index(2, _ => ann.owner.post("/devices/{tablet.id}/pass", "").status()),
+      () => tasks.map_index(2, _ => owner.post("/devices/{tablet.id}/pass", "").status()),
     )
     expect statuses.sorted() == [204, 409]
     expect is_allowed_as(tablet.watch("hotel"), "travel_pass")
-    expect ann.owner.get("/household").int_at("passes.left") == 9
+    expect ann.page().int_at("passes.left") == 9
   })
 }

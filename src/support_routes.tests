@@ -1,7 +1,7 @@
-import server/scenarios { move_clock }
+import server/scenarios
 import ./scenes {
-  anns_page, is_allowed_as, is_protected_as, is_refused_as, log_in, new_player, new_support_agent,
-  noon, put_on_air, settled_family, settled_without_b, skip_days, skip_to, with_server,
+  device_field, is_allowed_as, is_protected_as, is_refused_as, log_in, new_player,
+  new_support_agent, noon, put_on_air, settled_family, settled_without_b, skip_to, with_server,
 }
 
 with scenarios
@@ -11,20 +11,21 @@ const for_a_week = `{"days":7,"note":"In hospital"}`
 test "an exception lets an outside device watch until it ends, and spends no pass" {
   with_server(() => {
     (ann, sam) = (settled_family("ann"), new_support_agent("sam"))
-    tablet = new_player(ann.owner, "Tablet")
+    tablet = ann.add_device("Tablet")
     path = "/support/ann/devices/{tablet.id}/exception"
-    expect ann.owner.put(path, for_a_week).status() == 403
+    expect ann.log_in().put(path, for_a_week).status() == 403
     expect sam.put(path, `{"days":366,"note":"Too long"}`).status() == 400
     expect sam.put(path, for_a_week).status() == 204
 
-    skip_days(6)
+    skip_to(noon(6))
     expect is_allowed_as(tablet.watch("hospital"), "support_exception")
-    expect ann.owner.get("/household").text_at("devices.2.exception.note") == "In hospital"
+    page = ann.page()
+    expect page.text_at(device_field(page, tablet, "exception.note")) == "In hospital"
     expect sam.get("/support/ann").int_at("passes.left") == 10
 
-    move_clock(23h)
+    skip_to(noon(7) - 1s)
     expect is_allowed_as(tablet.watch("hospital"), "support_exception")
-    move_clock(1h)
+    skip_to(noon(7) + 1s)
     expect is_refused_as(tablet.check(), "not_seen_at_home")
     expect sam.delete(path).text_at("error") == "no_exception"
   })
@@ -33,14 +34,14 @@ test "an exception lets an outside device watch until it ends, and spends no pas
 test "support can't interrupt a live event, by revoking an exception or by moving the home" {
   with_server(() => {
     (ann, sam) = (settled_family("ann"), new_support_agent("sam"))
-    tablet = new_player(ann.owner, "Tablet")
+    tablet = ann.add_device("Tablet")
     path = "/support/ann/devices/{tablet.id}/exception"
     expect sam.put(path, for_a_week).status() == 204
     final = put_on_air(sam)
     _ = (
       ann.tv.watch_live("house", final),
       tablet.watch_live("hospital", final),
-      ann.phone.watch("flat"),
+      ann.a.watch("flat"),
     )
 
     expect sam.delete(path).status() == 204
@@ -50,7 +51,7 @@ test "support can't interrupt a live event, by revoking an exception or by movin
       expect is_protected_as(player.check(), "not_seen_at_home")
     }
 
-    expect ann.owner.get("/household").int_at("corrections.left") == 2
+    expect ann.page().int_at("corrections.left") == 2
   })
 }
 
@@ -76,17 +77,18 @@ test "a device that belongs to a member of staff isn't staff" {
 
 test "an exception outlasts the dismissal of whoever granted it, and its note outlasts it" {
   with_server(() => {
-    b = settled_without_b().b
+    ann = settled_without_b("ann")
     skip_to(noon(1))
-    (sam, path) = (new_support_agent("sam"), "/support/ann/devices/{b.id}/exception")
+    (sam, path) = (new_support_agent("sam"), "/support/ann/devices/{ann.b.id}/exception")
     expect sam.put(path, for_a_week).status() == 204
     expect log_in("admin").delete("/staff/sam").status() == 204
     expect sam.delete(path).status() == 403
 
     skip_to(noon(7))
-    expect is_allowed_as(b.watch("ward"), "support_exception")
+    expect is_allowed_as(ann.b.watch("ward"), "support_exception")
     skip_to(noon(9))
-    expect is_refused_as(b.watch("ward"), "not_seen_at_home")
-    expect anns_page().text_at("devices.2.exception.note") == "In hospital"
+    expect is_refused_as(ann.b.watch("ward"), "not_seen_at_home")
+    page = ann.page()
+    expect page.text_at(device_field(page, ann.b, "exception.note")) == "In hospital"
   })
 }
