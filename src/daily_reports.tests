@@ -1,7 +1,8 @@
 // A player has to say where it is every day.
 import server/scenarios { Reply, set_disk_fault }
+import ./days { noon }
 import ./scenes {
-  is_allowed_as, is_conflict, is_protected_as, new_support_agent, noon, put_on_air, settled_family,
+  is_allowed_as, is_conflict, is_protected_as, new_support_agent, put_on_air, settled_family,
   skip_to, watch_at_noon, with_server,
 }
 

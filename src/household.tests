@@ -1,5 +1,4 @@
-// Noon on the given day.
-fn on(day: Int) -> Moment { Moment.from_seconds(1_800_014_400) + 24h * day }
+import ./days { noon }
 
 fn with_devices(ids: [Str]) -> Household {
   var household = Household.new()
@@ -8,7 +7,7 @@ fn with_devices(ids: [Str]) -> Household {
 }
 
 fn Household.watch(edit self, id: Str, network: Str, day: Int) -> Reason {
-  @start_watching(id, network, :on_demand, Schedule(), on(day)).reason
+  @start_watching(id, network, :on_demand, Schedule(), noon(day)).reason
 }
 
 // Each of `ids` watches on every day from `first` through `last`.
@@ -42,9 +41,9 @@ test "one device takes seven days, however often it reports" {
 }
 
 test "a day ends at midnight UTC" {
-  midnight = on(0) + 12h
-  expect evidence.day_of(midnight - 1ms) == evidence.day_of(on(0) - 12h)
-  expect evidence.day_of(midnight) == evidence.day_of(on(0)) + 1
+  midnight = noon(0) + 12h
+  expect evidence.day_of(midnight - 1ms) == evidence.day_of(noon(0) - 12h)
+  expect evidence.day_of(midnight) == evidence.day_of(noon(0)) + 1
 }
 
 test "two devices on different days aren't shared use" {
@@ -86,8 +85,8 @@ test "the home counts as evidence after any number of other networks" {
   for i in 0..30 { _ = household.watch("phone", "train {i}", 1) }
   expect household.watch("phone", "house", 1) == :on_home_network
   trail = household.device("phone").trail
-  expect trail.day_counts(evidence.day_of(on(1))).size == 9
-    and trail.has("house", evidence.day_of(on(1)))
+  expect trail.day_counts(evidence.day_of(noon(1))).size == 9
+    and trail.has("house", evidence.day_of(noon(1)))
 }
 
 test "the report that moves the home is evidence, after any number of other networks" {
@@ -98,7 +97,7 @@ test "the report that moves the home is evidence, after any number of other netw
 
   // The train cost it a pass. It gets another only because it has been at the new home.
   expect household.watch("phone", "hotel", 43) == :travel_pass
-  expect household.passes_left(on(43)) == 7
+  expect household.passes_left(noon(43)) == 7
 }
 
 test "a device's evidence doesn't grow without end" {
@@ -107,7 +106,7 @@ test "a device's evidence doesn't grow without end" {
     for i in 0..10 { _ = household.watch("phone", "train {day} {i}", day) }
   }
 
-  expect household.device("phone").trail.day_counts(evidence.day_of(on(89))).size == 60 * 8
+  expect household.device("phone").trail.day_counts(evidence.day_of(noon(89))).size == 60 * 8
 }
 
 // ## Travel
@@ -121,10 +120,10 @@ test "a longer trip gets one pass, which lasts 21 days" {
   var household = settled()
   household.stay(["phone"], "hotel", 3, 10)
   expect household.watch("phone", "beach", 11) == :travel_pass
-  expect household.passes_left(on(11)) == 9
-  _ = household.start_watching("phone", "beach", :on_demand, Schedule(), on(24) - 1h)
-  expect household.check_playback("phone", Schedule(), on(24) - 1ms).is_allowed
-  expect household.check_playback("phone", Schedule(), on(24)).reason == :pass_expired
+  expect household.passes_left(noon(11)) == 9
+  _ = household.start_watching("phone", "beach", :on_demand, Schedule(), noon(24) - 1h)
+  expect household.check_playback("phone", Schedule(), noon(24) - 1ms).is_allowed
+  expect household.check_playback("phone", Schedule(), noon(24)).reason == :pass_expired
   expect household.watch("phone", "beach", 24) == :pass_expired
 }
 
@@ -133,9 +132,9 @@ test "a device that has come home can get another pass" {
   expect household.watch("phone", "hotel", 3) == :travel_pass
   expect household.watch("phone", "house", 10) == :on_home_network
   expect household.watch("phone", "hotel", 20) == :travel_pass
-  expect household.passes_left(on(20)) == 9
+  expect household.passes_left(noon(20)) == 9
   expect household.watch("phone", "hotel", 30) == :travel_pass
-  expect household.passes_left(on(30)) == 8
+  expect household.passes_left(noon(30)) == 8
 }
 
 test "a device gets no pass unless it was at home in the last 60 days" {
@@ -167,7 +166,7 @@ test "a household has ten passes a year, whichever devices it removes" {
 test "setting the clock back gives no passes back" {
   var household = settled()
   household.use_every_pass()
-  expect household.passes_left(on(-1000)) == 0
+  expect household.passes_left(noon(-1000)) == 0
 }
 
 // ## Using a pass
@@ -187,7 +186,7 @@ test "a start uses a pass only if the device needs one" {
     ("phone", "hotel", 3, true),
   )
   var household = settled()
-  household.issue_pass(id, on(day))
+  household.issue_pass(id, noon(day))
   _ = household.watch(id, network, day)
   expect household.is_pass_used(id) == is_used
 
@@ -198,53 +197,64 @@ test "a start uses a pass only if the device needs one" {
 
 test "a start under an exception, or at a second place, doesn't use a pass" {
   var household = settled()
-  household.grant_exception("friend", Exception { ends: on(9), note: "Abroad", granted_by: "sam" })
+  household.grant_exception("friend", Exception {
+    ends: noon(9),
+    note: "Abroad",
+    granted_by: "sam",
+  })
+
   _ = household.watch("phone", "dorm", 1)
-  household.set_place(1, SecondPlace { network: "dorm" }, on(1))
+  household.set_place(1, SecondPlace { network: "dorm" }, noon(1))
   id = each("friend", "phone")
-  household.issue_pass(id, on(5))
+  household.issue_pass(id, noon(5))
   expect household.watch(id, "dorm", 5).status == :traveling and not household.is_pass_used(id)
 }
 
 test "an outside device doesn't use a pass by rejoining its live event" {
   var household = settled()
-  household.issue_pass("friend", on(0))
-  _ = household.start_watching("friend", "flat", :live("final"), final_on_air(), on(21) - 1h)
-  household.issue_pass("friend", on(21))
+  household.issue_pass("friend", noon(0))
+  _ = household.start_final("friend", "flat", noon(21) - 1h)
+  household.issue_pass("friend", noon(21))
   event = each("final", "derby")
-  expect household.start_watching("friend", "flat", :live(event), final_on_air(), on(21)).is_allowed
+  expect household.start_watching(
+    "friend",
+    "flat",
+    :live(event),
+    final_on_air(),
+    noon(21),
+  ).is_allowed
   expect household.is_pass_used("friend") == (event == "derby")
 }
 
 // The friend's first pass ends at noon on day 21, and another is given then.
 fn renewed_while_watching(wanted: Playback, started_at: Moment) -> Household {
   var household = settled()
-  household.issue_pass("friend", on(0))
+  household.issue_pass("friend", noon(0))
   expect household.start_watching("friend", "flat", wanted, final_on_air(), started_at).is_allowed
-  household.issue_pass("friend", on(21))
+  household.issue_pass("friend", noon(21))
   household
 }
 
 test "going on uses a pass, though the report has run out by the next change" {
-  (started_at, is_used) = each((on(20) + 1us, true), (on(20), false))
+  (started_at, is_used) = each((noon(20) + 1us, true), (noon(20), false))
   var household = renewed_while_watching(:on_demand, started_at)
-  household.mark_passes_in_use(Schedule(), on(21) + each(0s, 23h))
+  household.mark_passes_in_use(Schedule(), noon(21) + each(0s, 23h))
   expect household.is_pass_used("friend") == is_used
 }
 
 test "a device that has stopped, or whose live event is on air, doesn't use its pass" {
   (has_stopped, is_on_air) = (each(true, false), each(true, false))
-  var household = renewed_while_watching(:live("final"), on(21) - 1h)
+  var household = renewed_while_watching(:live("final"), noon(21) - 1h)
   if has_stopped { household.stop_watching("friend") }
-  household.mark_passes_in_use(if is_on_air { final_on_air() } else { Schedule() }, on(21) + 1h)
+  household.mark_passes_in_use(if is_on_air { final_on_air() } else { Schedule() }, noon(21) + 1h)
   expect household.is_pass_used("friend") == not (has_stopped or is_on_air)
 }
 
 test "going on uses a pass from the moment that the device's other reason runs out" {
   var household = settled()
-  ends = on(1) + 5h
+  ends = noon(1) + 5h
   household.grant_exception("friend", Exception { ends, note: "Abroad", granted_by: "sam" })
-  household.issue_pass("friend", on(1))
+  household.issue_pass("friend", noon(1))
   _ = household.watch("friend", "flat", 1)
   for now in [ends - 1us, ends] {
     household.mark_passes_in_use(Schedule(), now)
@@ -254,9 +264,9 @@ test "going on uses a pass from the moment that the device's other reason runs o
 
 test "a device that's due a pass may go on without one, so that doesn't use it" {
   var household = settled()
-  household.issue_pass("phone", on(2))
+  household.issue_pass("phone", noon(2))
   _ = household.watch("phone", "hotel", 2)
-  household.mark_passes_in_use(Schedule(), on(3) - 1h)
+  household.mark_passes_in_use(Schedule(), noon(3) - 1h)
   expect not household.is_pass_used("phone")
 }
 
@@ -269,12 +279,12 @@ test "a pass from before we kept track is used if its device may have started aw
     ("house", "flat house", true),
   )
   var household = settled()
-  _ = household.start_watching("friend", earlier_that_day, :on_demand, Schedule(), on(1) - 1h)
-  household.issue_pass("friend", on(1))
+  _ = household.start_watching("friend", earlier_that_day, :on_demand, Schedule(), noon(1) - 1h)
+  household.issue_pass("friend", noon(1))
   for network in networks.words() { _ = household.watch("friend", network, 1) }
   household.stop_watching("friend")
   household.devices["friend"].pass_use = :unknown
-  household.mark_passes_in_use(Schedule(), on(1) + 1h)
+  household.mark_passes_in_use(Schedule(), noon(1) + 1h)
   expect household.is_pass_used("friend") == is_used
 }
 
@@ -282,32 +292,32 @@ test "a pass from before we kept track is used if its device may have started aw
 
 test "a pass can be taken back for less than 24 hours, and one from the same moment stays spent" {
   var household = settled()
-  for id in ["phone", "friend"] { household.issue_pass(id, on(1)) }
-  expect household.take_back_pass("friend", on(22)) fails :no_pass
-  expect household.take_back_pass("friend", each(on(2), on(22) - 1us)) fails :too_late
-  household.take_back_pass("friend", on(2) - 1us)
-  expect household.passes.uses == [on(1)]
+  for id in ["phone", "friend"] { household.issue_pass(id, noon(1)) }
+  expect household.take_back_pass("friend", noon(22)) fails :no_pass
+  expect household.take_back_pass("friend", each(noon(2), noon(22) - 1us)) fails :too_late
+  household.take_back_pass("friend", noon(2) - 1us)
+  expect household.passes.uses == [noon(1)]
 }
 
 test "it's the device's own use that's given back, and not the latest" {
   var household = settled()
-  household.issue_pass("friend", on(1))
-  household.issue_pass("phone", on(1) + 1h)
-  household.take_back_pass("friend", on(1) + 2h)
-  expect household.passes.uses == [on(1) + 1h]
+  household.issue_pass("friend", noon(1))
+  household.issue_pass("phone", noon(1) + 1h)
+  household.take_back_pass("friend", noon(1) + 2h)
+  expect household.passes.uses == [noon(1) + 1h]
 }
 
 test "the earlier pass comes back each time, and setting the clock back doesn't return that too" {
   var household = settled()
-  household.issue_pass("friend", on(1))
+  household.issue_pass("friend", noon(1))
   for day in [22, 23] {
-    household.issue_pass("friend", on(day))
-    household.take_back_pass("friend", on(day))
-    expect household.devices["friend"].last_pass?.ends == on(22)
+    household.issue_pass("friend", noon(day))
+    household.take_back_pass("friend", noon(day))
+    expect household.devices["friend"].last_pass?.ends == noon(22)
   }
 
-  household.mark_passes_in_use(Schedule(), on(1))
-  expect household.take_back_pass("friend", on(1)) fails :pass_used
+  household.mark_passes_in_use(Schedule(), noon(1))
+  expect household.take_back_pass("friend", noon(1)) fails :pass_used
 }
 
 // ## Moving
@@ -320,7 +330,7 @@ test "a family that moves is never refused, and its new home counts on the 21st 
 
   expect household.watch("tv", "flat", 21) == :on_home_network
   expect household.home
-    == Home { network: "flat", since: on(21), source: :moved, previous: "house" }
+    == Home { network: "flat", since: noon(21), source: :moved, previous: "house" }
 }
 
 test "the old home stops being home" {
@@ -425,12 +435,12 @@ fn wrongly_moved() -> Household {
 }
 
 test "a move can be taken back for less than 90 times 24 hours" {
-  now = each(on(21), on(111) - 1ms, on(111))
+  now = each(noon(21), noon(111) - 1ms, noon(111))
   var household = wrongly_moved()
   expect household.start_watching("tv", "house", :on_demand, Schedule(), now).is_allowed
-    == (now < on(111))
+    == (now < noon(111))
   expect household.home
-    == if now < on(111) {
+    == if now < noon(111) {
       Home { network: "house", since: now, source: :returned }
     } else {
       wrongly_moved().home
@@ -468,8 +478,8 @@ test "a return can't be taken back" {
 test "a move can't be taken back once the home has been set, even back to where it moved" {
   var household = wrongly_moved()
   _ = household.watch("phone", "hotel", 22)
-  household.correct_home("hotel", on(22))
-  household.set_home_by_support("flat", on(22))
+  household.correct_home("hotel", noon(22))
+  household.set_home_by_support("flat", noon(22))
   expect household.watch("tv", "house", 23) == :not_seen_at_home
 }
 
@@ -485,19 +495,19 @@ test "evidence from before a return doesn't move the home again" {
 test "the subscriber can correct the home twice a year" {
   var household = settled()
   _ = household.watch("friend", "flat", 1)
-  household.correct_home("flat", on(1))
-  household.correct_home("flat", on(1))
+  household.correct_home("flat", noon(1))
+  household.correct_home("flat", noon(1))
   expect household.watch("friend", "flat", 1) == :on_home_network
   expect household.watch("tv", "house", 1) == :not_seen_at_home
 
-  household.correct_home("house", on(2))
-  expect household.correct_home("flat", on(365)) fails :no_corrections_left
-  household.correct_home("flat", on(366))
+  household.correct_home("house", noon(2))
+  expect household.correct_home("flat", noon(365)) fails :no_corrections_left
+  household.correct_home("flat", noon(366))
 }
 
 test "a correction has to name a network that's in use" {
   var household = settled()
-  expect household.correct_home("huose", on(1)) fails :unused_network
+  expect household.correct_home("huose", noon(1)) fails :unused_network
   expect household == settled()
 }
 
@@ -505,27 +515,27 @@ test "evidence from before a correction doesn't undo it" {
   var household = settled()
   household.stay(["tv", "phone"], "cottage", 1, 25)
   expect household.home?.network == "cottage"
-  household.correct_home("house", on(25))
+  household.correct_home("house", noon(25))
   household.stay(["tv", "phone"], "cottage", 25, 45)
   expect household.home?.network == "house"
 }
 
 test "the subscriber can give an outside device a pass, one at a time" {
   var household = settled()
-  household.issue_pass("friend", on(0))
+  household.issue_pass("friend", noon(0))
   expect household.watch("friend", "flat", 20) == :travel_pass
-  expect household.issue_pass("friend", on(20)) fails :has_pass
+  expect household.issue_pass("friend", noon(20)) fails :has_pass
   expect household.watch("friend", "flat", 21).status == :outside
 
-  for trip in 1..10 { household.issue_pass("friend", on(trip * 21)) }
-  expect household.issue_pass("friend", on(210)) fails :no_passes_left
+  for trip in 1..10 { household.issue_pass("friend", noon(trip * 21)) }
+  expect household.issue_pass("friend", noon(210)) fails :no_passes_left
 }
 
 // ## Membership
 
 // The day on which the device's membership ends, as of `day`.
 fn Household.membership_end(self, id: Str, day: Int) -> Int? {
-  @device(id).member_until(evidence.day_of(on(day))).map(end => end - evidence.day_of(on(0)))
+  @device(id).member_until(evidence.day_of(noon(day))).map(end => end - evidence.day_of(noon(0)))
 }
 
 test "a device is a member for 120 days, including its last at home" {
@@ -550,9 +560,9 @@ test "only a new home's last 60 days count, even if older evidence hasn't been f
   var household = settled()
   _ = household.watch("friend", "flat", 1)
   if is_by_support {
-    household.set_home_by_support("flat", on(day))
+    household.set_home_by_support("flat", noon(day))
   } else {
-    household.correct_home("flat", on(day))
+    household.correct_home("flat", noon(day))
   }
 
   expect household.membership_end("friend", day) == if day == 60 { some(121) } else { none }
@@ -561,7 +571,7 @@ test "only a new home's last 60 days count, even if older evidence hasn't been f
 test "a new home where a device was longer ago doesn't shorten its membership" {
   var household = settled()
   _ = (household.watch("phone", "flat", 1), household.watch("phone", "house", 9))
-  household.correct_home("flat", on(10))
+  household.correct_home("flat", noon(10))
   expect household.membership_end("phone", 10) == 129 and household.membership_end("tv", 10) == 120
 }
 
@@ -580,7 +590,7 @@ test "taking a move back counts the days at the old home in between" {
 fn with_dorm(kept: Text? = none) -> Household {
   var household = settled()
   _ = household.watch("phone", "dorm", 1)
-  household.set_place(1, SecondPlace { network: "dorm", device: kept }, on(1))
+  household.set_place(1, SecondPlace { network: "dorm", device: kept }, noon(1))
   household
 }
 
@@ -588,11 +598,11 @@ test "a place's device can be changed with no changes left, and long after it wa
   var household = with_dorm()
   for network in ["p", "q"] {
     _ = household.watch("phone", network, 1)
-    household.set_place(2, SecondPlace { network }, on(1))
+    household.set_place(2, SecondPlace { network }, noon(1))
   }
 
   for kept in [some("tv"), some("friend"), some("friend"), none] {
-    household.set_place(1, SecondPlace { network: "dorm", device: kept }, on(200))
+    household.set_place(1, SecondPlace { network: "dorm", device: kept }, noon(200))
     expect household.places.first?.device == kept and household.place_changes.uses.size == 3
   }
 }
@@ -601,19 +611,19 @@ test "a place change comes back after exactly 365 days" {
   var household = with_dorm()
   for _ in 0..2 {
     household.remove_place(1)
-    household.set_place(1, SecondPlace { network: "dorm" }, on(2))
+    household.set_place(1, SecondPlace { network: "dorm" }, noon(2))
   }
 
   _ = household.watch("phone", "flat", 2)
   flat = SecondPlace { network: "flat" }
-  expect household.set_place(2, flat, on(366) - 1ms) fails :no_place_changes_left
-  household.set_place(2, flat, on(366))
+  expect household.set_place(2, flat, noon(366) - 1ms) fails :no_place_changes_left
+  household.set_place(2, flat, noon(366))
 }
 
 test "removing a kept device leaves each of its places with none" {
   var household = with_dorm("friend")
   _ = household.watch("friend", "cottage", 1)
-  household.set_place(2, SecondPlace { network: "cottage", device: "friend" }, on(1))
+  household.set_place(2, SecondPlace { network: "cottage", device: "friend" }, noon(1))
   household.remove_device("tv")
   expect household.places.first?.device == "friend"
   household.remove_device("friend")
@@ -632,9 +642,9 @@ test "no report moves the home to a second place, until it's deleted" {
 test "a second place that's made the home stops being a place" {
   var household = with_dorm()
   if each(false, true) {
-    household.set_home_by_support("dorm", on(2))
+    household.set_home_by_support("dorm", noon(2))
   } else {
-    household.correct_home("dorm", on(2))
+    household.correct_home("dorm", noon(2))
   }
 
   expect household.places == Places {} and household.place_changes.uses.size == 1
@@ -644,7 +654,7 @@ test "only naming the old home confirms a move, and deleting that place doesn't 
   network = each("house", "hotel")
   var household = wrongly_moved()
   _ = household.watch("phone", "hotel", 22)
-  household.set_place(1, SecondPlace { network }, on(22))
+  household.set_place(1, SecondPlace { network }, noon(22))
   household.remove_place(1)
   _ = household.watch("tv", "house", 23)
   expect household.home?.network == if network == "house" { "flat" } else { "house" }
@@ -666,13 +676,13 @@ test "a kept device needs a visitor that's still a member" {
 test "a device that's kept at one place is a stranger at the other" {
   var household = with_dorm("friend")
   _ = household.watch("tv", "cottage", 1)
-  household.set_place(2, SecondPlace { network: "cottage" }, on(1))
+  household.set_place(2, SecondPlace { network: "cottage" }, noon(1))
   expect household.watch("friend", "cottage", 1) == :not_seen_at_home
 }
 
 test "a second place comes before a pass, which a kept device can use when no member has visited" {
   var household = with_dorm("friend")
-  household.issue_pass("friend", on(10))
+  household.issue_pass("friend", noon(10))
   expect household.watch("friend", "dorm", 14) == :second_place
   expect household.watch("friend", "dorm", 15) == :travel_pass
   expect household.watch("friend", "dorm", 31) == :needs_member
@@ -692,78 +702,64 @@ test "watching at a second place doesn't hold the home in place" {
 test "a report lasts less than 24 hours, whatever the device's status" {
   (id, network) = each(("tv", "house"), ("phone", "hotel"), ("friend", "hotel"))
   var household = settled()
-  started_at = on(if id == "friend" { -70 } else { 0 })
-  _ = household.start_watching(id, "house", :live("final"), final_on_air(), started_at)
+  started_at = noon(if id == "friend" { -70 } else { 0 })
+  _ = household.start_final(id, "house", started_at)
 
   // The final outlasts the friend's refusal, and then ends.
-  is_allowed = household.start_watching(id, network, :on_demand, final_on_air(), on(1)).is_allowed
+  is_allowed = household.start_watching(id, network, :on_demand, final_on_air(), noon(1)).is_allowed
   expect is_allowed == (id != "friend")
-  expect household.check_playback(id, Schedule(), on(2) - 1ms).is_allowed == is_allowed
-  expect household.check_playback(id, Schedule(), on(2)) fails :report_again
+  expect household.check_playback(id, Schedule(), noon(2) - 1ms).is_allowed == is_allowed
+  expect household.check_playback(id, Schedule(), noon(2)) fails :report_again
 }
 
 test "a device that isn't watching, or has been removed, isn't asked to report" {
   var household = settled()
   household.stop_watching("tv")
   household.remove_device("phone")
-  expect household.check_playback("tv", Schedule(), on(5)) fails :not_watching
-  expect household.check_playback("phone", Schedule(), on(5)) fails :no_such_device
+  expect household.check_playback("tv", Schedule(), noon(5)) fails :not_watching
+  expect household.check_playback("phone", Schedule(), noon(5)) fails :no_such_device
 }
 
 // ## Live events
 
 fn final_on_air() -> Schedule {
   var on_air = Schedule()
-  on_air.put("final", schedule.LiveEvent { title: "The final", started_at: on(0) })
+  on_air.put("final", schedule.LiveEvent { title: "The final", started_at: noon(0) })
   on_air
+}
+
+fn Household.start_final(edit self, id: Str, network: Str, now: Moment) -> Decision {
+  @start_watching(id, network, :live("final"), final_on_air(), now)
 }
 
 test "a move doesn't interrupt a live event at the old home, but anything else has to report" {
   wanted = each(Playback.on_demand, Playback.live("final"))
   var household = settled()
-  expect household.start_watching("friend", "house", wanted, final_on_air(), on(0)).is_allowed
+  expect household.start_watching("friend", "house", wanted, final_on_air(), noon(0)).is_allowed
   household.stay(["tv", "phone"], "flat", 1, 21)
 
   if wanted is :on_demand {
-    expect household.check_playback("friend", final_on_air(), on(21)) fails :report_again
+    expect household.check_playback("friend", final_on_air(), noon(21)) fails :report_again
   } else {
-    decision = household.check_playback("friend", final_on_air(), on(21))
+    decision = household.check_playback("friend", final_on_air(), noon(21))
     expect decision.reason.status == :outside and decision.is_allowed
   }
 
-  expect household.check_playback("friend", Schedule(), on(21)) fails :report_again
+  expect household.check_playback("friend", Schedule(), noon(21)) fails :report_again
 }
 
 test "a live event is no way in for a device that's outside" {
   var household = settled()
   for _ in 0..2 {
-    expect not household.start_watching(
-      "friend",
-      "flat",
-      :live("final"),
-      final_on_air(),
-      on(0),
-    ).is_allowed
+    expect not household.start_final("friend", "flat", noon(0)).is_allowed
   }
 
-  expect household.check_playback("friend", final_on_air(), on(0)) fails :not_watching
+  expect household.check_playback("friend", final_on_air(), noon(0)) fails :not_watching
 }
 
 test "stopping a live event gives up its protection" {
   var household = settled()
-  expect household.start_watching(
-    "friend",
-    "house",
-    :live("final"),
-    final_on_air(),
-    on(0),
-  ).is_protected
+  expect household.start_final("friend", "house", noon(0)).is_protected
   household.stop_watching("friend")
-  expect not household.start_watching(
-    "friend",
-    "flat",
-    :live("final"),
-    final_on_air(),
-    on(60),
-  ).is_allowed
+  expect not household.start_final("friend", "flat", noon(60)).is_allowed
 }

@@ -1,21 +1,19 @@
+import ./days { noon }
 import ./household { Household }
 import ./schedule
-
-// Noon on the given day.
-fn on(day: Int) -> Moment { Moment.from_seconds(1_800_014_400) + 24h * day }
 
 // Saves a household whose one device has this evidence, and reads it as it is today.
 fn reopened(home: Home?, seen: [(Str, Int)]) -> Household {
   var tv = Device { name: "TV" }
-  for (network, day) in seen { tv.trail.add(network, evidence.day_of(on(day))) }
+  for (network, day) in seen { tv.trail.add(network, evidence.day_of(noon(day))) }
   household.upgraded(HouseholdV1 { home, devices: Map.of_pairs([("tv", tv)]) })
 }
 
 fn last_day_at_home(saved: Household) -> Int? {
-  saved.devices["tv"].last_day_at_home.map(day => day - evidence.day_of(on(0)))
+  saved.devices["tv"].last_day_at_home.map(day => day - evidence.day_of(noon(0)))
 }
 
-fn house() -> Home { Home { network: "house", since: on(0), source: :learned } }
+fn house() -> Home { Home { network: "house", since: noon(0), source: :learned } }
 
 test "an existing device goes by its evidence from the home" {
   expect last_day_at_home(reopened(house(), [("house", 9), ("house", 3), ("hotel", 20)])) == 9
@@ -25,7 +23,7 @@ test "an existing device goes by its evidence from the home" {
 
 test "an existing device stays a member once that evidence is forgotten" {
   var saved = reopened(house(), [("house", 9)])
-  _ = saved.start_watching("tv", "hotel", :on_demand, schedule.Schedule(), on(100))
+  _ = saved.start_watching("tv", "hotel", :on_demand, schedule.Schedule(), noon(100))
   expect last_day_at_home(saved) == 9
 }
 
@@ -35,7 +33,7 @@ test "evidence from over 60 days before it became the home doesn't count" {
 }
 
 test "evidence from the old home counts up to the move" {
-  moved = Home { network: "flat", since: on(30), source: :moved, previous: "house" }
+  moved = Home { network: "flat", since: noon(30), source: :moved, previous: "house" }
   expect last_day_at_home(reopened(moved, [("house", 9), ("house", 30), ("house", 31)])) == 9
   expect last_day_at_home(reopened(moved, [("house", 9), ("flat", 20)])) == 20
   expect last_day_at_home(reopened(moved, [("flat", 2), ("house", 9)])) == 9

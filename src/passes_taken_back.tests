@@ -1,10 +1,10 @@
 // A subscriber has a day in which to take back a pass.
 import tasks
 import server/scenarios { Reply, kill, start }
+import ./days { noon }
 import ./scenes {
   Family, Player, device_field, is_allowed_as, is_conflict, is_noon, is_not_watching, is_refused_as,
-  log_in, new_support_agent, noon, pass_path, put_on_air, settled_family, sign_up, skip_to,
-  with_server,
+  log_in, new_support_agent, pass_path, put_on_air, settled_family, sign_up, skip_to, with_server,
 }
 
 with scenarios

@@ -1,8 +1,9 @@
 import tasks
 import server/scenarios { power_loss, set_disk_fault, start, wait }
+import ./days { noon }
 import ./scenes {
   device_field, is_allowed_as, is_not_watching, is_protected_as, is_refused_as, log_in, new_family,
-  new_player, new_support_agent, noon, put_on_air, settled_family, sign_up, skip_to, watch_at_noon,
+  new_player, new_support_agent, put_on_air, settled_family, sign_up, skip_to, watch_at_noon,
   with_server,
 }
 

@@ -1,7 +1,8 @@
 // A refused start ends what the device was watching, unless that's a live event which is on air.
 import server/scenarios { Reply, kill, start }
+import ./days { noon }
 import ./scenes {
-  Family, is_allowed_as, is_conflict, is_not_watching, is_protected_as, is_refused_as, log_in, noon,
+  Family, is_allowed_as, is_conflict, is_not_watching, is_protected_as, is_refused_as, log_in,
   put_on_air, settled_family, skip_to, with_server,
 }
 

@@ -1,7 +1,8 @@
 // Rejoining the live event that a device is already watching costs nothing.
 import server/scenarios
+import ./days { noon }
 import ./scenes {
-  Family, is_protected_as, log_in, noon, put_on_air, settled_family, skip_to, with_server,
+  Family, is_protected_as, log_in, put_on_air, settled_family, skip_to, with_server,
 }
 
 with scenarios

@@ -1,7 +1,8 @@
 // Helpers for tests that run the real server on a simulated network, disk and clock.
 import json
 import time
-import server/scenarios { Reply, TestClient, anonymous, as_user, day, move_clock }
+import server/scenarios { Reply, TestClient, anonymous, as_user, move_clock }
+import ./days { noon }
 import ./main
 
 pub fn with_server(scene: fn()) {
@@ -60,9 +61,6 @@ pub fn Player.check(self) -> Reply { @client.get("/playback") }
 pub fn pass_path(player: Player) -> Text { "/devices/{player.id}/pass" }
 
 // ## The clock
-
-// Day -2 is the day on which a scene starts.
-pub fn noon(day_number: Int) -> Moment { Moment.from_seconds(1_804_075_200) + day * day_number }
 
 // Moves the clock on, without running the background work of the time between.
 pub fn skip_to(moment: Moment) { move_clock(moment - Clock.now()) }

@@ -2,9 +2,10 @@
 import tasks
 import time
 import server/scenarios { Reply, kill, start, wait }
+import ./days { noon }
 import ./scenes {
   Family, Player, device_field, is_allowed_as, is_conflict, is_noon, is_protected_as, is_refused_as,
-  log_in, new_family, new_player, new_support_agent, noon, place_body, put_on_air, settled_family,
+  log_in, new_family, new_player, new_support_agent, place_body, put_on_air, settled_family,
   settled_without_b, sign_up, skip_to, watch_at_noon, with_server,
 }
 

@@ -1,7 +1,8 @@
 import server/scenarios
+import ./days { noon }
 import ./scenes {
   device_field, is_allowed_as, is_protected_as, is_refused_as, log_in, new_player,
-  new_support_agent, noon, put_on_air, settled_family, settled_without_b, skip_to, with_server,
+  new_support_agent, put_on_air, settled_family, settled_without_b, skip_to, with_server,
 }
 
 with scenarios

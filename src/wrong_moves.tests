@@ -1,8 +1,9 @@
 // Taking back a move that the household never made.
 import tasks
 import server/scenarios { kill, start }
+import ./days { noon }
 import ./scenes {
-  Family, is_allowed_as, is_noon, is_protected_as, is_refused_as, log_in, new_support_agent, noon,
+  Family, is_allowed_as, is_noon, is_protected_as, is_refused_as, log_in, new_support_agent,
   put_on_air, settled_family, skip_to, watch_at_noon, with_server,
 }
 
