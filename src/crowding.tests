@@ -56,6 +56,7 @@ test "no caller can crowd out another" {
       () => {
         wait(10s)
         for tv in [ann.tv, bo.tv] {
+          expect tv.watch("house").status() == 200
           expect tv.watch_live("house", final).status() == 200
           expect tv.check().status() == 200
           expect tv.client.delete("/playback").status() == 204

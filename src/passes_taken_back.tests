@@ -137,28 +137,43 @@ test "a pass that's been watched on stays, whether it was given or a start spent
   })
 }
 
-test "a device can't watch for ever on passes that are taken back every day" {
-  only_goes_on = each(true, false)
-  with_server(() => {
-    (ann, c) = on_day_1()
-    ann.give_pass(c)
-    _ = c.watch("flat")
+// C has watched at the flat, on a pass that ends on day 22.
+fn after_a_used_pass() -> (Family, Player) {
+  (ann, c) = on_day_1()
+  ann.give_pass(c)
+  _ = c.watch("flat")
+  (ann, c)
+}
 
-    // To go on, it reports just before it's given the pass, and never starts on it. That report is
-    // refused, which leaves it nothing to go on with.
+test "a device can't watch for ever on passes that are taken back every day" {
+  with_server(() => {
+    (ann, c) = after_a_used_pass()
     for day in 23..53 {
       skip_to(noon(day))
-      owner = ann.log_in()
-      if only_goes_on { _ = c.watch("flat") }
-      _ = owner.post(pass_path(c), "")
-      if not only_goes_on { _ = c.watch("flat") }
-      told = c.check()
-      expect if only_goes_on { is_not_watching(told) } else { is_allowed_as(told, "travel_pass") }
+      _ = ann.log_in().post(pass_path(c), "")
+      _ = c.watch("flat")
+      expect is_allowed_as(c.check(), "travel_pass")
       skip_to(noon(day) + 23h)
-      _ = owner.delete(pass_path(c))
+      _ = ann.take_back_pass(c)
     }
 
-    expect ann.passes_left() == if only_goes_on { 9 } else { 7 }
+    expect ann.passes_left() == 7
+  })
+}
+
+test "a pass that's given after each day's refused start lets nothing go on, and costs nothing" {
+  with_server(() => {
+    (ann, c) = after_a_used_pass()
+    for day in 23..53 {
+      skip_to(noon(day))
+      expect is_refused_as(c.watch("flat"), "not_seen_at_home")
+      ann.give_pass(c)
+      expect is_not_watching(c.check())
+      skip_to(noon(day) + 23h)
+      expect ann.take_back_pass(c).status() == 204
+    }
+
+    expect ann.passes_left() == 9
   })
 }
 

@@ -1,5 +1,5 @@
 import tasks
-import server/scenarios { power_loss, set_disk_fault, start, wait }
+import server/scenarios { power_loss, set_disk_fault, start }
 import ./days { noon }
 import ./scenes {
   device_field, is_allowed_as, is_not_watching, is_protected_as, is_refused_as, log_in, new_family,
@@ -183,21 +183,6 @@ test "a device that floods us is slowed down, but its playback and the other dev
     for _ in 0..60 { expect tv.watch("house").status() == 200 }
     expect tv.watch("house").status() == 429
     expect tv.check().status() == 200 and phone.watch("house").status() == 200
-  })
-}
-
-test "a device that leaves its requests unfinished doesn't stop the TV at home" {
-  with_server(() => {
-    ann = settled_family("ann")
-    slow = ann.a.client.with_slow_body(20s)
-    (_, status) = tasks.all(
-      () => tasks.map_index(64, _ => slow.post("/playback", `{"network":"hotel"}`).end),
-      () => {
-        wait(10s)
-        ann.tv.watch("house").status()
-      },
-    )
-    expect status == 200
   })
 }
 
