@@ -6,6 +6,7 @@ import ./household { Decision, Household }
 import ./model { Answer, Gadget, Request, Show, Told }
 import ./places { SecondPlace }
 import ./schedule { LiveEvent, Schedule }
+import ./stories { Story }
 import ./views
 
 data Real {
@@ -101,25 +102,25 @@ test "a household agrees with the plain model" (steps: Steps) {
 
 test "a household agrees with the plain model after a wrong move" (steps: Steps) {
   var real = Real.new()
-  comparison.compare(edit real, comparison.wrong_move() + steps)
+  comparison.compare(edit real, stories.wrong_move() + steps)
 }
 
 test "a household agrees with the plain model once it has a second place" (steps: Steps) {
   var real = Real.new()
-  comparison.compare(edit real, comparison.second_place() + steps)
+  comparison.compare(edit real, stories.second_place() + steps)
 }
 
 test "a household agrees with the plain model after rejoining a live event" (steps: Steps) {
   var real = Real.new()
   rejoin: List<Step> = [:watch(:phone, :hotel, :final)]
-  comparison.compare(edit real, comparison.late_final() + rejoin + steps)
+  comparison.compare(edit real, stories.late_final() + rejoin + steps)
 }
 
 type Pause = Int where 0 <= it <= 8
 type BusyDay = List<(Pause, Request)> where it.size <= 8
 
 test "a household agrees with the plain model on which passes can be taken back" (day: BusyDay) {
-  var real = Real.new(), steps = comparison.spare_pass() + [Step.send(:give_pass(:phone))]
+  var real = Real.new(), steps = stories.spare_pass() + [Step.send(:give_pass(:phone))]
   for (pause, request) in day {
     if pause > 0 { steps.push(:wait(pause)) }
     steps.push(:send(request))
@@ -131,6 +132,6 @@ test "a household agrees with the plain model on which passes can be taken back"
 
 test "a household agrees with the plain model at its limits and deadlines" {
   var real = Real.new()
-  stories = comparison.long_stories()
-  comparison.compare(edit real, stories[each(0..stories.size)])
+  story = each(Story.all)
+  comparison.compare(edit real, story.steps())
 }

@@ -7,6 +7,7 @@ import ./scenes {
   Player, home_body, log_in, new_player, new_support_agent, place_body, put_on_air, sign_up,
   with_server,
 }
+import ./stories { Story }
 
 with scenarios
 
@@ -127,6 +128,6 @@ test "the server agrees with the plain model" (steps: Steps) {
 }
 
 test "the server agrees with the plain model at its limits and deadlines" {
-  stories = comparison.long_stories()
-  compare_with_server(stories[each(0..stories.size)])
+  story = each(Story.all)
+  compare_with_server(story.steps())
 }
