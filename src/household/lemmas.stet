@@ -100,5 +100,7 @@ proof fn report_from_away_earns_nothing(
   }
 
   entitlement.own_report_earns_no_welcome(earlier, later, id, network, now)
+
+  // The prover doesn't need this lemma, but it's the reason.
   entitlement.depends_on_days_at_home(earlier, later, id, network, now)
 }
