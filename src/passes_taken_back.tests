@@ -210,8 +210,7 @@ test "taking back a pass doesn't interrupt a live event" {
 test "a repeated request returns only one pass" {
   with_server(() => {
     (ann, c) = on_day_1()
-    d = ann.add_device("D")
-    for player in [c, d] { ann.give_pass(player) }
+    for player in [c, ann.b] { ann.give_pass(player) }
     owner = ann.log_in()
     statuses =
       simulate(only: [], () => tasks.map_index(2, _ => owner.delete(pass_path(c)).status()))

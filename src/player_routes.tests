@@ -3,8 +3,8 @@ import server/scenarios { power_loss, set_disk_fault, start }
 import ./days { noon }
 import ./scenes {
   device_field, is_allowed_as, is_not_watching, is_protected_as, is_refused_as, log_in, new_family,
-  new_player, new_support_agent, put_on_air, settled_family, sign_up, skip_to, watch_at_noon,
-  with_server,
+  new_player, new_support_agent, put_on_air, settled_family, settled_without_b, sign_up, skip_to,
+  watch_at_noon, with_server,
 }
 
 with scenarios
@@ -91,17 +91,18 @@ test "a playback goes on until the device stops it" {
 test "two devices that race for the last pass don't both get it" {
   with_server(() => {
     ann = settled_family("ann")
-    players = List.filled_by(11, i => ann.add_device("Tablet {i}"))
-    for player in players { _ = player.watch("house") }
+    owner = ann.log_in()
+    tablets = List.filled_by(8, i => new_player(owner, "Tablet {i}"))
+    for tablet in tablets { _ = tablet.watch("house") }
     skip_to(noon(3))
-    for player in players[..9] { expect is_allowed_as(player.watch("hotel"), "travel_pass") }
+    for player in tablets + [ann.tv] { expect is_allowed_as(player.watch("hotel"), "travel_pass") }
 
     reasons = simulate(
       only: [],
-      () => tasks.map(players[9..], player => player.watch("hotel").text_at("reason")),
+      () => tasks.map([ann.a, ann.b], player => player.watch("hotel").text_at("reason")),
     )
     expect reasons.sorted() == ["no_passes_left", "travel_pass"]
-    expect ann.page().int_at("passes.left") == 0
+    expect owner.get("/household").int_at("passes.left") == 0
   })
 }
 
@@ -120,7 +121,7 @@ test "whatever fails, a pass that was granted is kept, and a retry doesn't spend
 
     for player in [ann.tv, ann.a] { expect is_allowed_as(player.watch("hotel"), "travel_pass") }
 
-    expect ann.page().int_at("passes.left") == 8
+    expect ann.passes_left() == 8
   })
 }
 
@@ -158,8 +159,8 @@ test "a pass that ends during the final doesn't cut it off, whatever else happen
 
 test "the owner's removal ends a live event, even as the device rejoins it" {
   with_server(() => {
-    ann = settled_family("ann")
-    final = put_on_air(new_support_agent("sam"))
+    ann = settled_without_b("ann")
+    final = put_on_air(log_in("admin"))
     expect is_protected_as(ann.tv.watch_live("house", final), "on_home_network")
 
     owner = ann.log_in()
@@ -172,7 +173,7 @@ test "the owner's removal ends a live event, even as the device rejoins it" {
     )
     expect removed.status() == 204
     expect ann.tv.check().status() == 401 and ann.tv.watch_live("house", final).status() == 401
-    expect ann.page().int_at("devices.size") == 2
+    expect owner.get("/household").int_at("devices.size") == 2
   })
 }
 

@@ -39,7 +39,7 @@ test "a person's repeat gets the first answer, and isn't done again" {
     keyed = with_key(ann.log_in(), "same")
     for _ in 0..2 { expect keyed.post(pass_path(ann.a), "").status() == 204 }
     expect is_conflict(keyed.post(pass_path(ann.tv), ""), "key_reused")
-    expect ann.page().int_at("passes.left") == 9
+    expect ann.passes_left() == 9
   })
 }
 

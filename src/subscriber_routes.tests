@@ -1,6 +1,8 @@
 import tasks
 import server/scenarios { day, kill, start, wait }
-import ./scenes { is_allowed_as, new_player, settled_family, sign_up, with_server }
+import ./scenes {
+  is_allowed_as, new_player, settled_family, settled_without_b, sign_up, with_server,
+}
 
 with scenarios
 
@@ -65,15 +67,14 @@ test "after a new router, the subscriber corrects the home" {
 
 test "a repeated request for a pass spends only one" {
   with_server(() => {
-    ann = settled_family("ann")
-    tablet = ann.add_device("Tablet bought abroad")
+    ann = settled_without_b("ann")
     owner = ann.log_in()
     statuses = simulate(
       only: [],
-      () => tasks.map_index(2, _ => owner.post("/devices/{tablet.id}/pass", "").status()),
+      () => tasks.map_index(2, _ => owner.post("/devices/{ann.b.id}/pass", "").status()),
     )
     expect statuses.sorted() == [204, 409]
-    expect is_allowed_as(tablet.watch("hotel"), "travel_pass")
-    expect ann.page().int_at("passes.left") == 9
+    expect is_allowed_as(ann.b.watch("hotel"), "travel_pass")
+    expect owner.get("/household").int_at("passes.left") == 9
   })
 }
